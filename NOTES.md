@@ -1,0 +1,37 @@
+# Notes
+
+## Open questions
+- **Should reviewers write comments?** The brief says that colleagues "comment on" someone's work, but only describes ratings. A sentence can give its author away, so forms have ratings alone.
+- **May a manager read a report?** The brief gives it to the employee. So it's theirs alone, and they can choose to show it to their manager.
+- **Does an average of 1.0 or 5.0 show an individual's rating?** We think so, since every reviewer must have given just that. A report says "Below 1.5" or "Above 4.5" at the ends of the scale.
+- **Should a review close by itself on its due date?** Closing can't be undone, so an organizer does it, and late forms count until then.
+
+## Rules that always hold
+Who may see and do what:
+- **A visitor** sees nothing but the sign-in. People join by invitation.
+- **An employee** sees their colleagues' names and job titles, and who has no room for another form. They nominate their own reviewers, fill in their own forms, and read their own reports.
+- **A manager** is anyone whom someone reports to. They approve or decline their team's nominations, see how many forms each nominee has, set their team's limits, and see how many forms their team has finished.
+- **An organizer** invites people, says who reports to whom, runs the review, sets anyone's limit, and sees how many forms everyone has finished. They approve for people who have no manager.
+- **An admin** is an organizer who also gives out roles.
+
+Forms:
+- Nobody gets more forms than their limit, even when approvals happen together. Nor can a limit be lowered below the forms that someone has.
+- Only you can nominate your reviewers, and you can't nominate yourself.
+- Only your manager approves your reviewers, or an organizer if you have none. Nobody approves their own.
+- You can only rate yourself and the colleagues you were approved for, and only while rating is open.
+- Nobody else can read or change your ratings, whatever their role.
+- A form that has been filled in can't be taken away.
+
+Reports:
+- A report never shows an individual reviewer's ratings. A skill that fewer than three reviewers rated has no average at all.
+- A blind spot appears exactly when at least three reviewers rated the skill, and your own rating is more than the stated threshold above their average.
+- A skipped skill counts for nothing, and your own rating is never part of your colleagues' average.
+- There's no report until the review has closed.
+- Only you can read your report, or show it to your manager.
+
+Reviews:
+- There's at most one review for each year, and one is open at a time.
+- The skills and the threshold can't change once rating has opened.
+- A review only moves forward, and nothing in a closed one changes. Otherwise two versions of a report could be compared to find one person's ratings.
+
+## Other rules
