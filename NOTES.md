@@ -35,3 +35,5 @@ Reviews:
 - A review only moves forward, and nothing in a closed one changes. Otherwise two versions of a report could be compared to find one person's ratings.
 
 ## Other rules
+- A new review is for this year or last, and has to follow the latest one.
+- A due date can't be set to a day that has ended in every time zone.

@@ -1,0 +1,58 @@
+// A year's review, which an organizer plans and takes through its stages.
+import calls
+import time
+import unicode
+import server/backend { Now, Staff, User }
+import ../share/plan { Plan, Stage }
+import ./access
+import ./state { State }
+
+pub data Review { year: Int, stage: Stage, plan: Plan }
+
+fn shown(year: Int, saved: state.Review) -> Review {
+  Review { year, stage: saved.stage, plan: saved.plan }
+}
+
+// The review that's open, or else the last one to close.
+export query latest(_: User, db: State) -> Review? {
+  year = try access.latest_year(db)
+  shown(year, access.review(db, year))
+}
+
+// A review that's held in January may be named for the year that has just ended.
+fn startable_years(db: State, now: Moment) -> List<Int> {
+  this_year: Int = time.date(now).year
+  newest = access.latest_year(db) else 0
+  [this_year, this_year - 1].filter(year => year > newest)
+}
+
+export mutation start(_: Staff, now: Now, edit db: State, year: Int, plan: Plan) {
+  if db.reviews.find(it => it.open, 0) is some((open_year, _)) {
+    fail calls.invalid("The {open_year} review is still open. Close it before you start another.")
+  }
+
+  if not startable_years(db, now).has(year) {
+    fail calls.invalid("A new review has to be for this year or last, and follow the latest one.")
+  }
+
+  check_plan(plan)
+  check_not_past(plan.nominations_due, now, "nominations_due")
+  db.reviews.insert(year, state.Review { plan })
+}
+
+fn check_plan(plan: Plan) {
+  if plan.ratings_due < plan.nominations_due {
+    fail calls.invalid("Forms can't be due before nominations are.", field: "ratings_due")
+  }
+
+  names = Set.of(plan.skills.map(skill => unicode.name_key(skill.name)))
+  ids = Set.of(plan.skills.map(skill => skill.id))
+  if min(names.size, ids.size) < plan.skills.size { fail calls.invalid("A skill is listed twice.") }
+}
+
+// A day is only past once it has ended in every time zone.
+fn check_not_past(day: time.Date, now: Moment, field: Str) {
+  if day < time.date(now - 12h) {
+    fail calls.invalid("That day has already passed.", field: field)
+  }
+}
