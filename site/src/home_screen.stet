@@ -1,8 +1,8 @@
 // The first screen, which has the user's own part in the latest review.
 import ../../src/reviews
-import ./layout { Layout }
+import ./layout { Shell }
 
-view HomeScreen() at "/" in Layout {
+view HomeScreen() at "/" in Shell {
   live latest = await Server.reviews.latest()
 
   if @latest is some(review) {
@@ -10,5 +10,4 @@ view HomeScreen() at "/" in Layout {
   } else {
     <h1>"No review has started yet"</h1>
   }
-  <button on.click={Server.sign_out("/")}>"Sign out"</button>
 }
