@@ -14,6 +14,11 @@ h2 { font-size: 1.35rem }
 .own-account a { color: inherit; text-decoration: none }
 .short-form { max-width: 28rem }
 
+.who { display: flex; flex-direction: row; align-items: center; gap: 0.75rem; min-width: 0 }
+.who > div { display: grid; min-width: 0; overflow-wrap: anywhere }
+.who b { font-weight: 600 }
+.who small { color: var(--muted-foreground); font-weight: 400 }
+
 @media print { .own-account { display: none } }
 
 /* Signing in */

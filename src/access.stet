@@ -1,7 +1,19 @@
 // Who may see and do what. Queries and mutations get their rows from these functions, and don't
 // test the user themselves.
 import calls
-import ./state { Review, State }
+import ./account
+import ./state { Profile, Review, State }
+
+// ## People
+
+pub fn profile(db: State, id: Str) -> Profile {
+  if not db.names.has(id) { fail calls.not_found("There's no such person here.") }
+  db.profile(id)
+}
+
+pub fn check_works_here(db: State, id: Str) {
+  if profile(db, id).has_left { fail calls.invalid("{account.name_of(db, id)} has left.") }
+}
 
 // ## Reviews
 // Everyone who is signed in may read a review's plan.

@@ -11,6 +11,11 @@ import ./rules
 pub type UserName = Text
   where not it.is_blank() and it.char_count() <= 100, "Enter a name of up to 100 characters."
 
+pub type JobTitle = Text where it.char_count() <= 60, "Keep the job title to 60 characters."
+
+// `has_left` is set while their account is disabled, or once their invitation is withdrawn.
+pub data Profile { job_title: JobTitle = "", manager_id: Text? = none, has_left: Bool = false }
+
 pub data Review { plan: Plan, stage: Stage = :nominating }
 
 pub data ReviewIndexes { open: store.Index<Int> }
@@ -25,12 +30,22 @@ pub ReviewIndexes is store.Indexes<Int, Review> {
 pub type State {
   // By user id. Show these to others, and not email addresses.
   pub names: store.Table<Text, UserName> = store.Table(),
+  pub profiles: store.Table<Text, Profile> = store.Table(),
 
   // By year.
   pub reviews: store.Table<Int, Review, store.InMemory, ReviewIndexes> = store.Table(),
 }
 
 pub State is store.Tables
+
+// Someone has no row until an organizer first edits them.
+pub fn State.profile(self, id: Str) -> Profile { @profiles.get(id) else Profile {} }
+
+// A manager who has left doesn't count.
+pub fn State.manager_of(self, id: Str) -> Text? {
+  manager_id = try @profile(id).manager_id
+  if @profile(manager_id).has_left { none } else { manager_id }
+}
 
 pub const database = saved_state.Database<State>.new()
 
@@ -54,11 +69,17 @@ pub State is saved_state.Stored {
   // shows that no mutation ever breaks its rule.
   fn rules(before: State, after: State, edit tx: saved_state.Tx) {
     // A new table won't compile until it's listed here, as a reminder to give it a rule.
-    State { names, reviews } = after
+    State { names, profiles, reviews } = after
     is_organizer = tx.role >= Role.staff.rank()
 
     only_own_name = names.all_changes(before.names, (member_id, _, _) => member_id == tx.user_id)
     tx.guard_rule("only staff can set someone else's name", only_own_name or is_organizer)
+
+    kept_profiles = tx.keeps_rule(
+      "only an organizer says who reports to whom",
+      is_organizer or profiles.all_changes(before.profiles, (_, _, _) => false),
+    )
+    proved require kept_profiles
 
     kept_organizer = tx.keeps_rule(
       "only an organizer runs a review",

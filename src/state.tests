@@ -30,6 +30,12 @@ test "only staff can set someone else's name" {
   expect is_allowed("hr", :rating, db => db.names.put("ann", "Ann"))
 }
 
+test "only an organizer says who reports to whom" {
+  moved = Profile { manager_id: "bo" }
+  expect is_allowed("hr", :rating, db => db.profiles.put("ann", moved))
+  expect not is_allowed(each("ann", "bo"), :rating, db => db.profiles.put("ann", moved))
+}
+
 test "only an organizer runs a review" {
   expect may_edit_review("hr", :rating, review => { review.stage = :closed })
   expect not may_edit_review("ann", :rating, review => { review.stage = :closed })

@@ -1,76 +1,110 @@
-// The staff's list of accounts. For anyone else the query is refused, and they get the error page.
+// The organizers' list of everyone's account and manager.
+import fields
+import icons { Icon }
+import extra/data_table { DataTable }
+import widgets/menus
 import ../../src/account
 import ../../src/people { Person }
 import ../../src/roles { Role }
-import ./layout { Field, Shell }
+import ./layout { Shell }
+import ./parts { Who }
+import ./people_forms { InviteDialog, PositionDialog, role_label }
+
+data Row { id: Text, name: Text, email: Text, job_title: Text, manager: Text, role: Text }
+
+Row is fields.Fields
+
+fn Row.new(person: Person) -> Row {
+  Row {
+    id: person.id,
+    name: person.name,
+    email: person.email,
+    job_title: person.position.job_title,
+    manager: person.manager_name else "No manager",
+    role: role_label(person.role),
+  }
+}
 
 view PeopleScreen() at "/people" in Shell {
   live everyone = await Server.people.list()
   live is_admin = await Server.account.is_admin()
+  live by_id = Map.of(@everyone, person => (person.id, person))
+  live columns = [
+    data_table.column("name", "Name", also_shows: ["email"]),
+    data_table.column("job_title", "Job title"),
+    data_table.column("manager", "Manager", filter: true),
+    data_table.column("role", "Role", filter: true),
+    data_table.actions_column("Actions"),
+  ]
+  live table = data_table.table(
+    @everyone.map(person => Row(person)),
+    row => row.id,
+    @columns,
+    default_sort: "name",
+  )
+  var is_inviting = false
+  var edited_id: Text? = none
 
   <title>"People"</title>
-  <h1>"People"</h1>
-  <ul class="list">
-    for person in @everyone { <PersonRow person={person} is_admin={@is_admin}/> }
-  </ul>
-  <h2>"Invite someone"</h2>
-  <form
-    class="card"
-    on.submit={
-      await Server.people.invite(form)
-      form.reset()
+  <header>
+    <hgroup>
+      <h1>"People"</h1>
+      <p>"A person's manager approves their reviewers. If they have none, an organizer does."</p>
+    </hgroup>
+    <button class="primary" on.click={@is_inviting = true}>"Invite someone"</button>
+  </header>
+  <DataTable table={@table} label="People">
+    view cell(row, field) {
+      person = @by_id.get(row.id) else return
+      match field {
+        "name" => <Who name={row.name} detail={row.email}/>
+        "role" => <Standing person={person}/>
+        "actions" => <PersonMenu
+          person={person}
+          is_admin={@is_admin}
+          on.edit={@edited_id = row.id}
+        />
+        else => "{@table.cell_text(row, field)}"
+      }
     }
-  >
-    <Field label="Their name" name="name" required autocomplete="off"/>
-    <Field label="Their email" name="email" type="email" required autocomplete="off"/>
-    <label>
-      "Their role"
-      <select name="role">
-        for role in Role.all.filter(it => @is_admin or it is :member) key role {
-          <option value={role}>{role.name}</option>
-        }
-      </select>
-    </label>
-    if @is_admin {
-      <p class="muted">"An admin can demote or disable any other admin, including you."</p>
-    }
-    <button class="primary">"Invite"</button>
-  </form>
+  </DataTable>
+  if @is_inviting {
+    <InviteDialog is_admin={@is_admin} on.close={@is_inviting = false}/>
+  }
+  if @edited_id is some(id) and @by_id.get(id) is some(person) {
+    <PositionDialog person={person} everyone={@everyone} on.close={@edited_id = none}/>
+  }
 }
 
-view PersonRow(person: Person, is_admin: Bool) {
-  <li tabindex="-1">
-    <div>
-      "{person.name} ({person.email})"
-      <small>
-        {person.role.name}
-        if person.is_invited { ", invited" }
-      </small>
-    </div>
+view Standing(person: Person) {
+  "{role_label(person.role)} "
+  if person.is_disabled {
+    <span class="badge">"Disabled"</span>
+  } else if person.is_invited {
+    <span class="badge warning">"Invited"</span>
+  }
+}
+
+view PersonMenu(person: Person, is_admin: Bool, on.edit) {
+  <menus.Menu class="ghost icon" aria-label="Change {person.name}">
+    view label() { <Icon name={icons.ellipsis}/> }
+    <menus.MenuItem on.click={on.edit()}>"Edit job and manager"</menus.MenuItem>
     if person.may_change {
       for role in Role.all.filter(it => is_admin and it != person.role) key role {
-        <button
-          aria-label="Make {person.email} {role.name}"
-          on.click={await Server.people.set_role(person.id, role)}
-        >
-          "Make {role.name}"
-        </button>
+        <menus.MenuItem on.click={await Server.people.set_role(person.id, role)}>
+          "Make {role_label(role).lower_ascii()}"
+        </menus.MenuItem>
       }
-      verb = if person.is_disabled { "Enable" } else { "Disable" }
-      <button
-        aria-label="{verb} {person.email}"
+      <menus.MenuItem
         on.click={await Server.people.set_disabled(person.id, not person.is_disabled)}
       >
-        {verb}
-      </button>
+        if person.is_disabled { "Enable account" } else { "Disable account" }
+      </menus.MenuItem>
       if person.is_invited {
-        <button
-          aria-label="Delete {person.email}"
-          on.click={await Server.people.withdraw(person.id)}
-        >
-          "Delete"
-        </button>
+        <menus.MenuItem on.click={await Server.people.withdraw(person.id)}>
+          "Withdraw invitation"
+        </menus.MenuItem>
       }
     }
-  </li>
+  </menus.Menu>
 }

@@ -1,0 +1,39 @@
+import test_tabs { css }
+import server/scenarios { TestClient }
+import ./account { signed_in }
+import ./main { play }
+import ./people { invited }
+
+// Gives someone their first manager.
+pub fn set_manager(organizer: TestClient, id: Str, manager_id: Str) {
+  blank = Position { job_title: "", manager_id: none }
+  change = Edit.of(blank, Position { job_title: "", manager_id })
+  _ = organizer.send(Server.profiles.set_position(id, change))
+}
+
+test "an organizer gives someone a job title and a manager" with scenarios, test_tabs {
+  play(() => {
+    _ = (invited("ann"), invited("mia"))
+    tab = signed_in("admin").open_tab("/people")
+    tab.click("Change ann")
+    tab.click("Edit job and manager")
+    tab.type("Their job title", "Designer")
+    tab.type("Reports to", "mi")
+    tab.click("mia (mia@example.com)")
+    tab.click("Save")
+    expect tab.texts(css("tbody tr:nth-child(2) td:not(:first-child)"))[..3]
+      == ["Designer", "mia", "Employee"]
+  })
+}
+
+test "a manager has to be someone else who works here, and only an organizer says who"
+    with scenarios {
+  play(() => {
+    (admin, (ann, ann_id), (_, mia_id)) = (signed_in("admin"), invited("ann"), invited("mia"))
+    expect set_manager(ann, ann_id, mia_id) fails e and e.kind is :forbidden
+    expect set_manager(admin, ann_id, ann_id) fails e and e.message.contains("their own manager")
+    expect set_manager(admin, ann_id, "nobody") fails e and e.kind is :not_found
+    admin.send(Server.people.set_disabled(mia_id, true))
+    expect set_manager(admin, ann_id, mia_id) fails e and e.message == "mia has left."
+  })
+}
