@@ -42,3 +42,20 @@ h2 { font-size: 1.35rem }
 .sign-in-again > .row { order: -1 }
 .sign-in-again::backdrop { background: var(--background) }
 fieldset[name=code] { display: contents }
+
+/* A review's stages and plan */
+.stages { display: grid; grid-template-columns: repeat(3, 1fr); gap: 0.5rem; padding: 0; list-style: none }
+.stages li { display: grid; align-content: start; margin: 0; color: var(--muted-foreground) }
+.stages li::before { content: ""; height: 6px; margin-bottom: 0.5rem; border-radius: 3px; background: var(--border) }
+.stages b { font-weight: 600 }
+.stages .passed::before { background: color-mix(in srgb, var(--primary) 40%, transparent) }
+.stages [aria-current]::before { background: var(--primary) }
+.stages [aria-current] b { color: var(--primary-text) }
+.plan-settings { display: grid; grid-template-columns: repeat(auto-fit, minmax(11rem, 1fr)); gap: 1rem; align-items: start }
+.skill-fields { display: grid; grid-template-columns: 1fr 3fr auto; gap: 0.5rem }
+.skill-fields input { width: 100% }
+
+@media (width < 40rem) {
+  .skill-fields { grid-template-columns: 1fr auto; margin-bottom: 0.5rem }
+  .skill-fields > :nth-child(2) { grid-area: 2 / 1 }
+}

@@ -23,3 +23,17 @@ pub fn review(db: State, year: Int) -> Review {
 }
 
 pub fn latest_year(db: State) -> Int? { db.reviews.all().keys().last() }
+
+pub fn open_year(db: State) -> Int? { db.reviews.find(it => it.open, 0)?.0 }
+
+pub fn open_review(db: State, year: Int) -> Review {
+  found = review(db, year)
+  if found.stage == :closed { fail calls.forbidden("That review has closed.") }
+  found
+}
+
+pub fn review_being_rated(db: State, year: Int) -> Review {
+  found = open_review(db, year)
+  if found.stage == :nominating { fail calls.forbidden("Rating hasn't opened yet.") }
+  found
+}

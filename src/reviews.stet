@@ -1,5 +1,5 @@
 // A year's review, which an organizer plans and takes through its stages.
-import calls
+import calls { Edit, Seen }
 import time
 import unicode
 import server/backend { Now, Staff, User }
@@ -26,8 +26,12 @@ fn startable_years(db: State, now: Moment) -> List<Int> {
   [this_year, this_year - 1].filter(year => year > newest)
 }
 
+export query years_to_start(_: Staff, now: Now, db: State) -> List<Int> {
+  if access.open_year(db) is none { startable_years(db, now) } else { [] }
+}
+
 export mutation start(_: Staff, now: Now, edit db: State, year: Int, plan: Plan) {
-  if db.reviews.find(it => it.open, 0) is some((open_year, _)) {
+  if access.open_year(db) is some(open_year) {
     fail calls.invalid("The {open_year} review is still open. Close it before you start another.")
   }
 
@@ -38,6 +42,53 @@ export mutation start(_: Staff, now: Now, edit db: State, year: Int, plan: Plan)
   check_plan(plan)
   check_not_past(plan.nominations_due, now, "nominations_due")
   db.reviews.insert(year, state.Review { plan })
+}
+
+export query to_edit(_: Staff, db: State, year: Int) -> Review {
+  shown(year, access.open_review(db, year))
+}
+
+export mutation change_plan(
+  _: Staff,
+  now: Now,
+  edit db: State,
+  year: Int,
+  change: Edit<Plan>,
+) -> Plan {
+  saved = access.open_review(db, year)
+  plan = change.over(saved.plan)
+  asks_the_same = plan.skills == saved.plan.skills and plan.threshold == saved.plan.threshold
+  if saved.stage == :rating and not asks_the_same {
+    fail calls.invalid("Rating has opened, so the skills and the threshold can't change.")
+  }
+
+  check_plan(plan)
+  if plan.nominations_due != saved.plan.nominations_due {
+    check_not_past(plan.nominations_due, now, "nominations_due")
+  }
+
+  if plan.ratings_due != saved.plan.ratings_due {
+    check_not_past(plan.ratings_due, now, "ratings_due")
+  }
+
+  db.reviews.put(year, state.Review { ..saved, plan })
+  plan
+}
+
+// This fixes the skills and the threshold, so they have to be the ones that the organizer saw.
+export mutation open_rating(_: Staff, edit db: State, seen: Seen<Review>) {
+  year = seen.value.year
+  saved = access.open_review(db, year)
+  if saved.stage == :rating { fail calls.invalid("Rating is already open.") }
+  seen.check_unchanged(shown(year, saved))
+  db.reviews.put(year, state.Review { ..saved, stage: :rating })
+}
+
+export mutation close(_: Staff, edit db: State, seen: Seen<Review>) {
+  year = seen.value.year
+  saved = access.review_being_rated(db, year)
+  seen.check_unchanged(shown(year, saved))
+  db.reviews.put(year, state.Review { ..saved, stage: :closed })
 }
 
 fn check_plan(plan: Plan) {

@@ -1,4 +1,5 @@
-import server/scenarios { TestClient, anonymous }
+import test_tabs { css }
+import server/scenarios { TestClient, anonymous, wait }
 import ../share/plan { Skill }
 import ./account { joined, signed_in }
 import ./main { play }
@@ -22,6 +23,21 @@ pub fn sample_plan() -> Plan {
 
 pub fn current(client: TestClient) -> Review {
   client.send(Server.reviews.latest()) else panic("no review has started")
+}
+
+// Moves the latest review on by one stage.
+pub fn advance(organizer: TestClient) {
+  review = current(organizer)
+  if review.stage == :nominating {
+    organizer.send(Server.reviews.open_rating(Seen.of(review)))
+  } else {
+    organizer.send(Server.reviews.close(Seen.of(review)))
+  }
+}
+
+pub fn replan(organizer: TestClient, plan: Plan) {
+  review = current(organizer)
+  _ = organizer.send(Server.reviews.change_plan(review.year, Edit.of(review.plan, plan)))
 }
 
 test "an organizer starts a review, which employees see and visitors don't" with scenarios {
@@ -62,5 +78,75 @@ test "a plan with a past day, days out of order or a repeated skill is refused" 
     for (mistake, reason) in mistakes {
       expect admin.send(Server.reviews.start(2027, mistake)) fails e and e.message.contains(reason)
     }
+  })
+}
+
+test "once rating opens the questions are fixed, and once it closes everything is" with scenarios {
+  play(() => {
+    admin = signed_in("admin")
+    admin.send(Server.reviews.start(2027, sample_plan()))
+    expect admin.send(Server.reviews.close(Seen.of(current(admin)))) fails e
+      and e.message == "Rating hasn't opened yet."
+    advance(admin)
+    expect replan(admin, Plan { ..sample_plan(), threshold: :two }) fails e
+      and e.message.contains("can't change")
+    replan(admin, Plan { ..sample_plan(), ratings_due: march(29) })
+    advance(admin)
+    expect replan(admin, sample_plan()) fails e and e.message == "That review has closed."
+    expect admin.send(Server.reviews.start(2027, sample_plan())) fails e
+      and e.message.contains("follow the latest")
+  })
+}
+
+test "a review isn't closed by someone who hasn't seen that its date was put back" with scenarios {
+  play(() => {
+    admin = signed_in("admin")
+    admin.send(Server.reviews.start(2027, sample_plan()))
+    advance(admin)
+    seen = Seen.of(current(admin))
+    replan(admin, Plan { ..sample_plan(), ratings_due: march(29) })
+    expect admin.send(Server.reviews.close(seen)) fails e and e.code == "changed_elsewhere"
+  })
+}
+
+// ## Through the page
+
+test "an organizer plans a review, changes the plan, and takes it to its close"
+    with scenarios, test_tabs {
+  play(() => {
+    admin = signed_in("admin")
+    tab = admin.open_tab("/manage")
+    tab.click("Remove skill 1")
+    tab.click("Remove skill 5")
+    tab.click("Add a skill")
+    tab.click("Start the review")
+    expect tab.is_visible("Name the skill in up to 40 characters.")
+    tab.type("Skill 5", "Mentoring")
+    tab.click("Start the review")
+    expect current(admin).plan.skills.map(skill => skill.name)
+      == ["Listening", "Teamwork", "Reliability", "Judgment", "Mentoring"]
+
+    tab.click("Edit the plan")
+    tab.type("Blind spot threshold", "1.5 points")
+    tab.type("Usual limit on forms", "3")
+    tab.click("Save")
+    expect tab.is_visible("5 skills · usually up to 3 forms each · blind spots over 1.5 points")
+
+    for button in ["Open rating", "Open it", "Close the review", "Close it"] { tab.click(button) }
+    expect tab.texts(css(".stages [aria-current] b")) == ["Read reports"]
+    expect not tab.is_visible("Start the review")
+  })
+}
+
+test "a stage whose day has passed says so, and doesn't stop other edits"
+    with scenarios, test_tabs {
+  play(() => {
+    plan = Plan { ..sample_plan(), nominations_due: march(1) }
+    signed_in("admin").send(Server.reviews.start(2027, plan))
+    wait(48h)
+    admin = signed_in("admin")
+    replan(admin, Plan { ..plan, ratings_due: march(3) })
+    expect admin.open_tab("/manage").texts(css(".stages small"))
+      == ["Was due Mar 1, 2027", "Due Mar 3, 2027", "Once the review closes"]
   })
 }

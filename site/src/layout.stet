@@ -38,6 +38,9 @@ pub view Shell(children: view()) in Layout {
           <Icon name={icons.house}/>"My review"
         </a>
         if @is_organizer {
+          <a href="/manage" aria-current={if @section == "manage" { "page" }}>
+            <Icon name={icons.sliders_horizontal}/>"Manage"
+          </a>
           <a href="/people" aria-current={if @section == "people" { "page" }}>
             <Icon name={icons.contact}/>"People"
           </a>

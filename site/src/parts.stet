@@ -1,5 +1,9 @@
 // Small views that several screens draw.
 import avatar { Avatar }
+import locale
+import time
+import ../../share/plan { Stage }
+import ../../src/reviews { Review }
 
 pub view Who(name: Str, detail: Str) {
   <div class="who">
@@ -9,4 +13,51 @@ pub view Who(name: Str, detail: Str) {
       if not detail.is_empty() { <small>{detail}</small> }
     </div>
   </div>
+}
+
+pub fn today() -> time.Date {
+  now = Clock.now()
+  locale.local_date(now) else time.date(now)
+}
+
+// Where a review has got to, and when each stage is due.
+pub view Stages(review: Review) {
+  <ol class="stages">
+    <Step
+      stage={:nominating}
+      reached={review.stage}
+      title="Choose reviewers"
+      due={review.plan.nominations_due}
+    />
+    <Step
+      stage={:rating}
+      reached={review.stage}
+      title="Fill in forms"
+      due={review.plan.ratings_due}
+    />
+    <Step stage={:closed} reached={review.stage} title="Read reports" due={none}/>
+  </ol>
+}
+
+view Step(stage: Stage, reached: Stage, title: Str, due: time.Date?) {
+  var opened_on = today()
+
+  <li class.passed={Int(stage) < Int(reached)} aria-current={if stage == reached { "step" }}>
+    <b>{title}</b>
+    if Int(stage) < Int(reached) {
+      <small>
+        if reached == :closed { "Finished" } else { "Still open for late names" }
+      </small>
+    } else if due is some(day) {
+      if day < @opened_on {
+        <small class="danger">"Was due {locale.date(day)}"</small>
+      } else {
+        <small>"Due {locale.date(day)}"</small>
+      }
+    } else {
+      <small>
+        if reached == :closed { "Ready" } else { "Once the review closes" }
+      </small>
+    }
+  </li>
 }
