@@ -37,3 +37,6 @@ Reviews:
 ## Other rules
 - A new review is for this year or last, and has to follow the latest one.
 - A due date can't be set to a day that has ended in every time zone.
+- A person has up to ten reviewers, not counting declined ones. They can withdraw a name until it's decided.
+- Names can still be nominated and approved while rating is open.
+- An employee is never told which of their reviewers have filled in a form.

@@ -12,6 +12,7 @@ h1 { font-size: 2rem }
 h2 { font-size: 1.35rem }
 
 .own-account a { color: inherit; text-decoration: none }
+.panels { --column-width: 22rem; align-items: start }
 .short-form { max-width: 28rem }
 
 .who { display: flex; flex-direction: row; align-items: center; gap: 0.75rem; min-width: 0 }

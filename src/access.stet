@@ -1,10 +1,17 @@
 // Who may see and do what. Queries and mutations get their rows from these functions, and don't
 // test the user themselves.
 import calls
+import server/backend { User }
+import ../share/reviewers { Status }
 import ./account
 import ./state { Profile, Review, State }
 
 // ## People
+
+// The ids of everyone who hasn't left.
+pub fn employees(db: State) -> List<Text> {
+  db.names.all().keys().filter(id => not db.profile(id).has_left)
+}
 
 pub fn profile(db: State, id: Str) -> Profile {
   if not db.names.has(id) { fail calls.not_found("There's no such person here.") }
@@ -36,4 +43,28 @@ pub fn review_being_rated(db: State, year: Int) -> Review {
   found = open_review(db, year)
   if found.stage == :nominating { fail calls.forbidden("Rating hasn't opened yet.") }
   found
+}
+
+// ## Nominations
+
+// By reviewer.
+fn nominations_of(db: State, year: Int, subject_id: Str) -> Map<Text, Status> {
+  var found = Map<Text, Status>()
+  for row in db.nominations.all().under((year, subject_id)) {
+    found[row.key().2] = row.value().status
+  }
+
+  found
+}
+
+pub fn own_nominations(db: State, user: User, year: Int) -> Map<Text, Status> {
+  nominations_of(db, year, user.id)
+}
+
+pub fn check_may_nominate(db: State, user_id: Str, reviewer_id: Str) {
+  if reviewer_id == user_id {
+    fail calls.invalid("You can't nominate yourself. You get a form of your own anyway.")
+  }
+
+  check_works_here(db, reviewer_id)
 }

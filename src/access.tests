@@ -13,6 +13,8 @@ test "each route keeps users apart" with scenarios {
     :shared("/_calls/account/join"),
     :shared("/_calls/reset/*"),
     :shared("/_calls/reviews/*"),
+    :shared_reply("/_calls/nominations/mine"),  // It lists the colleagues to choose from.
+    :shared_input("/_calls/nominations/*", "reviewer_id"),
   ])
 }
 

@@ -16,3 +16,23 @@ pub fn moves_forward(before: State, after: State) -> Bool {
     }
   })
 }
+
+// Only its subject adds or removes a nomination, and only one that's pending. It's never of
+// themselves.
+pub fn nominates_own(before: State, after: State, user_id: Str) -> Bool {
+  after.nominations.all_changes(before.nominations, (pairing, was, now) => {
+    (_, subject_id, reviewer_id) = pairing
+    match (was, now) {
+      (none, some(added)) =>
+        subject_id == user_id and reviewer_id != user_id and added.status == :pending
+      (some(removed), none) => subject_id == user_id and removed.status == :pending
+      else => true
+    }
+  })
+}
+
+pub fn nominates_in_time(before: State, after: State) -> Bool {
+  after.nominations.all_changes(before.nominations, (pairing, _, _) => {
+    before.stage(pairing.0) is some(:nominating | :rating)
+  })
+}

@@ -4,6 +4,7 @@ import server/members
 import server/saved_state
 import server/store
 import ../share/plan { Plan, Stage }
+import ../share/reviewers { max_reviewers, Status }
 import ./roles { Role }
 import ./rules
 
@@ -27,6 +28,25 @@ pub ReviewIndexes is store.Indexes<Int, Review> {
   }
 }
 
+// A year, the person who is reviewed, and their reviewer.
+pub type Pairing = (Int, Text, Text)
+
+// An approved nomination is a form for its reviewer to fill in.
+pub data Nomination { status: Status = :pending }
+
+pub data NominationIndexes {
+  forms: store.Index<(Int, Text)>,   // those that are approved, by year and reviewer
+  chosen: store.Index<(Int, Text)>,  // those that aren't declined, by year and subject
+}
+
+pub NominationIndexes is store.Indexes<Pairing, Nomination> {
+  fn add_keys(edit self, pairing: Pairing, nomination: Nomination) {
+    (year, subject_id, reviewer_id) = pairing
+    if nomination.status == :approved { @forms.add((year, reviewer_id)) }
+    if nomination.status != :declined { @chosen.add((year, subject_id)) }
+  }
+}
+
 pub type State {
   // By user id. Show these to others, and not email addresses.
   pub names: store.Table<Text, UserName> = store.Table(),
@@ -34,6 +54,9 @@ pub type State {
 
   // By year.
   pub reviews: store.Table<Int, Review, store.InMemory, ReviewIndexes> = store.Table(),
+
+  pub nominations: store.Table<Pairing, Nomination, store.InMemory, NominationIndexes> =
+    store.Table(),
 }
 
 pub State is store.Tables
@@ -45,6 +68,12 @@ pub fn State.profile(self, id: Str) -> Profile { @profiles.get(id) else Profile 
 pub fn State.manager_of(self, id: Str) -> Text? {
   manager_id = try @profile(id).manager_id
   if @profile(manager_id).has_left { none } else { manager_id }
+}
+
+pub fn State.stage(self, year: Int) -> Stage? { @reviews.get(year)?.stage }
+
+pub fn State.reviewer_count(self, year: Int, subject_id: Str) -> Int {
+  @nominations.count_by(it => it.chosen, (year, subject_id))
 }
 
 pub const database = saved_state.Database<State>.new()
@@ -69,7 +98,7 @@ pub State is saved_state.Stored {
   // shows that no mutation ever breaks its rule.
   fn rules(before: State, after: State, edit tx: saved_state.Tx) {
     // A new table won't compile until it's listed here, as a reminder to give it a rule.
-    State { names, profiles, reviews } = after
+    State { names, profiles, reviews, nominations } = after
     is_organizer = tx.role >= Role.staff.rank()
 
     only_own_name = names.all_changes(before.names, (member_id, _, _) => member_id == tx.user_id)
@@ -89,5 +118,25 @@ pub State is saved_state.Stored {
 
     kept_forward = tx.keeps_rule("a review only moves forward", rules.moves_forward(before, after))
     proved require kept_forward
+
+    kept_own_names = tx.keeps_rule(
+      "only you can nominate your reviewers",
+      rules.nominates_own(before, after, tx.user_id),
+    )
+    proved require kept_own_names
+
+    kept_open = tx.keeps_rule(
+      "nominations only change in an open review",
+      rules.nominates_in_time(before, after),
+    )
+    proved require kept_open
+
+    has_few_enough = nominations.all_changes(before.nominations, (pairing, was, now) => {
+      is_added = now?.status is some(:pending | :approved) and was?.status is none | some(:declined)
+      not is_added or after.reviewer_count(pairing.0, pairing.1) <= max_reviewers
+    })
+
+    kept_few_enough = tx.keeps_rule("nobody has more than ten reviewers", has_few_enough)
+    proved require kept_few_enough
   }
 }

@@ -2,10 +2,18 @@
 // would notice if a rule were weakened or removed.
 import ./reviews { march, sample_plan }
 
+// Mia manages Ann, who has nominated Bo and Cy. Bo has been approved.
 fn sample_state(stage: Stage) -> State {
   var db = State {}
   db.reviews.put(2027, Review { plan: sample_plan(), stage })
+  db.profiles.put("ann", Profile { manager_id: "mia" })
+  put_nomination(edit db, "ann", "bo", :approved)
+  put_nomination(edit db, "ann", "cy", :pending)
   db
+}
+
+fn put_nomination(edit db: State, subject_id: Str, reviewer_id: Str, status: Status) {
+  db.nominations.put((2027, subject_id, reviewer_id), Nomination { status })
 }
 
 // Returns whether the rules let `user_id` make this edit to the sample. Only "hr" is an organizer.
@@ -56,4 +64,29 @@ test "the skills and the threshold are fixed once rating opens, but the dates ar
   })
 
   expect may_edit_review("hr", :rating, review => { review.plan.ratings_due = march(29) })
+}
+
+test "only you can nominate your reviewers" {
+  expect is_allowed("ann", :rating, db => put_nomination(edit db, "ann", "di", :pending))
+  expect not is_allowed("ann", :rating, db => put_nomination(edit db, "ann", "ann", :pending))
+  expect not is_allowed("ann", :rating, db => put_nomination(edit db, "ann", "di", :approved))
+  expect not is_allowed(
+    each("mia", "hr"),
+    :rating,
+    db => put_nomination(edit db, "ann", "di", :pending),
+  )
+  expect is_allowed("ann", :rating, db => db.nominations.remove((2027, "ann", "cy")))
+  expect not is_allowed("cy", :rating, db => db.nominations.remove((2027, "ann", "cy")))
+  expect not is_allowed("ann", :rating, db => db.nominations.remove((2027, "ann", "bo")))
+}
+
+test "nominations only change in an open review" {
+  expect not is_allowed("ann", :closed, db => put_nomination(edit db, "ann", "di", :pending))
+}
+
+test "nobody has more than ten reviewers" {
+  more = each(8, 9)
+  expect (more == 8) == is_allowed("ann", :rating, db => {
+    for number in 0..more { put_nomination(edit db, "ann", "extra{number}", :pending) }
+  })
 }

@@ -1,13 +1,34 @@
 // The first screen, which has the user's own part in the latest review.
+import ../../src/account
+import ../../src/nominations
 import ../../src/reviews
 import ./layout { Shell }
+import ./parts { Stages }
+import ./reviewers_panel { ReviewersPanel }
 
 view HomeScreen() at "/" in Shell {
   live latest = await Server.reviews.latest()
+  live choices = await Server.nominations.mine()
+  live is_organizer = await Server.account.is_staff()
 
   if @latest is some(review) {
     <h1>"Your {review.year} review"</h1>
+    <Stages review={review}/>
+    if review.stage != :closed {
+      <div class="columns panels">
+        <ReviewersPanel year={review.year} choices={@choices}/>
+      </div>
+    }
   } else {
     <h1>"No review has started yet"</h1>
+    <div class="empty">
+      <p>"When one does, you'll choose your reviewers and fill in your forms here."</p>
+      if @is_organizer {
+        <div class="row">
+          <a class="button" href="/people">"Invite your colleagues"</a>
+          <a class="button primary" href="/manage">"Plan the first review"</a>
+        </div>
+      }
+    </div>
   }
 }

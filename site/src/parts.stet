@@ -3,6 +3,7 @@ import avatar { Avatar }
 import locale
 import time
 import ../../share/plan { Stage }
+import ../../share/reviewers { Status }
 import ../../src/reviews { Review }
 
 pub view Who(name: Str, detail: Str) {
@@ -13,6 +14,14 @@ pub view Who(name: Str, detail: Str) {
       if not detail.is_empty() { <small>{detail}</small> }
     </div>
   </div>
+}
+
+pub view StatusBadge(status: Status) {
+  match status {
+    :pending => <span class="badge warning">"Waiting"</span>
+    :approved => <span class="badge success">"Approved"</span>
+    :declined => <span class="badge">"Declined"</span>
+  }
 }
 
 pub fn today() -> time.Date {

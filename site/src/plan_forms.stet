@@ -39,7 +39,7 @@ fn suggested_plan(last: Review?) -> Plan {
 
 pub view StartForm(years: [Int], last: Review?) {
   var suggested = suggested_plan(last)
-  var draft = Draft.of(@suggested)
+  var draft = Draft<Plan>.blank().preset((edit plan) => plan.set(@suggested))
 
   <form edits={edit @draft} key={1} on.submit={await Server.reviews.start(form)}>
     <label class="short-form">

@@ -1,0 +1,37 @@
+// A small company for scenes to start from.
+import server/scenarios { TestClient }
+import ./account { signed_in }
+import ./nominations
+import ./people { invited }
+import ./profiles { set_manager }
+import ./reviews { sample_plan }
+
+pub data Employee { name: Text, id: Text, client: TestClient }
+
+// Mia manages Ann and Bo. Cy, Di and Mia have no manager, so the admin approves for them.
+pub data Company {
+  admin: TestClient,
+  mia: Employee,
+  ann: Employee,
+  bo: Employee,
+  cy: Employee,
+  di: Employee,
+}
+
+pub fn hire(name: Str) -> Employee {
+  (client, id) = invited(name)
+  Employee { name, id, client }
+}
+
+// Their review has just started, with `sample_plan`.
+pub fn Company.new(year: Int = 2027) -> Company {
+  admin = signed_in("admin")
+  (ann, bo, cy, di, mia) = (hire("ann"), hire("bo"), hire("cy"), hire("di"), hire("mia"))
+  for report in [ann, bo] { set_manager(admin, report.id, mia.id) }
+  admin.send(Server.reviews.start(year, sample_plan()))
+  Company { admin, mia, ann, bo, cy, di }
+}
+
+pub fn Employee.nominate(self, reviewer: Employee) {
+  @client.send(Server.nominations.add(reviews.current(@client).year, reviewer.id))
+}

@@ -1,0 +1,50 @@
+// The colleagues whom an employee asks to review them.
+import calls
+import server/backend { Tx, User }
+import ../share/reviewers { max_reviewers, Status }
+import ./access
+import ./profiles { Colleague }
+import ./state { Nomination, State }
+
+// This leaves out whether they've filled in their form, which would say whose ratings were pooled.
+pub data Nominee { colleague: Colleague, status: Status }
+
+pub data Choices { nominees: List<Nominee>, others: List<Colleague> }
+
+export query mine(user: User, db: State) -> Choices {
+  year = access.latest_year(db) else return Choices { nominees: [], others: [] }
+  nominated = access.own_nominations(db, user, year)
+  Choices {
+    nominees: nominated.map((id, status) => Nominee {
+      colleague: profiles.colleague(db, id),
+      status,
+    }),
+    others: access.employees(db)
+      .filter(id => id != user.id and not nominated.has(id))
+      .map(id => profiles.colleague(db, id)),
+  }
+}
+
+export mutation add(edit db: State, edit tx: Tx, year: Int, reviewer_id: Text) {
+  _ = access.open_review(db, year)
+  access.check_may_nominate(db, tx.user_id, reviewer_id)
+  if db.nominations.has((year, tx.user_id, reviewer_id)) {
+    fail calls.invalid("You've already nominated them.")
+  }
+
+  if db.reviewer_count(year, tx.user_id) >= max_reviewers {
+    fail calls.invalid("You can have up to {max_reviewers} reviewers.")
+  }
+
+  db.nominations.insert((year, tx.user_id, reviewer_id), Nomination {})
+}
+
+export mutation withdraw(edit db: State, edit tx: Tx, year: Int, reviewer_id: Text) {
+  _ = access.open_review(db, year)
+  saved = db.nominations.get((year, tx.user_id, reviewer_id)) else return
+  if saved.status != :pending {
+    fail calls.invalid("That name has already been {saved.status.name}, so you can't withdraw it.")
+  }
+
+  db.nominations.remove((year, tx.user_id, reviewer_id))
+}

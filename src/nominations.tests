@@ -1,0 +1,63 @@
+import test_tabs { css }
+import server/scenarios { wait }
+import ./company { Company, hire }
+import ./main { play }
+import ./reviews { advance }
+import ./people
+
+with scenarios
+
+test "nobody nominates themselves, a stranger, a leaver, or the same colleague twice" {
+  play(() => {
+    Company { admin, ann, bo, cy, .. } = Company()
+    ann.nominate(bo)
+    admin.send(Server.people.set_disabled(cy.id, true))
+    expect ann.nominate(ann) fails e and e.message.contains("nominate yourself")
+    expect ann.nominate(bo) fails e and e.message == "You've already nominated them."
+    expect ann.nominate(cy) fails e and e.message == "cy has left."
+    expect ann.client.send(Server.nominations.add(2027, "nobody")) fails e and e.kind is :not_found
+    others = ann.client.send(Server.nominations.mine()).others
+    expect others.map(it => it.name).sorted() == ["Admin", "di", "mia"]
+  })
+}
+
+test "an eleventh reviewer is refused until another is withdrawn" {
+  play(() => {
+    Company { ann, bo, cy, di, mia, .. } = Company()
+    for reviewer in [bo, cy, di] { ann.nominate(reviewer) }
+    for number in 4..=10 { ann.nominate(hire("extra{number}")) }
+    expect ann.nominate(mia) fails e and e.message == "You can have up to 10 reviewers."
+    ann.client.send(Server.nominations.withdraw(2027, bo.id))
+    ann.nominate(mia)
+  })
+}
+
+test "names can be added while rating is open, but not once the review has closed" {
+  play(() => {
+    Company { admin, ann, bo, cy, .. } = Company()
+    advance(admin)
+    ann.nominate(bo)
+    advance(admin)
+    expect ann.nominate(cy) fails e and e.message == "That review has closed."
+    expect ann.client.send(Server.nominations.withdraw(2027, bo.id)) fails e
+      and e.kind is :forbidden
+  })
+}
+
+test "an employee nominates two colleagues over a bad network, and withdraws one" with test_tabs {
+  play(() => {
+    tab = Company().ann.client.open_tab("/")
+    for name in ["cy", "bo"] {
+      tab.type("Nominate a colleague", name)
+      tab.set_network(:lost_reply(1))
+      tab.press("enter")
+      wait(20s)
+    }
+
+    expect tab.texts(css("#reviewers li b")) == ["bo", "cy"]
+    expect tab.is_visible("0 approved, 2 waiting") and not tab.screen().contains("already")
+    expect tab.has_text(css("#reviewers"), "Nominate at least 1 more.")
+    tab.click("Withdraw bo")
+    expect tab.texts(css("#reviewers li b")) == ["cy"]
+  })
+}
