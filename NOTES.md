@@ -40,3 +40,4 @@ Reviews:
 - A person has up to ten reviewers, not counting declined ones. They can withdraw a name until it's decided.
 - Names can still be nominated and approved while rating is open.
 - An employee is never told which of their reviewers have filled in a form.
+- A limit is for one review, and counts forms about colleagues. A person's own form doesn't count.

@@ -4,7 +4,8 @@ import calls
 import server/backend { User }
 import ../share/reviewers { Status }
 import ./account
-import ./state { Profile, Review, State }
+import ./roles { Role }
+import ./state { Nomination, Pairing, Profile, Review, State }
 
 // ## People
 
@@ -67,4 +68,52 @@ pub fn check_may_nominate(db: State, user_id: Str, reviewer_id: Str) {
   }
 
   check_works_here(db, reviewer_id)
+}
+
+// ## Managers
+
+fn is_organizer(user: User) -> Bool { user.role >= Role.staff.rank() }
+
+// An organizer stands in for anyone else who has no manager.
+fn approves_for(db: State, user: User, subject_id: Str) -> Bool {
+  if subject_id == user.id { return false }
+  manager_id = db.manager_of(subject_id) else return is_organizer(user)
+  manager_id == user.id
+}
+
+// The ids of those whom the user approves for.
+pub fn team(db: State, user: User) -> List<Text> {
+  employees(db).filter(id => approves_for(db, user, id))
+}
+
+fn check_approves_for(db: State, user: User, subject_id: Str) {
+  if not approves_for(db, user, subject_id) {
+    fail calls.forbidden("Only a person's manager can decide on their reviewers.")
+  }
+}
+
+pub fn nominations_to_decide(
+  db: State,
+  user: User,
+  year: Int,
+  subject_id: Str,
+) -> Map<Text, Status> {
+  check_approves_for(db, user, subject_id)
+  nominations_of(db, year, subject_id)
+}
+
+pub fn nomination_to_decide(db: State, user: User, pairing: Pairing) -> Nomination {
+  (year, subject_id, _) = pairing
+  check_approves_for(db, user, subject_id)
+  check_works_here(db, subject_id)
+  _ = open_review(db, year)
+  db.nominations.get(pairing) else fail calls.not_found("That name has been withdrawn.")
+}
+
+pub fn check_may_set_limit(db: State, user: User, id: Str) {
+  if not is_organizer(user) and db.manager_of(id) != user.id {
+    fail calls.forbidden("Only their manager or an organizer can change someone's limit.")
+  }
+
+  check_works_here(db, id)
 }

@@ -1,6 +1,7 @@
 // A small company for scenes to start from.
 import server/scenarios { TestClient }
 import ./account { signed_in }
+import ./approvals
 import ./nominations
 import ./people { invited }
 import ./profiles { set_manager }
@@ -34,4 +35,12 @@ pub fn Company.new(year: Int = 2027) -> Company {
 
 pub fn Employee.nominate(self, reviewer: Employee) {
   @client.send(Server.nominations.add(reviews.current(@client).year, reviewer.id))
+}
+
+// Has the subject nominate the reviewer, and whoever approves for them do so.
+pub fn Company.assign(self, subject: Employee, reviewer: Employee) {
+  subject.nominate(reviewer)
+  approver = if subject.name is "ann" | "bo" { @mia.client } else { @admin }
+  request = approvals.seen(subject, reviewer, year: reviews.current(@admin).year)
+  approver.send(Server.approvals.decide(request, :approved))
 }

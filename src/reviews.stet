@@ -5,6 +5,7 @@ import unicode
 import server/backend { Now, Staff, User }
 import ../share/plan { Plan, Stage }
 import ./access
+import ./limits
 import ./state { State }
 
 pub data Review { year: Int, stage: Stage, plan: Plan }
@@ -72,6 +73,7 @@ export mutation change_plan(
   }
 
   db.reviews.put(year, state.Review { ..saved, plan })
+  limits.check_all_within_limits(db, year)
   plan
 }
 

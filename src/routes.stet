@@ -3,6 +3,8 @@ import server/backend
 import server/http
 import ./account
 import ./account_mail
+import ./approvals
+import ./limits
 import ./nominations
 import ./people
 import ./profiles
@@ -20,6 +22,8 @@ pub fn config() -> http.Config {
 // A file's add_routes serves its queries and mutations.
 pub fn add(edit router: backend.Router) {
   account.add_routes(edit router)
+  approvals.add_routes(edit router)
+  limits.add_routes(edit router)
   nominations.add_routes(edit router)
   people.add_routes(edit router)
   profiles.add_routes(edit router)

@@ -36,3 +36,36 @@ pub fn nominates_in_time(before: State, after: State) -> Bool {
     before.stage(pairing.0) is some(:nominating | :rating)
   })
 }
+
+// An organizer stands in for someone who has no manager. Nobody decides for themselves.
+pub fn manager_decides(before: State, after: State, user_id: Str, is_organizer: Bool) -> Bool {
+  after.nominations.all_changes(before.nominations, (pairing, was, now) => {
+    if was is none or now is none { return true }
+    manager_id = before.manager_of(pairing.1)
+    pairing.1 != user_id and (manager_id == user_id or (manager_id is none and is_organizer))
+  })
+}
+
+// An approval could break this, and so could a lower limit, for one person or for everyone.
+pub fn within_limits(before: State, after: State) -> Bool {
+  approvals_fit = after.nominations.all_changes(before.nominations, (pairing, _, now) => {
+    now?.status != :approved or is_within_limit(after, pairing.0, pairing.2)
+  })
+
+  own_limits_fit =
+    after.limits.all_changes(before.limits, (key, _, _) => is_within_limit(after, key.0, key.1))
+
+  usual_limits_fit = after.reviews.all_changes(before.reviews, (year, was, now) => {
+    (now?.plan.usual_limit else 0) >= (was?.plan.usual_limit else 0)
+      or after.nominations.all()
+        .under(year)
+        .keys()
+        .all(pairing => is_within_limit(after, year, pairing.2))
+  })
+
+  approvals_fit and own_limits_fit and usual_limits_fit
+}
+
+fn is_within_limit(db: State, year: Int, id: Str) -> Bool {
+  db.form_count(year, id) <= db.limit_of(year, id)
+}

@@ -3,7 +3,7 @@
 import server/members
 import server/saved_state
 import server/store
-import ../share/plan { Plan, Stage }
+import ../share/plan { Limit, Plan, Stage }
 import ../share/reviewers { max_reviewers, Status }
 import ./roles { Role }
 import ./rules
@@ -35,14 +35,16 @@ pub type Pairing = (Int, Text, Text)
 pub data Nomination { status: Status = :pending }
 
 pub data NominationIndexes {
-  forms: store.Index<(Int, Text)>,   // those that are approved, by year and reviewer
-  chosen: store.Index<(Int, Text)>,  // those that aren't declined, by year and subject
+  forms: store.Index<(Int, Text)>,    // those that are approved, by year and reviewer
+  waiting: store.Index<(Int, Text)>,  // those that are pending, likewise
+  chosen: store.Index<(Int, Text)>,   // those that aren't declined, by year and subject
 }
 
 pub NominationIndexes is store.Indexes<Pairing, Nomination> {
   fn add_keys(edit self, pairing: Pairing, nomination: Nomination) {
     (year, subject_id, reviewer_id) = pairing
     if nomination.status == :approved { @forms.add((year, reviewer_id)) }
+    if nomination.status == :pending { @waiting.add((year, reviewer_id)) }
     if nomination.status != :declined { @chosen.add((year, subject_id)) }
   }
 }
@@ -57,6 +59,9 @@ pub type State {
 
   pub nominations: store.Table<Pairing, Nomination, store.InMemory, NominationIndexes> =
     store.Table(),
+
+  // By year and reviewer, for those who don't follow that review's usual limit.
+  pub limits: store.Table<(Int, Text), Limit> = store.Table(),
 }
 
 pub State is store.Tables
@@ -74,6 +79,14 @@ pub fn State.stage(self, year: Int) -> Stage? { @reviews.get(year)?.stage }
 
 pub fn State.reviewer_count(self, year: Int, subject_id: Str) -> Int {
   @nominations.count_by(it => it.chosen, (year, subject_id))
+}
+
+pub fn State.form_count(self, year: Int, reviewer_id: Str) -> Int {
+  @nominations.count_by(it => it.forms, (year, reviewer_id))
+}
+
+pub fn State.limit_of(self, year: Int, reviewer_id: Str) -> Limit {
+  @limits.get((year, reviewer_id)) else (@reviews.get(year)?.plan.usual_limit else 0)
 }
 
 pub const database = saved_state.Database<State>.new()
@@ -98,7 +111,7 @@ pub State is saved_state.Stored {
   // shows that no mutation ever breaks its rule.
   fn rules(before: State, after: State, edit tx: saved_state.Tx) {
     // A new table won't compile until it's listed here, as a reminder to give it a rule.
-    State { names, profiles, reviews, nominations } = after
+    State { names, profiles, reviews, nominations, limits } = after
     is_organizer = tx.role >= Role.staff.rank()
 
     only_own_name = names.all_changes(before.names, (member_id, _, _) => member_id == tx.user_id)
@@ -138,5 +151,26 @@ pub State is saved_state.Stored {
 
     kept_few_enough = tx.keeps_rule("nobody has more than ten reviewers", has_few_enough)
     proved require kept_few_enough
+
+    kept_manager = tx.keeps_rule(
+      "only your manager decides on your reviewers",
+      rules.manager_decides(before, after, tx.user_id, is_organizer),
+    )
+    proved require kept_manager
+
+    is_their_manager =
+      limits.all_changes(before.limits, (key, _, _) => before.manager_of(key.1) == tx.user_id)
+    kept_limits =
+      tx.keeps_rule("only a manager or an organizer sets a limit", is_organizer or is_their_manager)
+    proved require kept_limits
+  }
+
+  // A release also tests this on the rows that it starts with.
+  fn invariants(before: State, after: State, edit checks: saved_state.Checks) {
+    kept_within_limits = checks.keeps_rule(
+      "nobody has more forms than their limit",
+      rules.within_limits(before, after),
+    )
+    proved require kept_within_limits
   }
 }

@@ -2,13 +2,15 @@
 // would notice if a rule were weakened or removed.
 import ./reviews { march, sample_plan }
 
-// Mia manages Ann, who has nominated Bo and Cy. Bo has been approved.
+// Mia manages Ann, who has nominated Bo, Cy and Zed. Zed can take no forms.
 fn sample_state(stage: Stage) -> State {
   var db = State {}
   db.reviews.put(2027, Review { plan: sample_plan(), stage })
   db.profiles.put("ann", Profile { manager_id: "mia" })
   put_nomination(edit db, "ann", "bo", :approved)
   put_nomination(edit db, "ann", "cy", :pending)
+  put_nomination(edit db, "ann", "zed", :declined)
+  db.limits.put((2027, "zed"), 0)
   db
 }
 
@@ -89,4 +91,26 @@ test "nobody has more than ten reviewers" {
   expect (more == 8) == is_allowed("ann", :rating, db => {
     for number in 0..more { put_nomination(edit db, "ann", "extra{number}", :pending) }
   })
+}
+
+test "only your manager decides on your reviewers" {
+  status: Status = each(:approved, :declined)
+  expect is_allowed("mia", :rating, db => put_nomination(edit db, "ann", "cy", status))
+  expect not is_allowed(
+    each("ann", "cy", "hr"),
+    :rating,
+    db => put_nomination(edit db, "ann", "cy", status),
+  )
+}
+
+test "only a manager or an organizer sets a limit" {
+  expect is_allowed(each("mia", "hr"), :rating, db => db.limits.put((2027, "ann"), 9))
+  expect not is_allowed(each("ann", "bo"), :rating, db => db.limits.put((2027, "ann"), 9))
+}
+
+test "nobody has more forms than their limit" {
+  expect is_allowed("hr", :rating, db => db.limits.put((2027, "bo"), 1))
+  expect not is_allowed("hr", :rating, db => db.limits.put((2027, "bo"), 0))
+  expect not may_edit_review("hr", :rating, review => { review.plan.usual_limit = 0 })
+  expect not is_allowed("mia", :rating, db => put_nomination(edit db, "ann", "zed", :approved))
 }

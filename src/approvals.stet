@@ -1,0 +1,59 @@
+// A manager's decisions on their team's nominations.
+import calls { Seen }
+import server/backend { User }
+import ../share/reviewers { max_reviewers, Status }
+import ./access
+import ./limits { Load }
+import ./profiles { Colleague }
+import ./state { Nomination, State }
+
+// What a manager decides on. The reviewer's load isn't part of it, so two managers can both approve
+// someone who has room for both.
+pub data Request { year: Int, subject_id: Text, reviewer_id: Text, status: Status }
+
+pub data ListedRequest { request: Request, reviewer: Colleague, load: Load }
+
+// One person's nominations.
+pub data Slate { subject: Colleague, requests: List<ListedRequest> }
+
+// Everyone whom the user approves for, while a review is open.
+export query slates(user: User, db: State) -> List<Slate> {
+  year = access.open_year(db) else return []
+  access.team(db, user).map(subject_id => Slate {
+    subject: profiles.colleague(db, subject_id),
+    requests: access.nominations_to_decide(db, user, year, subject_id)
+      .map((reviewer_id, status) => ListedRequest {
+        request: Request { year, subject_id, reviewer_id, status },
+        reviewer: profiles.colleague(db, reviewer_id),
+        load: limits.load_of(db, year, reviewer_id),
+      }),
+  })
+}
+
+// How many names await the user's decision. It's none if they have no team.
+export query waiting(user: User, db: State) -> Int? {
+  team = access.team(db, user)
+  if team.is_empty() { return none }
+  year = access.open_year(db) else return 0
+  team.sum(
+    id => access.nominations_to_decide(db, user, year, id).count((_, status) => status == :pending)
+  )
+}
+
+// Going back to `:pending` undoes a decision.
+export mutation decide(user: User, edit db: State, seen: Seen<Request>, status: Status) {
+  Request { year, subject_id, reviewer_id, .. } = seen.value
+  saved = access.nomination_to_decide(db, user, (year, subject_id, reviewer_id))
+  if saved.status == status { return }
+  seen.check_unchanged(Request { ..seen.value, status: saved.status })
+
+  if status != :declined { access.check_works_here(db, reviewer_id) }
+  if status == :approved { limits.check_has_room(db, year, reviewer_id) }
+  if saved.status == :declined and db.reviewer_count(year, subject_id) >= max_reviewers {
+    fail calls.invalid(
+      "They've since nominated {max_reviewers} others, which is the most there can be."
+    )
+  }
+
+  db.nominations.put((year, subject_id, reviewer_id), Nomination { status })
+}

@@ -1,0 +1,125 @@
+import tasks
+import server/scenarios
+import ./company { Company, Employee, hire }
+import ./main { play }
+import ./nominations
+import ./people
+import ./profiles { set_manager }
+import ./reviews { advance }
+
+with scenarios
+
+// The nomination as a manager's screen would have it.
+pub fn seen(
+  subject: Employee,
+  reviewer: Employee,
+  status: Status = :pending,
+  year: Int = 2027,
+) -> Seen<Request> {
+  Seen.of(Request { year, subject_id: subject.id, reviewer_id: reviewer.id, status })
+}
+
+fn statuses(subject: Employee) -> List<Status> {
+  subject.client.send(Server.nominations.mine()).nominees.map(nominee => nominee.status)
+}
+
+test "only a person's manager decides, or an organizer once that manager has left" {
+  play(() => {
+    Company { admin, mia, ann, cy, .. } = Company()
+    ann.nominate(cy)
+    approval = Server.approvals.decide(seen(ann, cy), :approved)
+    for other in [ann.client, cy.client, admin] {
+      expect other.send(approval) fails e and e.kind is :forbidden
+    }
+
+    expect cy.client.send(Server.approvals.slates()).is_empty()
+    admin.send(Server.people.set_disabled(mia.id, true))
+    admin.send(approval)
+    expect statuses(ann) == [:approved]
+  })
+}
+
+test "an organizer who has no manager can't approve their own reviewers" {
+  play(() => {
+    Company { admin, cy, di, .. } = Company()
+    admin.send(Server.people.set_role(cy.id, :staff))
+    cy.nominate(di)
+    expect cy.client.send(Server.approvals.decide(seen(cy, di), :approved)) fails e
+      and e.kind is :forbidden
+  })
+}
+
+test "four managers race for a reviewer who has room for two, and exactly two succeed" {
+  set_time_limit(2m)
+  play(() => {
+    simulate(only: [], () => {
+      Company { admin, mia, ann, bo, cy, di } = Company()
+      popular = hire("pat")
+      set_manager(admin, cy.id, bo.id)
+      set_manager(admin, di.id, ann.id)
+      pairs = [(mia.client, ann), (bo.client, cy), (ann.client, di), (admin, mia)]
+      for (_, subject) in pairs { subject.nominate(popular) }
+      replies = tasks.map_index(pairs.size, i => {
+        pairs[i].0.post_call(Server.approvals.decide(seen(pairs[i].1, popular), :approved))
+      })
+
+      expect replies.count(reply => reply.contains("pat has reached their limit of 2 forms.")) == 2
+      expect pairs.count(((_, subject)) => statuses(subject) == [:approved]) == 2
+    })
+  })
+}
+
+test "undoing an approval frees its place" {
+  play(() => {
+    firm = Company()
+    Company { mia, ann, bo, cy, di, .. } = firm
+    for subject in [bo, di] { firm.assign(subject, cy) }
+    expect firm.assign(ann, cy) fails e and e.message.contains("cy has reached their limit")
+    expect statuses(ann) == [:pending]
+
+    mia.client.send(Server.approvals.decide(seen(bo, cy, :approved), :pending))
+    mia.client.send(Server.approvals.decide(seen(ann, cy), :approved))
+    expect statuses(ann) == [:approved] and statuses(bo) == [:pending]
+  })
+}
+
+test "a screen that's behind can't overturn a decision, or act on a withdrawn name" {
+  play(() => {
+    firm = Company()
+    Company { mia, ann, bo, cy, .. } = firm
+    firm.assign(ann, bo)
+    expect mia.client.send(Server.approvals.decide(seen(ann, bo), :declined)) fails e
+      and e.code == "changed_elsewhere"
+    expect ann.client.send(Server.nominations.withdraw(2027, bo.id)) fails e
+      and e.message.contains("already been approved")
+
+    ann.nominate(cy)
+    ann.client.send(Server.nominations.withdraw(2027, cy.id))
+    expect mia.client.send(Server.approvals.decide(seen(ann, cy), :approved)) fails e
+      and e.message == "That name has been withdrawn."
+  })
+}
+
+test "nothing is approved after the close" {
+  play(() => {
+    Company { admin, mia, ann, bo, .. } = Company()
+    ann.nominate(bo)
+    for _ in 0..2 { advance(admin) }
+    expect mia.client.send(Server.approvals.decide(seen(ann, bo), :approved)) fails e
+      and e.message == "That review has closed."
+  })
+}
+
+test "an approval takes one place, even if the server crashes or its disk fails" {
+  set_time_limit(2m)
+  play(() => {
+    firm = Company()
+    Company { mia, ann, bo, cy, di, .. } = firm
+    ann.nominate(cy)
+    approval = Server.approvals.decide(seen(ann, cy), :approved)
+    _ = simulate(() => mia.client.post_call(approval))
+    mia.client.send(approval)
+    firm.assign(bo, cy)
+    expect firm.assign(di, cy) fails e and e.message.contains("reached their limit")
+  })
+}
