@@ -60,3 +60,22 @@ fieldset[name=code] { display: contents }
   .skill-fields { grid-template-columns: 1fr auto; margin-bottom: 0.5rem }
   .skill-fields > :nth-child(2) { grid-area: 2 / 1 }
 }
+
+/* Approving */
+.slate { display: grid; grid-template-columns: 14rem 1fr; gap: 1rem 2rem; align-items: start }
+.slate > * { margin: 0 }
+.slate > .stack { --gap: 0.6rem; align-items: start; justify-items: start }
+.slate li { display: grid; grid-template-columns: 1fr 10rem 11rem; gap: 0.5rem 1rem }
+.decision { --gap: 0.4rem; justify-content: end; flex-wrap: nowrap }
+.load { display: grid; gap: 0.25rem; width: 10rem; max-width: 100%; color: var(--muted-foreground) }
+.slots { display: flex; gap: 2px; height: 8px }
+.slots i { flex: 1; border-radius: 2px; background: var(--border) }
+.slots .taken { background: var(--primary) }
+.full .taken { background: var(--destructive) }
+
+@media (width < 56rem) { .slate { grid-template-columns: 1fr } }
+
+@media (width < 40rem) {
+  .slate li { grid-template-columns: minmax(0, 1fr) auto }
+  .slate li .who { grid-column: 1 / -1 }
+}

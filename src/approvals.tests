@@ -1,5 +1,6 @@
 import tasks
-import server/scenarios
+import test_tabs { css }
+import server/scenarios { becomes_true }
 import ./company { Company, Employee, hire }
 import ./main { play }
 import ./nominations
@@ -121,5 +122,55 @@ test "an approval takes one place, even if the server crashes or its disk fails"
     mia.client.send(approval)
     firm.assign(bo, cy)
     expect firm.assign(di, cy) fails e and e.message.contains("reached their limit")
+  })
+}
+
+// ## Through the page
+
+const anns_card = `[aria-label="Reviewers for ann"]`
+
+test "a manager sees each reviewer's load from every team, and approves those with room"
+    with test_tabs {
+  play(() => {
+    firm = Company()
+    Company { mia, ann, bo, cy, di, .. } = firm
+    for subject in [di, mia] { firm.assign(subject, cy) }
+    firm.assign(cy, di)
+    cy.nominate(bo)
+    for reviewer in [bo, cy, di] { ann.nominate(reviewer) }
+
+    tab = mia.client.open_tab("/team")
+    loads = css("{anns_card} .load small")
+    expect tab.texts(css(".slate > .stack b")) == ["ann", "bo"]
+    expect tab.texts(css("nav .badge")) == ["3"]
+    expect tab.texts(loads)
+      == ["0 of 2 forms, 2 waiting", "2 of 2 forms, 1 waiting", "1 of 2 forms, 1 waiting"]
+    expect tab.count(css(".slots i")) == 6 and tab.count(css(".slots .taken")) == 3
+    expect tab.is_disabled("Approve cy for ann")
+
+    tab.click("Approve 2 with room for ann")
+    tab.click("Decline cy for ann")
+    expect tab.texts(loads) == ["1 of 2 forms, 1 waiting", "2 of 2 forms", "2 of 2 forms"]
+    expect tab.is_visible("2 approved, needs 3") and tab.count(css("nav .badge")) == 0
+
+    tab.click("Undo di for ann")
+    home = ann.client.open_tab("/")
+    expect home.texts(css("#reviewers .badge")) == ["Approved", "Declined", "Waiting"]
+    expect home.is_visible("1 approved, 1 waiting") and not home.is_visible("Team")
+  })
+}
+
+test "the manager who loses a reviewer's last place is told why" with test_tabs {
+  play(() => {
+    firm = Company()
+    Company { admin, mia, ann, bo, cy, di } = firm
+    firm.assign(bo, cy)
+    for subject in [ann, di] { subject.nominate(cy) }
+    (slow, quick) = (mia.client.open_tab("/team"), admin.open_tab("/team"))
+    slow.set_network(:late_request(2s))
+    slow.click("Approve cy for ann")
+    quick.click("Approve cy for di")
+    expect becomes_true(10s, () => slow.screen().contains("cy has reached their limit of 2 forms."))
+    expect statuses(ann) == [:pending] and statuses(di) == [:approved]
   })
 }

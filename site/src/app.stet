@@ -9,6 +9,7 @@ import ./manage_screen
 import ./people_screen
 import ./reset_screens
 import ./sign_in { Welcome }
+import ./team_screen
 
 // The page's settings, which an ordinary app leaves as they are.
 const config = site.Config {}

@@ -5,6 +5,7 @@ import router
 import widgets/dialog
 import widgets/toasts
 import ../../src/account
+import ../../src/approvals
 import ./sign_in { SignInAgain }
 
 // Goes around every screen.
@@ -26,6 +27,7 @@ pub view Lobby(children: view()) in Layout { <main class="flow narrow">children(
 pub view Shell(children: view()) in Layout {
   live name = await Server.account.my_name()
   live is_organizer = await Server.account.is_staff()
+  live waiting = await Server.approvals.waiting()
   live section = router.segments().first() else ""
 
   task live { await Server.follow_changes() }
@@ -37,6 +39,14 @@ pub view Shell(children: view()) in Layout {
         <a href="/" aria-current={if @section == "" { "page" }}>
           <Icon name={icons.house}/>"My review"
         </a>
+        if @waiting is some(count) {
+          <a href="/team" aria-current={if @section == "team" { "page" }}>
+            <Icon name={icons.users}/>"Team"
+            if count > 0 {
+              <span class="badge primary" title="Names to decide on">"{count}"</span>
+            }
+          </a>
+        }
         if @is_organizer {
           <a href="/manage" aria-current={if @section == "manage" { "page" }}>
             <Icon name={icons.sliders_horizontal}/>"Manage"

@@ -4,6 +4,7 @@ import locale
 import time
 import ../../share/plan { Stage }
 import ../../share/reviewers { Status }
+import ../../src/limits { Load }
 import ../../src/reviews { Review }
 
 pub view Who(name: Str, detail: Str) {
@@ -22,6 +23,19 @@ pub view StatusBadge(status: Status) {
     :approved => <span class="badge success">"Approved"</span>
     :declined => <span class="badge">"Declined"</span>
   }
+}
+
+// A slot for each form that a reviewer may have, which is filled if they have it.
+pub view LoadMeter(load: Load) {
+  <span class="load" class.full={load.forms >= load.limit}>
+    <span class="slots" aria-hidden="true">
+      for slot in 0..load.limit { <i class.taken={slot < load.forms}></i> }
+    </span>
+    <small>
+      "{load.forms} of {load.limit.with_noun("form", "forms")}"
+      if load.waiting > 0 { ", {load.waiting} waiting" }
+    </small>
+  </span>
 }
 
 pub fn today() -> time.Date {

@@ -1,0 +1,103 @@
+// Where a manager decides on their team's nominations, with each reviewer's load in view.
+import calls { Seen }
+import ../../share/reviewers { min_raters }
+import ../../src/approvals { ListedRequest, Slate }
+import ./layout { Shell }
+import ./parts { LoadMeter, StatusBadge, Who }
+
+view TeamScreen() at "/team" in Shell {
+  live slates = await Server.approvals.slates()
+
+  <title>"Your team"</title>
+  <hgroup>
+    <h1>"Your team"</h1>
+    <p>
+      "Each name that you approve is one more form for that reviewer, whichever team they're in."
+    </p>
+  </hgroup>
+  if @slates.is_empty() {
+    <p class="empty">"There are no names for you to approve right now."</p>
+  }
+  for slate in @slates.sorted_by(it => it.subject.name) key slate.subject.id {
+    <SlateCard slate={slate}/>
+  }
+}
+
+fn has_room(listed: ListedRequest) -> Bool { listed.load.forms < listed.load.limit }
+
+view SlateCard(slate: Slate) {
+  live subject = slate.subject
+  live approved = slate.requests.count(it => it.request.status == :approved)
+  live fitting = slate.requests.filter(it => it.request.status == :pending and has_room(it))
+
+  <section class="card slate" aria-label="Reviewers for {@subject.name}">
+    <div class="stack">
+      <Who name={@subject.name} detail={@subject.job_title}/>
+      if @approved < min_raters {
+        <span class="status warning">"{@approved} approved, needs {min_raters}"</span>
+      } else {
+        <span class="status success">"{@approved} approved"</span>
+      }
+      if @fitting.size > 1 {
+        <button
+          class="small"
+          aria-label="Approve {@fitting.size} with room for {@subject.name}"
+          on.click={
+            for request in @fitting.map(it => it.request) {
+              await Server.approvals.decide(Seen.of(request), :approved)
+            }
+          }
+        >
+          "Approve {@fitting.size} with room"
+        </button>
+      }
+    </div>
+    if slate.requests.is_empty() {
+      <p class="muted">"They haven't nominated anyone yet."</p>
+    } else {
+      <ul class="list">
+        for listed in slate.requests.sorted_by(it => it.reviewer.name) key listed.reviewer.id {
+          <RequestRow listed={listed} subject_name={@subject.name}/>
+        }
+      </ul>
+    }
+  </section>
+}
+
+view RequestRow(listed: ListedRequest, subject_name: Str) {
+  live decision = calls.deciding_on(listed.request)
+  live pair = "{listed.reviewer.name} for {subject_name}"
+
+  <li tabindex="-1">
+    <Who name={listed.reviewer.name} detail={listed.reviewer.job_title}/>
+    <LoadMeter load={listed.load}/>
+    <span class="row decision">
+      if listed.request.status == :pending {
+        <button
+          class="ghost small"
+          aria-label="Decline {@pair}"
+          on.click={await Server.approvals.decide(@decision.seen, :declined)}
+        >
+          "Decline"
+        </button>
+        <button
+          class="small"
+          aria-label="Approve {@pair}"
+          disabled={not has_room(listed)}
+          on.click={await Server.approvals.decide(@decision.seen, :approved)}
+        >
+          if has_room(listed) { "Approve" } else { "At limit" }
+        </button>
+      } else {
+        <button
+          class="ghost small"
+          aria-label="Undo {@pair}"
+          on.click={await Server.approvals.decide(@decision.seen, :pending)}
+        >
+          "Undo"
+        </button>
+        <StatusBadge status={listed.request.status}/>
+      }
+    </span>
+  </li>
+}
