@@ -41,3 +41,5 @@ Reviews:
 - Names can still be nominated and approved while rating is open.
 - An employee is never told which of their reviewers have filled in a form.
 - A limit is for one review, and counts forms about colleagues. A person's own form doesn't count.
+- A form needs an answer for every skill, from 1 to 5 or "Not observed". It can be changed until the review closes.
+- A manager can undo a decision until that form is filled in, so they can tell that it has been.

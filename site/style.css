@@ -79,3 +79,42 @@ fieldset[name=code] { display: contents }
   .slate li { grid-template-columns: minmax(0, 1fr) auto }
   .slate li .who { grid-column: 1 / -1 }
 }
+
+/* Rating */
+.question {
+  display: grid;
+  grid-template-columns: minmax(12rem, 1fr) minmax(0, 38rem);
+  gap: 0.6rem 2rem;
+  align-items: center;
+  margin: 0;
+  padding: 1rem 0;
+  border: 0;
+  border-bottom: 1px solid var(--border);
+  border-radius: 0;
+}
+.question b { font-weight: 600 }
+.scale { display: grid; grid-template-columns: repeat(5, 1fr) 1.2fr; gap: 0.35rem }
+.scale label {
+  position: relative;
+  display: grid;
+  gap: 0;
+  place-content: center;
+  justify-items: center;
+  padding: 0.5rem 0.1rem;
+  border: 1px solid var(--input);
+  border-radius: var(--radius);
+  text-align: center;
+}
+.scale input { position: absolute; inset: 0; width: 100%; height: 100%; margin: 0; border-radius: 0; opacity: 0 }
+.scale span { font-size: 0.78rem }
+.scale label:last-of-type { border-style: dashed }
+.scale label:has(:enabled:hover) { background: var(--accent) }
+.scale label:has(:focus-visible) { outline: 2px solid var(--ring); outline-offset: 2px }
+.scale label:has(:disabled) { opacity: 0.6 }
+.question .scale label:has(:checked) { border-color: var(--primary); background: var(--primary); color: var(--primary-foreground) }
+
+@media (width < 48rem) {
+  .question { grid-template-columns: 1fr }
+  .scale { grid-template-columns: repeat(5, 1fr) }
+  .scale label:last-of-type { display: flex; grid-column: 1 / -1; gap: 0.5rem; align-items: baseline }
+}

@@ -2,10 +2,11 @@
 // test the user themselves.
 import calls
 import server/backend { User }
+import server/private_rows
 import ../share/reviewers { Status }
 import ./account
 import ./roles { Role }
-import ./state { Nomination, Pairing, Profile, Review, State }
+import ./state { Nomination, Pairing, Profile, Review, Sheet, State }
 
 // ## People
 
@@ -116,4 +117,20 @@ pub fn check_may_set_limit(db: State, user: User, id: Str) {
   }
 
   check_works_here(db, id)
+}
+
+// ## Ratings
+
+pub fn check_has_form(db: State, user: User, year: Int, subject_id: Str) {
+  is_approved = db.nominations.get((year, subject_id, user.id))?.status == :approved
+  if subject_id != user.id and not is_approved {
+    fail calls.not_found("You don't have a form about that person.")
+  }
+}
+
+pub fn own_sheet(db: State, user: User, year: Int, subject_id: Str) -> Sheet? {
+  claim if result is not none { db.sheets.row((year, subject_id, user.id))?.owner == user.id }
+
+  stored = try db.sheets.get((year, subject_id, user.id))
+  copy try stored.read(private_rows.read_as(user.id))
 }

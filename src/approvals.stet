@@ -47,6 +47,10 @@ export mutation decide(user: User, edit db: State, seen: Seen<Request>, status: 
   if saved.status == status { return }
   seen.check_unchanged(Request { ..seen.value, status: saved.status })
 
+  if db.sheets.has((year, subject_id, reviewer_id)) {
+    fail calls.invalid("They've already filled in that form, so it can't be taken back.")
+  }
+
   if status != :declined { access.check_works_here(db, reviewer_id) }
   if status == :approved { limits.check_has_room(db, year, reviewer_id) }
   if saved.status == :declined and db.reviewer_count(year, subject_id) >= max_reviewers {

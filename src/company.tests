@@ -1,7 +1,9 @@
 // A small company for scenes to start from.
+import calls { Edit }
 import server/scenarios { TestClient }
 import ./account { signed_in }
 import ./approvals
+import ./forms
 import ./nominations
 import ./people { invited }
 import ./profiles { set_manager }
@@ -43,4 +45,11 @@ pub fn Company.assign(self, subject: Employee, reviewer: Employee) {
   approver = if subject.name is "ann" | "bo" { @mia.client } else { @admin }
   request = approvals.seen(subject, reviewer, year: reviews.current(@admin).year)
   approver.send(Server.approvals.decide(request, :approved))
+}
+
+// A score of 0 skips that skill.
+pub fn Employee.rate(self, subject: Employee, scores: [Int]) {
+  year = reviews.current(@client).year
+  saved = @client.send(Server.forms.one(year, subject.id)).answers
+  _ = @client.send(Server.forms.save(year, subject.id, Edit.of(saved, forms.answers(scores))))
 }

@@ -4,6 +4,7 @@ import server/http
 import ./account
 import ./account_mail
 import ./approvals
+import ./forms
 import ./limits
 import ./nominations
 import ./people
@@ -23,6 +24,7 @@ pub fn config() -> http.Config {
 pub fn add(edit router: backend.Router) {
   account.add_routes(edit router)
   approvals.add_routes(edit router)
+  forms.add_routes(edit router)
   limits.add_routes(edit router)
   nominations.add_routes(edit router)
   people.add_routes(edit router)

@@ -46,6 +46,18 @@ pub fn manager_decides(before: State, after: State, user_id: Str, is_organizer: 
   })
 }
 
+// A sheet is written by its reviewer, about themselves or someone that they were approved for. It's
+// never removed.
+pub fn rates_own_forms(before: State, after: State, user_id: Str) -> Bool {
+  after.sheets.all_changes(before.sheets, (pairing, _, sheet) => {
+    (year, subject_id, reviewer_id) = pairing
+    reviewer_id == user_id
+      and sheet?.owner == user_id
+      and before.stage(year) == :rating
+      and (subject_id == user_id or after.nominations.get(pairing)?.status == :approved)
+  })
+}
+
 // An approval could break this, and so could a lower limit, for one person or for everyone.
 pub fn within_limits(before: State, after: State) -> Bool {
   approvals_fit = after.nominations.all_changes(before.nominations, (pairing, _, now) => {

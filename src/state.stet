@@ -1,10 +1,12 @@
 // What the server saves, and the rules that it follows. Rows are held in memory, and each change is
 // synced to a log on disk before the reply is sent.
 import server/members
+import server/private_rows { Private }
 import server/saved_state
 import server/store
 import ../share/plan { Limit, Plan, Stage }
 import ../share/reviewers { max_reviewers, Status }
+import ../share/scale { Rating }
 import ./roles { Role }
 import ./rules
 
@@ -49,6 +51,9 @@ pub NominationIndexes is store.Indexes<Pairing, Nomination> {
   }
 }
 
+// A form as it was filled in, with a rating for each of the review's skills, in order.
+pub data Sheet { ratings: List<Rating> }
+
 pub type State {
   // By user id. Show these to others, and not email addresses.
   pub names: store.Table<Text, UserName> = store.Table(),
@@ -62,6 +67,9 @@ pub type State {
 
   // By year and reviewer, for those who don't follow that review's usual limit.
   pub limits: store.Table<(Int, Text), Limit> = store.Table(),
+
+  // Each is owned by its reviewer. People are their own reviewer on the form about themselves.
+  pub sheets: store.Table<Pairing, Private<Sheet>> = store.Table(),
 }
 
 pub State is store.Tables
@@ -83,6 +91,12 @@ pub fn State.reviewer_count(self, year: Int, subject_id: Str) -> Int {
 
 pub fn State.form_count(self, year: Int, reviewer_id: Str) -> Int {
   @nominations.count_by(it => it.forms, (year, reviewer_id))
+}
+
+// Everyone that a reviewer has a form about, beginning with themselves.
+pub fn State.subjects_of(self, year: Int, reviewer_id: Str) -> List<Text> {
+  approved = @nominations.all_with_key(it => it.forms, (year, reviewer_id)).keys()
+  [Text(reviewer_id)] + approved.map(pairing => pairing.1)
 }
 
 pub fn State.limit_of(self, year: Int, reviewer_id: Str) -> Limit {
@@ -111,7 +125,7 @@ pub State is saved_state.Stored {
   // shows that no mutation ever breaks its rule.
   fn rules(before: State, after: State, edit tx: saved_state.Tx) {
     // A new table won't compile until it's listed here, as a reminder to give it a rule.
-    State { names, profiles, reviews, nominations, limits } = after
+    State { names, profiles, reviews, nominations, limits, sheets } = after
     is_organizer = tx.role >= Role.staff.rank()
 
     only_own_name = names.all_changes(before.names, (member_id, _, _) => member_id == tx.user_id)
@@ -163,6 +177,20 @@ pub State is saved_state.Stored {
     kept_limits =
       tx.keeps_rule("only a manager or an organizer sets a limit", is_organizer or is_their_manager)
     proved require kept_limits
+
+    kept_own_ratings = tx.keeps_rule(
+      "only you fill in your forms, and only while rating is open",
+      rules.rates_own_forms(before, after, tx.user_id),
+    )
+    proved require kept_own_ratings
+
+    keeps_filled_forms = nominations.all_changes(before.nominations, (pairing, was, _) => {
+      was?.status != :approved or not sheets.has(pairing)
+    })
+
+    kept_filled_forms =
+      tx.keeps_rule("a form that's filled in isn't taken away", keeps_filled_forms)
+    proved require kept_filled_forms
   }
 
   // A release also tests this on the rows that it starts with.

@@ -2,7 +2,7 @@
 // would notice if a rule were weakened or removed.
 import ./reviews { march, sample_plan }
 
-// Mia manages Ann, who has nominated Bo, Cy and Zed. Zed can take no forms.
+// Mia manages Ann, who has nominated Bo, Cy and Zed. Bo has rated her, and Zed can take no forms.
 fn sample_state(stage: Stage) -> State {
   var db = State {}
   db.reviews.put(2027, Review { plan: sample_plan(), stage })
@@ -11,7 +11,13 @@ fn sample_state(stage: Stage) -> State {
   put_nomination(edit db, "ann", "cy", :pending)
   put_nomination(edit db, "ann", "zed", :declined)
   db.limits.put((2027, "zed"), 0)
+  put_sheet(edit db, "ann", "bo", :often)
   db
+}
+
+fn put_sheet(edit db: State, subject_id: Str, reviewer_id: Str, rating: Rating) {
+  sheet = Sheet { ratings: List.filled(3, rating) }
+  db.sheets.put((2027, subject_id, reviewer_id), Private(reviewer_id, sheet))
 }
 
 fn put_nomination(edit db: State, subject_id: Str, reviewer_id: Str, status: Status) {
@@ -113,4 +119,22 @@ test "nobody has more forms than their limit" {
   expect not is_allowed("hr", :rating, db => db.limits.put((2027, "bo"), 0))
   expect not may_edit_review("hr", :rating, review => { review.plan.usual_limit = 0 })
   expect not is_allowed("mia", :rating, db => put_nomination(edit db, "ann", "zed", :approved))
+}
+
+test "only you fill in your forms, and only while rating is open" {
+  expect is_allowed("bo", :rating, db => put_sheet(edit db, each("ann", "bo"), "bo", :always))
+  expect not is_allowed("cy", :rating, db => put_sheet(edit db, "ann", "cy", :always))
+  expect not is_allowed("bo", :rating, db => db.sheets.remove((2027, "ann", "bo")))
+  for (user_id, stage) in [
+    ("hr", Stage.rating),
+    ("ann", :rating),
+    ("bo", :nominating),
+    ("bo", :closed),
+  ] {
+    expect not is_allowed(user_id, stage, db => put_sheet(edit db, "ann", "bo", :always))
+  }
+}
+
+test "a form that's filled in isn't taken away" {
+  expect not is_allowed("mia", :rating, db => put_nomination(edit db, "ann", "bo", :declined))
 }

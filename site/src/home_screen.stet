@@ -1,7 +1,9 @@
 // The first screen, which has the user's own part in the latest review.
 import ../../src/account
+import ../../src/forms
 import ../../src/nominations
 import ../../src/reviews
+import ./forms_panel { FormsPanel }
 import ./layout { Shell }
 import ./parts { Stages }
 import ./reviewers_panel { ReviewersPanel }
@@ -9,6 +11,7 @@ import ./reviewers_panel { ReviewersPanel }
 view HomeScreen() at "/" in Shell {
   live latest = await Server.reviews.latest()
   live choices = await Server.nominations.mine()
+  live assignments = await Server.forms.mine()
   live is_organizer = await Server.account.is_staff()
 
   if @latest is some(review) {
@@ -16,7 +19,10 @@ view HomeScreen() at "/" in Shell {
     <Stages review={review}/>
     if review.stage != :closed {
       <div class="columns panels">
+        // Whichever is the work of this stage comes first.
+        if review.stage == :rating { <FormsPanel review={review} assignments={@assignments}/> }
         <ReviewersPanel year={review.year} choices={@choices}/>
+        if review.stage == :nominating { <FormsPanel review={review} assignments={@assignments}/> }
       </div>
     }
   } else {

@@ -44,6 +44,7 @@ view SlateCard(slate: Slate) {
           aria-label="Approve {@fitting.size} with room for {@subject.name}"
           on.click={
             for request in @fitting.map(it => it.request) {
+              // allow(unchecked-edit): This is for whoever has room now, and can be undone.
               await Server.approvals.decide(Seen.of(request), :approved)
             }
           }

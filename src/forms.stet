@@ -1,0 +1,67 @@
+// The forms on which people rate themselves and the colleagues that they were approved for.
+import calls { Edit }
+import server/backend { User }
+import server/private_rows { Private }
+import ../share/plan { Skill, Stage }
+import ../share/scale { Rating }
+import ./access
+import ./profiles { Colleague }
+import ./state { Sheet, State }
+
+pub data Assignment { subject: Colleague, is_own: Bool, is_done: Bool }
+
+// One for each skill, which is none until the form has been filled in.
+pub data Answers { ratings: List<Rating?> }
+
+pub data Form { assignment: Assignment, stage: Stage, skills: List<Skill>, answers: Answers }
+
+fn assignment(db: State, user: User, year: Int, subject_id: Str) -> Assignment {
+  Assignment {
+    subject: profiles.colleague(db, subject_id),
+    is_own: subject_id == user.id,
+    is_done: db.sheets.has((year, subject_id, user.id)),
+  }
+}
+
+fn saved_answers(db: State, user: User, year: Int, subject_id: Str) -> Answers {
+  match access.own_sheet(db, user, year, subject_id) {
+    some(sheet) => Answers { ratings: sheet.ratings.map(rating => some(rating)) }
+    none => Answers { ratings: access.review(db, year).plan.skills.map(_ => none) }
+  }
+}
+
+// The user's forms in the latest review, beginning with their own.
+export query mine(user: User, db: State) -> List<Assignment> {
+  year = access.latest_year(db) else return []
+  db.subjects_of(year, user.id).map(subject_id => assignment(db, user, year, subject_id))
+}
+
+export query one(user: User, db: State, year: Int, subject_id: Text) -> Form {
+  access.check_has_form(db, user, year, subject_id)
+  review = access.review(db, year)
+  Form {
+    assignment: assignment(db, user, year, subject_id),
+    stage: review.stage,
+    skills: review.plan.skills,
+    answers: saved_answers(db, user, year, subject_id),
+  }
+}
+
+export mutation save(
+  user: User,
+  edit db: State,
+  year: Int,
+  subject_id: Text,
+  change: Edit<Answers>,
+) -> Answers {
+  access.check_has_form(db, user, year, subject_id)
+  skills = access.review_being_rated(db, year).plan.skills
+  answers = change.over(saved_answers(db, user, year, subject_id))
+  if answers.ratings.size != skills.size or answers.ratings.has(none) {
+    fail calls.invalid("Rate each skill, or skip it if you haven't observed it.")
+  }
+
+  sheet = Sheet { ratings: answers.ratings.filter_map(rating => rating) }
+  db.sheets.put((year, subject_id, user.id), Private(user.id, sheet))
+  answers
+}

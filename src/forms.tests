@@ -1,0 +1,119 @@
+import test_tabs { css }
+import server/scenarios { kill, start, wait }
+import ./approvals { seen }
+import ./company { Company }
+import ./main { play }
+import ./reviews { advance }
+
+with scenarios
+
+// A score of 0 stands for a skipped skill.
+pub fn answers(scores: [Int]) -> Answers {
+  Answers { ratings: scores.map(score => Rating.all.first_where(it => (it.score else 0) == score)) }
+}
+
+test "you can only rate yourself and those you were approved for, while rating is open" {
+  play(() => {
+    firm = Company()
+    Company { admin, ann, bo, cy, di, .. } = firm
+    firm.assign(ann, bo)
+    ann.nominate(cy)
+    expect bo.rate(ann, [1, 2, 3]) fails e and e.message == "Rating hasn't opened yet."
+
+    advance(admin)
+    for rater in [ann, bo] { rater.rate(ann, [1, 2, 3]) }
+    blank = Answers { ratings: [none, none, none] }
+    for (rater, subject) in [(cy, ann), (di, ann), (ann, bo)] {
+      saving = Server.forms.save(2027, subject.id, Edit.of(blank, answers([1, 1, 1])))
+      expect rater.client.send(saving) fails e and e.kind is :not_found
+      expect rater.client.send(Server.forms.one(2027, subject.id)) fails e and e.kind is :not_found
+    }
+
+    advance(admin)
+    expect bo.rate(ann, [5, 5, 5]) fails e and e.message == "That review has closed."
+  })
+}
+
+test "a form needs one answer for each skill" {
+  play(() => {
+    Company { admin, ann, .. } = Company()
+    advance(admin)
+    mistakes: List<List<Int>> = [[], [1, 2], [1, 2, 3, 4], [1, 9, 3]]
+    for scores in mistakes {
+      expect ann.rate(ann, scores) fails e and e.message.contains("Rate each skill")
+    }
+  })
+}
+
+test "a form that has been filled in can't be taken away" {
+  play(() => {
+    firm = Company()
+    Company { admin, mia, ann, bo, .. } = firm
+    firm.assign(ann, bo)
+    advance(admin)
+    bo.rate(ann, [1, 2, 3])
+    expect mia.client.send(Server.approvals.decide(seen(ann, bo, :approved), :declined)) fails e
+      and e.message.contains("already filled in")
+  })
+}
+
+// ## Through the page
+
+test "a reviewer fills in a form, skipping a skill, and finds it after a restart" with test_tabs {
+  play(() => {
+    firm = Company()
+    Company { admin, ann, bo, cy, di, .. } = firm
+    for subject in [cy, ann] { firm.assign(subject, bo) }
+    di.nominate(bo)
+    advance(admin)
+
+    tab = bo.client.open_tab("/")
+    expect tab.texts(css("#forms li b")) == ["bo", "ann", "cy"]
+    tab.click("Fill in the form about ann")
+    tab.click("Listening: Usually")
+    tab.click("Teaching: Rarely")
+    tab.click("Save ratings")
+    expect tab.count(css(".field-error")) == 1
+    tab.click("Planning: Not observed")
+    tab.set_network(:lost_reply(1))
+    tab.click("Save ratings")
+    wait(20s)
+    expect tab.is_visible("1 of 3 filled in")
+
+    kill()
+    start([])
+    expect bo.client.send(Server.forms.one(2027, ann.id)).answers == answers([4, 0, 1])
+    tab.click("Change the form about ann")
+    expect tab.is_checked("Listening: Usually") and tab.is_checked("Planning: Not observed")
+  })
+}
+
+test "a form that arrives just after the close is refused, and says why" with test_tabs {
+  play(() => {
+    Company { admin, ann, .. } = Company()
+    advance(admin)
+    tab = ann.client.open_tab("/forms/2027/{ann.id}")
+    for skill in ["Listening", "Planning", "Teaching"] { tab.click("{skill}: Often") }
+    tab.set_network(:late_request(5s))
+    tab.click("Save ratings")
+    advance(admin)
+    wait(30s)
+    expect tab.screen().contains("That review has closed.")
+    expect not ann.client.send(Server.forms.mine())[0].is_done
+  })
+}
+
+test "a form that was opened early follows the skills as they're edited" with test_tabs {
+  play(() => {
+    Company { admin, ann, .. } = Company()
+    tab = ann.client.open_tab("/forms/2027/{ann.id}")
+    var longer = reviews.sample_plan()
+    longer.skills = longer.skills + [Skill { id: 4, name: "Focus" }]
+    reviews.replan(admin, longer)
+    advance(admin)
+    wait(20s)
+    for skill in longer.skills { tab.click("{skill.name}: Often") }
+    tab.click("Save ratings")
+    expect tab.is_visible("1 of 1 filled in")
+  })
+}
