@@ -43,3 +43,5 @@ Reviews:
 - A limit is for one review, and counts forms about colleagues. A person's own form doesn't count.
 - A form needs an answer for every skill, from 1 to 5 or "Not observed". It can be changed until the review closes.
 - A manager can undo a decision until that form is filled in, so they can tell that it has been.
+- A threshold is 0.5, 1, 1.5 or 2 points. A gap is measured before rounding, and one that equals the threshold isn't marked.
+- A hidden strength is a blind spot the other way round, with the same threshold and the same three raters.

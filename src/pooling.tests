@@ -1,0 +1,36 @@
+test "a blind spot takes three raters, however wide the gap" {
+  expect compare(5, [], :half).finding == :too_few_raters
+  expect compare(5, [1, 1], :half) == Comparison { own: 5, others: none, finding: :too_few_raters }
+  expect compare(5, [1, 1, 1], :half).finding == :blind_spot
+}
+
+test "a gap has to exceed the threshold, and not just reach it" {
+  for (threshold, at_it) in [
+    (Threshold.half, [5, 5, 4, 4]),
+    (:one, [4, 4, 4, 4]),
+    (:one_and_a_half, [4, 4, 3, 3]),
+    (:two, [3, 3, 3, 3]),
+  ] {
+    var scores = at_it.filter_map(score => Score.of(score))
+    expect compare(5, scores, threshold).finding == :in_line
+    scores[0] -= 1
+    expect compare(5, scores, threshold).finding == :blind_spot
+  }
+}
+
+test "rating yourself well below the others is a hidden strength" {
+  expect compare(2, [3, 3, 3], :one).finding == :in_line
+  expect compare(2, [3, 3, 4], :one).finding == :hidden_strength
+}
+
+test "someone who skipped a skill still gets its average" {
+  others = Pooled { raters: 3, average: :about(27) }
+  expect compare(none, [2, 2, 4], :one)
+    == Comparison { own: none, others, finding: :not_self_rated }
+}
+
+test "three lowest or highest scores look the same as if one had differed" {
+  expect compare(3, [1, 1, 1], :one) == compare(3, [1, 2, 1], :one)
+  expect compare(3, [5, 5, 5], :one) == compare(3, [5, 4, 5], :one)
+  expect compare(3, [1, 1, 2, 2], :one).others?.average == some(:about(15))
+}
