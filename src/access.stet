@@ -3,8 +3,10 @@
 import calls
 import server/backend { User }
 import server/private_rows
+import ../share/plan { Skill }
 import ../share/reviewers { Status }
 import ./account
+import ./pooling { Comparison }
 import ./roles { Role }
 import ./state { Nomination, Pairing, Profile, Review, Sheet, State }
 
@@ -35,6 +37,10 @@ pub fn latest_year(db: State) -> Int? { db.reviews.all().keys().last() }
 
 pub fn open_year(db: State) -> Int? { db.reviews.find(it => it.open, 0)?.0 }
 
+pub fn closed_years(db: State) -> List<Int> {
+  db.reviews.all().keys().filter(year => db.stage(year) == :closed)
+}
+
 pub fn open_review(db: State, year: Int) -> Review {
   found = review(db, year)
   if found.stage == :closed { fail calls.forbidden("That review has closed.") }
@@ -44,6 +50,15 @@ pub fn open_review(db: State, year: Int) -> Review {
 pub fn review_being_rated(db: State, year: Int) -> Review {
   found = open_review(db, year)
   if found.stage == :nominating { fail calls.forbidden("Rating hasn't opened yet.") }
+  found
+}
+
+pub fn closed_review(db: State, year: Int) -> Review {
+  found = review(db, year)
+  if found.stage != :closed {
+    fail calls.forbidden("Reports are ready once the review has closed.")
+  }
+
   found
 }
 
@@ -133,4 +148,26 @@ pub fn own_sheet(db: State, user: User, year: Int, subject_id: Str) -> Sheet? {
 
   stored = try db.sheets.get((year, subject_id, user.id))
   copy try stored.read(private_rows.read_as(user.id))
+}
+
+// ## Reports
+
+// This is the only code that reads other people's ratings, and they leave it only once pooled.
+pub fn comparisons(db: State, user: User, year: Int, subject_id: Str) -> List<(Skill, Comparison)> {
+  claim if succeeds { subject_id == user.id }
+  claim if succeeds { db.reviews.row(year)?.stage == :closed }
+
+  if subject_id != user.id { fail calls.not_found("That report is private.") }
+  asked = closed_review(db, year).plan
+
+  var own: Sheet? = none, others = List<Sheet>()
+  for stored in db.sheets.all().under((year, subject_id)).values() {
+    sheet = stored.read(private_rows.read_as(stored.owner)) else panic("its owner can read it")
+    if stored.owner == subject_id { own = sheet } else { others.push(sheet) }
+  }
+
+  List.filled_by(asked.skills.size, i => {
+    scores = others.filter_map(sheet => sheet.score(i))
+    (asked.skills[i], pooling.compare(own?.score(i), scores, asked.threshold))
+  })
 }

@@ -18,7 +18,7 @@ import ./routes
 import ./state { database }
 
 // No other code can look inside a form that has been filled in.
-claim never uses private_rows.read_as except [access.own_sheet]
+claim never uses private_rows.read_as except [access.own_sheet, access.comparisons]
 
 fn main() {
   system.private_file_modes()  // so that this machine's other users can't read what it saves

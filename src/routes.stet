@@ -9,6 +9,7 @@ import ./limits
 import ./nominations
 import ./people
 import ./profiles
+import ./reports
 import ./reset
 import ./reviews
 import ./state { database }
@@ -29,6 +30,7 @@ pub fn add(edit router: backend.Router) {
   nominations.add_routes(edit router)
   people.add_routes(edit router)
   profiles.add_routes(edit router)
+  reports.add_routes(edit router)
   reset.add_routes(edit router)
   reviews.add_routes(edit router)
   backend.add_sign_out(edit router, database)

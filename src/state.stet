@@ -6,7 +6,7 @@ import server/saved_state
 import server/store
 import ../share/plan { Limit, Plan, Stage }
 import ../share/reviewers { max_reviewers, Status }
-import ../share/scale { Rating }
+import ../share/scale { Rating, Score }
 import ./roles { Role }
 import ./rules
 
@@ -53,6 +53,9 @@ pub NominationIndexes is store.Indexes<Pairing, Nomination> {
 
 // A form as it was filled in, with a rating for each of the review's skills, in order.
 pub data Sheet { ratings: List<Rating> }
+
+// This is none for a skill that was skipped.
+pub fn Sheet.score(self, skill: Size) -> Score? { @ratings[skill].score }
 
 pub type State {
   // By user id. Show these to others, and not email addresses.

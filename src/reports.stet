@@ -1,0 +1,30 @@
+// The report that each employee gets once a review has closed.
+import server/backend { User }
+import ../share/plan { Skill, Threshold }
+import ./access
+import ./pooling { Comparison }
+import ./profiles { Colleague }
+import ./state { State }
+
+pub data Line { skill: Skill, comparison: Comparison }
+
+pub data Report { year: Int, subject: Colleague, threshold: Threshold, lines: List<Line> }
+
+fn report(db: State, user: User, year: Int, subject_id: Str) -> Report {
+  comparisons = access.comparisons(db, user, year, subject_id)
+  Report {
+    year,
+    subject: profiles.colleague(db, subject_id),
+    threshold: access.review(db, year).plan.threshold,
+    lines: comparisons.map(((skill, comparison)) => Line { skill, comparison }),
+  }
+}
+
+export query one(user: User, db: State, year: Int, subject_id: Text) -> Report {
+  report(db, user, year, subject_id)
+}
+
+// The newest comes first.
+export query mine(user: User, db: State) -> List<Report> {
+  access.closed_years(db).reversed().map(year => report(db, user, year, user.id))
+}
