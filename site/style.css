@@ -20,7 +20,7 @@ h2 { font-size: 1.35rem }
 .who b { font-weight: 600 }
 .who small { color: var(--muted-foreground); font-weight: 400 }
 
-@media print { .own-account { display: none } }
+@media print { .own-account, .screen-only { display: none } }
 
 /* Signing in */
 .welcome {
@@ -118,3 +118,10 @@ fieldset[name=code] { display: contents }
   .scale { grid-template-columns: repeat(5, 1fr) }
   .scale label:last-of-type { display: flex; grid-column: 1 / -1; gap: 0.5rem; align-items: baseline }
 }
+
+/* Reports */
+.blind_spot { --finding: light-dark(#b4430f, #fb9a5b) }
+.hidden_strength { --finding: light-dark(#0f766e, #5fd4c4) }
+.summary dd:first-of-type { color: var(--finding, inherit) }
+.how-to-read { --column-width: 14rem; color: var(--muted-foreground); font-size: 0.9rem }
+.how-to-read b { color: var(--foreground) }

@@ -1,3 +1,4 @@
+import test_tabs { css }
 import server/scenarios
 import ./company { Company, Employee }
 import ./main { play }
@@ -84,5 +85,72 @@ test "a report doesn't change when one of its reviewers leaves" {
     before = own_report(ann)
     admin.send(Server.people.set_disabled(bo.id, true))
     expect own_report(ann) == before
+  })
+}
+
+// ## Through the page
+
+test "the chart and the table show both views, and mark the blind spot" with test_tabs {
+  play(() => {
+    tab = closed_company().ann.client.open_tab("/")
+    tab.click("Read your report")
+    expect tab.texts(css(".summary dd")) == ["1", "Listening", "1", "Planning", "0", ""]
+    expect tab.texts(css(".chart .blind_spot .skill b")) == ["Listening"]
+    expect tab.texts(css(".skill small"))
+      == ["4 colleagues", "3 colleagues", "Fewer than 3 colleagues"]
+    expect tab.texts(css(".ring b")) == ["5", "2", "5"]
+      and tab.texts(css(".dot b")) == ["3.3", "3.7"]
+    expect tab.texts(css(".verdict small")) == ["Self-rated 1.7 higher", "Self-rated 1.7 lower"]
+    expect tab.screen().contains("more than 1 point above their average")
+
+    // On a track from 1 to 5, her 2 is a quarter of the way along, and their 3.7 is 67.5%.
+    for (part, place) in [
+      ("ring", "left: 25%"),
+      ("dot", "left: 67.5%"),
+      ("gap", "left: 25%; width: 42.5%"),
+    ] {
+      expect (tab.attribute(css(".hidden_strength .{part}"), "style") else "").contains(place)
+    }
+
+    tab.click("Table")
+    expect tab.texts(css("tbody td")).chunks(6).map(cells => cells.join("|")) == [
+      "Listening|5|3.3|4|Self-rated 1.7 higher|Blind spot",
+      "Planning|2|3.7|3|Self-rated 1.7 lower|Hidden strength",
+      "Teaching|5||||Too few ratings",
+    ]
+  })
+}
+
+test "a second year starts afresh, recalls the first, and gives extremes as ranges" with test_tabs {
+  play(() => {
+    firm = closed_company(year: 2026)
+    Company { admin, ann, bo, cy, di, .. } = firm
+    admin.send(Server.reviews.start(2027, reviews.sample_plan()))
+    advance(admin)
+    ann.rate(ann, [4, 5, 0])
+    for reviewer in [bo, cy, di] {
+      firm.assign(ann, reviewer)
+      reviewer.rate(ann, [1, 5, 3])
+    }
+
+    advance(admin)
+    tab = ann.client.open_tab("/reports")
+    expect tab.texts(css("main li small"))
+      == ["1 blind spot, 0 hidden strengths", "1 blind spot, 1 hidden strength"]
+    tab.click("Your 2027 report")
+    expect tab.texts(css(".dot b")) == ["Below 1.5", "Above 4.5", "3.0"]
+    expect tab.texts(css(".verdict .badge")) == ["Blind spot", "In line", "Not self-rated"]
+    expect tab.texts(css(".verdict small")) == ["Self-rated over 2.5 higher", "Under 0.5 apart"]
+    expect tab.texts(css(".skill small"))
+      == ["3 colleagues · 3.3 in 2026", "3 colleagues · 3.7 in 2026", "3 colleagues"]
+  })
+}
+
+test "someone with one reviewer is told why there's nothing to compare" with test_tabs {
+  play(() => {
+    bo = closed_company().bo
+    tab = bo.client.open_tab("/reports/2027/{bo.id}")
+    expect tab.screen().contains("there's nothing to compare")
+      and tab.count(css(".track .dot")) == 0
   })
 }

@@ -8,6 +8,7 @@ import ./form_screen
 import ./home_screen
 import ./manage_screen
 import ./people_screen
+import ./report_screens
 import ./reset_screens
 import ./sign_in { Welcome }
 import ./team_screen

@@ -39,6 +39,9 @@ pub view Shell(children: view()) in Layout {
         <a href="/" aria-current={if @section == "" { "page" }}>
           <Icon name={icons.house}/>"My review"
         </a>
+        <a href="/reports" aria-current={if @section == "reports" { "page" }}>
+          <Icon name={icons.chart_no_axes_gantt}/>"Reports"
+        </a>
         if @waiting is some(count) {
           <a href="/team" aria-current={if @section == "team" { "page" }}>
             <Icon name={icons.users}/>"Team"

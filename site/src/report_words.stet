@@ -1,0 +1,51 @@
+// How a report's figures and findings are written.
+import ../../src/pooling { Average, Comparison, Finding }
+import ../../src/reports { Report }
+
+pub table finding_label(finding: Finding) -> Str {
+  :blind_spot      => "Blind spot"
+  :hidden_strength => "Hidden strength"
+  :in_line         => "In line"
+  :too_few_raters  => "Too few ratings"
+  :not_self_rated  => "Not self-rated"
+}
+
+fn points(tenths: Int) -> Text { "{tenths / 10}.{tenths % 10}" }
+
+pub fn average_text(average: Average) -> Text {
+  match average {
+    :near_bottom => "Below 1.5"
+    :about(tenths) => points(tenths)
+    :near_top => "Above 4.5"
+  }
+}
+
+// The least and the most that an average may be, in tenths.
+pub fn bounds(average: Average) -> (Int, Int) {
+  match average {
+    :near_bottom => (10, 15)
+    :about(tenths) => (tenths, tenths)
+    :near_top => (45, 50)
+  }
+}
+
+// How far the person's own rating is from their colleagues', if there are both.
+pub fn gap_text(comparison: Comparison) -> Text? {
+  own = 10 * try comparison.own
+  (low, high) = bounds(try comparison.others?.average)
+  over = if low == high { "" } else { "over " }
+  if own > high { return "Self-rated {over}{points(own - high)} higher" }
+  if own < low { return "Self-rated {over}{points(low - own)} lower" }
+  if low == high { "No gap" } else { "Under 0.5 apart" }
+}
+
+pub fn skills_with(report: Report, finding: Finding) -> List<Text> {
+  report.lines.filter(line => line.comparison.finding == finding).map(line => Text(line.skill.name))
+}
+
+// Skills are matched by name, since the list may differ from year to year.
+pub fn earlier_text(earlier: Report?, skill_name: Str) -> Text? {
+  report = try earlier
+  line = try report.lines.first_where(it => it.skill.name == skill_name)
+  "{average_text(try line.comparison.others?.average)} in {report.year}"
+}
