@@ -5,15 +5,19 @@
 
 :root {
   --radius: 10px;
+  --font-size: 0.9375rem;
   --font-heading: "Iowan Old Style", Charter, Georgia, "Liberation Serif", serif;
 }
 
 h1 { font-size: 2rem }
-h2 { font-size: 1.35rem }
+h2 { font-family: var(--font-heading); font-size: 1.4rem }
+[role=combobox] { width: 100% }
+.list > li { align-items: center }
 
 .own-account a { color: inherit; text-decoration: none }
 .panels { --column-width: 22rem; align-items: start }
 .short-form { max-width: 28rem }
+.wide-form, .wide-form input, .alert { max-width: none }
 
 .who { display: flex; flex-direction: row; align-items: center; gap: 0.75rem; min-width: 0 }
 .who > div { display: grid; min-width: 0; overflow-wrap: anywhere }
@@ -45,13 +49,14 @@ h2 { font-size: 1.35rem }
 fieldset[name=code] { display: contents }
 
 /* A review's stages and plan */
-.stages { display: grid; grid-template-columns: repeat(3, 1fr); gap: 0.5rem; padding: 0; list-style: none }
+.stages { display: grid; grid-template-columns: repeat(3, 1fr); gap: 0.5rem; padding: 0.75rem 0 0; list-style: none }
 .stages li { display: grid; align-content: start; margin: 0; color: var(--muted-foreground) }
 .stages li::before { content: ""; height: 6px; margin-bottom: 0.5rem; border-radius: 3px; background: var(--border) }
 .stages b { font-weight: 600 }
 .stages .passed::before { background: color-mix(in srgb, var(--primary) 40%, transparent) }
 .stages [aria-current]::before { background: var(--primary) }
 .stages [aria-current] b { color: var(--primary-text) }
+.year { max-width: 8rem }
 .plan-settings { display: grid; grid-template-columns: repeat(auto-fit, minmax(11rem, 1fr)); gap: 1rem; align-items: start }
 .skill-fields { display: grid; grid-template-columns: 1fr 3fr auto; gap: 0.5rem }
 .skill-fields input { width: 100% }
@@ -92,6 +97,7 @@ fieldset[name=code] { display: contents }
   border-bottom: 1px solid var(--border);
   border-radius: 0;
 }
+.question:last-child { border: 0 }
 .question b { font-weight: 600 }
 .scale { display: grid; grid-template-columns: repeat(5, 1fr) 1.2fr; gap: 0.35rem }
 .scale label {
@@ -106,7 +112,7 @@ fieldset[name=code] { display: contents }
   text-align: center;
 }
 .scale input { position: absolute; inset: 0; width: 100%; height: 100%; margin: 0; border-radius: 0; opacity: 0 }
-.scale span { font-size: 0.78rem }
+.scale span { width: 100%; font-size: 0.75rem; text-align: center }
 .scale label:last-of-type { border-style: dashed }
 .scale label:has(:enabled:hover) { background: var(--accent) }
 .scale label:has(:focus-visible) { outline: 2px solid var(--ring); outline-offset: 2px }

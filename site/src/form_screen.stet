@@ -40,6 +40,7 @@ view FormScreen(year: Int, subject_id: Text) at "/forms/{year}/{subject_id}" in 
 
   // Ratings are kept off the device, which may be a shared one.
   <form
+    class="wide-form"
     edits={edit @draft}
     key={subject_id}
     data-never-store=""

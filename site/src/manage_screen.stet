@@ -26,7 +26,7 @@ view ManageScreen() at "/manage" in Shell {
     <h1>"Plan your first review"</h1>
   }
   if not @years.is_empty() {
-    <section>
+    <section class="card stack">
       if @latest is not none { <h2>"Plan the next review"</h2> }
       <StartForm years={@years} last={@latest}/>
     </section>

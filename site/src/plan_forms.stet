@@ -41,8 +41,8 @@ pub view StartForm(years: [Int], last: Review?) {
   var suggested = suggested_plan(last)
   var draft = Draft<Plan>.blank().preset((edit plan) => plan.set(@suggested))
 
-  <form edits={edit @draft} key={1} on.submit={await Server.reviews.start(form)}>
-    <label class="short-form">
+  <form class="wide-form" edits={edit @draft} key={1} on.submit={await Server.reviews.start(form)}>
+    <label class="year">
       "Year"
       <select name="year">
         for year in years { <option value={year}>"{year}"</option> }
@@ -60,6 +60,7 @@ view PlanScreen(year: Int) at "/manage/{year}/plan" in Shell {
   <title>"Edit the plan"</title>
   <h1>"The plan for {year}"</h1>
   <form
+    class="card wide-form"
     edits={edit @draft}
     key={year}
     on.submit={

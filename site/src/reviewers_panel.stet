@@ -18,7 +18,9 @@ pub view ReviewersPanel(year: Int, choices: Choices) {
       <p>"{@approved} approved, {@chosen - @approved} waiting"</p>
     </hgroup>
     if @chosen < max_reviewers {
-      <Picker colleagues={choices.others} on.pick={await Server.nominations.add(year, value.id)}/>
+      <div>
+        <Picker colleagues={choices.others} on.pick={await Server.nominations.add(year, value.id)}/>
+      </div>
     } else {
       <p class="muted">"That's as many as you can have."</p>
     }
