@@ -45,3 +45,4 @@ Reviews:
 - A manager can undo a decision until that form is filled in, so they can tell that it has been.
 - A threshold is 0.5, 1, 1.5 or 2 points. A gap is measured before rounding, and one that equals the threshold isn't marked.
 - A hidden strength is a blind spot the other way round, with the same threshold and the same three raters.
+- A report is shared with one named manager, who can read it only while they're still that person's manager.

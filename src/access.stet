@@ -152,12 +152,22 @@ pub fn own_sheet(db: State, user: User, year: Int, subject_id: Str) -> Sheet? {
 
 // ## Reports
 
+pub fn is_shared_with(db: State, user: User, year: Int, subject_id: Str) -> Bool {
+  db.shares.get((year, subject_id)) == user.id and db.manager_of(subject_id) == user.id
+}
+
 // This is the only code that reads other people's ratings, and they leave it only once pooled.
 pub fn comparisons(db: State, user: User, year: Int, subject_id: Str) -> List<(Skill, Comparison)> {
-  claim if succeeds { subject_id == user.id }
+  claim if succeeds {
+    subject_id == user.id or db.shares.row((year, subject_id)) == user.id
+  }
+
   claim if succeeds { db.reviews.row(year)?.stage == :closed }
 
-  if subject_id != user.id { fail calls.not_found("That report is private.") }
+  if subject_id != user.id and not is_shared_with(db, user, year, subject_id) {
+    fail calls.not_found("That report is private.")
+  }
+
   asked = closed_review(db, year).plan
 
   var own: Sheet? = none, others = List<Sheet>()

@@ -4,10 +4,9 @@ import ./account { signed_in }
 import ./main { play }
 import ./people { invited }
 
-// Gives someone their first manager.
-pub fn set_manager(organizer: TestClient, id: Str, manager_id: Str) {
-  blank = Position { job_title: "", manager_id: none }
-  change = Edit.of(blank, Position { job_title: "", manager_id })
+pub fn set_manager(organizer: TestClient, id: Str, manager_id: Str, was: Text? = none) {
+  seen = Position { job_title: "", manager_id: was }
+  change = Edit.of(seen, Position { job_title: "", manager_id })
   _ = organizer.send(Server.profiles.set_position(id, change))
 }
 

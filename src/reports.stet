@@ -8,13 +8,20 @@ import ./state { State }
 
 pub data Line { skill: Skill, comparison: Comparison }
 
-pub data Report { year: Int, subject: Colleague, threshold: Threshold, lines: List<Line> }
+pub data Report {
+  year: Int,
+  subject: Colleague,
+  is_own: Bool,
+  threshold: Threshold,
+  lines: List<Line>,
+}
 
 fn report(db: State, user: User, year: Int, subject_id: Str) -> Report {
   comparisons = access.comparisons(db, user, year, subject_id)
   Report {
     year,
     subject: profiles.colleague(db, subject_id),
+    is_own: subject_id == user.id,
     threshold: access.review(db, year).plan.threshold,
     lines: comparisons.map(((skill, comparison)) => Line { skill, comparison }),
   }
@@ -27,4 +34,12 @@ export query one(user: User, db: State, year: Int, subject_id: Text) -> Report {
 // The newest comes first.
 export query mine(user: User, db: State) -> List<Report> {
   access.closed_years(db).reversed().map(year => report(db, user, year, user.id))
+}
+
+export query shared_with_me(user: User, db: State) -> List<Report> {
+  db.shares.all()
+    .reversed()
+    .keys()
+    .filter(((year, subject_id)) => access.is_shared_with(db, user, year, subject_id))
+    .map(((year, subject_id)) => report(db, user, year, subject_id))
 }

@@ -73,6 +73,9 @@ pub type State {
 
   // Each is owned by its reviewer. People are their own reviewer on the form about themselves.
   pub sheets: store.Table<Pairing, Private<Sheet>> = store.Table(),
+
+  // The manager that a report is shared with, by its year and its subject.
+  pub shares: store.Table<(Int, Text), Text> = store.Table(),
 }
 
 pub State is store.Tables
@@ -128,7 +131,7 @@ pub State is saved_state.Stored {
   // shows that no mutation ever breaks its rule.
   fn rules(before: State, after: State, edit tx: saved_state.Tx) {
     // A new table won't compile until it's listed here, as a reminder to give it a rule.
-    State { names, profiles, reviews, nominations, limits, sheets } = after
+    State { names, profiles, reviews, nominations, limits, sheets, shares } = after
     is_organizer = tx.role >= Role.staff.rank()
 
     only_own_name = names.all_changes(before.names, (member_id, _, _) => member_id == tx.user_id)
@@ -194,6 +197,10 @@ pub State is saved_state.Stored {
     kept_filled_forms =
       tx.keeps_rule("a form that's filled in isn't taken away", keeps_filled_forms)
     proved require kept_filled_forms
+
+    shares_own = shares.all_changes(before.shares, (key, _, _) => key.1 == tx.user_id)
+    kept_shares = tx.keeps_rule("only you can share your report", shares_own)
+    proved require kept_shares
   }
 
   // A release also tests this on the rows that it starts with.

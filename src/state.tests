@@ -138,3 +138,8 @@ test "only you fill in your forms, and only while rating is open" {
 test "a form that's filled in isn't taken away" {
   expect not is_allowed("mia", :rating, db => put_nomination(edit db, "ann", "bo", :declined))
 }
+
+test "only you can share your report" {
+  expect is_allowed("ann", :closed, db => db.shares.put((2027, "ann"), "mia"))
+  expect not is_allowed(each("mia", "hr"), :closed, db => db.shares.put((2027, "ann"), "mia"))
+}

@@ -5,14 +5,24 @@ import widgets/tabs
 import widgets/tooltips
 import ../../share/reviewers { min_raters }
 import ../../src/reports { Report }
+import ../../src/sharing { Sharing }
 import ./chart { Chart }
 import ./layout { Shell }
 import ./report_table { ReportTable }
 import ./report_words { skills_with }
-import ../../src/pooling
+import ../../src/pooling { Finding }
+
+fn title_of(report: Report) -> Text {
+  if report.is_own {
+    "Your {report.year} report"
+  } else {
+    "{report.subject.name}'s {report.year} report"
+  }
+}
 
 view ReportsScreen() at "/reports" in Shell {
   live own = await Server.reports.mine()
+  live shared = await Server.reports.shared_with_me()
 
   <title>"Reports"</title>
   <h1>"Your reports"</h1>
@@ -21,18 +31,24 @@ view ReportsScreen() at "/reports" in Shell {
   }
   <ul class="list">
     for report in @own key report.year {
-      <ReportRow report={report} title="Your {report.year} report"/>
+      <ReportRow report={report}/>
     }
   </ul>
+  if not @shared.is_empty() {
+    <h2>"Shared with you"</h2>
+    <ul class="list">
+      for report in @shared key (report.year, report.subject.id) { <ReportRow report={report}/> }
+    </ul>
+  }
 }
 
-view ReportRow(report: Report, title: Str) {
+view ReportRow(report: Report) {
   live blind_spots = skills_with(report, :blind_spot).size
   live strengths = skills_with(report, :hidden_strength).size
 
   <li>
     <div>
-      <a href="/reports/{report.year}/{report.subject.id}">{title}</a>
+      <a href="/reports/{report.year}/{report.subject.id}">{title_of(report)}</a>
       <small>
         "{@blind_spots.with_noun("blind spot", "blind spots")}, "
         "{@strengths.with_noun("hidden strength", "hidden strengths")}"
@@ -53,16 +69,24 @@ view ReportScreen(
 ) at "/reports/{year}/{subject_id}" in Shell {
   live report = await Server.reports.one(year, subject_id)
   live own = await Server.reports.mine()
+  live shared = await Server.sharing.status(year)
   live earlier = @own.first_where(it => it.subject.id == subject_id and it.year < year)
 
   <title>"{year} report"</title>
   <header>
     <hgroup>
-      <h1>"Your {year} report"</h1>
-      <p>"How you see your work, beside how your colleagues do."</p>
+      <h1>{title_of(@report)}</h1>
+      if not @report.is_own {
+        <p>"They chose to share this with you."</p>
+      } else if @shared is some(choice) and choice.is_shared {
+        <p>"You and {choice.manager.name} can see this."</p>
+      } else {
+        <p>"Only you can see this."</p>
+      }
     </hgroup>
     <div class="row screen-only">
       <button class="ghost" on.click={Window.print()}><Icon name={icons.printer}/>"Print"</button>
+      if @report.is_own and @shared is some(choice) { <ShareButton year={year} choice={choice}/> }
     </div>
   </header>
   <Summary report={@report}/>
@@ -84,6 +108,16 @@ view ReportScreen(
   </tabs.Panel>
   <HowToRead threshold={@report.threshold.label}/>
   <tooltips.Tooltips/>
+}
+
+view ShareButton(year: Int, choice: Sharing) {
+  if choice.is_shared {
+    <button on.click={await Server.sharing.stop(year)}>"Stop sharing"</button>
+  } else {
+    <button on.click={await Server.sharing.start(year, choice.manager.id)}>
+      "Share with {choice.manager.name}"
+    </button>
+  }
 }
 
 view HowToRead(threshold: Str) {
@@ -117,7 +151,7 @@ pub view Summary(report: Report) {
   }
 }
 
-view Tally(label: Str, finding: pooling.Finding, report: Report) {
+view Tally(label: Str, finding: Finding, report: Report) {
   live skills = skills_with(report, finding)
 
   <div class={finding.name}>

@@ -1,0 +1,29 @@
+// An employee's choice to show a report to their manager.
+import calls
+import server/backend { User }
+import ./access
+import ./profiles { Colleague }
+import ./state { State }
+
+pub data Sharing { manager: Colleague, is_shared: Bool }
+
+// This is none if the user has no manager.
+export query status(user: User, db: State, year: Int) -> Sharing? {
+  manager_id = try db.manager_of(user.id)
+  Sharing {
+    manager: profiles.colleague(db, manager_id),
+    is_shared: db.shares.get((year, user.id)) == manager_id,
+  }
+}
+
+// The manager is named, so an organizer can't get at a report by changing who its owner reports to.
+export mutation start(user: User, edit db: State, year: Int, manager_id: Text) {
+  _ = access.closed_review(db, year)
+  if db.manager_of(user.id) != manager_id {
+    fail calls.invalid("You can only share a report with your current manager.")
+  }
+
+  db.shares.put((year, user.id), manager_id)
+}
+
+export mutation stop(user: User, edit db: State, year: Int) { db.shares.remove((year, user.id)) }

@@ -1,0 +1,52 @@
+import test_tabs { css }
+import server/scenarios { becomes_true }
+import ./main { play }
+import ./reports { closed_company }
+import ./reviews
+
+with scenarios
+
+test "a manager reads a report for just as long as its owner shares it" with test_tabs {
+  play(() => {
+    firm = closed_company()
+    own = firm.ann.client.open_tab("/reports/2027/{firm.ann.id}")
+    own.click("Share with mia")
+    expect own.screen().contains("You and mia can see this.")
+    expect firm.admin.send(Server.reports.shared_with_me()).is_empty()
+
+    tab = firm.mia.client.open_tab("/reports")
+    expect tab.texts(css("main li a")) == ["Your 2027 report", "ann's 2027 report"]
+    tab.click("ann's 2027 report")
+    expect tab.texts(css(".dot b")) == ["3.3", "3.7"]
+
+    own.click("Stop sharing")
+    expect becomes_true(20s, () => tab.is_visible("That report is private."))
+  })
+}
+
+test "sharing one year's report doesn't share another's" {
+  play(() => {
+    firm = closed_company(year: 2026)
+    firm.admin.send(Server.reviews.start(2027, reviews.sample_plan()))
+    for _ in 0..2 { reviews.advance(firm.admin) }
+    firm.ann.client.send(Server.sharing.start(2027, firm.mia.id))
+    expect firm.mia.client.send(Server.reports.shared_with_me()).map(it => it.year) == [2027]
+    expect firm.mia.client.send(Server.reports.one(2026, firm.ann.id)) fails e
+      and e.kind is :not_found
+  })
+}
+
+test "after a change of manager, neither the old one nor the new can read a shared report" {
+  play(() => {
+    firm = closed_company()
+    (ann, mia, cy) = (firm.ann, firm.mia, firm.cy)
+    ann.client.send(Server.sharing.start(2027, mia.id))
+    profiles.set_manager(firm.admin, ann.id, cy.id, was: mia.id)
+    for manager in [mia, cy] {
+      expect manager.client.send(Server.reports.one(2027, ann.id)) fails e and e.kind is :not_found
+    }
+
+    expect ann.client.send(Server.sharing.start(2027, mia.id)) fails e
+      and e.message.contains("current manager")
+  })
+}
