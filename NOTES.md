@@ -39,7 +39,7 @@ Reviews:
 - A due date can't be set to a day that has ended in every time zone.
 - A person has up to ten reviewers, not counting declined ones. They can withdraw a name until it's decided.
 - Names can still be nominated and approved while rating is open.
-- An employee is never told which of their reviewers have filled in a form.
+- An employee's screens don't say which of their reviewers have filled in a form. A manager or an organizer may be able to tell from the counts, but never what was in it.
 - A limit is for one review, and counts forms about colleagues. A person's own form doesn't count.
 - A form needs an answer for every skill, from 1 to 5 or "Not observed". It can be changed until the review closes.
 - A manager can undo a decision until that form is filled in, so they can tell that it has been.

@@ -73,6 +73,7 @@ fieldset[name=code] { display: contents }
 .slate li { display: grid; grid-template-columns: 1fr 10rem 11rem; gap: 0.5rem 1rem }
 .decision { --gap: 0.4rem; justify-content: end; flex-wrap: nowrap }
 .load { display: grid; gap: 0.25rem; width: 10rem; max-width: 100%; color: var(--muted-foreground) }
+td .load { margin-inline-start: auto }
 .slots { display: flex; gap: 2px; height: 8px }
 .slots i { flex: 1; border-radius: 2px; background: var(--border) }
 .slots .taken { background: var(--primary) }

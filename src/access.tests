@@ -53,6 +53,7 @@ fn set_up_users(name: Str) -> Customer {
     staff_only: [
       "/_calls/people/*",
       "/_calls/profiles/*",
+      "/_calls/progress/everyone",
       "/_calls/reviews/* except /_calls/reviews/latest",
     ],
     refused: [(signed_out, "/_calls/account/my_name"), (clerk, only_for_admins)],

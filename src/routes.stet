@@ -9,6 +9,7 @@ import ./limits
 import ./nominations
 import ./people
 import ./profiles
+import ./progress
 import ./reports
 import ./reset
 import ./reviews
@@ -31,6 +32,7 @@ pub fn add(edit router: backend.Router) {
   nominations.add_routes(edit router)
   people.add_routes(edit router)
   profiles.add_routes(edit router)
+  progress.add_routes(edit router)
   reports.add_routes(edit router)
   reset.add_routes(edit router)
   reviews.add_routes(edit router)

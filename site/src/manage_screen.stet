@@ -1,14 +1,18 @@
 // Where an organizer starts a review and moves it on.
 import calls
 import widgets/dialog
+import ../../share/reviewers { min_raters }
+import ../../src/progress { Progress }
 import ../../src/reviews { Review }
 import ./layout { Shell }
 import ./parts { Stages }
 import ./plan_forms { StartForm }
+import ./progress_table { ProgressTable }
 
 view ManageScreen() at "/manage" in Shell {
   live years = await Server.reviews.years_to_start()
   live latest = await Server.reviews.latest()
+  live people = await Server.progress.everyone()
 
   <title>"Manage the review"</title>
   if @latest is some(review) {
@@ -19,9 +23,17 @@ view ManageScreen() at "/manage" in Shell {
           "{review.plan.skills.size.with_noun("skill", "skills")} · usually up to {review.plan.usual_limit.with_noun("form", "forms")} each · blind spots over {review.plan.threshold.label}"
         </p>
       </hgroup>
-      if review.stage != :closed { <StageButtons review={review}/> }
+      if review.stage != :closed { <StageButtons review={review} people={@people}/> }
     </header>
     <Stages review={review}/>
+    if review.stage != :closed {
+      <Totals people={@people}/>
+      <ProgressTable year={review.year} people={@people}/>
+    } else if @years.is_empty() {
+      <p class="empty">
+        "Everyone has their report. You can start the next review in {review.year + 1}."
+      </p>
+    }
   } else {
     <h1>"Plan your first review"</h1>
   }
@@ -33,7 +45,38 @@ view ManageScreen() at "/manage" in Shell {
   }
 }
 
-view StageButtons(review: Review) {
+view Totals(people: [Progress]) {
+  <dl class="stats">
+    <div>
+      <dt>"People with enough reviewers"</dt>
+      <dd>"{people.count(it => it.approved >= min_raters)} of {people.size}"</dd>
+      <dd>"{min_raters} or more approved"</dd>
+    </div>
+    <div>
+      <dt>"Names waiting"</dt>
+      <dd>"{people.sum(it => it.pending)}"</dd>
+      <dd>"For a manager to decide"</dd>
+    </div>
+    <div>
+      <dt>"Forms filled in"</dt>
+      <dd>"{people.sum(it => it.done)} of {people.sum(it => it.due)}"</dd>
+      <dd>"Including people's own"</dd>
+    </div>
+    <div>
+      <dt>"People with enough feedback"</dt>
+      <dd>"{people.count(it => it.answered >= min_raters)} of {people.size}"</dd>
+      <dd>"Rated by {min_raters} or more"</dd>
+    </div>
+  </dl>
+}
+
+fn closing_warning(people: [Progress]) -> Text {
+  unfilled = people.sum(it => it.due - it.done).with_noun("form hasn't", "forms haven't")
+  left_out = people.count(it => it.answered < min_raters).with_noun("person", "people")
+  "{unfilled} been filled in, and {left_out} would get no comparison. Closing gives out the reports, and can't be undone."
+}
+
+view StageButtons(review: Review, people: [Progress]) {
   live decision = calls.deciding_on(review)
 
   <div class="row">
@@ -54,8 +97,7 @@ view StageButtons(review: Review) {
       <button
         class="primary"
         on.click={
-          detail =
-            "Everyone gets their report, and no more forms can be filled in. This can't be undone."
+          detail = closing_warning(people)
           if await dialog.confirm(
             "Close the review?",
             detail: detail,

@@ -2,7 +2,6 @@
 import icons { Icon }
 import locale
 import widgets/tabs
-import widgets/tooltips
 import ../../share/reviewers { min_raters }
 import ../../src/reports { Report }
 import ../../src/sharing { Sharing }
@@ -107,7 +106,6 @@ view ReportScreen(
     }
   </tabs.Panel>
   <HowToRead threshold={@report.threshold.label}/>
-  <tooltips.Tooltips/>
 }
 
 view ShareButton(year: Int, choice: Sharing) {

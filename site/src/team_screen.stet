@@ -1,12 +1,23 @@
 // Where a manager decides on their team's nominations, with each reviewer's load in view.
 import calls { Seen }
+import widgets/tabs
 import ../../share/reviewers { min_raters }
 import ../../src/approvals { ListedRequest, Slate }
+import ../../src/progress
+import ../../src/reviews
 import ./layout { Shell }
 import ./parts { LoadMeter, StatusBadge, Who }
+import ./progress_table { ProgressTable }
 
-view TeamScreen() at "/team" in Shell {
+table Section | label: Str {
+  names       | "Reviewers"
+  progress    | "Progress and limits"
+}
+
+view TeamScreen(edit section: Section = :names) at "/team" in Shell {
+  live latest = await Server.reviews.latest()
   live slates = await Server.approvals.slates()
+  live people = await Server.progress.team()
 
   <title>"Your team"</title>
   <hgroup>
@@ -15,11 +26,27 @@ view TeamScreen() at "/team" in Shell {
       "Each name that you approve is one more form for that reviewer, whichever team they're in."
     </p>
   </hgroup>
-  if @slates.is_empty() {
-    <p class="empty">"There are no names for you to approve right now."</p>
-  }
-  for slate in @slates.sorted_by(it => it.subject.name) key slate.subject.id {
-    <SlateCard slate={slate}/>
+  if @latest is some(review) and not @slates.is_empty() {
+    <tabs.Tabs
+      id="team"
+      aria-label="Section"
+      items={Section.all}
+      selected={@section}
+      on.select={@section = value}
+    >
+      view label(tab) { {tab.label} }
+    </tabs.Tabs>
+    <tabs.Panel id="team" class="stack">
+      if @section == :progress {
+        <ProgressTable year={review.year} people={@people}/>
+      } else {
+        for slate in @slates.sorted_by(it => it.subject.name) key slate.subject.id {
+          <SlateCard slate={slate}/>
+        }
+      }
+    </tabs.Panel>
+  } else {
+    <p class="empty">"While a review is open, you'll approve your team's reviewers here."</p>
   }
 }
 
