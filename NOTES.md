@@ -46,3 +46,4 @@ Reviews:
 - A threshold is 0.5, 1, 1.5 or 2 points. A gap is measured before rounding, and one that equals the threshold isn't marked.
 - A hidden strength is a blind spot the other way round, with the same threshold and the same three raters.
 - A report is shared with one named manager, who can read it only while they're still that person's manager.
+- When someone's account is disabled, the open review's nominations by them and of them are declined, unless the form is filled in. Enabling the account doesn't bring those back, but a manager can.

@@ -3,7 +3,7 @@ import calls { Edit }
 import server/backend { Staff }
 import ./access
 import ./account
-import ./state { JobTitle, Profile, State }
+import ./state { JobTitle, Nomination, Pairing, Profile, State }
 
 // What everyone may know about a colleague.
 pub data Colleague { key id: Text, name: Text, job_title: Text }
@@ -38,4 +38,21 @@ export mutation set_position(
 
 pub fn set_has_left(edit db: State, id: Str, has_left: Bool) {
   db.profiles.put(id, Profile { ..db.profile(id), has_left })
+  if has_left and access.open_year(db) is some(year) { decline_unanswered(edit db, year, id) }
+}
+
+// This frees the places that a leaver held, and shows those who nominated them that they need
+// someone else. Forms that have been filled in still count.
+fn decline_unanswered(edit db: State, year: Int, leaver_id: Str) {
+  for pairing in db.nominations.keys_in(:under(year)) {
+    invariant every other: Pairing {
+      db.nominations.row(other) == (old db).nominations.row(other)
+        or db.nominations.row(other)?.status == :declined
+    }
+
+    (_, subject_id, reviewer_id) = pairing
+    if (subject_id == leaver_id or reviewer_id == leaver_id) and not db.sheets.has(pairing) {
+      db.nominations.put(pairing, Nomination { status: :declined })
+    }
+  }
 }

@@ -1,8 +1,13 @@
 import test_tabs { css }
 import server/scenarios { TestClient }
 import ./account { signed_in }
+import ./company { Company }
 import ./main { play }
 import ./people { invited }
+import ./reviews
+import ./nominations
+import ./forms
+import ./approvals
 
 pub fn set_manager(organizer: TestClient, id: Str, manager_id: Str, was: Text? = none) {
   seen = Position { job_title: "", manager_id: was }
@@ -34,5 +39,26 @@ test "a manager has to be someone else who works here, and only an organizer say
     expect set_manager(admin, ann_id, "nobody") fails e and e.kind is :not_found
     admin.send(Server.people.set_disabled(mia_id, true))
     expect set_manager(admin, ann_id, mia_id) fails e and e.message == "mia has left."
+  })
+}
+
+test "a leaver's unanswered nominations are declined, but their ratings still count"
+    with scenarios {
+  play(() => {
+    firm = Company()
+    Company { admin, mia, ann, bo, cy, di } = firm
+    for (subject, reviewer) in [(ann, cy), (bo, cy), (cy, di), (mia, di)] {
+      firm.assign(subject, reviewer)
+    }
+
+    reviews.advance(admin)
+    cy.rate(ann, [3, 3, 3])
+    admin.send(Server.people.set_disabled(cy.id, true))
+
+    expect ann.client.send(Server.nominations.mine()).nominees[0].status == :approved
+    expect bo.client.send(Server.nominations.mine()).nominees[0].status == :declined
+    expect di.client.send(Server.forms.mine()).map(it => it.subject.name) == ["di", "mia"]
+    again = Server.approvals.decide(approvals.seen(bo, cy, :declined), :approved)
+    expect mia.client.send(again) fails e and e.message == "cy has left."
   })
 }

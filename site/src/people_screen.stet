@@ -2,6 +2,7 @@
 import fields
 import icons { Icon }
 import extra/data_table { DataTable }
+import widgets/dialog
 import widgets/menus
 import ../../src/account
 import ../../src/people { Person }
@@ -85,6 +86,20 @@ view Standing(person: Person) {
   }
 }
 
+fn set_disabled(person: Person, is_disabled: Bool) {
+  detail =
+    "They'll be signed out. Any form by them or about them that isn't filled in will be declined."
+  if not is_disabled
+      or await dialog.confirm(
+        "Disable {person.name}?",
+        detail: detail,
+        accept: "Disable",
+        is_destructive: true,
+      ) {
+    await Server.people.set_disabled(person.id, is_disabled)
+  }
+}
+
 view PersonMenu(person: Person, is_admin: Bool, on.edit) {
   <menus.Menu class="ghost icon" aria-label="Change {person.name}">
     view label() { <Icon name={icons.ellipsis}/> }
@@ -95,9 +110,7 @@ view PersonMenu(person: Person, is_admin: Bool, on.edit) {
           "Make {role_label(role).lower_ascii()}"
         </menus.MenuItem>
       }
-      <menus.MenuItem
-        on.click={await Server.people.set_disabled(person.id, not person.is_disabled)}
-      >
+      <menus.MenuItem on.click={await set_disabled(person, not person.is_disabled)}>
         if person.is_disabled { "Enable account" } else { "Disable account" }
       </menus.MenuItem>
       if person.is_invited {
