@@ -47,3 +47,4 @@ Reviews:
 - A hidden strength is a blind spot the other way round, with the same threshold and the same three raters.
 - A report is shared with one named manager, who can read it only while they're still that person's manager.
 - When someone's account is disabled, the open review's nominations by them and of them are declined, unless the form is filled in. Enabling the account doesn't bring those back, but a manager can.
+- Everyone who has something waiting is mailed when a review starts, when rating opens, when it closes, and when an organizer sends reminders.

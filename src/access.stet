@@ -88,22 +88,36 @@ pub fn check_may_nominate(db: State, user_id: Str, reviewer_id: Str) {
 
 // ## Managers
 
-fn is_organizer(user: User) -> Bool { user.role >= Role.staff.rank() }
+fn is_organizer(role: Int) -> Bool { role >= Role.staff.rank() }
 
 // An organizer stands in for anyone else who has no manager.
-fn approves_for(db: State, user: User, subject_id: Str) -> Bool {
-  if subject_id == user.id { return false }
-  manager_id = db.manager_of(subject_id) else return is_organizer(user)
-  manager_id == user.id
+fn approves_for(db: State, user_id: Str, role: Int, subject_id: Str) -> Bool {
+  if subject_id == user_id { return false }
+  manager_id = db.manager_of(subject_id) else return is_organizer(role)
+  manager_id == user_id
 }
 
 // The ids of those whom the user approves for.
-pub fn team(db: State, user: User) -> List<Text> {
-  employees(db).filter(id => approves_for(db, user, id))
+pub fn team(db: State, user: User) -> List<Text> { team_of(db, user.id, user.role) }
+
+fn team_of(db: State, user_id: Str, role: Int) -> List<Text> {
+  candidates = if is_organizer(role) {
+    db.names.all().keys()
+  } else {
+    db.profiles.all_with_key(it => it.manager, user_id).keys()
+  }
+
+  candidates.filter(id => not db.profile(id).has_left and approves_for(db, user_id, role, id))
+}
+
+// This takes an id and a role, since a reminder is written when nobody is signed in.
+pub fn names_waiting_for(db: State, year: Int, user_id: Str, role: Int) -> Int {
+  team_of(db, user_id, role)
+    .sum(id => nominations_of(db, year, id).count((_, status) => status == :pending))
 }
 
 fn check_approves_for(db: State, user: User, subject_id: Str) {
-  if not approves_for(db, user, subject_id) {
+  if not approves_for(db, user.id, user.role, subject_id) {
     fail calls.forbidden("Only a person's manager can decide on their reviewers.")
   }
 }
@@ -127,7 +141,7 @@ pub fn nomination_to_decide(db: State, user: User, pairing: Pairing) -> Nominati
 }
 
 pub fn check_may_set_limit(db: State, user: User, id: Str) {
-  if not is_organizer(user) and db.manager_of(id) != user.id {
+  if not is_organizer(user.role) and db.manager_of(id) != user.id {
     fail calls.forbidden("Only their manager or an organizer can change someone's limit.")
   }
 

@@ -54,6 +54,7 @@ fn set_up_users(name: Str) -> Customer {
       "/_calls/people/*",
       "/_calls/profiles/*",
       "/_calls/progress/everyone",
+      "/_calls/reminders/*",
       "/_calls/reviews/* except /_calls/reviews/latest",
     ],
     refused: [(signed_out, "/_calls/account/my_name"), (clerk, only_for_admins)],

@@ -32,12 +32,9 @@ export query slates(user: User, db: State) -> List<Slate> {
 
 // How many names await the user's decision. It's none if they have no team.
 export query waiting(user: User, db: State) -> Int? {
-  team = access.team(db, user)
-  if team.is_empty() { return none }
+  if access.team(db, user).is_empty() { return none }
   year = access.open_year(db) else return 0
-  team.sum(
-    id => access.nominations_to_decide(db, user, year, id).count((_, status) => status == :pending)
-  )
+  access.names_waiting_for(db, year, user.id, user.role)
 }
 
 // Going back to `:pending` undoes a decision.

@@ -2,10 +2,11 @@
 import calls { Edit, Seen }
 import time
 import unicode
-import server/backend { Now, Staff, User }
+import server/backend { Now, Staff, Tx, User }
 import ../share/plan { Plan, Stage }
 import ./access
 import ./limits
+import ./reminders
 import ./state { State }
 
 pub data Review { year: Int, stage: Stage, plan: Plan }
@@ -31,7 +32,7 @@ export query years_to_start(_: Staff, now: Now, db: State) -> List<Int> {
   if access.open_year(db) is none { startable_years(db, now) } else { [] }
 }
 
-export mutation start(_: Staff, now: Now, edit db: State, year: Int, plan: Plan) {
+export mutation start(_: Staff, now: Now, edit db: State, edit tx: Tx, year: Int, plan: Plan) {
   if access.open_year(db) is some(open_year) {
     fail calls.invalid("The {open_year} review is still open. Close it before you start another.")
   }
@@ -43,6 +44,7 @@ export mutation start(_: Staff, now: Now, edit db: State, year: Int, plan: Plan)
   check_plan(plan)
   check_not_past(plan.nominations_due, now, "nominations_due")
   db.reviews.insert(year, state.Review { plan })
+  reminders.queue_all(db, edit tx)
 }
 
 export query to_edit(_: Staff, db: State, year: Int) -> Review {
@@ -78,19 +80,21 @@ export mutation change_plan(
 }
 
 // This fixes the skills and the threshold, so they have to be the ones that the organizer saw.
-export mutation open_rating(_: Staff, edit db: State, seen: Seen<Review>) {
+export mutation open_rating(_: Staff, edit db: State, edit tx: Tx, seen: Seen<Review>) {
   year = seen.value.year
   saved = access.open_review(db, year)
   if saved.stage == :rating { fail calls.invalid("Rating is already open.") }
   seen.check_unchanged(shown(year, saved))
   db.reviews.put(year, state.Review { ..saved, stage: :rating })
+  reminders.queue_all(db, edit tx)
 }
 
-export mutation close(_: Staff, edit db: State, seen: Seen<Review>) {
+export mutation close(_: Staff, edit db: State, edit tx: Tx, seen: Seen<Review>) {
   year = seen.value.year
   saved = access.review_being_rated(db, year)
   seen.check_unchanged(shown(year, saved))
   db.reviews.put(year, state.Review { ..saved, stage: :closed })
+  reminders.queue_all(db, edit tx)
 }
 
 fn check_plan(plan: Plan) {

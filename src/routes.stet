@@ -10,6 +10,7 @@ import ./nominations
 import ./people
 import ./profiles
 import ./progress
+import ./reminders
 import ./reports
 import ./reset
 import ./reviews
@@ -33,6 +34,7 @@ pub fn add(edit router: backend.Router) {
   people.add_routes(edit router)
   profiles.add_routes(edit router)
   progress.add_routes(edit router)
+  reminders.add_routes(edit router)
   reports.add_routes(edit router)
   reset.add_routes(edit router)
   reviews.add_routes(edit router)
@@ -40,6 +42,7 @@ pub fn add(edit router: backend.Router) {
   backend.add_sign_out(edit router, database)
   router.background(() => account_mail.send_codes(database))
   router.background(() => account_mail.send_links(database))
+  router.background(() => reminders.send_queued())
 }
 
 // Says who sent each request.

@@ -19,6 +19,14 @@ pub type JobTitle = Text where it.char_count() <= 60, "Keep the job title to 60 
 // `has_left` is set while their account is disabled, or once their invitation is withdrawn.
 pub data Profile { job_title: JobTitle = "", manager_id: Text? = none, has_left: Bool = false }
 
+pub data ProfileIndexes { manager: store.Index<Text> }
+
+pub ProfileIndexes is store.Indexes<Text, Profile> {
+  fn add_keys(edit self, _id: Text, profile: Profile) {
+    if profile.manager_id is some(manager_id) { @manager.add(manager_id) }
+  }
+}
+
 pub data Review { plan: Plan, stage: Stage = :nominating }
 
 pub data ReviewIndexes { open: store.Index<Int> }
@@ -60,7 +68,7 @@ pub fn Sheet.score(self, skill: Size) -> Score? { @ratings[skill].score }
 pub type State {
   // By user id. Show these to others, and not email addresses.
   pub names: store.Table<Text, UserName> = store.Table(),
-  pub profiles: store.Table<Text, Profile> = store.Table(),
+  pub profiles: store.Table<Text, Profile, store.InMemory, ProfileIndexes> = store.Table(),
 
   // By year.
   pub reviews: store.Table<Int, Review, store.InMemory, ReviewIndexes> = store.Table(),

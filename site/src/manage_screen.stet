@@ -1,8 +1,10 @@
 // Where an organizer starts a review and moves it on.
 import calls
 import widgets/dialog
+import widgets/toasts
 import ../../share/reviewers { min_raters }
 import ../../src/progress { Progress }
+import ../../src/reminders
 import ../../src/reviews { Review }
 import ./layout { Shell }
 import ./parts { Stages }
@@ -80,7 +82,16 @@ view StageButtons(review: Review, people: [Progress]) {
   live decision = calls.deciding_on(review)
 
   <div class="row">
-    <a class="button" href="/manage/{review.year}/plan">"Edit the plan"</a>
+    <button
+      class="ghost"
+      on.click={
+        count = await Server.reminders.send()
+        toasts.show("Reminding {count.with_noun("person", "people")}.", kind: :success)
+      }
+    >
+      "Send reminders"
+    </button>
+    <a class="button ghost" href="/manage/{review.year}/plan">"Edit the plan"</a>
     if review.stage == :nominating {
       <button
         class="primary"
