@@ -9,10 +9,17 @@ import ./state { Nomination, State }
 // This leaves out whether they've filled in their form, which would say whose ratings were pooled.
 pub data Nominee { colleague: Colleague, status: Status }
 
-pub data Choices { nominees: List<Nominee>, others: List<Colleague> }
+// Someone who is full can still be nominated, since a place may come free.
+pub data Candidate { colleague: Colleague, is_full: Bool }
+
+pub data Choices {
+  nominees: List<Nominee> = [],
+  others: List<Candidate> = [],
+  manager: Colleague? = none,
+}
 
 export query mine(user: User, db: State) -> Choices {
-  year = access.latest_year(db) else return Choices { nominees: [], others: [] }
+  year = access.latest_year(db) else return Choices {}
   nominated = access.own_nominations(db, user, year)
   Choices {
     nominees: nominated.map((id, status) => Nominee {
@@ -21,7 +28,11 @@ export query mine(user: User, db: State) -> Choices {
     }),
     others: access.employees(db)
       .filter(id => id != user.id and not nominated.has(id))
-      .map(id => profiles.colleague(db, id)),
+      .map(id => Candidate {
+        colleague: profiles.colleague(db, id),
+        is_full: db.form_count(year, id) >= db.limit_of(year, id),
+      }),
+    manager: db.manager_of(user.id).map(id => profiles.colleague(db, id)),
   }
 }
 

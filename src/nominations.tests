@@ -17,7 +17,7 @@ test "nobody nominates themselves, a stranger, a leaver, or the same colleague t
     expect ann.nominate(cy) fails e and e.message == "cy has left."
     expect ann.client.send(Server.nominations.add(2027, "nobody")) fails e and e.kind is :not_found
     others = ann.client.send(Server.nominations.mine()).others
-    expect others.map(it => it.name).sorted() == ["Admin", "di", "mia"]
+    expect others.map(it => it.colleague.name).sorted() == ["Admin", "di", "mia"]
   })
 }
 
@@ -59,5 +59,19 @@ test "an employee nominates two colleagues over a bad network, and withdraws one
     expect tab.has_text(css("#reviewers"), "Nominate at least 1 more.")
     tab.click("Withdraw bo")
     expect tab.texts(css("#reviewers li b")) == ["cy"]
+  })
+}
+
+test "an employee is told who approves their names, and who has no room" with test_tabs {
+  play(() => {
+    firm = Company()
+    for subject in [firm.bo, firm.di] { firm.assign(subject, firm.cy) }
+    firm.assign(firm.cy, firm.bo)
+    tab = firm.ann.client.open_tab("/")
+    expect tab.is_visible("mia approves these names.")
+    tab.type("Nominate a colleague", "cy")
+    expect tab.is_visible("At their limit")
+    tab.type("Nominate a colleague", "bo")
+    expect not tab.is_visible("At their limit")
   })
 }

@@ -4,8 +4,7 @@ import locale
 import text_search
 import widgets/combobox
 import ../../share/reviewers { max_reviewers, min_raters }
-import ../../src/nominations { Choices, Nominee }
-import ../../src/profiles { Colleague }
+import ../../src/nominations { Candidate, Choices, Nominee }
 import ./parts { StatusBadge, Who }
 
 pub view ReviewersPanel(year: Int, choices: Choices) {
@@ -19,7 +18,10 @@ pub view ReviewersPanel(year: Int, choices: Choices) {
     </hgroup>
     if @chosen < max_reviewers {
       <div>
-        <Picker colleagues={choices.others} on.pick={await Server.nominations.add(year, value.id)}/>
+        <Picker
+          candidates={choices.others}
+          on.pick={await Server.nominations.add(year, value.colleague.id)}
+        />
       </div>
     } else {
       <p class="muted">"That's as many as you can have."</p>
@@ -34,17 +36,26 @@ pub view ReviewersPanel(year: Int, choices: Choices) {
         <NomineeRow year={year} nominee={nominee}/>
       }
     </ul>
+    <small class="muted">
+      if choices.manager is some(manager) {
+        "{manager.name} approves these names."
+      } else {
+        "You have no manager, so an organizer other than you approves these names."
+      }
+    </small>
   </section>
 }
 
-fn matching(colleagues: [Colleague], search: Str) -> List<Colleague> {
-  var found = colleagues.filter(it => text_search.contains("{it.name} {it.job_title}", search))
-  locale.sort_by(edit found, it => it.name)
+fn matching(candidates: [Candidate], search: Str) -> List<Candidate> {
+  var found = candidates.filter(
+    it => text_search.contains("{it.colleague.name} {it.colleague.job_title}", search)
+  )
+  locale.sort_by(edit found, it => it.colleague.name)
   found.truncate(50)
   found
 }
 
-view Picker(colleagues: [Colleague], on.pick: Colleague) {
+view Picker(candidates: [Candidate], on.pick: Candidate) {
   var search = ""
 
   <combobox.Combobox
@@ -52,7 +63,7 @@ view Picker(colleagues: [Colleague], on.pick: Colleague) {
     placeholder="Nominate a colleague…"
     mode={:auto_highlight}
     text={@search}
-    options={matching(colleagues, @search)}
+    options={matching(candidates, @search)}
     no_options="Nobody else matches."
     on.input={@search = value}
     on.pick={
@@ -60,8 +71,9 @@ view Picker(colleagues: [Colleague], on.pick: Colleague) {
       on.pick(value)
     }
   >
-    view row(colleague) {
-      <Who name={colleague.name} detail={colleague.job_title}/>
+    view row(candidate) {
+      <Who name={candidate.colleague.name} detail={candidate.colleague.job_title}/>
+      if candidate.is_full { <span class="badge end">"At their limit"</span> }
     }
   </combobox.Combobox>
 }
