@@ -10,7 +10,7 @@ import server/password_reset
 import ./account
 import ./account { UserName }
 import ./account_mail
-import ./profiles { Position }
+import ./profiles { Details }
 import ./roles
 import ./roles { Role }
 import ./state { database, State }
@@ -32,7 +32,7 @@ pub data Person {
   name: Text,
   email: Text,
   role: Role,
-  position: Position,
+  details: Details,
   manager_name: Text?,
   is_invited: Bool,
   is_disabled: Bool,
@@ -40,13 +40,15 @@ pub data Person {
 }
 
 export query list(staff: Staff) -> List<Person> {
+  // The accounts are read first, so that one that has just been added already has its name.
+  accounts = database.members().list().items
   db = database.state()
-  database.members().list().items.map(member => Person {
+  accounts.map(member => Person {
     id: member.id,
     name: account.name_of(db, member.id),
     email: member.name,
     role: roles.with_rank(member.role),
-    position: profiles.position_of(db, member.id),
+    details: profiles.details_of(db, member.id),
     manager_name: db.manager_of(member.id).map(id => account.name_of(db, id)),
     is_invited: member.invited,
     is_disabled: member.disabled,

@@ -3,7 +3,7 @@ import calls { Edit }
 import server/backend { Staff }
 import ./access
 import ./account
-import ./state { JobTitle, Nomination, Pairing, Profile, State }
+import ./state { JobTitle, Nomination, Pairing, Profile, State, UserName }
 
 // What everyone may know about a colleague.
 pub data Colleague { key id: Text, name: Text, job_title: Text }
@@ -12,28 +12,24 @@ pub fn colleague(db: State, id: Str) -> Colleague {
   Colleague { id, name: account.name_of(db, id), job_title: db.profile(id).job_title }
 }
 
-pub data Position { job_title: JobTitle, manager_id: Text? }
+pub data Details { name: UserName, job_title: JobTitle, manager_id: Text? }
 
-pub fn position_of(db: State, id: Str) -> Position {
+pub fn details_of(db: State, id: Str) -> Details {
   Profile { job_title, manager_id, .. } = db.profile(id)
-  Position { job_title, manager_id }
+  Details { name: db.names.get(id) else panic("every account has a name"), job_title, manager_id }
 }
 
-export mutation set_position(
-  _: Staff,
-  edit db: State,
-  id: Text,
-  change: Edit<Position>,
-) -> Position {
+export mutation set_details(_: Staff, edit db: State, id: Text, change: Edit<Details>) -> Details {
   profile = access.profile(db, id)
-  Position { job_title, manager_id } = change.over(position_of(db, id))
+  Details { name, job_title, manager_id } = change.over(details_of(db, id))
   if manager_id is some(manager) and manager_id != profile.manager_id {
     if manager == id { fail calls.invalid("Nobody can be their own manager.") }
     access.check_works_here(db, manager)
   }
 
+  db.names.put(id, name)
   db.profiles.put(id, Profile { ..profile, job_title, manager_id })
-  position_of(db, id)
+  details_of(db, id)
 }
 
 pub fn set_has_left(edit db: State, id: Str, has_left: Bool) {

@@ -9,22 +9,26 @@ import ./nominations
 import ./forms
 import ./approvals
 
-pub fn set_manager(organizer: TestClient, id: Str, manager_id: Str, was: Text? = none) {
-  seen = Position { job_title: "", manager_id: was }
-  change = Edit.of(seen, Position { job_title: "", manager_id })
-  _ = organizer.send(Server.profiles.set_position(id, change))
+pub fn set_manager(organizer: TestClient, id: Str, manager_id: Str) {
+  everyone = organizer.send(Server.people.list())
+  seen = everyone.first_where(it => it.id == id)?.details else panic("not listed")
+  change = Edit.of(seen, Details { ..seen, manager_id })
+  _ = organizer.send(Server.profiles.set_details(id, change))
 }
 
-test "an organizer gives someone a job title and a manager" with scenarios, test_tabs {
+test "an organizer corrects someone's name, and gives them a job title and a manager"
+    with scenarios, test_tabs {
   play(() => {
     _ = (invited("ann"), invited("mia"))
     tab = signed_in("admin").open_tab("/people")
     tab.click("Change ann")
-    tab.click("Edit job and manager")
+    tab.click("Edit details")
+    tab.type("Their name", "Ann Okafor")
     tab.type("Their job title", "Designer")
     tab.type("Reports to", "mi")
     tab.click("mia (mia@example.com)")
     tab.click("Save")
+    expect tab.texts(css("tbody b")) == ["Admin", "Ann Okafor", "mia"]
     expect tab.texts(css("tbody tr:nth-child(2) td:not(:first-child)"))[..3]
       == ["Designer", "mia", "Employee"]
   })
@@ -34,7 +38,10 @@ test "a manager has to be someone else who works here, and only an organizer say
     with scenarios {
   play(() => {
     (admin, (ann, ann_id), (_, mia_id)) = (signed_in("admin"), invited("ann"), invited("mia"))
-    expect set_manager(ann, ann_id, mia_id) fails e and e.kind is :forbidden
+    own = Details { name: "ann", job_title: "", manager_id: none }
+    moving =
+      Server.profiles.set_details(ann_id, Edit.of(own, Details { ..own, manager_id: mia_id }))
+    expect ann.send(moving) fails e and e.kind is :forbidden
     expect set_manager(admin, ann_id, ann_id) fails e and e.message.contains("their own manager")
     expect set_manager(admin, ann_id, "nobody") fails e and e.kind is :not_found
     admin.send(Server.people.set_disabled(mia_id, true))

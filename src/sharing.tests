@@ -41,7 +41,7 @@ test "after a change of manager, neither the old one nor the new can read a shar
     firm = closed_company()
     (ann, mia, cy) = (firm.ann, firm.mia, firm.cy)
     ann.client.send(Server.sharing.start(2027, mia.id))
-    profiles.set_manager(firm.admin, ann.id, cy.id, was: mia.id)
+    profiles.set_manager(firm.admin, ann.id, cy.id)
     for manager in [mia, cy] {
       expect manager.client.send(Server.reports.one(2027, ann.id)) fails e and e.kind is :not_found
     }

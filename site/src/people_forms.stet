@@ -52,26 +52,27 @@ fn as_option(person: Person) -> combobox.Option {
   combobox.Option { value: person.id, label: "{person.name} ({person.email})" }
 }
 
-pub view PositionDialog(person: Person, everyone: [Person], on.close) {
-  var draft = Draft.of(person.position)
+pub view DetailsDialog(person: Person, everyone: [Person], on.close) {
+  var draft = Draft.of(person.details)
   var search = ""
   live saved_manager =
-    everyone.first_where(other => other.id == person.position.manager_id).map(as_option)
+    everyone.first_where(other => other.id == person.details.manager_id).map(as_option)
   live managers = everyone
     .filter(other => other.id != person.id and not other.is_disabled)
     .map(as_option)
     .filter(option => text_search.contains(option.label, @search))
 
-  <dialog.Dialog aria-label="Job and manager" on.close={on.close()}>
+  <dialog.Dialog aria-label="Details" on.close={on.close()}>
     <form
       edits={edit @draft}
       key={person.id}
       on.submit={
-        await Server.profiles.set_position(person.id, form)
+        await Server.profiles.set_details(person.id, form)
         on.close()
       }
     >
       <h2>{person.name}</h2>
+      <Field label="Their name" value={edit @draft.name} required/>
       <Field label="Their job title" value={edit @draft.job_title}/>
       <div>
         <label>

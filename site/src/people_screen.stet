@@ -9,7 +9,7 @@ import ../../src/people { Person }
 import ../../src/roles { Role }
 import ./layout { Shell }
 import ./parts { Who }
-import ./people_forms { InviteDialog, PositionDialog, role_label }
+import ./people_forms { InviteDialog, DetailsDialog, role_label }
 
 data Row { id: Text, name: Text, email: Text, job_title: Text, manager: Text, role: Text }
 
@@ -20,7 +20,7 @@ fn Row.new(person: Person) -> Row {
     id: person.id,
     name: person.name,
     email: person.email,
-    job_title: person.position.job_title,
+    job_title: person.details.job_title,
     manager: person.manager_name else "No manager",
     role: role_label(person.role),
   }
@@ -73,7 +73,7 @@ view PeopleScreen() at "/people" in Shell {
     <InviteDialog is_admin={@is_admin} on.close={@is_inviting = false}/>
   }
   if @edited_id is some(id) and @by_id.get(id) is some(person) {
-    <PositionDialog person={person} everyone={@everyone} on.close={@edited_id = none}/>
+    <DetailsDialog person={person} everyone={@everyone} on.close={@edited_id = none}/>
   }
 }
 
@@ -103,7 +103,7 @@ fn set_disabled(person: Person, is_disabled: Bool) {
 view PersonMenu(person: Person, is_admin: Bool, on.edit) {
   <menus.Menu class="ghost icon" aria-label="Change {person.name}">
     view label() { <Icon name={icons.ellipsis}/> }
-    <menus.MenuItem on.click={on.edit()}>"Edit job and manager"</menus.MenuItem>
+    <menus.MenuItem on.click={on.edit()}>"Edit details"</menus.MenuItem>
     if person.may_change {
       for role in Role.all.filter(it => is_admin and it != person.role) key role {
         <menus.MenuItem on.click={await Server.people.set_role(person.id, role)}>
