@@ -1,15 +1,24 @@
+import calls { Edit }
 import server/access_test { Customer }
-import server/scenarios { anonymous }
+import server/scenarios { Reply, anonymous }
 import server/two_worlds
 import ./account { joined, signed_in }
+import ./approvals { seen }
+import ./company { Company, Employee, hire }
+import ./forms
+import ./limits
 import ./main { play }
 import ./people { invited }
+import ./profiles { set_manager }
+import ./reports
+import ./reviews { advance, sample_plan }
+import ./sharing
 
 // This fails if a user can see or change what's another's, or use what's only for staff. It finds
 // each export by itself. What the app is meant to share is listed here.
 test "each route keeps users apart" with scenarios {
   set_time_limit(5m)
-  access_test.run(play, set_up_users, [
+  access_test.run(play_second_year, set_up_users, [
     :shared("/_calls/account/join"),
     :shared("/_calls/reset/*"),
     :shared("/_calls/reviews/*"),
@@ -19,8 +28,7 @@ test "each route keeps users apart" with scenarios {
 }
 
 // The test above lets a `:shared` route send anything. This one plays a scene twice, changing only
-// a secret, and fails if any route then sends an outsider something different. Copy it for each
-// thing that your app hides, such as a private title or a bid.
+// a secret, and fails if any route then sends an outsider something different.
 test "only staff can tell what a member's email address is" with scenarios {
   set_time_limit(5m)
   two_worlds.run(play, worlds => {
@@ -34,6 +42,78 @@ test "only staff can tell what a member's email address is" with scenarios {
   })
 }
 
+fn post_ratings(reviewer: Employee, subject: Employee, scores: [Int]) -> Reply {
+  change = Edit.of(forms.Answers { ratings: [none, none, none] }, forms.answers(scores))
+  reviewer.client.post_call(Server.forms.save(2027, subject.id, change))
+}
+
+// Each of Bo's ratings differs between the two worlds. Cy's makes up for the first, the second is
+// at the bottom of the scale, and only two people rate the third.
+test "nobody can tell how Bo rated Ann, before the close or after it" with scenarios {
+  set_time_limit(10m)
+  is_closed = each(false, true)
+  two_worlds.run(play, worlds => {
+    firm = Company()
+    Company { admin, mia, ann, bo, cy, di } = firm
+    for reviewer in [bo, cy, di] { firm.assign(ann, reviewer) }
+    advance(admin)
+    ann.rate(ann, [5, 5, 5])
+    di.rate(ann, [3, 1, 0])
+    _ = worlds.secretly_either(
+      owner: bo.client,
+      outsiders: [ann.client, mia.client, admin],
+      () => {
+        cy.rate(ann, [5, 1, 2])
+        post_ratings(bo, ann, [1, 1, 1])
+      },
+      () => {
+        cy.rate(ann, [2, 1, 2])
+        post_ratings(bo, ann, [4, 2, 5])
+      },
+    )
+
+    if is_closed {
+      advance(admin)
+      ann.client.send(Server.sharing.start(2027, mia.id))
+    }
+  })
+}
+
+// One review has closed and the next is being rated, so every route has something to do.
+fn play_second_year(scene: fn()) {
+  play(() => {
+    start_second_year() catch _ { panic("the set-up was refused") }
+    scene()
+  })
+}
+
+fn start_second_year() {
+  admin = signed_in("admin")
+  admin.send(Server.reviews.start(2026, sample_plan()))
+  for _ in 0..2 { advance(admin) }
+  admin.send(Server.reviews.start(2027, sample_plan()))
+  advance(admin)
+}
+
+// Returns a manager who reviews one of their team, and has shared a report with their own manager.
+fn busy_manager(name: Str) -> Employee {
+  (user, junior, boss) = (hire(name), hire("junior-{name}"), hire("boss-{name}"))
+  admin = signed_in("admin")
+  set_manager(admin, junior.id, user.id)
+  set_manager(admin, user.id, boss.id)
+  for (subject, reviewer) in [(junior, user), (junior, boss), (user, boss)] {
+    subject.nominate(reviewer)
+  }
+
+  user.client.send(Server.approvals.decide(seen(junior, user), :approved))
+  _ = user.client.send(Server.limits.set(2027, junior.id, Edit.of(2, 3)))
+  user.rate(junior, [1, 2, 3])
+  junior.client.send(Server.sharing.start(2026, user.id))
+  user.client.send(Server.sharing.start(2026, boss.id))
+  _ = user.client.send(Server.reports.one(2026, junior.id))
+  user
+}
+
 // List what a lower role may use after `except`, so that a route that's added later is refused too.
 const only_for_admins = """
   /_calls/people/* except /_calls/people/list /_calls/people/invite /_calls/people/withdraw
@@ -43,7 +123,7 @@ const only_for_admins = """
 // This is called for each of two users, on one server. If the test can't make an export work, it
 // prints a line to add here, and a release waits for that.
 fn set_up_users(name: Str) -> Customer {
-  (user, signed_out, admin) = (joined(name), joined("old-{name}"), signed_in("admin"))
+  (user, signed_out, admin) = (busy_manager(name).client, joined("old-{name}"), signed_in("admin"))
   expect signed_out.post("/_calls/sign_out", "").status() == 204
   ((clerk, _), (leaver, leaver_id)) =
     (invited("clerk-{name}", :staff), invited("left-{name}", :staff))

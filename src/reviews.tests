@@ -109,6 +109,18 @@ test "a review isn't closed by someone who hasn't seen that its date was put bac
   })
 }
 
+test "an employee can't move a review on, or change its plan" with scenarios {
+  play(() => {
+    (admin, ann) = (signed_in("admin"), joined("ann"))
+    admin.send(Server.reviews.start(2027, sample_plan()))
+    for _ in 0..2 {
+      expect advance(ann) fails e and e.kind is :forbidden
+      expect replan(ann, sample_plan()) fails e and e.kind is :forbidden
+      advance(admin)
+    }
+  })
+}
+
 // ## Through the page
 
 test "an organizer plans a review, changes the plan, and takes it to its close"
