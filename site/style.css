@@ -12,6 +12,7 @@
 h1 { font-size: 2rem }
 h2 { font-family: var(--font-heading); font-size: 1.4rem }
 [role=combobox] { width: 100% }
+.flow > .stats { margin-block: 1.75rem }
 .list > li { align-items: center }
 
 .own-account a { color: inherit; text-decoration: none }
@@ -21,6 +22,7 @@ h2 { font-family: var(--font-heading); font-size: 1.4rem }
 
 .who { display: flex; flex-direction: row; align-items: center; gap: 0.75rem; min-width: 0 }
 .who > div { display: grid; min-width: 0; overflow-wrap: anywhere }
+[role=option] .who { flex: 1; padding-block: 0.3rem }
 .who b { font-weight: 600 }
 .who small { color: var(--muted-foreground); font-weight: 400 }
 
@@ -73,7 +75,7 @@ fieldset[name=code] { display: contents }
 .slate li { display: grid; grid-template-columns: 1fr 10rem 11rem; gap: 0.5rem 1rem }
 .decision { --gap: 0.4rem; justify-content: end; flex-wrap: nowrap }
 .load { display: grid; gap: 0.25rem; width: 10rem; max-width: 100%; color: var(--muted-foreground) }
-td .load { margin-inline-start: auto }
+td .load { display: inline-grid; padding-top: 0.4rem; vertical-align: middle }
 .slots { display: flex; gap: 2px; height: 8px }
 .slots i { flex: 1; border-radius: 2px; background: var(--border) }
 .slots .taken { background: var(--primary) }
@@ -113,7 +115,7 @@ td .load { margin-inline-start: auto }
   text-align: center;
 }
 .scale input { position: absolute; inset: 0; width: 100%; height: 100%; margin: 0; border-radius: 0; opacity: 0 }
-.scale span { width: 100%; font-size: 0.75rem; text-align: center }
+.scale span { display: block; font-size: 0.75rem }
 .scale label:last-of-type { border-style: dashed }
 .scale label:has(:enabled:hover) { background: var(--accent) }
 .scale label:has(:focus-visible) { outline: 2px solid var(--ring); outline-offset: 2px }

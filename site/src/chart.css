@@ -37,7 +37,9 @@ small { color: var(--muted-foreground) }
 .dot { z-index: 1; min-width: 13px; height: 13px; border-radius: 7px; background: var(--primary-text) }
 .dot b { top: calc(100% + 5px); color: var(--primary-text) }
 
-@media (width < 56rem) {
+@media print { .chart-row { grid-template-columns: 10rem 1fr 9rem; column-gap: 1.75rem } }
+
+@media screen and (width < 56rem) {
   .chart-row { grid-template-columns: 1fr auto; gap: 0.5rem; padding: 0.75rem 0.5rem }
   .heading { padding-bottom: 0 }
   .verdict { justify-items: end }

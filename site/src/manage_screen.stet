@@ -50,9 +50,9 @@ view ManageScreen() at "/manage" in Shell {
 view Totals(people: [Progress]) {
   <dl class="stats">
     <div>
-      <dt>"People with enough reviewers"</dt>
+      <dt>"Enough reviewers"</dt>
       <dd>"{people.count(it => it.approved >= min_raters)} of {people.size}"</dd>
-      <dd>"{min_raters} or more approved"</dd>
+      <dd>"People with {min_raters} or more approved"</dd>
     </div>
     <div>
       <dt>"Names waiting"</dt>
@@ -65,9 +65,9 @@ view Totals(people: [Progress]) {
       <dd>"Including people's own"</dd>
     </div>
     <div>
-      <dt>"People with enough feedback"</dt>
+      <dt>"Enough feedback"</dt>
       <dd>"{people.count(it => it.answered >= min_raters)} of {people.size}"</dd>
-      <dd>"Rated by {min_raters} or more"</dd>
+      <dd>"People rated by {min_raters} or more"</dd>
     </div>
   </dl>
 }

@@ -129,7 +129,7 @@ view HowToRead(threshold: Str) {
       "is the other way round: colleagues see more of it than the self-rating says. Either one is a good place to start a conversation."
     </p>
     <p>
-      <b>"Nobody's ratings are shown. "</b>
+      <b>"No reviewer's ratings are shown. "</b>
       "It takes {min_raters} colleagues to make an average, and one at either end of the scale is given as a range."
     </p>
   </div>

@@ -57,7 +57,7 @@ view SlateCard(slate: Slate) {
   live approved = slate.requests.count(it => it.request.status == :approved)
   live fitting = slate.requests.filter(it => it.request.status == :pending and has_room(it))
 
-  <section class="card slate" aria-label="Reviewers for {@subject.name}">
+  <article class="card slate" aria-label="Reviewers for {@subject.name}">
     <div class="stack">
       <Who name={@subject.name} detail={@subject.job_title}/>
       if @approved < min_raters {
@@ -89,7 +89,7 @@ view SlateCard(slate: Slate) {
         }
       </ul>
     }
-  </section>
+  </article>
 }
 
 view RequestRow(listed: ListedRequest, subject_name: Str) {
