@@ -31,9 +31,16 @@ export query one(user: User, db: State, year: Int, subject_id: Text) -> Report {
   report(db, user, year, subject_id)
 }
 
-// The newest comes first.
+fn took_part(db: State, year: Int, id: Str) -> Bool {
+  db.reviewer_count(year, id) > 0 or db.sheets.has((year, id, id))
+}
+
+// The newest comes first. A newcomer isn't shown an empty one for each year before they joined.
 export query mine(user: User, db: State) -> List<Report> {
-  access.closed_years(db).reversed().map(year => report(db, user, year, user.id))
+  access.closed_years(db)
+    .reversed()
+    .filter(year => year == access.latest_year(db) or took_part(db, year, user.id))
+    .map(year => report(db, user, year, user.id))
 }
 
 export query shared_with_me(user: User, db: State) -> List<Report> {

@@ -88,6 +88,16 @@ test "a report doesn't change when one of its reviewers leaves" {
   })
 }
 
+test "an earlier year is only listed for those who took part in it" {
+  play(() => {
+    Company { admin, ann, .. } = closed_company(year: 2026)
+    newcomer = company.hire("new")
+    admin.send(Server.reviews.start(2027, reviews.sample_plan()))
+    expect newcomer.client.send(Server.reports.mine()).is_empty()
+    expect ann.client.send(Server.reports.mine()).map(it => it.year) == [2026]
+  })
+}
+
 // ## Through the page
 
 test "the chart and the table show both views, and mark the blind spot" with test_tabs {
