@@ -105,17 +105,18 @@ td .load { display: inline-grid; padding-top: 0.4rem; vertical-align: middle }
 .scale { display: grid; grid-template-columns: repeat(5, 1fr) 1.2fr; gap: 0.35rem }
 .scale label {
   position: relative;
-  display: grid;
+  display: flex;
+  flex-direction: column;
   gap: 0;
-  place-content: center;
-  justify-items: center;
+  align-items: center;
+  justify-content: center;
   padding: 0.5rem 0.1rem;
   border: 1px solid var(--input);
   border-radius: var(--radius);
   text-align: center;
 }
 .scale input { position: absolute; inset: 0; width: 100%; height: 100%; margin: 0; border-radius: 0; opacity: 0 }
-.scale span { display: block; font-size: 0.75rem }
+.scale span { margin: 0; font-size: 0.75rem }
 .scale label:last-of-type { border-style: dashed }
 .scale label:has(:enabled:hover) { background: var(--accent) }
 .scale label:has(:focus-visible) { outline: 2px solid var(--ring); outline-offset: 2px }
@@ -125,7 +126,7 @@ td .load { display: inline-grid; padding-top: 0.4rem; vertical-align: middle }
 @media (width < 48rem) {
   .question { grid-template-columns: 1fr }
   .scale { grid-template-columns: repeat(5, 1fr) }
-  .scale label:last-of-type { display: flex; grid-column: 1 / -1; gap: 0.5rem; align-items: baseline }
+  .scale label:last-of-type { flex-direction: row; grid-column: 1 / -1; gap: 0.5rem; align-items: baseline }
 }
 
 /* Reports */

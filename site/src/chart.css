@@ -15,7 +15,7 @@ b { font-weight: 600 }
 small { color: var(--muted-foreground) }
 .blind_spot .badge, .hidden_strength .badge { background: var(--finding); color: var(--background) }
 
-.legend { --gap: 1rem }
+.legend { --gap: 1rem; flex-wrap: nowrap }
 .legend span { display: flex; gap: 0.4rem; align-items: center }
 .axis { position: relative; height: 3rem; color: var(--muted-foreground); font-size: 0.75rem }
 .axis span { position: absolute; display: grid; justify-items: center; translate: -50% }

@@ -76,11 +76,11 @@ view ReportScreen(
     <hgroup>
       <h1>{title_of(@report)}</h1>
       if not @report.is_own {
-        <p>"They chose to share this with you."</p>
+        <p class="screen-only">"They chose to share this with you."</p>
       } else if @shared is some(choice) and choice.is_shared {
-        <p>"You and {choice.manager.name} can see this."</p>
+        <p class="screen-only">"You and {choice.manager.name} can see this."</p>
       } else {
-        <p>"Only you can see this."</p>
+        <p class="screen-only">"Only you can see this."</p>
       }
     </hgroup>
     <div class="row screen-only">
