@@ -3,6 +3,8 @@ import server/scenarios
 import ./company { Company }
 import ./main { play }
 import ./reports { rate_ann }
+import ./reviews
+import ./approvals
 
 with scenarios
 
@@ -51,5 +53,24 @@ test "a manager sees just their team's progress, and changes a limit" with test_
     tab.type("Most forms in this review", "4")
     tab.click("Save")
     expect tab.texts(css("tbody .load small")) == ["0 of 2 forms", "1 of 4 forms"]
+  })
+}
+
+test "three reviewers are enough, and a declined one takes no place" with test_tabs {
+  play(() => {
+    firm = Company()
+    Company { admin, mia, ann, bo, cy, di } = firm
+    reviews.advance(admin)
+    ann.nominate(mia)
+    mia.client.send(Server.approvals.decide(approvals.seen(ann, mia), :declined))
+    for reviewer in [bo, cy, di] {
+      firm.assign(ann, reviewer)
+      reviewer.rate(ann, [3, 3, 3])
+    }
+
+    expect mia.client.open_tab("/team").texts(css(".slate .status"))
+      == ["3 approved", "0 approved, needs 3"]
+    totals = admin.open_tab("/manage").texts(css(".stats dd:first-of-type"))
+    expect totals == ["1 of 6", "0", "3 of 9", "1 of 6"]
   })
 }

@@ -1,5 +1,6 @@
 import test_tabs { css }
 import server/scenarios { becomes_true }
+import ./company { Company }
 import ./main { play }
 import ./reports { closed_company }
 import ./reviews
@@ -48,5 +49,25 @@ test "after a change of manager, neither the old one nor the new can read a shar
 
     expect ann.client.send(Server.sharing.start(2027, mia.id)) fails e
       and e.message.contains("current manager")
+  })
+}
+
+test "a shared report shows no figures from an earlier year, even the manager's own"
+    with test_tabs {
+  play(() => {
+    firm = Company(year: 2026)
+    Company { admin, mia, ann, bo, cy, di } = firm
+    reports.rate_ann(firm)
+    for reviewer in [bo, cy, di] {
+      firm.assign(mia, reviewer)
+      reviewer.rate(mia, [2, 2, 2])
+    }
+
+    reviews.advance(admin)
+    admin.send(Server.reviews.start(2027, reviews.sample_plan()))
+    for _ in 0..2 { reviews.advance(admin) }
+    ann.client.send(Server.sharing.start(2027, mia.id))
+    tab = mia.client.open_tab("/reports/2027/{ann.id}")
+    expect tab.is_visible("ann's 2027 report") and not tab.screen().contains("in 2026")
   })
 }
