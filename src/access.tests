@@ -24,6 +24,9 @@ test "each route keeps users apart" with scenarios {
     :shared("/_calls/reviews/*"),
     :shared_reply("/_calls/nominations/mine"),  // It lists the colleagues to choose from.
     :shared_input("/_calls/nominations/*", "reviewer_id"),
+
+    // Each of these works once for the whole company. reviews.tests has an employee try them.
+    :untested("/_calls/reviews/open_rating /_calls/reviews/close"),
   ])
 }
 
