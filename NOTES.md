@@ -32,7 +32,7 @@ Reports:
 Reviews:
 - There's at most one review for each year, and one is open at a time.
 - The skills and the threshold can't change once rating has opened.
-- A review only moves forward, and nothing in a closed one changes. Otherwise two versions of a report could be compared to find one person's ratings.
+- A review only moves forward, and a closed one's plan, nominations and ratings never change. Otherwise two versions of a report could be compared to find one person's ratings.
 
 ## Other rules
 - A new review is for this year or last, and has to follow the latest one.
@@ -44,6 +44,7 @@ Reviews:
 - A form needs an answer for every skill, from 1 to 5 or "Not observed". It can be changed until the review closes.
 - A manager can undo a decision until that form is filled in, so they can tell that it has been.
 - A threshold is 0.5, 1, 1.5 or 2 points. A gap is measured before rounding, and one that equals the threshold isn't marked.
+- Your list of reports has the latest review once it closes, and the earlier ones that you took part in. Your chart recalls your previous report's average for each skill of the same name.
 - A hidden strength is a blind spot the other way round, with the same threshold and the same three raters.
 - A report is shared with one named manager, who can read it only while they're still that person's manager.
 - When someone's account is disabled, the open review's nominations by them and of them are declined, unless the form is filled in. Enabling the account doesn't bring those back, but a manager can.
