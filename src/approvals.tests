@@ -53,13 +53,13 @@ test "an organizer who has no manager can't approve their own reviewers" {
 test "four managers race for a reviewer who has room for two, and exactly two succeed" {
   set_time_limit(2m)
   play(() => {
+    Company { admin, mia, ann, bo, cy, di } = Company()
+    popular = hire("pat")
+    set_manager(admin, cy.id, bo.id)
+    set_manager(admin, di.id, ann.id)
+    pairs = [(mia.client, ann), (bo.client, cy), (ann.client, di), (admin, mia)]
+    for (_, subject) in pairs { subject.nominate(popular) }
     simulate(only: [], () => {
-      Company { admin, mia, ann, bo, cy, di } = Company()
-      popular = hire("pat")
-      set_manager(admin, cy.id, bo.id)
-      set_manager(admin, di.id, ann.id)
-      pairs = [(mia.client, ann), (bo.client, cy), (ann.client, di), (admin, mia)]
-      for (_, subject) in pairs { subject.nominate(popular) }
       replies = tasks.map_index(pairs.size, i => {
         pairs[i].0.post_call(Server.approvals.decide(seen(pairs[i].1, popular), :approved))
       })

@@ -38,13 +38,13 @@ test "the usual limit can't drop below the forms of anyone who follows it" {
 test "of an approval and a limit of none that arrive together, just one goes through" {
   set_time_limit(2m)
   play(() => {
+    Company { admin, mia, ann, cy, .. } = Company()
+    ann.nominate(cy)
+    racing = [
+      mia.client.new_call(Server.approvals.decide(seen(ann, cy), :approved)),
+      admin.new_call(Server.limits.set(2027, cy.id, Edit.of(2, 0))),
+    ]
     simulate(only: [], () => {
-      Company { admin, mia, ann, cy, .. } = Company()
-      ann.nominate(cy)
-      racing = [
-        mia.client.new_call(Server.approvals.decide(seen(ann, cy), :approved)),
-        admin.new_call(Server.limits.set(2027, cy.id, Edit.of(2, 0))),
-      ]
       replies = tasks.map_index(2, i => racing[i].send())
       expect replies.count(reply => reply.status() == 200) == 1
     })
