@@ -1,6 +1,7 @@
 # Notes
 
 ## Open questions
+- **What may a manager see of a skill that they rated themselves?** They can take their own rating out of the average: one who gave 3, and reads 1.7 from three raters, knows that the others both gave 1. A blind spot's mark can show the same. We put privacy first, so their copy of a shared report withholds both wherever that could happen. With three raters it only shows averages from 2.7 to 3.3, with four from 2.3 to 3.8, and with five from 2.0 to 4.0. Keeping managers from reviewing their own team would let them see it all.
 - **Should reviewers write comments?** The brief says that colleagues "comment on" someone's work, but only describes ratings. A sentence can give its author away, so forms have ratings alone.
 - **May a manager read a report?** The brief gives it to the employee. So it's theirs alone, and they can choose to show it to their manager.
 - **Does an average of 1.0 or 5.0 show an individual's rating?** We think so, since every reviewer must have given just that. A report says "Below 1.5" or "Above 4.5" at the ends of the scale.
@@ -24,7 +25,8 @@ Forms:
 
 Reports:
 - A report never shows an individual reviewer's ratings. A skill that fewer than three reviewers rated has no average at all.
-- A blind spot appears exactly when at least three reviewers rated the skill, and your own rating is more than the stated threshold above their average.
+- Nor can a manager who rated someone work out another reviewer's rating from their own and the shared report.
+- A blind spot appears exactly when at least three reviewers rated the skill, and your own rating is more than the stated threshold above their average. A manager's copy has the same marks, except on a skill that's withheld from them.
 - A skipped skill counts for nothing, and your own rating is never part of your colleagues' average.
 - There's no report until the review has closed.
 - Only you can read your report, or show it to your manager.

@@ -190,8 +190,15 @@ pub fn comparisons(db: State, user: User, year: Int, subject_id: Str) -> List<(S
     if stored.owner == subject_id { own = sheet } else { others.push(sheet) }
   }
 
+  given = if subject_id == user.id { none } else { own_sheet(db, user, year, subject_id) }
   List.filled_by(asked.skills.size, i => {
     scores = others.filter_map(sheet => sheet.score(i))
-    (asked.skills[i], pooling.compare(own?.score(i), scores, asked.threshold))
+    comparison = if given?.score(i) is none {
+      pooling.compare(own?.score(i), scores, asked.threshold)
+    } else {
+      pooling.compare_for_rater(own?.score(i), scores, asked.threshold)
+    }
+
+    (asked.skills[i], comparison)
   })
 }

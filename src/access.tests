@@ -82,6 +82,31 @@ test "nobody can tell how Bo rated Ann, before the close or after it" with scena
   })
 }
 
+// Mia rated Ann too, so she can take her own score out of an average. In the first world that would
+// leave two 1s for each of the first two skills, and two 5s for the third.
+test "a manager who rated Ann can't tell from her shared report what the others gave"
+    with scenarios {
+  set_time_limit(10m)
+  two_worlds.run(play, worlds => {
+    firm = Company()
+    Company { admin, mia, ann, bo, cy, .. } = firm
+    for reviewer in [bo, cy, mia] { firm.assign(ann, reviewer) }
+    advance(admin)
+    ann.rate(ann, [3, 3, 3])
+    mia.rate(ann, [3, 2, 4])
+    cy.rate(ann, [1, 1, 5])
+    _ = worlds.secretly_either(
+      owner: bo.client,
+      outsiders: [mia.client],
+      () => post_ratings(bo, ann, [1, 1, 5]),
+      () => post_ratings(bo, ann, [2, 2, 4]),
+    )
+
+    advance(admin)
+    ann.client.send(Server.sharing.start(2027, mia.id))
+  })
+}
+
 // One review has closed and the next is being rated, so every route has something to do.
 fn play_second_year(scene: fn()) {
   play(() => {

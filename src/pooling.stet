@@ -9,7 +9,13 @@ pub type Average = near_bottom | about(tenths: Int) | near_top
 
 pub data Pooled { raters: Int, average: Average }
 
-pub type Finding = blind_spot | hidden_strength | in_line | too_few_raters | not_self_rated
+pub type Finding =
+  | blind_spot
+  | hidden_strength
+  | in_line
+  | too_few_raters
+  | not_self_rated
+  | withheld
 
 pub data Comparison { own: Score?, others: Pooled?, finding: Finding }
 
@@ -36,6 +42,23 @@ pub fn compare(own: Score?, scores: [Score], threshold: Threshold) -> Comparison
   total: Int = scores.sum()
   others = Pooled { raters, average: average(total, raters) }
   Comparison { own, others, finding: finding(own, total, raters, threshold) }
+}
+
+// The comparison for a reader who gave one of these scores, and so can take it out of the total.
+// The mark is withheld along with the average, since it too can show that the rest all gave 1.
+pub fn compare_for_rater(own: Score?, scores: [Score], threshold: Threshold) -> Comparison {
+  if scores.size >= min_raters and may_expose_the_rest(scores.sum(), scores.size) {
+    return Comparison { own, others: none, finding: :withheld }
+  }
+
+  compare(own, scores, threshold)
+}
+
+// Whether taking some score out of this total would leave only 1s, or only 5s. It doesn't go by the
+// reader's real score, or the subject could tell that from what was withheld.
+fn may_expose_the_rest(total: Int, raters: Int) -> Bool {
+  rest = raters - 1
+  total - 5 <= rest or total - 1 >= 5 * rest
 }
 
 fn average(total: Int, raters: Int) -> Average {

@@ -34,3 +34,18 @@ test "three lowest or highest scores look the same as if one had differed" {
   expect compare(3, [5, 5, 5], :one) == compare(3, [5, 4, 5], :one)
   expect compare(3, [1, 1, 2, 2], :one).others?.average == some(:about(15))
 }
+
+test "a rater isn't shown an average or a mark that could give the rest away" {
+  withheld = Comparison { own: 3, others: none, finding: :withheld }
+  expect compare_for_rater(3, [3, 1, 1], :one) == withheld
+  expect compare_for_rater(3, [2, 1, 1], :one) == withheld
+  expect compare_for_rater(3, [4, 5, 5], :one) == withheld
+  expect compare_for_rater(3, [5, 1, 1, 1], :one) == withheld
+  expect compare_for_rater(3, [1, 5, 5, 5], :one) == withheld
+}
+
+test "a rater is shown any other comparison as its subject is" {
+  expect compare_for_rater(5, [5, 2, 1], :one) == compare(5, [5, 2, 1], :one)
+  expect compare_for_rater(1, [1, 4, 5], :one) == compare(1, [1, 4, 5], :one)
+  expect compare_for_rater(5, [1, 1], :one).finding == :too_few_raters
+}

@@ -71,3 +71,30 @@ test "a shared report shows no figures from an earlier year, even the manager's 
     expect tab.is_visible("ann's 2027 report") and not tab.screen().contains("in 2026")
   })
 }
+
+test "a manager who rated a skill isn't shown an average that could give the others away"
+    with test_tabs {
+  play(() => {
+    firm = Company()
+    Company { admin, mia, ann, bo, cy, .. } = firm
+    for reviewer in [bo, cy, mia] { firm.assign(ann, reviewer) }
+    reviews.advance(admin)
+    ann.rate(ann, [3, 5, 3])
+    mia.rate(ann, [3, 3, 4])
+    for reviewer in [bo, cy] { reviewer.rate(ann, [1, 3, 5]) }
+    reviews.advance(admin)
+    ann.client.send(Server.sharing.start(2027, mia.id))
+
+    tab = mia.client.open_tab("/reports")
+    expect tab.is_visible("1 blind spot, 0 hidden strengths, 2 skills withheld")
+    tab.click("ann's 2027 report")
+    expect tab.texts(css(".dot b")) == ["3.0"] and tab.texts(css(".ring b")) == ["3", "5", "3"]
+    expect tab.texts(css(".verdict .badge")) == ["Withheld", "Blind spot", "Withheld"]
+    expect tab.texts(css(".skill small"))
+      == ["You rated this too", "3 colleagues", "You rated this too"]
+    expect tab.screen().contains("Your copy leaves out Listening and Teaching.")
+
+    own = ann.client.open_tab("/reports/2027/{ann.id}")
+    expect own.texts(css(".dot b")) == ["1.7", "3.0", "Above 4.5"]
+  })
+}

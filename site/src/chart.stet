@@ -37,6 +37,8 @@ view ChartRow(line: Line, earlier: Text?) {
       <small>
         if @comparison.others is some(others) {
           "{others.raters} colleagues"
+        } else if @comparison.finding == :withheld {
+          "You rated this too"
         } else {
           "Fewer than {min_raters} colleagues"
         }

@@ -44,6 +44,7 @@ view ReportsScreen() at "/reports" in Shell {
 view ReportRow(report: Report) {
   live blind_spots = skills_with(report, :blind_spot).size
   live strengths = skills_with(report, :hidden_strength).size
+  live withheld = skills_with(report, :withheld).size
 
   <li>
     <div>
@@ -51,6 +52,7 @@ view ReportRow(report: Report) {
       <small>
         "{@blind_spots.with_noun("blind spot", "blind spots")}, "
         "{@strengths.with_noun("hidden strength", "hidden strengths")}"
+        if @withheld > 0 { ", {@withheld.with_noun("skill", "skills")} withheld" }
       </small>
     </div>
   </li>
@@ -136,11 +138,18 @@ view HowToRead(threshold: Str) {
 }
 
 pub view Summary(report: Report) {
-  if report.lines.all(line => line.comparison.others is none) {
+  live withheld = skills_with(report, :withheld)
+
+  if not @withheld.is_empty() {
+    <p class="alert warning">
+      "Your copy leaves out {locale.list(@withheld)}. You know your own rating, so an average that high or low could show you what the others gave."
+    </p>
+  }
+  if report.lines.all(line => line.comparison.finding == :too_few_raters) {
     <p class="alert warning">
       "No skill was rated by {min_raters} colleagues, so there's nothing to compare."
     </p>
-  } else {
+  } else if report.lines.any(line => line.comparison.others is not none) {
     <dl class="stats summary">
       <Tally label="Blind spots" finding={:blind_spot} report={report}/>
       <Tally label="Hidden strengths" finding={:hidden_strength} report={report}/>

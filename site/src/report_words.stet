@@ -8,6 +8,7 @@ pub table finding_label(finding: Finding) -> Str {
   :in_line         => "In line"
   :too_few_raters  => "Too few ratings"
   :not_self_rated  => "Not self-rated"
+  :withheld        => "Withheld"
 }
 
 fn points(tenths: Int) -> Text { "{tenths / 10}.{tenths % 10}" }
