@@ -23,6 +23,10 @@ pub data Comparison { own: Score?, others: Pooled?, finding: Finding }
 pub fn compare(own: Score?, scores: [Score], threshold: Threshold) -> Comparison {
   claim result.own == own
   claim (result.others is none) == (scores.size < 3)
+  claim (result.finding == :too_few_raters) == (scores.size < 3) and result.finding != :withheld
+  claim if result.others is some(others) {
+    others.raters == scores.size and is_average(others.average, scores.sum(), scores.size)
+  }
 
   // Each side is multiplied by the number of raters, so that nothing is rounded.
   claim (result.finding == :blind_spot)
@@ -47,6 +51,13 @@ pub fn compare(own: Score?, scores: [Score], threshold: Threshold) -> Comparison
 // The comparison for a reader who gave one of these scores, and so can take it out of the total.
 // The mark is withheld along with the average, since it too can show that the rest all gave 1.
 pub fn compare_for_rater(own: Score?, scores: [Score], threshold: Threshold) -> Comparison {
+  spec is_withheld = scores.size >= 3 and not (scores.size + 4 < scores.sum() < 5 * scores.size - 4)
+  claim if is_withheld {
+    result == Comparison { own, others: none, finding: :withheld }
+  } else {
+    result == compare(own, scores, threshold)
+  }
+
   if scores.size >= min_raters and may_expose_the_rest(scores.sum(), scores.size) {
     return Comparison { own, others: none, finding: :withheld }
   }
@@ -61,13 +72,19 @@ fn may_expose_the_rest(total: Int, raters: Int) -> Bool {
   total - 5 <= rest or total - 1 >= 5 * rest
 }
 
+// A figure is within half a tenth of the true average.
+spec fn is_average(shown: Average, total: Int, raters: Int) -> Bool {
+  match shown {
+    :near_bottom => 10 * total < 15 * raters
+    :near_top => 10 * total > 45 * raters
+    :about(tenths) => 15 * raters <= 10 * total <= 45 * raters
+      and -raters <= 2 * (tenths * raters - 10 * total) <= raters
+  }
+}
+
 fn average(total: Int, raters: Int) -> Average {
   require raters > 0
-  claim (result == :near_bottom) == (10 * total < 15 * raters)
-  claim (result == :near_top) == (10 * total > 45 * raters)
-
-  // A figure is within half a tenth of the true average.
-  claim if result is :about(tenths) { -raters <= 2 * (tenths * raters - 10 * total) <= raters }
+  claim is_average(result, total, raters)
 
   if 2 * total < 3 * raters { return :near_bottom }
   if 2 * total > 9 * raters { return :near_top }
@@ -116,6 +133,63 @@ pub fn hides_each_score(
     and other[reviewer] != scores[reviewer]
     and compare(own, other, threshold) == compare(own, scores, threshold)
 }
+
+// The same holds for a reader who knows one of the scores, because they gave it.
+pub fn hides_each_score_from_a_rater(
+  own: Score?,
+  scores: [Score],
+  threshold: Threshold,
+  reader: Size,
+  reviewer: Size,
+) -> Bool {
+  claim result
+
+  if reader >= scores.size or reviewer >= scores.size or reader == reviewer { return true }
+  other = alternative_keeping(scores, reviewer, reader)
+  other.size == scores.size
+    and other[reader] == scores[reader]
+    and other[reviewer] != scores[reviewer]
+    and compare_for_rater(own, other, threshold) == compare_for_rater(own, scores, threshold)
+}
+
+// The subject learns nothing about the scores by looking at a rater's copy as well as their own.
+pub proof fn raters_copy_tells_no_more(
+  own: Score?,
+  scores: [Score],
+  other: [Score],
+  threshold: Threshold,
+) {
+  require scores.size <= max_reviewers
+  require compare(own, scores, threshold) == compare(own, other, threshold)
+  claim compare_for_rater(own, scores, threshold) == compare_for_rater(own, other, threshold)
+}
+
+// Leaves the score at `kept` alone. If the rest are all 1s they become all 5s, and the reverse.
+fn alternative_keeping(scores: [Score], reviewer: Size, kept: Size) -> List<Score> {
+  require reviewer < scores.size and kept < scores.size and kept != reviewer
+  claim result.size == scores.size
+  claim result[kept] == scores[kept] and result[reviewer] != scores[reviewer]
+  claim scores.size < 3
+    or result.sum() == scores.sum()
+    or (is_extreme(scores.sum() - scores[kept], scores.size - 1)
+      and is_extreme(result.sum() - scores[kept], scores.size - 1))
+
+  var rest: List<Score> = scores
+  rest.remove(kept)
+  total: Int = rest.sum()
+  var other: List<Score> = if total == rest.size {
+    List.filled(rest.size, 5)
+  } else if total == 5 * rest.size {
+    List.filled(rest.size, 1)
+  } else {
+    alternative(rest, if reviewer < kept { reviewer } else { reviewer - 1 })
+  }
+
+  other.insert(kept, scores[kept])
+  other
+}
+
+spec fn is_extreme(total: Int, raters: Int) -> Bool { total == raters or total == 5 * raters }
 
 // Moves a point between this reviewer and another. That's only impossible if everyone gave 1, or
 // everyone gave 5, and then theirs moves alone.
