@@ -6,6 +6,7 @@ import server/private_rows
 import ../share/plan { Skill }
 import ../share/reviewers { Status }
 import ./account
+import ./facts
 import ./pooling { Comparison }
 import ./roles { Role }
 import ./state { Nomination, Pairing, Profile, Review, Sheet, State }
@@ -158,7 +159,11 @@ pub fn check_has_form(db: State, user: User, year: Int, subject_id: Str) {
 }
 
 pub fn own_sheet(db: State, user: User, year: Int, subject_id: Str) -> Sheet? {
-  claim if result is not none { db.sheets.row((year, subject_id, user.id))?.owner == user.id }
+  spec saved = db.sheets.row((year, subject_id, user.id))
+  claim (result is not none) == (saved?.owner == user.id)
+  claim if result is some(sheet) {
+    saved is some(row) and sheet.ratings == facts.ratings_in(row)
+  }
 
   stored = try db.sheets.get((year, subject_id, user.id))
   copy try stored.read(private_rows.read_as(user.id))
@@ -167,16 +172,15 @@ pub fn own_sheet(db: State, user: User, year: Int, subject_id: Str) -> Sheet? {
 // ## Reports
 
 pub fn is_shared_with(db: State, user: User, year: Int, subject_id: Str) -> Bool {
+  claim result
+    == (db.shares.row((year, subject_id)) == user.id and facts.manages(db, user.id, subject_id))
+
   db.shares.get((year, subject_id)) == user.id and db.manager_of(subject_id) == user.id
 }
 
 // This is the only code that reads other people's ratings, and they leave it only once pooled.
 pub fn comparisons(db: State, user: User, year: Int, subject_id: Str) -> List<(Skill, Comparison)> {
-  claim if succeeds {
-    subject_id == user.id or db.shares.row((year, subject_id)) == user.id
-  }
-
-  claim if succeeds { db.reviews.row(year)?.stage == :closed }
+  claim succeeds == facts.may_read_report(db, user.id, year, subject_id)
 
   if subject_id != user.id and not is_shared_with(db, user, year, subject_id) {
     fail calls.not_found("That report is private.")

@@ -5,6 +5,7 @@ import server/private_rows { Private }
 import ../share/plan { Skill, Stage }
 import ../share/scale { Rating }
 import ./access
+import ./facts
 import ./profiles { Colleague }
 import ./state { Sheet, State }
 
@@ -37,6 +38,16 @@ export query mine(user: User, db: State) -> List<Assignment> {
 }
 
 export query one(user: User, db: State, year: Int, subject_id: Text) -> Form {
+  // Any rating that it shows is the user's own.
+  spec saved = db.sheets.row((year, subject_id, user.id))
+  claim if succeeds {
+    if saved is some(row) and row.owner == user.id {
+      result.answers.ratings == facts.ratings_in(row).map(rating => some(rating))
+    } else {
+      every rating in result.answers.ratings { rating is none }
+    }
+  }
+
   access.check_has_form(db, user, year, subject_id)
   review = access.review(db, year)
   Form {

@@ -19,6 +19,7 @@ import ./state { database }
 
 // No other code can look inside a form that has been filled in.
 claim never uses private_rows.read_as except [access.own_sheet, access.comparisons]
+claim never uses private_rows.Private.read_for_index
 
 fn main() {
   system.private_file_modes()  // so that this machine's other users can't read what it saves
