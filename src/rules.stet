@@ -62,6 +62,15 @@ pub fn rates_own_forms(before: State, after: State, user_id: Str) -> Bool {
   })
 }
 
+// A share stays saved when the manager changes, so `access.comparisons` asks again at each read.
+pub fn shares_with_manager(before: State, after: State) -> Bool {
+  after.shares.all_changes(before.shares, (key, _, reader_id) => {
+    (year, subject_id) = key
+    reader_id is none
+      or (after.reviews.get(year)?.stage == :closed and after.manager_of(subject_id) == reader_id)
+  })
+}
+
 // An approval could break this, and so could a lower limit, for one person or for everyone.
 pub fn within_limits(before: State, after: State) -> Bool {
   approvals_fit = after.nominations.all_changes(before.nominations, (pairing, _, now) => {

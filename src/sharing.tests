@@ -98,3 +98,15 @@ test "a manager who rated a skill isn't shown an average that could give the oth
     expect own.texts(css(".dot b")) == ["1.7", "3.0", "Above 4.5"]
   })
 }
+
+test "a report can't be shared before its review has closed" {
+  play(() => {
+    Company { admin, mia, ann, .. } = Company()
+    for _ in 0..2 {
+      expect ann.client.send(Server.sharing.start(2027, mia.id)) fails e and e.kind is :forbidden
+      reviews.advance(admin)
+    }
+
+    expect ann.client.send(Server.sharing.start(2028, mia.id)) fails e and e.kind is :not_found
+  })
+}

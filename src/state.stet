@@ -7,6 +7,7 @@ import server/store
 import ../share/plan { Limit, Plan, Stage }
 import ../share/reviewers { max_reviewers, Status }
 import ../share/scale { Rating, Score }
+import ./facts
 import ./roles { Role }
 import ./rules
 
@@ -93,6 +94,8 @@ pub fn State.profile(self, id: Str) -> Profile { @profiles.get(id) else Profile 
 
 // A manager who has left doesn't count.
 pub fn State.manager_of(self, id: Str) -> Text? {
+  claim every other: Text { (result == other) == facts.manages(self, other, id) }
+
   manager_id = try @profile(id).manager_id
   if @profile(manager_id).has_left { none } else { manager_id }
 }
@@ -209,6 +212,12 @@ pub State is saved_state.Stored {
     shares_own = shares.all_changes(before.shares, (key, _, _) => key.1 == tx.user_id)
     kept_shares = tx.keeps_rule("only you can share your report", shares_own)
     proved require kept_shares
+
+    kept_reader = tx.keeps_rule(
+      "a report is only shared with your manager, and only once its review has closed",
+      rules.shares_with_manager(before, after),
+    )
+    proved require kept_reader
   }
 
   // A release also tests this on the rows that it starts with.

@@ -143,3 +143,16 @@ test "only you can share your report" {
   expect is_allowed("ann", :closed, db => db.shares.put((2027, "ann"), "mia"))
   expect not is_allowed(each("mia", "hr"), :closed, db => db.shares.put((2027, "ann"), "mia"))
 }
+
+test "a report is only shared with your manager, and only once its review has closed" {
+  for reader_id in ["ann", "bo", "hr"] {
+    expect not is_allowed("ann", :closed, db => db.shares.put((2027, "ann"), reader_id))
+  }
+
+  for stage in [Stage.nominating, :rating] {
+    expect not is_allowed("ann", stage, db => db.shares.put((2027, "ann"), "mia"))
+  }
+
+  expect not is_allowed("ann", :closed, db => db.shares.put((2028, "ann"), "mia"))
+  expect not is_allowed("bo", :closed, db => db.shares.put((2027, "bo"), "mia"))
+}
