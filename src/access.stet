@@ -5,6 +5,7 @@ import server/backend { User }
 import server/private_rows
 import ../share/plan { Skill }
 import ../share/reviewers { Status }
+import ../share/scale { Score }
 import ./account
 import ./facts
 import ./pooling { Comparison }
@@ -159,11 +160,9 @@ pub fn check_has_form(db: State, user: User, year: Int, subject_id: Str) {
 }
 
 pub fn own_sheet(db: State, user: User, year: Int, subject_id: Str) -> Sheet? {
-  spec saved = db.sheets.row((year, subject_id, user.id))
-  claim (result is not none) == (saved?.owner == user.id)
-  claim if result is some(sheet) {
-    saved is some(row) and sheet.ratings == facts.ratings_in(row)
-  }
+  spec pairing = (year, subject_id, user.id)
+  spec is_owner = db.sheets.row(pairing)?.owner == user.id
+  claim if is_owner { result == facts.sheet(db, pairing) } else { result is none }
 
   stored = try db.sheets.get((year, subject_id, user.id))
   copy try stored.read(private_rows.read_as(user.id))
@@ -182,21 +181,30 @@ pub fn is_shared_with(db: State, user: User, year: Int, subject_id: Str) -> Bool
 pub fn comparisons(db: State, user: User, year: Int, subject_id: Str) -> List<(Skill, Comparison)> {
   claim succeeds == facts.may_read_report(db, user.id, year, subject_id)
 
+  // So a refusal can't depend on a rating.
+  claim if fails { private_rows.read_as never called }
+
+  claim if succeeds {
+    db.reviews.row(year) is some(saved) and result.map(line => line.0) == saved.plan.skills
+  }
+
+  claim if succeeds {
+    every i in 0..result.size {
+      facts.comparison(db, user.id, year, subject_id, i) == result[i].1
+    }
+  }
+
   if subject_id != user.id and not is_shared_with(db, user, year, subject_id) {
     fail calls.not_found("That report is private.")
   }
 
   asked = closed_review(db, year).plan
 
-  var own: Sheet? = none, others = List<Sheet>()
-  for stored in db.sheets.all().under((year, subject_id)).values() {
-    sheet = stored.read(private_rows.read_as(stored.owner)) else panic("its owner can read it")
-    if stored.owner == subject_id { own = sheet } else { others.push(sheet) }
-  }
-
-  given = if subject_id == user.id { none } else { own_sheet(db, user, year, subject_id) }
+  others = colleagues_sheets(db, year, subject_id)
+  own = any_sheet(db, (year, subject_id, subject_id))
+  given = if subject_id == user.id { none } else { any_sheet(db, (year, subject_id, user.id)) }
   List.filled_by(asked.skills.size, i => {
-    scores = others.filter_map(sheet => sheet.score(i))
+    scores = scores_in(others, i)
     comparison = if given?.score(i) is none {
       pooling.compare(own?.score(i), scores, asked.threshold)
     } else {
@@ -205,4 +213,37 @@ pub fn comparisons(db: State, user: User, year: Int, subject_id: Str) -> List<(S
 
     (asked.skills[i], comparison)
   })
+}
+
+fn colleagues_sheets(db: State, year: Int, subject_id: Str) -> List<Sheet?> {
+  claim result == facts.colleagues_sheets(db, year, subject_id)
+
+  forms_about(db, year, subject_id).filter(it => it.2 != subject_id).map(it => any_sheet(db, it))
+}
+
+fn forms_about(db: State, year: Int, subject_id: Str) -> List<Pairing> {
+  spec wanted = facts.forms_about(db, year, subject_id)
+  claim result == wanted
+
+  found = db.sheets.keys_in(:under((year, subject_id)))
+  spec keys = db.sheets.entries().map(entry => entry.0)
+  prove keys.strictly_sorted((a, b) => a < b)
+  prove every pairing in found { keys.has(pairing) }
+  prove every pairing in found { wanted.has(pairing) }
+  proof same_members_sorted(found, wanted, (a, b) => a < b)
+  found
+}
+
+// This reads anyone's form, so main.stet lets no route reach it except through `comparisons`.
+fn any_sheet(db: State, pairing: Pairing) -> Sheet? {
+  claim result == facts.sheet(db, pairing)
+
+  stored = try db.sheets.get(pairing)
+  copy try stored.read(private_rows.read_as(stored.owner))
+}
+
+fn scores_in(sheets: [Sheet?], skill: Size) -> List<Score> {
+  claim result == facts.scores_in(sheets, skill)
+
+  sheets.filter_map(sheet => sheet?.score(skill))
 }

@@ -1,7 +1,8 @@
 // What the saved rows mean, for claims to be written in. These read the rows alone, and use none of
 // the indexes or helpers that the server does, so that a slip in one of those can't change a claim.
-import server/private_rows { Private }
-import ../share/scale { Rating }
+import server/private_rows
+import ../share/scale { Score }
+import ./pooling { Comparison }
 import ./state { Pairing, Sheet, State }
 
 // ## People
@@ -13,8 +14,26 @@ pub spec fn manages(db: State, manager_id: Text, id: Text) -> Bool {
 
 // ## Ratings
 
-pub spec fn ratings_in(stored: Private<Sheet>) -> [Rating] {
-  stored.read(private_rows.read_as(stored.owner))?.ratings else []
+// This is none if the form hasn't been filled in.
+pub spec fn sheet(db: State, pairing: Pairing) -> Sheet? {
+  stored = try db.sheets.row(pairing)
+  stored.read(private_rows.read_as(stored.owner))
+}
+
+// This is also none if the skill was skipped.
+pub spec fn score(form: Sheet?, skill: Int) -> Score? { form?.ratings.get(skill)?.score }
+
+// The forms that were filled in about someone in one year. `entries` lists each row once.
+pub spec fn forms_about(db: State, year: Int, subject_id: Text) -> [Pairing] {
+  db.sheets.entries().map(entry => entry.0).filter(it => it.0 == year and it.1 == subject_id)
+}
+
+pub spec fn colleagues_sheets(db: State, year: Int, subject_id: Text) -> [Sheet?] {
+  forms_about(db, year, subject_id).filter(it => it.2 != subject_id).map(it => sheet(db, it))
+}
+
+pub spec fn scores_in(forms: [Sheet?], skill: Int) -> [Score] {
+  forms.filter_map(form => score(form, skill))
 }
 
 // ## Reports
@@ -22,4 +41,23 @@ pub spec fn ratings_in(stored: Private<Sheet>) -> [Rating] {
 pub spec fn may_read_report(db: State, reader_id: Text, year: Int, subject_id: Text) -> Bool {
   is_shared = db.shares.row((year, subject_id)) == reader_id and manages(db, reader_id, subject_id)
   db.reviews.row(year)?.stage == :closed and (reader_id == subject_id or is_shared)
+}
+
+// What a report has to say about one skill.
+pub spec fn comparison(
+  db: State,
+  reader_id: Text,
+  year: Int,
+  subject_id: Text,
+  skill: Int,
+) -> Comparison? {
+  threshold = try db.reviews.row(year)?.plan.threshold
+  own = score(sheet(db, (year, subject_id, subject_id)), skill)
+  scores = scores_in(colleagues_sheets(db, year, subject_id), skill)
+  if reader_id != subject_id
+      and score(sheet(db, (year, subject_id, reader_id)), skill) is not none {
+    pooling.compare_for_rater(own, scores, threshold)
+  } else {
+    pooling.compare(own, scores, threshold)
+  }
 }

@@ -39,10 +39,10 @@ export query mine(user: User, db: State) -> List<Assignment> {
 
 export query one(user: User, db: State, year: Int, subject_id: Text) -> Form {
   // Any rating that it shows is the user's own.
-  spec saved = db.sheets.row((year, subject_id, user.id))
+  spec pairing = (year, subject_id, user.id)
   claim if succeeds {
-    if saved is some(row) and row.owner == user.id {
-      result.answers.ratings == facts.ratings_in(row).map(rating => some(rating))
+    if db.sheets.row(pairing)?.owner == user.id and facts.sheet(db, pairing) is some(sheet) {
+      result.answers.ratings == sheet.ratings.map(rating => some(rating))
     } else {
       every rating in result.answers.ratings { rating is none }
     }
