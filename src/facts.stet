@@ -36,6 +36,20 @@ pub spec fn scores_in(forms: [Sheet?], skill: Int) -> [Score] {
   forms.filter_map(form => score(form, skill))
 }
 
+// Every saved form is its reviewer's, is about themselves or someone they're approved for, and has
+// one rating for each skill of a review whose skills are fixed.
+pub spec fn forms_are_valid(db: State) -> Bool {
+  every pairing: Pairing {
+    if db.sheets.row(pairing) is some(stored) {
+      stored.owner == pairing.2
+        and (pairing.1 == pairing.2 or db.nominations.row(pairing)?.status == :approved)
+        and db.reviews.row(pairing.0) is some(review)
+        and review.stage != :nominating
+        and sheet(db, pairing)?.ratings.size == review.plan.skills.size
+    }
+  }
+}
+
 // ## Reports
 
 pub spec fn may_read_report(db: State, reader_id: Text, year: Int, subject_id: Text) -> Bool {

@@ -65,6 +65,16 @@ export mutation save(
   subject_id: Text,
   change: Edit<Answers>,
 ) -> Answers {
+  // What's saved is what was typed, skill by skill.
+  claim if succeeds {
+    facts.sheet(db, (year, subject_id, user.id)) is some(saved)
+      and saved.ratings.map(rating => some(rating)) == result.ratings
+  }
+
+  claim if succeeds {
+    result == change.over(saved_answers(old db, user, year, subject_id))
+  }
+
   access.check_has_form(db, user, year, subject_id)
   skills = access.review_being_rated(db, year).plan.skills
   answers = change.over(saved_answers(db, user, year, subject_id))

@@ -218,6 +218,11 @@ pub State is saved_state.Stored {
       rules.shares_with_manager(before, after),
     )
     proved require kept_reader
+
+    // This is proved and never runs, so the rules need no right to look inside a form.
+    if not tx.skips_proof {
+      proved require if facts.forms_are_valid(before) { facts.forms_are_valid(after) }
+    }
   }
 
   // A release also tests this on the rows that it starts with.
@@ -229,3 +234,6 @@ pub State is saved_state.Stored {
     proved require kept_within_limits
   }
 }
+
+// What every change is proved to keep is true of a new server.
+pub proof fn new_state_is_valid() { claim facts.forms_are_valid(State {}) }
