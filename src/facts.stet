@@ -12,6 +12,26 @@ pub spec fn manages(db: State, manager_id: Text, id: Text) -> Bool {
   db.profiles.row(id)?.manager_id == manager_id and db.profiles.row(manager_id)?.has_left != true
 }
 
+// ## Nominations
+
+// A form is an approved nomination.
+pub spec fn form_count(db: State, year: Int, reviewer_id: Text) -> Int {
+  db.nominations.contents()
+    .filter((it, row) => it.0 == year and it.2 == reviewer_id and row.status == :approved)
+    .size()
+}
+
+pub spec fn reviewer_count(db: State, year: Int, subject_id: Text) -> Int {
+  db.nominations.contents()
+    .filter((it, row) => it.0 == year and it.1 == subject_id and row.status != :declined)
+    .size()
+}
+
+pub spec fn limit(db: State, year: Int, reviewer_id: Text) -> Int {
+  if db.limits.row((year, reviewer_id)) is some(own) { return own }
+  if db.reviews.row(year) is some(review) { review.plan.usual_limit } else { 0 }
+}
+
 // ## Ratings
 
 // This is none if the form hasn't been filled in.

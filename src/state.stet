@@ -100,13 +100,24 @@ pub fn State.manager_of(self, id: Str) -> Text? {
   if @profile(manager_id).has_left { none } else { manager_id }
 }
 
-pub fn State.stage(self, year: Int) -> Stage? { @reviews.get(year)?.stage }
+pub fn State.stage(self, year: Int) -> Stage? {
+  claim result == @reviews.row(year)?.stage
+
+  @reviews.get(year)?.stage
+}
+
+// The store counts no higher than this.
+const max_count = 1 << 50
 
 pub fn State.reviewer_count(self, year: Int, subject_id: Str) -> Int {
+  claim result == min(facts.reviewer_count(self, year, subject_id), max_count)
+
   @nominations.count_by(it => it.chosen, (year, subject_id))
 }
 
 pub fn State.form_count(self, year: Int, reviewer_id: Str) -> Int {
+  claim result == min(facts.form_count(self, year, reviewer_id), max_count)
+
   @nominations.count_by(it => it.forms, (year, reviewer_id))
 }
 
@@ -117,6 +128,8 @@ pub fn State.subjects_of(self, year: Int, reviewer_id: Str) -> List<Text> {
 }
 
 pub fn State.limit_of(self, year: Int, reviewer_id: Str) -> Limit {
+  claim result == facts.limit(self, year, reviewer_id)
+
   @limits.get((year, reviewer_id)) else (@reviews.get(year)?.plan.usual_limit else 0)
 }
 
