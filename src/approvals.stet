@@ -3,9 +3,11 @@ import calls { Seen }
 import server/backend { User }
 import ../share/reviewers { max_reviewers, Status }
 import ./access
+import ./facts
 import ./limits { Load }
 import ./profiles { Colleague }
 import ./state { Nomination, State }
+import ./counting
 
 // What a manager decides on. The reviewer's load isn't part of it, so two managers can both approve
 // someone who has room for both.
@@ -39,6 +41,17 @@ export query waiting(user: User, db: State) -> Int? {
 
 // Going back to `:pending` undoes a decision.
 export mutation decide(user: User, edit db: State, seen: Seen<Request>, status: Status) {
+  spec asked = seen.value
+  spec was = (old db).nominations.row((asked.year, asked.subject_id, asked.reviewer_id))?.status
+  claim if succeeds and was != :approved and status == :approved {
+    facts.form_count(db, asked.year, asked.reviewer_id)
+      <= facts.limit(db, asked.year, asked.reviewer_id)
+  }
+
+  claim if succeeds and was == :declined and status != :declined {
+    facts.reviewer_count(db, asked.year, asked.subject_id) <= 10
+  }
+
   Request { year, subject_id, reviewer_id, .. } = seen.value
   saved = access.nomination_to_decide(db, user, (year, subject_id, reviewer_id))
   if saved.status == status { return }
@@ -57,4 +70,5 @@ export mutation decide(user: User, edit db: State, seen: Seen<Request>, status: 
   }
 
   db.nominations.put((year, subject_id, reviewer_id), Nomination { status })
+  proof counting.one_row_adds_one_at_most(old db, db, (year, subject_id, reviewer_id))
 }

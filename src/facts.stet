@@ -3,7 +3,7 @@
 import server/private_rows
 import ../share/scale { Score }
 import ./pooling { Comparison }
-import ./state { Pairing, Sheet, State }
+import ./state { Nomination, Pairing, Sheet, State }
 
 // ## People
 
@@ -12,24 +12,54 @@ pub spec fn manages(db: State, manager_id: Text, id: Text) -> Bool {
   db.profiles.row(id)?.manager_id == manager_id and db.profiles.row(manager_id)?.has_left != true
 }
 
+// ## Reviews
+
+pub spec fn is_open(db: State, year: Int) -> Bool {
+  db.reviews.row(year)?.stage is some(:nominating | :rating)
+}
+
+pub spec fn has_one_open_review_at_most(db: State) -> Bool {
+  every year: Int {
+    every other: Int {
+      if is_open(db, year) and is_open(db, other) { year == other }
+    }
+  }
+}
+
 // ## Nominations
 
 // A form is an approved nomination.
-pub spec fn form_count(db: State, year: Int, reviewer_id: Text) -> Int {
+pub spec fn forms_of(db: State, year: Int, reviewer_id: Text) -> SpecMap<Pairing, Nomination> {
   db.nominations.contents()
     .filter((it, row) => it.0 == year and it.2 == reviewer_id and row.status == :approved)
-    .size()
 }
 
-pub spec fn reviewer_count(db: State, year: Int, subject_id: Text) -> Int {
+pub spec fn form_count(db: State, year: Int, id: Text) -> Int { forms_of(db, year, id).size() }
+
+pub spec fn reviewers_of(db: State, year: Int, subject_id: Text) -> SpecMap<Pairing, Nomination> {
   db.nominations.contents()
     .filter((it, row) => it.0 == year and it.1 == subject_id and row.status != :declined)
-    .size()
+}
+
+pub spec fn reviewer_count(db: State, year: Int, id: Text) -> Int {
+  reviewers_of(db, year, id).size()
 }
 
 pub spec fn limit(db: State, year: Int, reviewer_id: Text) -> Int {
   if db.limits.row((year, reviewer_id)) is some(own) { return own }
   if db.reviews.row(year) is some(review) { review.plan.usual_limit } else { 0 }
+}
+
+pub spec fn is_everyone_within_limit(db: State) -> Bool {
+  every year: Int {
+    every id: Text { form_count(db, year, id) <= limit(db, year, id) }
+  }
+}
+
+pub spec fn has_nobody_over_ten_reviewers(db: State) -> Bool {
+  every year: Int {
+    every id: Text { reviewer_count(db, year, id) <= 10 }
+  }
 }
 
 // ## Ratings

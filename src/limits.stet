@@ -4,6 +4,7 @@ import server/backend { User }
 import ../share/plan { Limit }
 import ./access
 import ./account
+import ./facts
 import ./state { State }
 
 // `waiting` counts the nominations of them that nobody has decided on yet.
@@ -18,7 +19,7 @@ pub fn load_of(db: State, year: Int, id: Str) -> Load {
 }
 
 pub fn check_has_room(db: State, year: Int, id: Str) {
-  claim succeeds == (db.form_count(year, id) + 1 <= db.limit_of(year, id))
+  claim succeeds == (facts.form_count(db, year, id) + 1 <= facts.limit(db, year, id))
 
   limit = db.limit_of(year, id)
   if db.form_count(year, id) >= limit {

@@ -3,8 +3,10 @@ import calls
 import server/backend { Tx, User }
 import ../share/reviewers { max_reviewers, Status }
 import ./access
+import ./facts
 import ./profiles { Colleague }
 import ./state { Nomination, State }
+import ./counting
 
 // This leaves out whether they've filled in their form, which would say whose ratings were pooled.
 pub data Nominee { colleague: Colleague, status: Status }
@@ -37,6 +39,8 @@ export query mine(user: User, db: State) -> Choices {
 }
 
 export mutation add(edit db: State, edit tx: Tx, year: Int, reviewer_id: Text) {
+  claim if succeeds { facts.reviewer_count(db, year, tx.user_id) <= 10 }
+
   _ = access.open_review(db, year)
   access.check_may_nominate(db, tx.user_id, reviewer_id)
   if db.nominations.has((year, tx.user_id, reviewer_id)) {
@@ -48,6 +52,7 @@ export mutation add(edit db: State, edit tx: Tx, year: Int, reviewer_id: Text) {
   }
 
   db.nominations.insert((year, tx.user_id, reviewer_id), Nomination {})
+  proof counting.one_row_adds_one_at_most(old db, db, (year, tx.user_id, reviewer_id))
 }
 
 export mutation withdraw(edit db: State, edit tx: Tx, year: Int, reviewer_id: Text) {

@@ -1,4 +1,5 @@
 // What each rule in `State.rules` means. Each compares the data before a change with that after it.
+import ./facts
 import ./state { State }
 
 // A review begins with nominations and is never removed. What people are asked, and the threshold
@@ -92,5 +93,7 @@ pub fn within_limits(before: State, after: State) -> Bool {
 }
 
 fn is_within_limit(db: State, year: Int, id: Str) -> Bool {
+  claim result == (facts.form_count(db, year, id) <= facts.limit(db, year, id))
+
   db.form_count(year, id) <= db.limit_of(year, id)
 }

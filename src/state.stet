@@ -7,6 +7,7 @@ import server/store
 import ../share/plan { Limit, Plan, Stage }
 import ../share/reviewers { max_reviewers, Status }
 import ../share/scale { Rating, Score }
+import ./counting
 import ./facts
 import ./roles { Role }
 import ./rules
@@ -232,9 +233,23 @@ pub State is saved_state.Stored {
     )
     proved require kept_reader
 
-    // This is proved and never runs, so the rules need no right to look inside a form.
+    // These are about all the rows. They're proved and never run, so they cost nothing, and the
+    // rules need no right to look inside a form.
     if not tx.skips_proof {
+      proof counting.everyone_stays_within_limit(before, after)
+      proof counting.everyone_stays_within_ten(before, after)
       proved require if facts.forms_are_valid(before) { facts.forms_are_valid(after) }
+      proved require if facts.is_everyone_within_limit(before) {
+        facts.is_everyone_within_limit(after)
+      }
+
+      proved require if facts.has_nobody_over_ten_reviewers(before) {
+        facts.has_nobody_over_ten_reviewers(after)
+      }
+
+      proved require if facts.has_one_open_review_at_most(before) {
+        facts.has_one_open_review_at_most(after)
+      }
     }
   }
 
@@ -249,4 +264,9 @@ pub State is saved_state.Stored {
 }
 
 // What every change is proved to keep is true of a new server.
-pub proof fn new_state_is_valid() { claim facts.forms_are_valid(State {}) }
+pub proof fn new_state_is_valid() {
+  claim facts.forms_are_valid(State {})
+  claim facts.is_everyone_within_limit(State {})
+  claim facts.has_nobody_over_ten_reviewers(State {})
+  claim facts.has_one_open_review_at_most(State {})
+}
