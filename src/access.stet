@@ -100,7 +100,11 @@ fn approves_for(db: State, user_id: Str, role: Int, subject_id: Str) -> Bool {
 }
 
 // The ids of those whom the user approves for.
-pub fn team(db: State, user: User) -> List<Text> { team_of(db, user.id, user.role) }
+pub fn team(db: State, user: User) -> List<Text> {
+  claim every id in result { facts.approves_for(db, user, id) }
+
+  team_of(db, user.id, user.role)
+}
 
 fn team_of(db: State, user_id: Str, role: Int) -> List<Text> {
   candidates = if is_organizer(role) {
@@ -119,6 +123,8 @@ pub fn names_waiting_for(db: State, year: Int, user_id: Str, role: Int) -> Int {
 }
 
 fn check_approves_for(db: State, user: User, subject_id: Str) {
+  claim succeeds == facts.approves_for(db, user, subject_id)
+
   if not approves_for(db, user.id, user.role, subject_id) {
     fail calls.forbidden("Only a person's manager can decide on their reviewers.")
   }

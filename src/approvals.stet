@@ -39,10 +39,26 @@ export query waiting(user: User, db: State) -> Int? {
   access.names_waiting_for(db, year, user.id, user.role)
 }
 
+// A name that's waiting on the user's own screen, of someone who has room for another form.
+spec fn is_fair_to_approve(db: State, user: User, request: Request) -> Bool {
+  Request { year, subject_id, reviewer_id, status } = request
+  facts.is_open(db, year)
+    and facts.approves_for(db, user, subject_id)
+    and facts.works_here(db, subject_id)
+    and facts.works_here(db, reviewer_id)
+    and status == :pending
+    and db.nominations.row((year, subject_id, reviewer_id))?.status == :pending
+    and db.sheets.row((year, subject_id, reviewer_id)) is none
+    and facts.form_count(db, year, reviewer_id) < facts.limit(db, year, reviewer_id)
+}
+
 // Going back to `:pending` undoes a decision.
 export mutation decide(user: User, edit db: State, seen: Seen<Request>, status: Status) {
   spec asked = seen.value
-  spec was = (old db).nominations.row((asked.year, asked.subject_id, asked.reviewer_id))?.status
+  spec pairing = (asked.year, asked.subject_id, asked.reviewer_id)
+  spec was = (old db).nominations.row(pairing)?.status
+  claim if is_fair_to_approve(old db, user, asked) { succeeds }
+  claim if succeeds { db.nominations.row(pairing)?.status == status }
   claim if succeeds and was != :approved and status == :approved {
     facts.form_count(db, asked.year, asked.reviewer_id)
       <= facts.limit(db, asked.year, asked.reviewer_id)

@@ -1,8 +1,10 @@
 // What the saved rows mean, for claims to be written in. These read the rows alone, and use none of
 // the indexes or helpers that the server does, so that a slip in one of those can't change a claim.
+import server/backend { User }
 import server/private_rows
 import ../share/scale { Score }
 import ./pooling { Comparison }
+import ./roles { Role }
 import ./state { Nomination, Pairing, Sheet, State }
 
 // ## People
@@ -10,6 +12,20 @@ import ./state { Nomination, Pairing, Sheet, State }
 // A manager who has left manages nobody.
 pub spec fn manages(db: State, manager_id: Text, id: Text) -> Bool {
   db.profiles.row(id)?.manager_id == manager_id and db.profiles.row(manager_id)?.has_left != true
+}
+
+pub spec fn works_here(db: State, id: Text) -> Bool {
+  db.names.row(id) is not none and db.profiles.row(id)?.has_left != true
+}
+
+// An organizer stands in for anyone else whom nobody manages.
+pub spec fn approves_for(db: State, user: User, id: Text) -> Bool {
+  if id == user.id { return false }
+  if db.profiles.row(id)?.manager_id is some(manager_id) and manages(db, manager_id, id) {
+    return manager_id == user.id
+  }
+
+  user.role >= Role.staff.rank()
 }
 
 // ## Reviews

@@ -39,6 +39,16 @@ export query mine(user: User, db: State) -> Choices {
 }
 
 export mutation add(edit db: State, edit tx: Tx, year: Int, reviewer_id: Text) {
+  claim succeeds
+    == (facts.is_open(old db, year)
+      and reviewer_id != tx.user_id
+      and facts.works_here(old db, reviewer_id)
+      and (old db).nominations.row((year, tx.user_id, reviewer_id)) is none
+      and facts.reviewer_count(old db, year, tx.user_id) < 10)
+  claim if succeeds {
+    db.nominations.row((year, tx.user_id, reviewer_id))?.status == :pending
+  }
+
   claim if succeeds { facts.reviewer_count(db, year, tx.user_id) <= 10 }
 
   _ = access.open_review(db, year)

@@ -2,6 +2,7 @@
 import calls
 import server/backend { User }
 import ./access
+import ./facts
 import ./profiles { Colleague }
 import ./state { State }
 
@@ -18,6 +19,10 @@ export query status(user: User, db: State, year: Int) -> Sharing? {
 
 // The manager is named, so an organizer can't get at a report by changing who its owner reports to.
 export mutation start(user: User, edit db: State, year: Int, manager_id: Text) {
+  claim succeeds
+    == ((old db).reviews.row(year)?.stage == :closed and facts.manages(old db, manager_id, user.id))
+  claim if succeeds { facts.may_read_report(db, manager_id, year, user.id) }
+
   _ = access.closed_review(db, year)
   if db.manager_of(user.id) != manager_id {
     fail calls.invalid("You can only share a report with your current manager.")
@@ -26,4 +31,10 @@ export mutation start(user: User, edit db: State, year: Int, manager_id: Text) {
   db.shares.put((year, user.id), manager_id)
 }
 
-export mutation stop(user: User, edit db: State, year: Int) { db.shares.remove((year, user.id)) }
+export mutation stop(user: User, edit db: State, year: Int) {
+  claim every id: Text {
+    id == user.id or not facts.may_read_report(db, id, year, user.id)
+  }
+
+  db.shares.remove((year, user.id))
+}
