@@ -13,24 +13,38 @@ import ./profiles { set_manager }
 import ./reports
 import ./reviews { advance, sample_plan }
 import ./sharing
+import ./nominations
+
+const meant_to_be_shared: List<access_test.Exception> = [
+  :shared("/_calls/account/join"),
+  :shared("/_calls/reset/*"),
+  :shared("/_calls/reviews/*"),
+  :shared_reply("/_calls/nominations/mine"),  // It lists the colleagues to choose from.
+  :shared_input("/_calls/nominations/*", "reviewer_id"),
+]
 
 // This fails if a user can see or change what's another's, or use what's only for staff. It finds
-// each export by itself. What the app is meant to share is listed here.
-test "each route keeps users apart" with scenarios {
+// each export by itself.
+test "each route keeps users apart, from a review's start to its close" with scenarios {
   set_time_limit(5m)
-  access_test.run(play_second_year, set_up_users, [
-    :shared("/_calls/account/join"),
-    :shared("/_calls/reset/*"),
-    :shared("/_calls/reviews/*"),
-    :shared_reply("/_calls/nominations/mine"),  // It lists the colleagues to choose from.
-    :shared_input("/_calls/nominations/*", "reviewer_id"),
 
-    // Each of these works once for the whole company. reviews.tests has an employee try them.
-    :untested("/_calls/reviews/open_rating /_calls/reviews/close"),
-  ])
+  // Each user's review is the whole company's, so the other may use its year, and gets a report.
+  var exceptions = copy meant_to_be_shared
+  exceptions.push(:shared_input("/*", "year"))
+  exceptions.push(:shared_reply("/_calls/reports/mine"))
+  access_test.run(play, set_up_whole_review, exceptions)
 }
 
-// The test above lets a `:shared` route send anything. This one plays a scene twice, changing only
+// Here the review stays open, so the test can go on trying writes after the set-up. The two routes
+// that would move it on are left to the test above.
+test "each route keeps users apart, while one review is open for them all" with scenarios {
+  set_time_limit(5m)
+  var exceptions = copy meant_to_be_shared
+  exceptions.push(:untested("/_calls/reviews/open_rating /_calls/reviews/close"))
+  access_test.run(play_second_year, set_up_in_open_review, exceptions)
+}
+
+// The tests above let a `:shared` route send anything. This one plays a scene twice, changing only
 // a secret, and fails if any route then sends an outsider something different.
 test "only staff can tell what a member's email address is" with scenarios {
   set_time_limit(5m)
@@ -123,24 +137,44 @@ fn start_second_year() {
   advance(admin)
 }
 
-// Returns a manager who reviews one of their team, and has shared a report with their own manager.
-fn busy_manager(name: Str) -> Employee {
+// A manager, one of their team, and their own manager.
+data Team { user: Employee, junior: Employee, boss: Employee }
+
+fn Team.new(name: Str) -> Team {
   (user, junior, boss) = (hire(name), hire("junior-{name}"), hire("boss-{name}"))
   admin = signed_in("admin")
   set_manager(admin, junior.id, user.id)
   set_manager(admin, user.id, boss.id)
-  for (subject, reviewer) in [(junior, user), (junior, boss), (user, boss)] {
+  Team { user, junior, boss }
+}
+
+fn Team.review_each_other(self, year: Int) {
+  Team { user, junior, boss } = self
+  for (subject, reviewer) in [(junior, user), (junior, boss), (user, boss), (user, junior)] {
     subject.nominate(reviewer)
   }
 
-  user.client.send(Server.approvals.decide(seen(junior, user), :approved))
-  _ = user.client.send(Server.limits.set(2027, junior.id, Edit.of(2, 3)))
+  user.client.send(Server.nominations.withdraw(year, junior.id))
+  user.client.send(Server.approvals.decide(seen(junior, user, year: year), :declined))
+  user.client.send(Server.approvals.decide(seen(junior, user, :declined, year: year), :approved))
+  _ = user.client.send(Server.limits.set(year, junior.id, Edit.of(2, 3)))
   user.rate(junior, [1, 2, 3])
-  junior.client.send(Server.sharing.start(2026, user.id))
-  user.client.send(Server.sharing.start(2026, boss.id))
-  _ = user.client.send(Server.reports.one(2026, junior.id))
-  user
 }
+
+fn Team.share_reports(self, year: Int) {
+  Team { user, junior, boss } = self
+  junior.client.send(Server.sharing.start(year, user.id))
+  user.client.send(Server.sharing.start(year, boss.id))
+  _ = user.client.send(Server.reports.one(year, junior.id))
+}
+
+const only_for_organizers: List<Text> = [
+  "/_calls/people/*",
+  "/_calls/profiles/*",
+  "/_calls/progress/everyone",
+  "/_calls/reminders/*",
+  "/_calls/reviews/* except /_calls/reviews/latest",
+]
 
 // List what a lower role may use after `except`, so that a route that's added later is refused too.
 const only_for_admins = """
@@ -148,24 +182,41 @@ const only_for_admins = """
   /_calls/people/set_disabled
   """
 
-// This is called for each of two users, on one server. If the test can't make an export work, it
-// prints a line to add here, and a release waits for that.
-fn set_up_users(name: Str) -> Customer {
-  (user, signed_out, admin) = (busy_manager(name).client, joined("old-{name}"), signed_in("admin"))
+fn customer(name: Str, user: Employee) -> Customer {
+  (signed_out, admin) = (joined("old-{name}"), signed_in("admin"))
   expect signed_out.post("/_calls/sign_out", "").status() == 204
   ((clerk, _), (leaver, leaver_id)) =
     (invited("clerk-{name}", :staff), invited("left-{name}", :staff))
   Customer {
-    people: [user],
+    people: [user.client],
     staff: [copy admin, copy clerk],  // They may see every user's data.
-    staff_only: [
-      "/_calls/people/*",
-      "/_calls/profiles/*",
-      "/_calls/progress/everyone",
-      "/_calls/reminders/*",
-      "/_calls/reviews/* except /_calls/reviews/latest",
-    ],
+    staff_only: only_for_organizers,
     refused: [(signed_out, "/_calls/account/my_name"), (clerk, only_for_admins)],
     leavers: [(leaver, admin.new_call(Server.people.set_disabled(leaver_id, true)))],
   }
+}
+
+// A set-up is called for each of two users, on one server. If the test can't make an export work,
+// it prints a line to add here, and a release waits for that.
+fn set_up_in_open_review(name: Str) -> Customer {
+  team = Team(name)
+  team.review_each_other(2027)
+  team.share_reports(2026)
+  customer(name, team.user)
+}
+
+// A review opens and closes once for the whole company, so each user gets a year of their own. The
+// test has them try each step just before the organizer takes it.
+fn set_up_whole_review(name: Str) -> Customer {
+  (team, admin) = (Team(name), signed_in("admin"))
+  users = customer(name, team.user)
+  year = admin.send(Server.reviews.years_to_start()).min() else panic("each user has a year")
+  admin.send(Server.reviews.start(year, sample_plan()))
+  planned = admin.send(Server.reviews.to_edit(year)).plan
+  reviews.replan(admin, plan.Plan { ..planned, threshold: :two })
+  advance(admin)
+  team.review_each_other(year)
+  advance(admin)
+  team.share_reports(year)
+  users
 }
