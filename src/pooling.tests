@@ -1,3 +1,5 @@
+import ../share/scale { Rating }
+
 test "a blind spot takes three raters, however wide the gap" {
   expect compare(5, [], :half).finding == :too_few_raters
   expect compare(5, [1, 1], :half) == Comparison { own: 5, others: none, finding: :too_few_raters }
@@ -48,4 +50,15 @@ test "a rater is shown any other comparison as its subject is" {
   expect compare_for_rater(5, [5, 2, 1], :one) == compare(5, [5, 2, 1], :one)
   expect compare_for_rater(1, [1, 4, 5], :one) == compare(1, [1, 4, 5], :one)
   expect compare_for_rater(5, [1, 1], :one).finding == :too_few_raters
+}
+
+// The proofs read these two tables just as the code does, so only a test can check them.
+test "a threshold is what its label says" {
+  expect Threshold.all.map(it => "{it.tenths}: {it.label}")
+    == ["5: 0.5 points", "10: 1 point", "15: 1.5 points", "20: 2 points"]
+}
+
+test "each answer has its own score, and a skip has none" {
+  expect Rating.all.map(it => "{it.score else 0}: {it.label}")
+    == ["1: Rarely", "2: Sometimes", "3: Often", "4: Usually", "5: Always", "0: Not observed"]
 }

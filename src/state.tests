@@ -26,7 +26,10 @@ fn put_nomination(edit db: State, subject_id: Str, reviewer_id: Str, status: Sta
 
 // Returns whether the rules let `user_id` make this edit to the sample. Only "hr" is an organizer.
 fn is_allowed(user_id: Str, stage: Stage, make_edit: fn(edit State)) -> Bool {
-  before = sample_state(stage)
+  is_allowed_from(sample_state(stage), user_id, make_edit)
+}
+
+fn is_allowed_from(before: State, user_id: Str, make_edit: fn(edit State)) -> Bool {
   role = if user_id == "hr" { Role.staff } else { Role.member }
   var after = copy before, tx = saved_state.fake_tx(user_id, Moment.epoch(), role.rank())
   make_edit(edit after)
@@ -62,6 +65,18 @@ test "a review only moves forward" {
   expect not may_edit_review("hr", :rating, review => { review.stage = :nominating })
   expect not may_edit_review("hr", :nominating, review => { review.stage = :closed })
   expect not is_allowed("hr", :closed, db => db.reviews.remove(2027))
+}
+
+test "a review begins with nominations" {
+  for stage in Stage.all {
+    next = Review { plan: sample_plan(), stage }
+    expect is_allowed("hr", :closed, db => db.reviews.put(2028, next)) == (stage == :nominating)
+  }
+}
+
+test "a closed review's plan never changes" {
+  expect not may_edit_review("hr", :closed, review => { review.plan.threshold = :two })
+  expect not may_edit_review("hr", :closed, review => { review.plan.ratings_due = march(29) })
 }
 
 test "the skills and the threshold are fixed once rating opens, but the dates aren't" {
@@ -109,6 +124,29 @@ test "only your manager decides on your reviewers" {
   )
 }
 
+test "an organizer decides for someone whose manager has left, but never for themselves" {
+  var before = sample_state(:rating)
+  before.profiles.put("mia", Profile { has_left: true })
+  put_nomination(edit before, "hr", "cy", :pending)
+  for (user_id, subject_id, may) in [
+    ("hr", "ann", true), ("mia", "ann", false), ("bo", "ann", false), ("hr", "hr", false),
+  ] {
+    expect may == is_allowed_from(
+      before,
+      user_id,
+      db => put_nomination(edit db, subject_id, "cy", :approved),
+    )
+  }
+}
+
+test "an organizer may decline a leaver's nomination, but not approve it" {
+  var before = sample_state(:rating)
+  before.profiles.put(each("ann", "cy"), Profile { manager_id: "mia", has_left: true })
+  expect is_allowed_from(before, "hr", db => put_nomination(edit db, "ann", "cy", :declined))
+  expect not is_allowed_from(before, "hr", db => put_nomination(edit db, "ann", "cy", :approved))
+  expect not is_allowed_from(before, "bo", db => put_nomination(edit db, "ann", "cy", :declined))
+}
+
 test "only a manager or an organizer sets a limit" {
   expect is_allowed(each("mia", "hr"), :rating, db => db.limits.put((2027, "ann"), 9))
   expect not is_allowed(each("ann", "bo"), :rating, db => db.limits.put((2027, "ann"), 9))
@@ -119,6 +157,29 @@ test "nobody has more forms than their limit" {
   expect not is_allowed("hr", :rating, db => db.limits.put((2027, "bo"), 0))
   expect not may_edit_review("hr", :rating, review => { review.plan.usual_limit = 0 })
   expect not is_allowed("mia", :rating, db => put_nomination(edit db, "ann", "zed", :approved))
+}
+
+test "a limit of one's own can't be removed if the usual one is too low" {
+  var before = sample_state(:rating)
+  before.limits.put((2027, "bo"), 3)
+  put_nomination(edit before, "cy", "bo", :approved)
+  expect is_allowed_from(before, "hr", db => db.limits.remove((2027, "bo")))
+  put_nomination(edit before, "di", "bo", :approved)
+  expect not is_allowed_from(before, "hr", db => db.limits.remove((2027, "bo")))
+}
+
+test "you can't give your form to another owner, or put one in another's place" {
+  sheet = Sheet { ratings: List.filled(3, Rating.always) }
+  expect not is_allowed(
+    "bo",
+    :rating,
+    db => db.sheets.put((2027, "ann", "bo"), Private("ann", sheet)),
+  )
+  expect not is_allowed(
+    "ann",
+    :rating,
+    db => db.sheets.put((2027, "ann", "bo"), Private("ann", sheet)),
+  )
 }
 
 test "only you fill in your forms, and only while rating is open" {
