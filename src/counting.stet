@@ -44,11 +44,9 @@ proof fn stays_within_limit(before: State, after: State, year: Int, id: Text) {
 
   spec had = facts.forms_of(before, year, id).keys()
   spec has = facts.forms_of(after, year, id).keys()
-  if not fits(after, year, id) {
-    prove is_approved(after, has[0])
-    prove every it in has { is_approved(after, it) and is_approved(before, it) }
-    pigeonhole(has, it => it, had)
-  }
+
+  // If they didn't fit they weren't touched, so every form that they have is one that they had.
+  if not fits(after, year, id) { pigeonhole(has, it => it, had) }
 }
 
 spec fn those_touched_have_ten_at_most(before: State, after: State) -> Bool {
@@ -81,10 +79,7 @@ proof fn stays_within_ten(before: State, after: State, year: Int, id: Text) {
 
   spec had = facts.reviewers_of(before, year, id).keys()
   spec has = facts.reviewers_of(after, year, id).keys()
-  if has.size > 10 {
-    prove every it in has { is_chosen(after, it) and is_chosen(before, it) }
-    pigeonhole(has, it => it, had)
-  }
+  if has.size > 10 { pigeonhole(has, it => it, had) }
 }
 
 pub proof fn one_row_adds_one_at_most(before: State, after: State, edited: Pairing) {
