@@ -22,6 +22,7 @@ Forms:
 - You can only rate yourself and the colleagues you were approved for, and only while rating is open.
 - Nobody else can read or change your ratings, whatever their role.
 - A form that has been filled in can't be taken away.
+- A saved form has one answer for each of its review's skills.
 
 Reports:
 - A report never shows an individual reviewer's ratings. A skill that fewer than three reviewers rated has no average at all.
@@ -29,7 +30,7 @@ Reports:
 - A blind spot appears exactly when at least three reviewers rated the skill, and your own rating is more than the stated threshold above their average. A manager's copy has the same marks, except on a skill that's withheld from them.
 - A skipped skill counts for nothing, and your own rating is never part of your colleagues' average.
 - There's no report until the review has closed.
-- Only you can read your report, or show it to your manager.
+- Only you can read your report, or show it to your manager. They can read it only while they're still your manager.
 
 Reviews:
 - There's at most one review for each year, and one is open at a time.
@@ -48,6 +49,7 @@ Reviews:
 - A threshold is 0.5, 1, 1.5 or 2 points. A gap is measured before rounding, and one that equals the threshold isn't marked.
 - Your list of reports has the latest review once it closes, and the earlier ones that you took part in. Your chart recalls your previous report's average for each skill of the same name.
 - A hidden strength is a blind spot the other way round, with the same threshold and the same three raters.
-- A report is shared with one named manager, who can read it only while they're still that person's manager.
+- A report is shared with one named manager, so a new manager doesn't inherit it.
+- A skill is withheld from a manager who rated it if any rating, taken out of its total, would leave only 1s or only 5s. It doesn't go by the rating that they really gave, or the employee could work that out from what's withheld.
 - When someone's account is disabled, the open review's nominations by them and of them are declined, unless the form is filled in. Enabling the account doesn't bring those back, but a manager can.
 - Everyone who has something waiting is mailed when a review starts, when rating opens, when it closes, and when an organizer sends reminders.

@@ -19,27 +19,57 @@ Sign in at http://127.0.0.1:8081. Invite your colleagues and give them managers 
 
 ## What's proved, and what's only tested
 
-Proved for every mutation (src/state.stet and src/rules.stet):
-- No approval, and no change of a limit, leaves a reviewer with more forms than their limit. The rule and the code share the functions that count someone's forms and look up their limit and their manager, and those are only tested.
+Claims about saved data are written in the terms of src/facts.stet, which reads the rows without the server's indexes or helpers. The functions that count someone's forms and reviewers, and look up their limit and their manager, are proved to agree with it.
+
+Proved for every mutation, and checked again at each save (src/state.stet and src/rules.stet):
+- No approval, and no change of a limit, leaves a reviewer with more forms than their limit.
 - Only you nominate your reviewers, and you get no more than ten. Only your manager approves them, or an organizer if you have none, and never you.
 - Only you fill in your forms, about yourself or someone you were approved for, and only while rating is open. A form that's filled in isn't taken away.
 - Only an organizer runs a review. Its skills and threshold are fixed once rating opens, and its plan, nominations and ratings once it closes.
-- Only you can share your report.
+- Only an organizer says who reports to whom. Only they or your manager set your limit.
+- Only you can share your report, only with your manager, and only once its review has closed.
+
+Proved of all the rows, since a new server starts so and every mutation keeps it so (src/state.stet):
+- Everyone is within their limit, nobody has over ten reviewers, and at most one review is open.
+- Every saved form has one rating for each skill, belongs to its reviewer, and is about themselves or someone they're approved for.
+
+Proved of what's accepted (src/nominations.stet, src/approvals.stet, src/sharing.stet and src/forms.stet):
+- A nomination or a share that follows the rules goes through, and so does a manager's approval of a waiting name who has room.
+- A form that's saved holds just the ratings that were sent. That a complete form is accepted is only tested.
+
+Proved of what people read (src/access.stet, src/forms.stet and src/reports.stet). The compiler checks that only `own_sheet` and `comparisons` can open a saved form.
+- The form that you open shows the ratings that you saved on it, and nobody else's.
+- You can read a report exactly when its review has closed, and it's yours, or its subject shared it with you and you're still their manager.
+- Each line of a report pools that subject's colleagues' scores for that year and skill, each once, with no skips and no self-rating. It's set against their own score, by the threshold that the report states.
+- A reader who rated that skill gets the rater's copy of the line, which may withhold its average and its mark.
+- No form is opened for a report that's refused, so a refusal can't give a rating away.
 
 Proved for any scores that a skill may get (src/pooling.stet):
 - It's a blind spot exactly when there are three scores or more, and your own is above their average by more than the threshold. With fewer, there's no average.
+- The number of raters is right, and so is the average, to the nearest tenth. With up to ten scores, that rounding never disagrees with whether it's marked as a blind spot.
 - No reviewer's score can be worked out from the result alone, since other scores, in which theirs is different, give the very same one.
-- With up to ten scores, a rounded average never disagrees with whether it's marked as a blind spot.
+- Nor can it from a rater's copy and that rater's own score. With up to ten scores, a rater's copy says no more about them than the subject's does.
 
-Proved of the only two functions that can look inside a saved form (src/access.stet):
-- One gives you none but your own. The other answers only for a closed review, to the report's subject or the person they shared it with.
+Where the proofs stop:
+- They trust Stet's store, and that sign-in found the right user. They say nothing of a call that panics, or of how long one takes.
+- They're about this build's changes. Rows from another build or an `upgrade` are only checked for the limit on forms, as the server starts.
+- They don't rule out new code that copies your ratings elsewhere as you save or read them, or tests a guess at a form with `==`. Two tests change a reviewer's ratings, and compare what the routes then send to others.
+
+Only checked at each save: that nobody but you or an organizer sets your name.
 
 Only tested:
-- That a report pools the right forms, leaves out skipped skills, and sends nothing but the pooled results. One test changes a reviewer's ratings, and compares what the subject, their manager and an admin are sent.
+- What each answer scores, and that each threshold is what its label says.
+- That the lists of reports, forms and team members leave nothing out.
+- That employees are refused the organizers' queries, and can't see another team's nominations or progress. The access test runs twice: through a whole review, and with one left open. Only the first reaches the routes that open rating and close it.
 - Approvals that race, crashes, lost replies and screens that are out of date.
-- Accounts, mail, the progress figures, and all of the page.
+- Accounts, mail, due dates, which year a review may be for, freeing a leaver's places, the progress figures, and all of the page.
 
-Someone who knows what all their other reviewers gave can work the last one's rating out from the average. That includes an organizer who invites made-up colleagues to review them. Whoever can read the server's data folder can read every rating.
+What a report can't hide:
+- An average narrows the ratings down, even though it never settles one. "Below 1.5" from three raters means that each gave 1 or 2.
+- The subject's copy is only safe from a reader who knows none of the scores. One score can be enough: with three raters, a 3 and an average of 1.7 leave two 1s. That applies to an employee who is told a rating, and to a reviewer who is shown the employee's screen or printout.
+- A rater's copy is only safe from a reader who knows no score but their own. An employee who sees a skill withheld on it learns that their manager rated that skill.
+- Someone who knows all the other scores can work out the last. That includes an organizer who invites made-up colleagues to review them.
+- Whoever can read the server's data folder can read every rating.
 
 ## The code
 

@@ -123,7 +123,7 @@ pub spec fn may_read_report(db: State, reader_id: Text, year: Int, subject_id: T
   db.reviews.row(year)?.stage == :closed and (reader_id == subject_id or is_shared)
 }
 
-// What a report has to say about one skill.
+// What a report has to say about one skill. pooling.stet has its own claims about these two calls.
 pub spec fn comparison(
   db: State,
   reader_id: Text,
