@@ -1,9 +1,11 @@
 import test_tabs { css }
 import server/scenarios { becomes_true }
+import ./account
 import ./company { Company }
 import ./main { play }
 import ./reports { closed_company }
 import ./reviews
+import ./people
 
 with scenarios
 
@@ -49,6 +51,33 @@ test "after a change of manager, neither the old one nor the new can read a shar
 
     expect ann.client.send(Server.sharing.start(2027, mia.id)) fails e
       and e.message.contains("current manager")
+  })
+}
+
+test "an organizer can't reopen a report by becoming its subject's manager again" with test_tabs {
+  play(() => {
+    Company { admin, mia, ann, cy, .. } = closed_company()
+    admin.send(Server.people.set_role(mia.id, :staff))
+    ann.client.send(Server.sharing.start(2027, mia.id))
+    profiles.set_manager(admin, ann.id, cy.id)
+    tab = ann.client.open_tab("/reports/2027/{ann.id}")
+    expect tab.is_visible("Only you can see this.") and not tab.is_visible("Stop sharing")
+
+    profiles.set_manager(mia.client, ann.id, mia.id)
+    expect mia.client.send(Server.reports.one(2027, ann.id)) fails e and e.kind is :not_found
+  })
+}
+
+test "a manager who leaves and comes back needs a report to be shared again" {
+  play(() => {
+    Company { admin, mia, ann, .. } = closed_company()
+    ann.client.send(Server.sharing.start(2027, mia.id))
+    for is_disabled in [true, false] { admin.send(Server.people.set_disabled(mia.id, is_disabled)) }
+    returned = account.signed_in("mia")
+    expect returned.send(Server.reports.one(2027, ann.id)) fails e and e.kind is :not_found
+
+    ann.client.send(Server.sharing.start(2027, mia.id))
+    expect returned.send(Server.reports.one(2027, ann.id)).subject.id == ann.id
   })
 }
 
