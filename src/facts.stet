@@ -118,9 +118,25 @@ pub spec fn forms_are_valid(db: State) -> Bool {
 
 // ## Reports
 
+pub spec fn is_shared_with(db: State, reader_id: Text, year: Int, subject_id: Text) -> Bool {
+  db.shares.row((year, subject_id)) == reader_id and manages(db, reader_id, subject_id)
+}
+
 pub spec fn may_read_report(db: State, reader_id: Text, year: Int, subject_id: Text) -> Bool {
-  is_shared = db.shares.row((year, subject_id)) == reader_id and manages(db, reader_id, subject_id)
-  db.reviews.row(year)?.stage == :closed and (reader_id == subject_id or is_shared)
+  db.reviews.row(year)?.stage == :closed
+    and (reader_id == subject_id or is_shared_with(db, reader_id, year, subject_id))
+}
+
+// If a change lets someone into a report, then it was made by that report's subject.
+pub spec fn only_subject_adds_readers(before: State, after: State, user_id: Text) -> Bool {
+  every report: (Int, Text) {
+    every reader_id: Text {
+      (year, subject_id) = report
+      if is_shared_with(after, reader_id, year, subject_id) {
+        subject_id == user_id or is_shared_with(before, reader_id, year, subject_id)
+      }
+    }
+  }
 }
 
 // What a report has to say about one skill. pooling.stet has its own claims about these two calls.

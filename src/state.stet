@@ -238,6 +238,7 @@ pub State is saved_state.Stored {
     if not tx.skips_proof {
       proof counting.everyone_stays_within_limit(before, after)
       proof counting.everyone_stays_within_ten(before, after)
+      proved require facts.only_subject_adds_readers(before, after, tx.user_id)
       proved require if facts.forms_are_valid(before) { facts.forms_are_valid(after) }
       proved require if facts.is_everyone_within_limit(before) {
         facts.is_everyone_within_limit(after)
