@@ -29,6 +29,8 @@ Proved for every mutation, and checked again at each save (src/state.stet and sr
 - Only an organizer says who reports to whom. Only they or your manager set your limit.
 - Only you can share your report, only with your manager, and only once its review has closed.
 
+Proved for every mutation, with no check at the save: nothing that anyone else does, such as changing your manager back, shares your report with someone.
+
 Proved of all the rows, since a new server starts so and every mutation keeps it so (src/state.stet):
 - Everyone is within their limit, nobody has over ten reviewers, and at most one review is open.
 - Every saved form has one rating for each skill, belongs to its reviewer, and is about themselves or someone they're approved for.

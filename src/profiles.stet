@@ -3,6 +3,7 @@ import calls { Edit }
 import server/backend { Staff }
 import ./access
 import ./account
+import ./sharing
 import ./state { JobTitle, Nomination, Pairing, Profile, State, UserName }
 
 // What everyone may know about a colleague.
@@ -28,13 +29,19 @@ export mutation set_details(_: Staff, edit db: State, id: Text, change: Edit<Det
   }
 
   db.names.put(id, name)
-  db.profiles.put(id, Profile { ..profile, job_title, manager_id })
+  put_profile(edit db, id, Profile { ..profile, job_title, manager_id })
   details_of(db, id)
 }
 
 pub fn set_has_left(edit db: State, id: Str, has_left: Bool) {
-  db.profiles.put(id, Profile { ..db.profile(id), has_left })
+  put_profile(edit db, id, Profile { ..db.profile(id), has_left })
   if has_left and access.open_year(db) is some(year) { decline_unanswered(edit db, year, id) }
+}
+
+// The new profile may give someone a former manager back, so the shares that have ended go first.
+fn put_profile(edit db: State, id: Str, profile: Profile) {
+  sharing.remove_ended(edit db)
+  db.profiles.put(id, profile)
 }
 
 // This frees the places that a leaver held, and shows those who nominated them that they need

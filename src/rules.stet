@@ -63,7 +63,7 @@ pub fn rates_own_forms(before: State, after: State, user_id: Str) -> Bool {
   })
 }
 
-// A share stays saved when the manager changes, so `access.comparisons` asks again at each read.
+// A share's row can outlast a change of manager, so `access.comparisons` asks again at each read.
 pub fn shares_with_manager(before: State, after: State) -> Bool {
   after.shares.all_changes(before.shares, (key, _, reader_id) => {
     (year, subject_id) = key

@@ -38,3 +38,28 @@ export mutation stop(user: User, edit db: State, year: Int) {
 
   db.shares.remove((year, user.id))
 }
+
+// A share ends when the person that it names stops being its owner's manager.
+spec fn current_reader(db: State, key: (Int, Text)) -> Text? {
+  reader_id = try db.shares.row(key)
+  if facts.manages(db, reader_id, key.1) { reader_id } else { none }
+}
+
+pub fn remove_ended(edit db: State) {
+  claim identical(db, State { ..old db, shares: db.shares })
+  claim every key: (Int, Text) { db.shares.row(key) == current_reader(old db, key) }
+
+  keys = db.shares.keys_in(:all)
+  for done, key in keys {
+    invariant every other: (Int, Text) {
+      db.shares.row(other)
+        == if keys[..done].has(other) {
+          current_reader(old db, other)
+        } else {
+          (old db).shares.row(other)
+        }
+    }
+
+    if db.shares.get(key) != db.manager_of(key.1) { db.shares.remove(key) }
+  }
+}

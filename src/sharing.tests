@@ -81,6 +81,18 @@ test "a manager who leaves and comes back needs a report to be shared again" {
   })
 }
 
+test "a share lasts through edits that leave its manager in place" {
+  play(() => {
+    Company { admin, mia, ann, bo, cy, .. } = closed_company()
+    ann.client.send(Server.sharing.start(2027, mia.id))
+    for (person, manager) in [(ann, mia), (bo, cy), (mia, cy)] {
+      profiles.set_manager(admin, person.id, manager.id)
+    }
+
+    expect mia.client.send(Server.reports.one(2027, ann.id)).subject.id == ann.id
+  })
+}
+
 test "a shared report shows no figures from an earlier year, even the manager's own"
     with test_tabs {
   play(() => {

@@ -223,7 +223,11 @@ pub State is saved_state.Stored {
       tx.keeps_rule("a form that's filled in isn't taken away", keeps_filled_forms)
     proved require kept_filled_forms
 
-    shares_own = shares.all_changes(before.shares, (key, _, _) => key.1 == tx.user_id)
+    // Someone else may only clear away a share that has already ended.
+    shares_own = shares.all_changes(before.shares, (key, was, now) => {
+      key.1 == tx.user_id or (now is none and was != before.manager_of(key.1))
+    })
+
     kept_shares = tx.keeps_rule("only you can share your report", shares_own)
     proved require kept_shares
 

@@ -217,3 +217,12 @@ test "a report is only shared with your manager, and only once its review has cl
   expect not is_allowed("ann", :closed, db => db.shares.put((2028, "ann"), "mia"))
   expect not is_allowed("bo", :closed, db => db.shares.put((2027, "bo"), "mia"))
 }
+
+test "someone else can only remove a share of yours that has ended" {
+  var before = sample_state(:closed)
+  before.shares.put((2027, "ann"), "mia")
+  expect not is_allowed_from(before, "hr", db => db.shares.remove((2027, "ann")))
+  before.profiles.put("ann", Profile { manager_id: "hr" })
+  expect is_allowed_from(before, "hr", db => db.shares.remove((2027, "ann")))
+  expect not is_allowed_from(before, "hr", db => db.shares.put((2027, "ann"), "hr"))
+}
