@@ -1,5 +1,5 @@
 import test_tabs
-import server/scenarios { Checkpoint, checkpoint, last_as_reply, wait }
+import server/scenarios { Checkpoint, checkpoint, last_as_reply, set_peer, wait }
 import ./company { Company }
 import ./main { play }
 import ./reports { rate_ann }
@@ -45,5 +45,40 @@ test "a reminder lists what's left, and skips those who have finished or left" w
       "Decide on 1 name for your team.",
       "Fill in 1 form (due 2027-03-22).",
     ]
+  })
+}
+
+fn times_told(name: Str, since: Checkpoint, words: Str) -> Int {
+  since.outgoing_calls("MAIL {name}@example.com").count(sent => sent.body.contains(words))
+}
+
+test "people hear of their report, even if it's ready while a reminder is being sent" {
+  play(() => {
+    admin = Company().admin
+    wait(1m)
+    since = checkpoint()
+    set_peer("smtp", :slow(5s))
+    advance(admin)
+    wait(1s)
+    advance(admin)
+    wait(10m)
+    expect times_told("ann", since, "Read your 2027 report.") == 1
+  })
+}
+
+test "people hear of their report, even if the next review starts before that mail has gone" {
+  play(() => {
+    admin = Company(year: 2026).admin
+    advance(admin)
+    wait(1m)
+    set_peer("smtp", :down)
+    advance(admin)
+    admin.send(Server.reviews.start(2027, reviews.sample_plan()))
+    wait(1m)
+    since = checkpoint()
+    set_peer("smtp", :ok)
+    wait(30m)
+    expect times_told("ann", since, "Nominate at least 3 reviewers") == 1
+    expect times_told("ann", since, "Read your 2026 report.") == 1
   })
 }
