@@ -5,6 +5,7 @@ import ./main { play }
 import ./reports { rate_ann }
 import ./reviews { advance }
 import ./people
+import ./account
 
 with scenarios
 
@@ -80,5 +81,55 @@ test "people hear of their report, even if the next review starts before that ma
     wait(30m)
     expect times_told("ann", since, "Nominate at least 3 reviewers") == 1
     expect times_told("ann", since, "Read your 2026 report.") == 1
+  })
+}
+
+table Relay | response: scenarios.PeerResponse {
+  quick     | :ok
+  slow      | :slow(5s)
+  down      | :down
+}
+
+table Pause | length: Duration {
+  short     | 1s
+  long      | 1m
+}
+
+// What goes on between two of the organizer's steps.
+data Meanwhile { relay: Relay, sends_reminders: Bool, pause: Pause, restarts: Bool }
+
+// Two reviews take six steps, since each is started, opened for rating and closed.
+type StepCount = Int where 1 <= it <= 6
+
+test "whatever the timing, people hear how each review ended up" (
+  steps: StepCount,
+  between: [Meanwhile; 6],
+) {
+  set_time_limit(2m)
+  play(() => {
+    admin = account.signed_in("admin")
+    var latest_news = Map<Int, (Checkpoint, Text)>()
+    for step, meanwhile in between[..steps] {
+      set_peer("smtp", meanwhile.relay.response, optional: true)
+      year = 2026 + step / 3
+      news: List<Text> = ["Nominate at least 3", "Fill in 1 form", "Read your {year} report."]
+      latest_news[year] = (checkpoint(), news[step % 3])
+      if step % 3 == 0 {
+        admin.send(Server.reviews.start(year, reviews.sample_plan()))
+      } else {
+        advance(admin)
+      }
+
+      if meanwhile.sends_reminders { _ = admin.send(Server.reminders.send()) }
+      wait(meanwhile.pause.length)
+      if meanwhile.restarts {
+        scenarios.kill()
+        scenarios.start([])
+      }
+    }
+
+    set_peer("smtp", :ok)
+    wait(30m)
+    for _, (since, words) in latest_news { expect times_told("admin", since, words) >= 1 }
   })
 }
