@@ -1,6 +1,7 @@
 // Mail that tells each person what's waiting for them. It goes out when a review reaches a new
 // stage, and when an organizer asks. It never has a rating or a colleague's name in it.
 import error
+import json { Json }
 import smtp
 import server/backend { After, Staff, Tx }
 import server/jobs
@@ -12,16 +13,28 @@ import ./mail_settings { Mailer }
 import ./progress
 import ./state { database, State }
 
-// A job holds a person's id. The text is written as it's sent, so it's never out of date.
+// Whom to mail, and about which review. The text is written as it's sent, so it's never out of
+// date. With no year, it's about the latest review.
+data Reminder { id: Text, year: Int? }
+
+Reminder is Json { is_saved = true }
+
 data Reminders {}
 
-Reminders is jobs.Queue { name = "reminders" }
+Reminders is jobs.Queue {
+  name = "reminders"
+  Value = Reminder
+
+  // An earlier release's job holds just the id.
+  fn read(saved: jobs.SavedJson) -> Reminder {
+    saved.read<Reminder>() catch _ { Reminder { id: saved.text(), year: none } }
+  }
+}
 
 // The lines of someone's reminder. There are none if nothing is waiting for them.
-fn tasks_for(db: State, id: Str, role: Int) -> List<Text> {
-  year = access.latest_year(db) else return []
+fn tasks_for(db: State, year: Int, id: Str, role: Int) -> List<Text> {
   if db.profile(id).has_left { return [] }
-  review = db.reviews.get(year) else return []
+  review = db.reviews.get(year) else panic("a review is never removed")
   if review.stage == :closed { return ["Read your {year} report."] }
 
   var lines = List<Text>()
@@ -43,13 +56,15 @@ fn tasks_for(db: State, id: Str, role: Int) -> List<Text> {
   lines
 }
 
-// Returns how many people have something waiting. Nobody is queued twice.
+// Returns how many people have something waiting. Nobody is queued twice for one review.
 pub fn queue_all(db: State, edit tx: Tx) -> ignorable Int {
-  due = tx.members.list().items.filter(it => not tasks_for(db, it.id, it.role).is_empty())
+  year = access.latest_year(db) else return 0
+  due = tx.members.list().items.filter(it => not tasks_for(db, year, it.id, it.role).is_empty())
   for member in due {
-    if Reminders {}.count_for(tx, member.id) == 0 {
-      Reminders {}.add(edit tx, member.id, member.id)
-    }
+    // A job that's there is replaced, since its text may already have been written.
+    owner: Text = "{member.id} {year}"
+    Reminders {}.remove_for(edit tx, owner)
+    Reminders {}.add(edit tx, owner, Reminder { id: member.id, year })
   }
 
   due.size
@@ -72,9 +87,11 @@ pub fn send_queued() {
   Reminders {}.run_calls(database, :one_peer, job => send_one(mailer, site_url, job.value))
 }
 
-fn send_one(mailer: Mailer, site_url: Href, id: Str) {
-  member = database.members().get(id) else return
-  lines = tasks_for(database.state(), id, member.role)
+fn send_one(mailer: Mailer, site_url: Href, reminder: Reminder) {
+  member = database.members().get(reminder.id) else return
+  db = database.state()
+  year = reminder.year else (access.latest_year(db) else return)
+  lines = tasks_for(db, year, member.id, member.role)
   if lines.is_empty() { return }
 
   address =
