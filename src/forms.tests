@@ -117,3 +117,19 @@ test "a form that was opened early follows the skills as they're edited" with te
     expect tab.is_visible("1 of 1 filled in")
   })
 }
+
+test "a link doesn't throw away ratings that haven't been saved" with test_tabs {
+  play(() => {
+    Company { admin, ann, .. } = Company()
+    advance(admin)
+    tab = ann.client.open_tab("/forms/2027/{ann.id}")
+    for skill in ["Listening", "Planning", "Teaching"] { tab.click("{skill}: Often") }
+    tab.click("My review")  // A test's tab says no to whatever the browser asks.
+    expect tab.address() == "/forms/2027/{ann.id}"
+
+    tab.click("Save ratings")
+    expect tab.is_visible("1 of 1 filled in")
+    tab.click("Reports")
+    expect tab.address() == "/reports"
+  })
+}
