@@ -133,3 +133,30 @@ test "a link doesn't throw away ratings that haven't been saved" with test_tabs 
     expect tab.address() == "/reports"
   })
 }
+
+type WayOut = link | back_button | browser_back | reload | sign_out
+
+test "every way out of a form asks first, just when it has unsaved ratings" with test_tabs {
+  way_out = each(WayOut.all)
+  (was_saved, is_edited) = (each(false, true), each(false, true))
+  play(() => {
+    Company { admin, ann, .. } = Company()
+    advance(admin)
+    if was_saved { ann.rate(ann, [1, 1, 1]) }
+    tab = ann.client.open_tab("/")
+    tab.click(css("#forms a"))
+    if is_edited { tab.click("Listening: Often") }
+    match way_out {
+      :link => tab.click("Reports")
+      :back_button => tab.click("Back")
+      :browser_back => tab.back()
+      :reload => tab.reload()
+      :sign_out => tab.click("Sign out")
+    }
+
+    expect tab.browser_messages().any(message => message.contains("Leave")) == is_edited
+
+    // A test's tab reloads whatever it's asked, and otherwise says no.
+    if is_edited and way_out != :reload { expect tab.is_checked("Listening: Often") }
+  })
+}
