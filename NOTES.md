@@ -44,7 +44,7 @@ Reviews:
 - Names can still be nominated and approved while rating is open.
 - An employee's screens don't say which of their reviewers have filled in a form. A manager or an organizer may be able to tell from the counts, but never what was in it.
 - A limit is for one review, and counts forms about colleagues. A person's own form doesn't count.
-- A form needs an answer for every skill, from 1 to 5 or "Not observed". It can be changed until the review closes.
+- A form needs an answer for every skill, from 1 to 5 or "Not observed". It can be changed until the review closes. Unsaved answers aren't kept on the device, so the page asks before they're left.
 - A manager can undo a decision until that form is filled in, so they can tell that it has been.
 - A threshold is 0.5, 1, 1.5 or 2 points. A gap is measured before rounding, and one that equals the threshold isn't marked.
 - Your list of reports has the latest review once it closes, and the earlier ones that you took part in. Your chart recalls your previous report's average for each skill of the same name.

@@ -1,5 +1,6 @@
 // One form, about a colleague or about the user.
 import editing { Draft }
+import form_state
 import icons { Icon }
 import router
 import widgets/toasts
@@ -15,6 +16,12 @@ view FormScreen(year: Int, subject_id: Text) at "/forms/{year}/{subject_id}" in 
   live name = @shown.assignment.subject.name
   live heading: Text = if @is_own { "Rate yourself" } else { "Rate {@name}" }
   var draft = Draft.of(@shown.answers)
+
+  task guard_unsaved_ratings {
+    run while form_state.is_dirty("ratings")
+
+    await router.ask_before_leaving("Leave without saving your ratings?")
+  }
 
   <title>{@heading}</title>
   <hgroup>
@@ -40,6 +47,7 @@ view FormScreen(year: Int, subject_id: Text) at "/forms/{year}/{subject_id}" in 
 
   // Ratings are kept off the device, which may be a shared one.
   <form
+    id="ratings"
     class="wide-form"
     edits={edit @draft}
     key={subject_id}
@@ -61,7 +69,7 @@ view FormScreen(year: Int, subject_id: Text) at "/forms/{year}/{subject_id}" in 
       }
     </div>
     <footer>
-      <button type="button" on.click={router.push("/")}>"Back"</button>
+      <a class="button" href="/">"Back"</a>
       if @shown.stage == :rating { <button class="primary">"Save ratings"</button> }
     </footer>
   </form>
