@@ -164,3 +164,20 @@ test "someone with one reviewer is told why there's nothing to compare" with tes
       and tab.count(css(".track .dot")) == 0
   })
 }
+
+fn company_with_a_described_skill() -> Company {
+  firm = Company()
+  var described = reviews.sample_plan()
+  described.skills[0].description = "Hears people out."
+  reviews.replan(firm.admin, described)
+  rate_ann(firm)
+  firm
+}
+
+test "a report says what each skill means, with no need for a mouse" with test_tabs {
+  play(() => {
+    Company { admin, ann, .. } = company_with_a_described_skill()
+    advance(admin)
+    expect ann.client.open_tab("/reports/2027/{ann.id}").is_visible("Hears people out.")
+  })
+}
