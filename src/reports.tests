@@ -1,4 +1,4 @@
-import test_tabs { css }
+import test_tabs { BrowserTab, css }
 import server/scenarios
 import ./company { Company, Employee }
 import ./main { play }
@@ -179,5 +179,28 @@ test "a report says what each skill means, with no need for a mouse" with test_t
     Company { admin, ann, .. } = company_with_a_described_skill()
     advance(admin)
     expect ann.client.open_tab("/reports/2027/{ann.id}").is_visible("Hears people out.")
+  })
+}
+
+fn check_tips_take_focus(tab: BrowserTab, addresses: [Text]) {
+  for address in addresses {
+    tab.visit(address)
+    for tip in ["data-tip", "title"] {
+      expect tab.texts(css("[{tip}]:not(a):not(button):not(input):not([tabindex='0'])")) == []
+    }
+  }
+}
+
+test "on every screen, a keyboard can reach each tooltip" with test_tabs {
+  play(() => {
+    Company { admin, mia, ann, bo, cy, .. } = company_with_a_described_skill()
+    admin.send(Server.people.set_role(mia.id, :staff))
+    bo.nominate(cy)
+    tab = mia.client.open_tab("/")
+    check_tips_take_focus(tab, ["/", "/forms/2027/{ann.id}", "/team", "/team?section=progress"])
+    check_tips_take_focus(tab, ["/manage", "/manage/2027/plan", "/people", "/account"])
+    advance(admin)
+    report: Text = "/reports/2027/{mia.id}"
+    check_tips_take_focus(tab, ["/", "/manage", "/reports", report, "{report}?display=figures"])
   })
 }
