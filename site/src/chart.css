@@ -11,6 +11,8 @@
 .chart-row.blind_spot { background: color-mix(in srgb, var(--finding) 8%, transparent) }
 
 .skill, .verdict { display: grid; gap: 0.15rem; justify-items: start; overflow-wrap: anywhere }
+.skill { padding-block: 0.5rem }
+.skill p { margin: 0; font-size: 0.8rem; line-height: 1.3 }
 b { font-weight: 600 }
 small { color: var(--muted-foreground) }
 .blind_spot .badge, .hidden_strength .badge { background: var(--finding); color: var(--background) }
@@ -23,7 +25,8 @@ small { color: var(--muted-foreground) }
 /* The background draws a line at each whole score. */
 .track {
   position: relative;
-  height: 4.75rem;
+  align-self: stretch;
+  min-height: 4.75rem;
   border-right: 1px solid var(--border);
   background: linear-gradient(to right, var(--border) 1px, transparent 1px) 0 0 / 25% 100%;
 }

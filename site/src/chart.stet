@@ -33,7 +33,8 @@ view ChartRow(line: Line, earlier: Text?) {
 
   <div class="chart-row {@comparison.finding.name}">
     <div class="skill">
-      <b data-tip={line.skill.description}>{line.skill.name}</b>
+      <b>{line.skill.name}</b>
+      if not line.skill.description.is_blank() { <p>{line.skill.description}</p> }
       <small>
         if @comparison.others is some(others) {
           "{others.raters} colleagues"

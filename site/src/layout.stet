@@ -44,10 +44,14 @@ pub view Shell(children: view()) in Layout {
           <Icon name={icons.chart_no_axes_gantt}/>"Reports"
         </a>
         if @waiting is some(count) {
-          <a href="/team" aria-current={if @section == "team" { "page" }}>
+          <a
+            href="/team"
+            data-tip="{count.with_noun("name", "names")} to decide on"
+            aria-current={if @section == "team" { "page" }}
+          >
             <Icon name={icons.users}/>"Team"
             if count > 0 {
-              <span class="badge primary" title="Names to decide on">"{count}"</span>
+              <span class="badge primary">"{count}"</span>
             }
           </a>
         }
