@@ -19,7 +19,7 @@ Sign in at http://127.0.0.1:8081. Invite your colleagues and give them managers 
 
 ## What's proved, and what's only tested
 
-Claims about saved data are written in the terms of src/facts.stet, which reads the rows without the server's indexes or helpers. The functions that count someone's forms and reviewers, and look up their limit and their manager, are proved to agree with it.
+Claims about saved data are written in the terms of src/facts.stet, which reads the rows without the server's indexes or helpers. The functions that count someone's forms and reviewers, list whom their forms are about, and look up their load, their limit and their manager, are proved to agree with it.
 
 Proved for every mutation, and checked again at each save (src/state.stet and src/rules.stet):
 - No approval, and no change of a limit, leaves a reviewer with more forms than their limit.
@@ -39,16 +39,18 @@ Proved of what's accepted (src/nominations.stet, src/approvals.stet, src/sharing
 - A nomination or a share that follows the rules goes through, and so does a manager's approval of a waiting name who has room.
 - A form that's saved holds just the ratings that were sent. That a complete form is accepted is only tested.
 
-Proved of what people read (src/access.stet, src/forms.stet and src/reports.stet). The compiler checks that only `own_sheet` and `comparisons` can open a saved form.
-- The form that you open shows the ratings that you saved on it, and nobody else's.
+Proved of what people read (src/access.stet, src/forms.stet, src/reports.stet and src/sharing.stet). The compiler checks that only `own_sheet` and `comparisons` can open a saved form.
+- The form that you open is about the person you asked for, and has its review's skills in order. It shows the ratings that you saved on it, and nobody else's.
 - You can read a report exactly when its review has closed, and it's yours, or its subject shared it with you and you're still their manager.
+- The server tells you that your report is shared exactly when it is, and with whom.
 - Each line of a report pools that subject's colleagues' scores for that year and skill, each once, with no skips and no self-rating. It's set against their own score, by the threshold that the report states.
 - A reader who rated that skill gets the rater's copy of the line, which may withhold its average and its mark.
 - No form is opened for a report that's refused, so a refusal can't give a rating away.
 
 Proved for any scores that a skill may get (src/pooling.stet):
 - It's a blind spot exactly when there are three scores or more, and your own is above their average by more than the threshold. With fewer, there's no average.
-- The number of raters is right, and so is the average, to the nearest tenth. With up to ten scores, that rounding never disagrees with whether it's marked as a blind spot.
+- The number of raters is right, and so is the average, to the nearest tenth. With up to ten scores, that rounding never disagrees with whether it's marked as a blind spot or a hidden strength.
+- A skill that you didn't rate yourself on is never called in line.
 - No reviewer's score can be worked out from the result alone, since other scores, in which theirs is different, give the very same one.
 - Nor can it from a rater's copy and that rater's own score. With up to ten scores, a rater's copy says no more about them than the subject's does.
 

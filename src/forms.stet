@@ -48,6 +48,12 @@ export query one(user: User, db: State, year: Int, subject_id: Text) -> Form {
     }
   }
 
+  // Ratings are saved by position, so any other order would file them under the wrong skills.
+  claim if succeeds {
+    result.assignment.subject.id == subject_id
+      and db.reviews.row(year)?.plan.skills == result.skills
+  }
+
   access.check_has_form(db, user, year, subject_id)
   review = access.review(db, year)
   Form {

@@ -11,6 +11,9 @@ import ./state { State }
 pub data Load { forms: Int, limit: Limit, waiting: Int }
 
 pub fn load_of(db: State, year: Int, id: Str) -> Load {
+  claim result.limit == facts.limit(db, year, id)
+  claim if facts.is_everyone_within_limit(db) { result.forms == facts.form_count(db, year, id) }
+
   Load {
     forms: db.form_count(year, id),
     limit: db.limit_of(year, id),

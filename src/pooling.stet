@@ -24,6 +24,7 @@ pub fn compare(own: Score?, scores: [Score], threshold: Threshold) -> Comparison
   claim result.own == own
   claim (result.others is none) == (scores.size < 3)
   claim (result.finding == :too_few_raters) == (scores.size < 3) and result.finding != :withheld
+  claim (result.finding == :not_self_rated) == (scores.size >= 3 and own is none)
   claim if result.others is some(others) {
     others.raters == scores.size and is_average(others.average, scores.sum(), scores.size)
   }
@@ -114,6 +115,7 @@ pub proof fn figures_match_the_mark(own: Score, scores: [Score], threshold: Thre
   spec shown = compare(own, scores, threshold)
   claim if shown.others?.average is some(:about(tenths)) {
     (shown.finding == :blind_spot) == (10 * own - tenths > threshold.tenths)
+      and (shown.finding == :hidden_strength) == (tenths - 10 * own > threshold.tenths)
   }
 }
 

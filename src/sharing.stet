@@ -10,6 +10,12 @@ pub data Sharing { manager: Colleague, is_shared: Bool }
 
 // This is none if the user has no manager.
 export query status(user: User, db: State, year: Int) -> Sharing? {
+  // So "Only you can see this" is true whenever the page says it.
+  claim succeeds and every id: Text {
+    facts.is_shared_with(db, id, year, user.id)
+      == (result is some(shown) and shown.is_shared and shown.manager.id == id)
+  }
+
   manager_id = try db.manager_of(user.id)
   Sharing {
     manager: profiles.colleague(db, manager_id),

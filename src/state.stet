@@ -124,6 +124,11 @@ pub fn State.form_count(self, year: Int, reviewer_id: Str) -> Int {
 
 // Everyone that a reviewer has a form about, beginning with themselves.
 pub fn State.subjects_of(self, year: Int, reviewer_id: Str) -> List<Text> {
+  claim every id: Text {
+    result.has(id)
+      == (id == reviewer_id or @nominations.row((year, id, reviewer_id))?.status == :approved)
+  }
+
   approved = @nominations.all_with_key(it => it.forms, (year, reviewer_id)).keys()
   [Text(reviewer_id)] + approved.map(pairing => pairing.1)
 }
