@@ -37,9 +37,9 @@ Proved of all the rows, since a new server starts so and every mutation keeps it
 
 Proved of what's accepted (src/nominations.stet, src/approvals.stet, src/sharing.stet and src/forms.stet):
 - A nomination or a share that follows the rules goes through, and so does a manager's approval of a waiting name who has room.
-- A form that's saved holds just the ratings that were sent. That a complete form is accepted is only tested.
+- A form that's saved holds just the ratings that were sent, and no other row of the app's tables changes. That a complete form is accepted is only tested.
 
-Proved of what people read (src/access.stet, src/forms.stet, src/reports.stet and src/sharing.stet). The compiler checks that only `own_sheet` and `comparisons` can open a saved form.
+Proved of what people read (src/access.stet, src/forms.stet, src/reports.stet and src/sharing.stet). The compiler checks that only `own_sheet` and `comparisons` can open a saved form, and that only `forms.save` can make one.
 - The form that you open is about the person you asked for, and has its review's skills in order. It shows the ratings that you saved on it, and nobody else's.
 - You can read a report exactly when its review has closed, and it's yours, or its subject shared it with you and you're still their manager.
 - The server tells you that your report is shared exactly when it is, and with whom.
@@ -57,7 +57,7 @@ Proved for any scores that a skill may get (src/pooling.stet):
 Where the proofs stop:
 - They trust Stet's store, and that sign-in found the right user. They say nothing of a call that panics, or of how long one takes.
 - They're about this build's changes. Rows from another build or an `upgrade` are only checked for the limit on forms, as the server starts.
-- They don't rule out new code that copies your ratings elsewhere as you save or read them, or tests a guess at a form with `==`. Two tests change a reviewer's ratings, and compare what the routes then send to others.
+- They don't rule out new code that copies your ratings elsewhere during a call of yours, or tests with `==` whether two of one reviewer's forms are the same. Two tests change a reviewer's ratings, and compare what the routes then send to others.
 
 Only checked at each save: that nobody but you or an organizer sets your name.
 

@@ -81,6 +81,10 @@ export mutation save(
     result == change.over(saved_answers(old db, user, year, subject_id))
   }
 
+  // The ratings go in no other row.
+  claim identical(db, State { ..old db, sheets: db.sheets })
+  claim db.sheets.differs_only_at((old db).sheets, (year, subject_id, user.id))
+
   access.check_has_form(db, user, year, subject_id)
   skills = access.review_being_rated(db, year).plan.skills
   answers = change.over(saved_answers(db, user, year, subject_id))

@@ -45,6 +45,21 @@ test "a form needs one answer for each skill" {
   })
 }
 
+test "any complete form is accepted, even one that skips every skill" (drawn: [Rating; 3]) {
+  play(() => {
+    firm = Company()
+    Company { admin, ann, bo, .. } = firm
+    firm.assign(ann, bo)
+    advance(admin)
+    for scores in [drawn.map(it => Int(it.score else 0)), List.filled(3, 0)] {
+      for rater in [ann, bo] {
+        rater.rate(ann, scores)
+        expect rater.client.send(Server.forms.one(2027, ann.id)).answers == answers(scores)
+      }
+    }
+  })
+}
+
 test "a form that has been filled in can't be taken away" {
   play(() => {
     firm = Company()

@@ -13,6 +13,7 @@ import server/http
 import server/private_rows
 import server/saved_state
 import ./access
+import ./forms
 import ./people
 import ./routes
 import ./state { database }
@@ -20,6 +21,9 @@ import ./state { database }
 // No other code can look inside a form that has been filled in.
 claim never uses private_rows.read_as except [access.own_sheet, access.comparisons]
 claim never uses private_rows.Private.read_for_index
+
+// Nor can it make one up, to test with `==` whether someone's form is the same.
+claim never uses private_rows.Private.new except [forms.save]
 
 fn main() {
   system.private_file_modes()  // so that this machine's other users can't read what it saves
