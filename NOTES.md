@@ -1,7 +1,11 @@
 # Notes
 
 ## Open questions
+The first two let someone work out a reviewer's ratings, so please settle them before a release.
+- **Can organizers be trusted not to make up colleagues?** One can invite two addresses of their own, make one their manager, and have it approve both beside one real reviewer. If the two give 3s, averages of 2.3, 2.7 and 3.7 show that the real one gave 1, 2 and 5. Nobody else has to agree to any step. An organizer can also make themselves anyone's manager, and then decide on that person's reviewers. For now we trust them. The alternative is for a second organizer to confirm each invitation and change of manager.
+- **Should the employee's own copy be safe to show to a reviewer?** It isn't. A manager who gave 3, and is handed the printout with 1.7 from three raters, knows that the others both gave 1. We could print the copy that's described next, which hides much more, or keep managers from reviewing their own team.
 - **What may a manager see of a skill that they rated themselves?** They can take their own rating out of the average: one who gave 3, and reads 1.7 from three raters, knows that the others both gave 1. A blind spot's mark can show the same. We put privacy first, so their copy of a shared report withholds both wherever that could happen. With three raters it only shows averages from 2.7 to 3.3, with four from 2.3 to 3.8, and with five from 2.0 to 4.0. Keeping managers from reviewing their own team would let them see it all.
+- **Is it private whether a reviewer has filled in a form?** We only keep what's in it private. Managers and organizers can often tell from the counts, and so can an employee whose reviewer leaves, since that name stays approved only if its form was filled in. Hiding that would stop them from seeing that they need someone else.
 - **Should reviewers write comments?** The brief says that colleagues "comment on" someone's work, but only describes ratings. A sentence can give its author away, so forms have ratings alone.
 - **May a manager read a report?** The brief gives it to the employee. So it's theirs alone, and they can choose to show it to their manager.
 - **Does an average of 1.0 or 5.0 show an individual's rating?** We think so, since every reviewer must have given just that. A report says "Below 1.5" or "Above 4.5" at the ends of the scale.
@@ -42,7 +46,7 @@ Reviews:
 - A due date can't be set to a day that has ended in every time zone.
 - A person has up to ten reviewers, not counting declined ones. They can withdraw a name until it's decided.
 - Names can still be nominated and approved while rating is open.
-- An employee's screens don't say which of their reviewers have filled in a form. A manager or an organizer may be able to tell from the counts, but never what was in it.
+- An employee's screens don't say which of their reviewers have filled in a form, apart from one who has left. A manager or an organizer may be able to tell from the counts, but never what was in it.
 - A limit is for one review, and counts forms about colleagues. A person's own form doesn't count.
 - A form needs an answer for every skill, from 1 to 5 or "Not observed". It can be changed until the review closes. Unsaved answers aren't kept on the device, so the page asks before they're left.
 - A manager can undo a decision until that form is filled in, so they can tell that it has been.
