@@ -7,13 +7,15 @@ A yearly review that pools colleagues' private ratings, and shows each person wh
 3. Everyone rates themselves and their assigned colleagues, and skips what they haven't observed.
 4. The organizer closes the review. Each person gets a chart of the two views, with blind spots and hidden strengths marked, which they can print or share with their manager.
 
-NOTES.md has the rules, and the open questions about SPEC.md.
+NOTES.md has the rules.
 
 ## Starting it
 
     ADMIN_EMAIL=you@example.com ADMIN_PASSWORD=choose-a-password stet run --watch
 
 Sign in at http://127.0.0.1:8081. Invite your colleagues and give them managers under People, and then start a review under Manage. Until mail is set up, each invitation's link is printed in the terminal. The server also starts with no settings, but nobody can sign in until there's an admin. Admins can demote or disable each other.
+
+Organizers and admins are trusted with invitations and managers, so choose them with care. Nobody confirms what they do, and one who invited made-up colleagues could work out a real reviewer's ratings.
 
 `stet test` runs the tests, which need Node 22.15 or later, and `stet prove` checks the proofs.
 
