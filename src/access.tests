@@ -104,10 +104,10 @@ test "a manager who rated Ann can't tell from her shared report what the others 
   two_worlds.run(play, worlds => {
     firm = Company()
     Company { admin, mia, ann, bo, cy, .. } = firm
-    for reviewer in [bo, cy, mia] { firm.assign(ann, reviewer) }
+    for reviewer in [bo, cy] { firm.assign(ann, reviewer) }
     advance(admin)
     ann.rate(ann, [3, 3, 3])
-    mia.rate(ann, [3, 2, 4])
+    firm.rate_ann_as_next_manager([3, 2, 4])
     cy.rate(ann, [1, 1, 5])
     _ = worlds.secretly_either(
       owner: bo.client,
@@ -137,32 +137,33 @@ fn start_second_year() {
   advance(admin)
 }
 
-// A manager, one of their team, and their own manager.
-data Team { user: Employee, junior: Employee, boss: Employee }
+// A manager, one of their team, their own manager, and someone else in that manager's team.
+data Team { user: Employee, junior: Employee, boss: Employee, peer: Employee }
 
 fn Team.new(name: Str) -> Team {
   (user, junior, boss) = (hire(name), hire("junior-{name}"), hire("boss-{name}"))
-  admin = signed_in("admin")
+  (peer, admin) = (hire("peer-{name}"), signed_in("admin"))
   set_manager(admin, junior.id, user.id)
-  set_manager(admin, user.id, boss.id)
-  Team { user, junior, boss }
+  for report in [user, peer] { set_manager(admin, report.id, boss.id) }
+  Team { user, junior, boss, peer }
 }
 
 fn Team.review_each_other(self, year: Int) {
-  Team { user, junior, boss } = self
-  for (subject, reviewer) in [(junior, user), (junior, boss), (user, boss), (user, junior)] {
-    subject.nominate(reviewer)
-  }
+  Team { user, junior, boss, peer } = self
+  for reviewer in [peer, boss] { junior.nominate(reviewer) }
+  for reviewer in [peer, junior] { user.nominate(reviewer) }
+  peer.nominate(user)
 
   user.client.send(Server.nominations.withdraw(year, junior.id))
-  user.client.send(Server.approvals.decide(seen(junior, user, year: year), :declined))
-  user.client.send(Server.approvals.decide(seen(junior, user, :declined, year: year), :approved))
+  user.client.send(Server.approvals.decide(seen(junior, peer, year: year), :declined))
+  user.client.send(Server.approvals.decide(seen(junior, peer, :declined, year: year), :approved))
   _ = user.client.send(Server.limits.set(year, junior.id, Edit.of(2, 3)))
-  user.rate(junior, [1, 2, 3])
+  boss.client.send(Server.approvals.decide(seen(peer, user, year: year), :approved))
+  user.rate(peer, [1, 2, 3])
 }
 
 fn Team.share_reports(self, year: Int) {
-  Team { user, junior, boss } = self
+  Team { user, junior, boss, .. } = self
   junior.client.send(Server.sharing.start(year, user.id))
   user.client.send(Server.sharing.start(year, boss.id))
   _ = user.client.send(Server.reports.one(year, junior.id))

@@ -23,12 +23,13 @@ test "nobody nominates themselves, a stranger, a leaver, or the same colleague t
 
 test "an eleventh reviewer is refused until another is withdrawn" {
   play(() => {
-    Company { ann, bo, cy, di, mia, .. } = Company()
+    Company { ann, bo, cy, di, .. } = Company()
     for reviewer in [bo, cy, di] { ann.nominate(reviewer) }
     for number in 4..=10 { ann.nominate(hire("extra{number}")) }
-    expect ann.nominate(mia) fails e and e.message == "You can have up to 10 reviewers."
+    eleventh = hire("extra11")
+    expect ann.nominate(eleventh) fails e and e.message == "You can have up to 10 reviewers."
     ann.client.send(Server.nominations.withdraw(2027, bo.id))
-    ann.nominate(mia)
+    ann.nominate(eleventh)
   })
 }
 

@@ -61,8 +61,9 @@ test "three reviewers are enough, and a declined one takes no place" with test_t
     firm = Company()
     Company { admin, mia, ann, bo, cy, di } = firm
     reviews.advance(admin)
-    ann.nominate(mia)
-    mia.client.send(Server.approvals.decide(approvals.seen(ann, mia), :declined))
+    extra = company.hire("extra")
+    ann.nominate(extra)
+    mia.client.send(Server.approvals.decide(approvals.seen(ann, extra), :declined))
     for reviewer in [bo, cy, di] {
       firm.assign(ann, reviewer)
       reviewer.rate(ann, [3, 3, 3])
@@ -71,6 +72,6 @@ test "three reviewers are enough, and a declined one takes no place" with test_t
     expect mia.client.open_tab("/team").texts(css(".slate .status"))
       == ["3 approved", "0 approved, needs 3"]
     totals = admin.open_tab("/manage").texts(css(".stats dd:first-of-type"))
-    expect totals == ["1 of 6", "0", "3 of 9", "1 of 6"]
+    expect totals == ["1 of 7", "0", "3 of 10", "1 of 7"]
   })
 }

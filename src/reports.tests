@@ -13,8 +13,8 @@ with scenarios
 // - Planning: she gave 2, and three others average 11 / 3, so it's a hidden strength.
 // - Teaching: she gave 5, and the only two who rated it gave 1, so nothing is said.
 pub fn rate_ann(firm: Company) {
-  Company { admin, mia, ann, bo, cy, di } = firm
-  for reviewer in [bo, cy, di, mia] { firm.assign(ann, reviewer) }
+  Company { admin, ann, bo, cy, di, .. } = firm
+  for reviewer in [bo, cy, di] { firm.assign(ann, reviewer) }
   firm.assign(bo, ann)
   advance(admin)
   ann.rate(ann, [5, 2, 5])
@@ -24,7 +24,7 @@ pub fn rate_ann(firm: Company) {
   bo.rate(ann, [2, 4, 1])  // He changes his mind.
   cy.rate(ann, [3, 4, 1])
   di.rate(ann, [4, 3, 0])
-  mia.rate(ann, [4, 0, 0])
+  firm.rate_ann_as_next_manager([4, 0, 0])
 }
 
 pub fn closed_company(year: Int = 2027) -> Company {

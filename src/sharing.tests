@@ -118,10 +118,10 @@ test "a manager who rated a skill isn't shown an average that could give the oth
   play(() => {
     firm = Company()
     Company { admin, mia, ann, bo, cy, .. } = firm
-    for reviewer in [bo, cy, mia] { firm.assign(ann, reviewer) }
+    for reviewer in [bo, cy] { firm.assign(ann, reviewer) }
     reviews.advance(admin)
     ann.rate(ann, [3, 5, 3])
-    mia.rate(ann, [3, 3, 4])
+    firm.rate_ann_as_next_manager([3, 3, 4])
     for reviewer in [bo, cy] { reviewer.rate(ann, [1, 3, 5]) }
     reviews.advance(admin)
     ann.client.send(Server.sharing.start(2027, mia.id))
