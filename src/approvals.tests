@@ -2,6 +2,7 @@ import tasks
 import test_tabs { css }
 import server/scenarios { becomes_true }
 import ./company { Company, Employee, hire }
+import ./forms
 import ./main { play }
 import ./nominations
 import ./people
@@ -122,6 +123,53 @@ test "an approval takes one place, even if the server crashes or its disk fails"
     mia.client.send(approval)
     firm.assign(bo, cy)
     expect firm.assign(di, cy) fails e and e.message.contains("reached their limit")
+  })
+}
+
+// ## A reviewer who becomes the manager
+
+test "a new manager's name is declined, and only a later manager can bring it back" {
+  play(() => {
+    firm = Company()
+    Company { admin, mia, ann, cy, di, .. } = firm
+    advance(admin)
+    firm.assign(ann, cy)
+    ann.nominate(di)
+    opened = cy.client.send(Server.forms.one(2027, ann.id)).answers
+
+    set_manager(admin, ann.id, cy.id)
+    expect statuses(ann) == [:declined, :pending]
+    expect cy.client.send(Server.approvals.slates())[0].requests[0].load.forms == 0
+    saving = Server.forms.save(2027, ann.id, calls.Edit.of(opened, forms.answers([3, 3, 3])))
+    expect cy.client.send(saving) fails e and e.kind is :not_found
+    for status in [Status.approved, :pending] {
+      expect cy.client.send(Server.approvals.decide(seen(ann, cy, :declined), status)) fails e
+        and e.message == "A manager can't review their own team."
+    }
+
+    cy.client.send(Server.approvals.decide(seen(ann, di), :approved))
+    set_manager(admin, ann.id, mia.id)
+    expect statuses(ann) == [:declined, :approved]
+    mia.client.send(Server.approvals.decide(seen(ann, cy, :declined), :approved))
+    expect statuses(ann) == [:approved, :approved]
+  })
+}
+
+test "a name that's approved just as its owner becomes the manager ends up declined" {
+  set_time_limit(2m)
+  play(() => {
+    Company { admin, mia, ann, di, .. } = Company()
+    ann.nominate(di)
+    simulate(only: [], () => {
+      (approval, _) = tasks.all(
+        () => mia.client.post_call(Server.approvals.decide(seen(ann, di), :approved)),
+        () => set_manager(admin, ann.id, di.id),
+      )
+
+      expect approval.status() == 200 or approval.contains("Only a person's manager can decide")
+      expect statuses(ann) == [:declined]
+      expect di.client.send(Server.forms.mine()).map(it => it.subject.name) == ["di"]
+    })
   })
 }
 

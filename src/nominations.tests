@@ -1,9 +1,10 @@
 import test_tabs { css }
 import server/scenarios { wait }
-import ./company { Company, hire }
+import ./company { Company, Employee, hire }
 import ./main { play }
 import ./reviews { advance }
 import ./people
+import ./forms
 
 with scenarios
 
@@ -18,6 +19,31 @@ test "nobody nominates themselves, a stranger, a leaver, or the same colleague t
     expect ann.client.send(Server.nominations.add(2027, "nobody")) fails e and e.kind is :not_found
     others = ann.client.send(Server.nominations.mine()).others
     expect others.map(it => it.colleague.name).sorted() == ["Admin", "di", "mia"]
+  })
+}
+
+test "nobody nominates their own manager" {
+  play(() => {
+    Company { mia, ann, .. } = Company()
+    expect ann.nominate(mia) fails e and e.message.contains("can't nominate your manager")
+    expect scenarios.stored_rows("nominations").is_empty()
+  })
+}
+
+test "a manager may be reviewed by their team, and may review anyone else" {
+  play(() => {
+    firm = Company()
+    Company { admin, mia, ann, cy, di, .. } = firm
+    organizer = Employee { name: "Admin", id: people.id_of(admin, "admin"), client: admin }
+    for (subject, reviewer) in [(mia, ann), (cy, mia), (cy, organizer)] {
+      firm.assign(subject, reviewer)
+      expect reviewer.client.send(Server.forms.mine()).last()?.subject.id == subject.id
+    }
+
+    // Her manager's manager isn't Ann's.
+    profiles.set_manager(admin, mia.id, di.id)
+    firm.assign(ann, di)
+    expect scenarios.stored_rows("nominations").size == 4
   })
 }
 
