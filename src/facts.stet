@@ -78,6 +78,25 @@ pub spec fn has_nobody_over_ten_reviewers(db: State) -> Bool {
   }
 }
 
+// A name that's waiting, or a form that's still blank, whose reviewer is its subject's manager.
+// That includes a manager who has left, since they may come back.
+spec fn asks_own_manager(db: State, pairing: Pairing) -> Bool {
+  db.profiles.row(pairing.1)?.manager_id == pairing.2
+    and db.nominations.row(pairing)?.status is some(:pending | :approved)
+    and db.sheets.row(pairing) is none
+}
+
+// If a change to an open review leaves a manager asked to review their own team, then it found them
+// just so. An earlier release may have saved such a name.
+pub spec fn asks_no_manager_anew(before: State, after: State) -> Bool {
+  every pairing: Pairing {
+    if is_open(before, pairing.0) and asks_own_manager(after, pairing) {
+      asks_own_manager(before, pairing)
+        and after.nominations.row(pairing) == before.nominations.row(pairing)
+    }
+  }
+}
+
 // ## Ratings
 
 // This is none if the form hasn't been filled in.

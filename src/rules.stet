@@ -51,6 +51,14 @@ pub fn manager_decides(before: State, after: State, user_id: Str, is_organizer: 
   })
 }
 
+// A manager who rated someone could work out the other ratings as they talk the report over. A name
+// that's left as it was isn't tested, since its form may have been filled in.
+pub fn keeps_managers_out(before: State, after: State) -> Bool {
+  after.nominations.all_changes(before.nominations, (pairing, _, now) => {
+    now?.status is none | some(:declined) or after.manager_of(pairing.1) != pairing.2
+  })
+}
+
 // A sheet is written by its reviewer, about themselves or someone that they were approved for. It's
 // never removed.
 pub fn rates_own_forms(before: State, after: State, user_id: Str) -> Bool {

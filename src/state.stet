@@ -208,6 +208,12 @@ pub State is saved_state.Stored {
     )
     proved require kept_manager
 
+    kept_managers_out = tx.keeps_rule(
+      "your manager's name is never added, approved or put back to waiting",
+      rules.keeps_managers_out(before, after),
+    )
+    proved require kept_managers_out
+
     is_their_manager =
       limits.all_changes(before.limits, (key, _, _) => before.manager_of(key.1) == tx.user_id)
     kept_limits =
@@ -259,6 +265,10 @@ pub State is saved_state.Stored {
 
       proved require if facts.has_one_open_review_at_most(before) {
         facts.has_one_open_review_at_most(after)
+      }
+
+      proved require if facts.has_one_open_review_at_most(before) {
+        facts.asks_no_manager_anew(before, after)
       }
     }
   }

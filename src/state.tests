@@ -147,6 +147,19 @@ test "an organizer may decline a leaver's nomination, but not approve it" {
   expect not is_allowed_from(before, "bo", db => put_nomination(edit db, "ann", "cy", :declined))
 }
 
+test "your manager's name is never added, approved or put back to waiting" {
+  expect not is_allowed("ann", :rating, db => put_nomination(edit db, "ann", "mia", :pending))
+  expect is_allowed("mia", :rating, db => put_nomination(edit db, "mia", "ann", :pending))
+
+  var before = sample_state(:rating)
+  was = each(Status.all)
+  put_nomination(edit before, "ann", "mia", was)
+  for now in Status.all.filter(it => it != was) {
+    expect is_allowed_from(before, "mia", db => put_nomination(edit db, "ann", "mia", now))
+      == (now == :declined)
+  }
+}
+
 test "only a manager or an organizer sets a limit" {
   expect is_allowed(each("mia", "hr"), :rating, db => db.limits.put((2027, "ann"), 9))
   expect not is_allowed(each("ann", "bo"), :rating, db => db.limits.put((2027, "ann"), 9))
