@@ -13,7 +13,9 @@ Who may see and do what:
 
 Forms:
 - Nobody gets more forms than their limit, even when approvals happen together. Nor can a limit be lowered below the forms that someone has.
-- Only you can nominate your reviewers, and you can't nominate yourself.
+- Only you can nominate your reviewers, and you can't nominate yourself or your manager.
+- Nobody is given a form about someone whom they manage at the time, even when an approval and a change of manager happen together. While someone is your manager, their name can't be approved for you, or put back to waiting.
+- A change of manager never takes away a form that's filled in, or changes a figure on your own report.
 - Only your manager approves your reviewers, or an organizer if you have none. Nobody approves their own.
 - You can only rate yourself and the colleagues you were approved for, and only while rating is open.
 - Nobody else can read or change your ratings, whatever their role. That you've filled in a form isn't private.
@@ -39,6 +41,9 @@ Reviews:
 - A due date can't be set to a day that has ended in every time zone.
 - A review doesn't close by itself on its due date. An organizer closes it, and late forms count until then.
 - A person has up to ten reviewers, not counting declined ones. They can withdraw a name until it's decided.
+- Only your direct manager is kept from reviewing you. A manager can nominate their team, and an organizer who stands in as your approver can review you.
+- If someone becomes your manager during an open review, your waiting or approved nomination of them is declined in that same change, which frees their place. Another change of manager doesn't bring it back, but your approver then can. A form that they've already filled in stays, counts and can be changed.
+- A manager's name that an earlier release approved stays approved, and they can fill in its form, or decline it until they have. One that it left waiting can only be declined or withdrawn.
 - Names can still be nominated and approved while rating is open.
 - Your list of reviewers doesn't mark who has filled in a form, though a name that stays approved can show it. Managers and organizers can often tell from the counts.
 - A limit is for one review, and counts forms about colleagues. A person's own form doesn't count.

@@ -3,7 +3,7 @@
 A yearly review that pools colleagues' private ratings, and shows each person where their view of their own skills differs from everyone else's.
 
 1. An organizer plans the review: its skills, its due dates, a limit on forms, and the threshold for a blind spot.
-2. Employees nominate reviewers. Their managers approve the names, with each reviewer's load in view.
+2. Employees nominate reviewers, other than their own manager. Their managers approve the names, with each reviewer's load in view.
 3. Everyone rates themselves and their assigned colleagues, and skips what they haven't observed.
 4. The organizer closes the review. Each person gets a chart of the two views, with blind spots and hidden strengths marked, which they can print or share with their manager.
 
@@ -26,19 +26,23 @@ Claims about saved data are written in the terms of src/facts.stet, which reads 
 Proved for every mutation, and checked again at each save (src/state.stet and src/rules.stet):
 - No approval, and no change of a limit, leaves a reviewer with more forms than their limit.
 - Only you nominate your reviewers, and you get no more than ten. Only your manager approves them, or an organizer if you have none, and never you.
+- While someone is your manager, their name is never added, approved or put back to waiting for you.
 - Only you fill in your forms, about yourself or someone you were approved for, and only while rating is open. A form that's filled in isn't taken away.
 - Only an organizer runs a review. Its skills and threshold are fixed once rating opens, and its plan, nominations and ratings once it closes.
 - Only an organizer says who reports to whom. Only they or your manager set your limit.
 - Only you can share your report, only with your manager, and only once its review has closed.
 
-Proved for every mutation, with no check at the save: nothing that anyone else does, such as changing your manager back, shares your report with someone.
+Proved for every mutation, with no check at the save:
+- Nothing that anyone else does, such as changing your manager back, shares your report with someone.
+- No change during an open review, such as a change of manager, leaves your manager with a waiting name or a blank form about you, unless they were already your manager and had it. An earlier release may have saved those.
 
 Proved of all the rows, since a new server starts so and every mutation keeps it so (src/state.stet):
 - Everyone is within their limit, nobody has over ten reviewers, and at most one review is open.
 - Every saved form has one rating for each skill, belongs to its reviewer, and is about themselves or someone they're approved for.
 
-Proved of what's accepted (src/nominations.stet, src/approvals.stet, src/sharing.stet and src/forms.stet):
-- A nomination or a share that follows the rules goes through, and so does a manager's approval of a waiting name who has room.
+Proved of what's accepted (src/nominations.stet, src/approvals.stet, src/profiles.stet, src/sharing.stet and src/forms.stet):
+- A nomination or a share that follows the rules goes through, and so does a manager's approval of a waiting name who has room, other than their own.
+- A change of manager leaves every saved form and every review as it was, and those are all that the figures on your own report come from. The only nomination that it can change is yours of the new manager.
 - A form that's saved holds just the ratings that were sent, and no other row of the app's tables changes. That a complete form is accepted is only tested.
 
 Proved of what people read (src/access.stet, src/forms.stet, src/reports.stet and src/sharing.stet). The compiler checks that only `own_sheet` and `comparisons` can open a saved form, and that only `forms.save` can make one.

@@ -85,6 +85,18 @@ pub fn check_may_nominate(db: State, user_id: Str, reviewer_id: Str) {
     fail calls.invalid("You can't nominate yourself. You get a form of your own anyway.")
   }
 
+  if db.manager_of(user_id) == reviewer_id {
+    fail calls.invalid("You can't nominate your manager. Managers don't review their own team.")
+  }
+
+  check_works_here(db, reviewer_id)
+}
+
+pub fn check_may_review(db: State, subject_id: Str, reviewer_id: Str) {
+  if db.manager_of(subject_id) == reviewer_id {
+    fail calls.invalid("A manager can't review their own team.")
+  }
+
   check_works_here(db, reviewer_id)
 }
 

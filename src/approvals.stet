@@ -13,7 +13,8 @@ import ./counting
 // someone who has room for both.
 pub data Request { year: Int, subject_id: Text, reviewer_id: Text, status: Status }
 
-pub data ListedRequest { request: Request, reviewer: Colleague, load: Load }
+// `is_manager` marks the subject's own manager, whose name can only be declined.
+pub data ListedRequest { request: Request, reviewer: Colleague, is_manager: Bool, load: Load }
 
 // One person's nominations.
 pub data Slate { subject: Colleague, requests: List<ListedRequest> }
@@ -27,6 +28,7 @@ export query slates(user: User, db: State) -> List<Slate> {
       .map((reviewer_id, status) => ListedRequest {
         request: Request { year, subject_id, reviewer_id, status },
         reviewer: profiles.colleague(db, reviewer_id),
+        is_manager: db.manager_of(subject_id) == reviewer_id,
         load: limits.load_of(db, year, reviewer_id),
       }),
   })
@@ -57,7 +59,9 @@ export mutation decide(user: User, edit db: State, seen: Seen<Request>, status: 
   spec asked = seen.value
   spec pairing = (asked.year, asked.subject_id, asked.reviewer_id)
   spec was = (old db).nominations.row(pairing)?.status
-  claim if is_fair_to_approve(old db, user, asked) { succeeds }
+  spec approves_manager =
+    status == :approved and facts.manages(old db, asked.reviewer_id, asked.subject_id)
+  claim if is_fair_to_approve(old db, user, asked) { succeeds == (not approves_manager) }
   claim if succeeds { db.nominations.row(pairing)?.status == status }
   claim if succeeds and was != :approved and status == :approved {
     facts.form_count(db, asked.year, asked.reviewer_id)
@@ -77,7 +81,7 @@ export mutation decide(user: User, edit db: State, seen: Seen<Request>, status: 
     fail calls.invalid("They've already filled in that form, so it can't be taken back.")
   }
 
-  if status != :declined { access.check_works_here(db, reviewer_id) }
+  if status != :declined { access.check_may_review(db, subject_id, reviewer_id) }
   if status == :approved { limits.check_has_room(db, year, reviewer_id) }
   if saved.status == :declined and db.reviewer_count(year, subject_id) >= max_reviewers {
     fail calls.invalid(

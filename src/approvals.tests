@@ -1,6 +1,8 @@
 import tasks
 import test_tabs { css }
+import server/saved_state
 import server/scenarios { becomes_true }
+import ../share/plan { Stage }
 import ./company { Company, Employee, hire }
 import ./forms
 import ./main { play }
@@ -8,6 +10,7 @@ import ./nominations
 import ./people
 import ./profiles { set_manager }
 import ./reviews { advance }
+import ./state { Pairing }
 
 with scenarios
 
@@ -173,6 +176,73 @@ test "a name that's approved just as its owner becomes the manager ends up decli
   })
 }
 
+type SoFar = waiting | approved | filled_in
+
+test "a new manager's name is declined unless its form is filled in or its review has closed" {
+  (so_far, stage) = (each(SoFar.all), each(Stage.all))
+  if so_far == :filled_in and stage == :nominating { return }
+  play(() => {
+    firm = Company()
+    Company { admin, ann, bo, cy, .. } = firm
+    if so_far == :waiting { ann.nominate(cy) } else { firm.assign(ann, cy) }
+    for (subject, reviewer) in [(bo, cy), (cy, ann)] { firm.assign(subject, reviewer) }
+    if stage != :nominating { advance(admin) }
+    if so_far == :filled_in { cy.rate(ann, [3, 3, 3]) }
+    if stage == :closed { advance(admin) }
+
+    before = statuses(ann)
+    set_manager(admin, ann.id, cy.id)
+    expect statuses(ann)
+      == if so_far == :filled_in or stage == :closed { before } else { [:declined] }
+    expect statuses(bo) == [:approved] and statuses(cy) == [:approved]
+    if so_far == :filled_in and stage == :rating {
+      cy.rate(ann, [1, 2, 0])
+      expect cy.client.send(Server.forms.one(2027, ann.id)).answers == forms.answers([1, 2, 0])
+    }
+  })
+}
+
+// ## A manager's name that an earlier release saved
+
+const mia_for_ann: Pairing = (2027, "ann", "mia")
+
+fn saved_earlier(status: Status) -> State {
+  var db = State {}
+  for id in ["ann", "mia"] { db.names.put(id, id) }
+  db.profiles.put("ann", state.Profile { manager_id: "mia" })
+  db.reviews.put(2027, state.Review { plan: reviews.sample_plan(), stage: :rating })
+  db.nominations.put(mia_for_ann, Nomination { status })
+  db
+}
+
+fn decide_own_name(edit db: State, status: Status) {
+  mia = backend.fake_user("mia")
+  request = copy slates(mia, db)[0].requests[0].request
+  decide(mia, edit db, Seen.of(request), status)
+}
+
+test "a manager's waiting name can only be declined or withdrawn" {
+  var db = saved_earlier(:pending)
+  expect decide_own_name(edit db, :approved) fails calls.CallError(e)
+    and e.message.contains("their own team")
+  decide_own_name(edit db, :declined)
+  expect db.nominations.get(mia_for_ann)?.status == :declined
+
+  db = saved_earlier(:pending)
+  var tx = saved_state.fake_tx("ann", Moment.epoch())
+  nominations.withdraw(edit db, edit tx, 2027, "mia")
+  expect not db.nominations.has(mia_for_ann)
+}
+
+test "a manager's approved name can't be put back to waiting, and its form can be filled in" {
+  var db = saved_earlier(:approved)
+  expect decide_own_name(edit db, :pending) fails calls.CallError(e)
+    and e.message.contains("their own team")
+  change = calls.Edit.of(forms.Answers { ratings: [none, none, none] }, forms.answers([3, 3, 3]))
+  _ = forms.save(backend.fake_user("mia"), edit db, 2027, "ann", change)
+  expect db.sheets.has(mia_for_ann)
+}
+
 // ## Through the page
 
 const anns_card = `[aria-label="Reviewers for ann"]`
@@ -220,5 +290,20 @@ test "the manager who loses a reviewer's last place is told why" with test_tabs 
     quick.click("Approve cy for di")
     expect becomes_true(10s, () => slow.screen().contains("cy has reached their limit of 2 forms."))
     expect statuses(ann) == [:pending] and statuses(di) == [:approved]
+  })
+}
+
+test "a new manager is told why their own name is declined, and isn't offered an undo"
+    with test_tabs {
+  play(() => {
+    firm = Company()
+    Company { admin, ann, cy, di, .. } = firm
+    firm.assign(ann, cy)
+    ann.nominate(di)
+    set_manager(admin, ann.id, cy.id)
+    tab = cy.client.open_tab("/team")
+    expect tab.texts(css(".slate li .who small")) == ["You can't review your own team"]
+    expect tab.texts(css(".load small")) == ["0 of 2 forms", "0 of 2 forms, 1 waiting"]
+    expect tab.texts(css(".decision > *")) == ["Declined", "Decline", "Approve"]
   })
 }

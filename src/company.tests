@@ -54,12 +54,12 @@ pub fn Employee.rate(self, subject: Employee, scores: [Int]) {
   _ = @client.send(Server.forms.save(year, subject.id, Edit.of(saved, forms.answers(scores))))
 }
 
-// Mia rates Ann while Cy is her manager, and then gets her back. Rating has to be open.
+// Mia rates Ann while the admin is her manager, and then gets her back. Rating has to be open.
 pub fn Company.rate_ann_as_next_manager(self, scores: [Int]) {
-  set_manager(@admin, @ann.id, @cy.id)
+  set_manager(@admin, @ann.id, people.id_of(@admin, "admin"))
   @ann.nominate(@mia)
   request = approvals.seen(@ann, @mia, year: reviews.current(@admin).year)
-  @cy.client.send(Server.approvals.decide(request, :approved))
+  @admin.send(Server.approvals.decide(request, :approved))
   @mia.rate(@ann, scores)
   set_manager(@admin, @ann.id, @mia.id)
 }

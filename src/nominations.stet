@@ -23,18 +23,19 @@ pub data Choices {
 export query mine(user: User, db: State) -> Choices {
   year = access.latest_year(db) else return Choices {}
   nominated = access.own_nominations(db, user, year)
+  manager_id = db.manager_of(user.id)
   Choices {
     nominees: nominated.map((id, status) => Nominee {
       colleague: profiles.colleague(db, id),
       status,
     }),
     others: access.employees(db)
-      .filter(id => id != user.id and not nominated.has(id))
+      .filter(id => id != user.id and id != manager_id and not nominated.has(id))
       .map(id => Candidate {
         colleague: profiles.colleague(db, id),
         is_full: db.form_count(year, id) >= db.limit_of(year, id),
       }),
-    manager: db.manager_of(user.id).map(id => profiles.colleague(db, id)),
+    manager: manager_id.map(id => profiles.colleague(db, id)),
   }
 }
 
@@ -42,6 +43,7 @@ export mutation add(edit db: State, edit tx: Tx, year: Int, reviewer_id: Text) {
   claim succeeds
     == (facts.is_open(old db, year)
       and reviewer_id != tx.user_id
+      and not facts.manages(old db, reviewer_id, tx.user_id)
       and facts.works_here(old db, reviewer_id)
       and (old db).nominations.row((year, tx.user_id, reviewer_id)) is none
       and facts.reviewer_count(old db, year, tx.user_id) < 10)

@@ -18,7 +18,7 @@ test "nobody nominates themselves, a stranger, a leaver, or the same colleague t
     expect ann.nominate(cy) fails e and e.message == "cy has left."
     expect ann.client.send(Server.nominations.add(2027, "nobody")) fails e and e.kind is :not_found
     others = ann.client.send(Server.nominations.mine()).others
-    expect others.map(it => it.colleague.name).sorted() == ["Admin", "di", "mia"]
+    expect others.map(it => it.colleague.name).sorted() == ["Admin", "di"]
   })
 }
 
@@ -100,5 +100,18 @@ test "an employee is told who approves their names, and who has no room" with te
     expect tab.is_visible("At their limit")
     tab.type("Nominate a colleague", "bo")
     expect not tab.is_visible("At their limit")
+  })
+}
+
+test "an employee isn't offered their manager, and is told why" with test_tabs {
+  play(() => {
+    Company { ann, cy, .. } = Company()
+    for (employee, is_offered) in [(ann, false), (cy, true)] {
+      tab = employee.client.open_tab("/")
+      expect tab.screen().contains("You can't nominate your manager, mia.") != is_offered
+      tab.type("Nominate a colleague", "mi")
+      expect tab.texts(css("[role=option] b")).join(" ")
+        == if is_offered { "Admin mia" } else { "Admin" }
+    }
   })
 }

@@ -3,6 +3,7 @@ import calls { Edit }
 import server/backend { Staff }
 import ./access
 import ./account
+import ./facts
 import ./sharing
 import ./state { JobTitle, Nomination, Pairing, Profile, State, UserName }
 
@@ -21,11 +22,25 @@ pub fn details_of(db: State, id: Str) -> Details {
 }
 
 export mutation set_details(_: Staff, edit db: State, id: Text, change: Edit<Details>) -> Details {
+  // No form is taken away, and nobody's own report changes.
+  claim identical(db.sheets, (old db).sheets) and identical(db.reviews, (old db).reviews)
+
+  // The only name that can change is a new manager's, for this person.
+  claim if succeeds {
+    every pairing: Pairing {
+      db.nominations.row(pairing) == (old db).nominations.row(pairing)
+        or (pairing.1 == id
+          and facts.manages(db, pairing.2, id)
+          and not facts.manages(old db, pairing.2, id))
+    }
+  }
+
   profile = access.profile(db, id)
   Details { name, job_title, manager_id } = change.over(details_of(db, id))
   if manager_id is some(manager) and manager_id != profile.manager_id {
     if manager == id { fail calls.invalid("Nobody can be their own manager.") }
     access.check_works_here(db, manager)
+    if access.open_year(db) is some(year) { decline_if_unanswered(edit db, (year, id, manager)) }
   }
 
   db.names.put(id, name)
@@ -45,7 +60,7 @@ fn put_profile(edit db: State, id: Str, profile: Profile) {
 }
 
 // This frees the places that a leaver held, and shows those who nominated them that they need
-// someone else. Forms that have been filled in still count.
+// someone else.
 fn decline_unanswered(edit db: State, year: Int, leaver_id: Str) {
   for pairing in db.nominations.keys_in(:under(year)) {
     invariant every other: Pairing {
@@ -54,8 +69,15 @@ fn decline_unanswered(edit db: State, year: Int, leaver_id: Str) {
     }
 
     (_, subject_id, reviewer_id) = pairing
-    if (subject_id == leaver_id or reviewer_id == leaver_id) and not db.sheets.has(pairing) {
-      db.nominations.put(pairing, Nomination { status: :declined })
+    if subject_id == leaver_id or reviewer_id == leaver_id {
+      decline_if_unanswered(edit db, pairing)
     }
+  }
+}
+
+// A form that has been filled in still counts.
+fn decline_if_unanswered(edit db: State, pairing: Pairing) {
+  if db.nominations.has(pairing) and not db.sheets.has(pairing) {
+    db.nominations.put(pairing, Nomination { status: :declined })
   }
 }

@@ -38,15 +38,16 @@ pub fn nominates_in_time(before: State, after: State) -> Bool {
   })
 }
 
-// An organizer stands in for someone who has no manager. Nobody decides for themselves. The one
-// exception is that a leaver's nominations are declined.
+// An organizer stands in for someone who has no manager. Nobody decides for themselves. The
+// exceptions are that a leaver's nominations are declined, and so is a new manager's name.
 pub fn manager_decides(before: State, after: State, user_id: Str, is_organizer: Bool) -> Bool {
   after.nominations.all_changes(before.nominations, (pairing, was, now) => {
     if was is none or now is none { return true }
     is_leaver = after.profile(pairing.1).has_left or after.profile(pairing.2).has_left
-    if is_organizer and is_leaver and now?.status == :declined { return true }
-
     manager_id = before.manager_of(pairing.1)
+    is_new_manager = after.manager_of(pairing.1) == pairing.2 and manager_id != pairing.2
+    if is_organizer and (is_leaver or is_new_manager) and now?.status == :declined { return true }
+
     pairing.1 != user_id and (manager_id == user_id or (manager_id is none and is_organizer))
   })
 }

@@ -147,6 +147,25 @@ test "an organizer may decline a leaver's nomination, but not approve it" {
   expect not is_allowed_from(before, "bo", db => put_nomination(edit db, "ann", "cy", :declined))
 }
 
+test "an organizer may decline a name in the change that makes it the manager's, and no other" {
+  for (reviewer_id, status, may) in [
+    ("cy", Status.declined, true),
+    ("cy", Status.approved, false),
+    ("di", Status.declined, false),
+  ] {
+    var before = sample_state(:rating)
+    put_nomination(edit before, "ann", "di", :pending)
+    expect may == is_allowed_from(before, "hr", db => {
+      db.profiles.put("ann", Profile { manager_id: "cy" })
+      put_nomination(edit db, "ann", reviewer_id, status)
+    })
+  }
+
+  var before = sample_state(:rating)
+  put_nomination(edit before, "ann", "mia", :pending)
+  expect not is_allowed_from(before, "hr", db => put_nomination(edit db, "ann", "mia", :declined))
+}
+
 test "your manager's name is never added, approved or put back to waiting" {
   expect not is_allowed("ann", :rating, db => put_nomination(edit db, "ann", "mia", :pending))
   expect is_allowed("mia", :rating, db => put_nomination(edit db, "mia", "ann", :pending))

@@ -17,6 +17,11 @@ pub view ReviewersPanel(year: Int, choices: Choices) {
       <p>"{@approved} approved, {@chosen - @approved} waiting"</p>
     </hgroup>
     if @chosen < max_reviewers {
+      if choices.manager is some(manager) {
+        <small class="muted">
+          "You can't nominate your manager, {manager.name}. If they rated you, they could work out the others' ratings when you talk your report over."
+        </small>
+      }
       <div>
         <Picker
           candidates={choices.others}

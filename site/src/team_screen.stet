@@ -55,7 +55,9 @@ fn has_room(listed: ListedRequest) -> Bool { listed.load.forms < listed.load.lim
 view SlateCard(slate: Slate) {
   live subject = slate.subject
   live approved = slate.requests.count(it => it.request.status == :approved)
-  live fitting = slate.requests.filter(it => it.request.status == :pending and has_room(it))
+  live fitting = slate.requests.filter(
+    it => it.request.status == :pending and has_room(it) and not it.is_manager
+  )
 
   <article class="card slate" aria-label="Reviewers for {@subject.name}">
     <div class="stack">
@@ -95,12 +97,18 @@ view SlateCard(slate: Slate) {
 view RequestRow(listed: ListedRequest, subject_name: Str) {
   live decision = calls.deciding_on(listed.request)
   live pair = "{listed.reviewer.name} for {subject_name}"
+  live status = listed.request.status
+  live detail: Text = if listed.is_manager and @status != :approved {
+    "You can't review your own team"
+  } else {
+    listed.reviewer.job_title
+  }
 
   <li tabindex="-1">
-    <Who name={listed.reviewer.name} detail={listed.reviewer.job_title}/>
+    <Who name={listed.reviewer.name} detail={@detail}/>
     <LoadMeter load={listed.load}/>
     <span class="row decision">
-      if listed.request.status == :pending {
+      if @status == :pending or (listed.is_manager and @status == :approved) {
         <button
           class="ghost small"
           aria-label="Decline {@pair}"
@@ -108,6 +116,10 @@ view RequestRow(listed: ListedRequest, subject_name: Str) {
         >
           "Decline"
         </button>
+      }
+      if listed.is_manager {
+        <StatusBadge status={@status}/>
+      } else if @status == :pending {
         <button
           class="small"
           aria-label="Approve {@pair}"
@@ -124,7 +136,7 @@ view RequestRow(listed: ListedRequest, subject_name: Str) {
         >
           "Undo"
         </button>
-        <StatusBadge status={listed.request.status}/>
+        <StatusBadge status={@status}/>
       }
     </span>
   </li>
