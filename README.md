@@ -48,7 +48,7 @@ Proved of what's accepted (src/nominations.stet, src/approvals.stet, src/profile
 Proved of what people read (src/access.stet, src/forms.stet, src/reports.stet and src/sharing.stet). The compiler checks that only `own_sheet` and `comparisons` can open a saved form, and that only `forms.save` can make one.
 - The form that you open is about the person you asked for, and has its review's skills in order. It shows the ratings that you saved on it, and nobody else's.
 - You can read a report exactly when its review has closed, and it's yours, or its subject shared it with you and you're still their manager.
-- The server tells you that your report is shared exactly when it is, and with whom.
+- The server tells you that your report is shared exactly when it is, and with whom. It says that your manager was a reviewer exactly when they were approved for you that year.
 - Each line of a report pools that subject's colleagues' scores for that year and skill, each once, with no skips and no self-rating. It's set against their own score, by the threshold that the report states.
 - A reader who rated that skill gets the rater's copy of the line, which may withhold its average and its mark.
 - No form is opened for a report that's refused, so a refusal can't give a rating away.
@@ -76,7 +76,7 @@ Only tested:
 
 What a report can't hide:
 - An average narrows the ratings down, even though it never settles one. "Below 1.5" from three raters means that each gave 1 or 2.
-- The subject's copy is only safe from a reader who knows none of the scores. One score can be enough: with three raters, a 3 and an average of 1.7 leave two 1s. That applies to an employee who is told a rating, and to a reviewer who is shown the employee's screen or printout.
+- The subject's copy is only safe from a reader who knows none of the scores. One score can be enough: with three raters, a 3 and an average of 1.7 leave two 1s. That applies to an employee who is told a rating, and to a reviewer who is shown the employee's screen or printout, which the report warns against. A manager can still be that reviewer, if they rated before they became the manager, or an earlier release approved them.
 - A rater's copy is only safe from a reader who knows no score but their own. An employee who sees a skill withheld on it learns that their manager rated that skill.
 - Someone who knows all the other scores can work out the last. That includes an organizer who invites made-up colleagues to review them.
 - Whoever can read the server's data folder can read every rating.

@@ -34,6 +34,18 @@ pub fn closed_company(year: Int = 2027) -> Company {
   firm
 }
 
+// Three colleagues rate Ann, with averages of 1.7, 4.3 and 3.3. Rating is still open.
+pub fn company_where_three_rated_ann() -> Company {
+  firm = Company()
+  advance(firm.admin)
+  for (reviewer, scores) in [(firm.cy, [3, 3, 3]), (firm.bo, [1, 5, 3]), (firm.di, [1, 5, 4])] {
+    firm.assign(firm.ann, reviewer)
+    reviewer.rate(firm.ann, scores)
+  }
+
+  firm
+}
+
 fn own_report(subject: Employee) -> Report {
   subject.client.send(Server.reports.one(2027, subject.id))
 }

@@ -6,7 +6,8 @@ import ./facts
 import ./profiles { Colleague }
 import ./state { State }
 
-pub data Sharing { manager: Colleague, is_shared: Bool }
+// `was_reviewer` goes by the approval alone, so it says nothing of what the manager rated.
+pub data Sharing { manager: Colleague, is_shared: Bool, was_reviewer: Bool }
 
 // This is none if the user has no manager.
 export query status(user: User, db: State, year: Int) -> Sharing? {
@@ -16,10 +17,16 @@ export query status(user: User, db: State, year: Int) -> Sharing? {
       == (result is some(shown) and shown.is_shared and shown.manager.id == id)
   }
 
+  claim if succeeds and result is some(shown) {
+    shown.was_reviewer
+      == (db.nominations.row((year, user.id, shown.manager.id))?.status == :approved)
+  }
+
   manager_id = try db.manager_of(user.id)
   Sharing {
     manager: profiles.colleague(db, manager_id),
     is_shared: db.shares.get((year, user.id)) == manager_id,
+    was_reviewer: db.nominations.get((year, user.id, manager_id))?.status == :approved,
   }
 }
 

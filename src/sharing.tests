@@ -1,9 +1,11 @@
-import test_tabs { css }
+import test_tabs { BrowserTab, css }
 import server/scenarios { becomes_true }
+import ../share/reviewers { Status }
 import ./account
+import ./approvals
 import ./company { Company }
 import ./main { play }
-import ./reports { closed_company }
+import ./reports { closed_company, company_where_three_rated_ann }
 import ./reviews
 import ./people
 
@@ -149,5 +151,83 @@ test "a report can't be shared before its review has closed" {
     }
 
     expect ann.client.send(Server.sharing.start(2028, mia.id)) fails e and e.kind is :not_found
+  })
+}
+
+// ## Talking a report over
+
+const keep_it_from_reviewers =
+  "Don't show this report to your reviewers, since they might work out each other's ratings."
+
+const read_cys_copy = "cy was one of your reviewers, so their copy may leave skills out. Read theirs together, and not yours."
+
+fn check_anns_three_lines(tab: BrowserTab) {
+  expect tab.texts(css(".dot b")) == ["1.7", "4.3", "3.3"]
+  expect tab.texts(css(".verdict .badge")) == ["Blind spot", "In line", "In line"]
+}
+
+test "a manager who wasn't a reviewer reads it all, and its owner is told to keep it from reviewers"
+    with test_tabs {
+  play(() => {
+    Company { admin, mia, ann, .. } = company_where_three_rated_ann()
+    ann.rate(ann, [4, 4, 3])
+    reviews.advance(admin)
+    own = ann.client.open_tab("/reports/2027/{ann.id}")
+    own.click("Share with mia")
+    check_anns_three_lines(own)
+    expect own.is_visible(keep_it_from_reviewers) and not own.screen().contains("leave skills out")
+
+    // The simulated browser has no print styles, which hide this class.
+    expect not own.texts(css(".screen-only")).any(it => it.contains(keep_it_from_reviewers))
+
+    tab = mia.client.open_tab("/reports/2027/{ann.id}")
+    check_anns_three_lines(tab)
+    expect not tab.screen().contains(keep_it_from_reviewers)
+  })
+}
+
+test "a printout has all the figures, and the warning" with test_tabs {
+  test_tabs.browser_only()
+  play(() => {
+    Company { admin, ann, .. } = company_where_three_rated_ann()
+    ann.rate(ann, [4, 4, 3])
+    reviews.advance(admin)
+    own = ann.client.open_tab("/reports/2027/{ann.id}")
+    own.set_printing(true)
+    check_anns_three_lines(own)
+    expect own.is_visible(keep_it_from_reviewers) and not own.is_visible("Share with mia")
+  })
+}
+
+test "a reviewer who rated and then became the manager still counts, and gets a reduced copy"
+    with test_tabs {
+  play(() => {
+    Company { admin, ann, cy, .. } = company_where_three_rated_ann()
+    ann.rate(ann, [4, 4, 3])
+    profiles.set_manager(admin, ann.id, cy.id)
+    reviews.advance(admin)
+    own = ann.client.open_tab("/reports/2027/{ann.id}")
+    check_anns_three_lines(own)
+    expect own.is_visible(read_cys_copy)
+    own.click("Share with cy")
+    expect own.is_visible("Stop sharing") and own.is_visible(read_cys_copy)
+
+    tab = cy.client.open_tab("/reports/2027/{ann.id}")
+    expect tab.texts(css(".dot b")) == ["3.3"]
+    expect tab.texts(css(".verdict .badge")) == ["Withheld", "Withheld", "In line"]
+  })
+}
+
+test "the note on a manager's copy goes by their approval, even if they never rated"
+    with test_tabs {
+  decision = each(Status.all)
+  play(() => {
+    Company { admin, mia, ann, cy, .. } = Company()
+    ann.nominate(cy)
+    mia.client.send(Server.approvals.decide(approvals.seen(ann, cy), decision))
+    for _ in 0..2 { reviews.advance(admin) }
+    profiles.set_manager(admin, ann.id, cy.id)
+    own = ann.client.open_tab("/reports/2027/{ann.id}")
+    expect own.is_visible(read_cys_copy) == (decision == :approved)
   })
 }

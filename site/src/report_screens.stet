@@ -90,6 +90,12 @@ view ReportScreen(
       if @report.is_own and @shared is some(choice) { <ShareButton year={year} choice={choice}/> }
     </div>
   </header>
+  if @report.is_own {
+    <p class="alert">
+      <Icon name={icons.lock}/>
+      "Don't show this report to your reviewers, since they might work out each other's ratings."
+    </p>
+  }
   <Summary report={@report}/>
   <tabs.Tabs
     id="display"
@@ -117,6 +123,11 @@ view ShareButton(year: Int, choice: Sharing) {
     <button on.click={await Server.sharing.start(year, choice.manager.id)}>
       "Share with {choice.manager.name}"
     </button>
+  }
+  if choice.was_reviewer {
+    <small class="share-note">
+      "{choice.manager.name} was one of your reviewers, so their copy may leave skills out. Read theirs together, and not yours."
+    </small>
   }
 }
 
