@@ -5,6 +5,7 @@ import ./main { play }
 import ./people
 import ./pooling { Average, Finding, Pooled }
 import ./reviews { advance }
+import ./sharing
 
 with scenarios
 
@@ -174,6 +175,53 @@ test "someone with one reviewer is told why there's nothing to compare" with tes
     tab = bo.client.open_tab("/reports/2027/{bo.id}")
     expect tab.screen().contains("there's nothing to compare")
       and tab.count(css(".track .dot")) == 0
+  })
+}
+
+test "someone who gave no self-rating isn't told that they have no blind spots" with test_tabs {
+  skips_every_skill = each(false, true)
+  play(() => {
+    Company { admin, mia, ann, .. } = company_where_three_rated_ann()
+    if skips_every_skill { ann.rate(ann, [0, 0, 0]) }
+    advance(admin)
+    ann.client.send(Server.sharing.start(2027, mia.id))
+    for reader in [ann, mia] {
+      tab = reader.client.open_tab("/reports/2027/{ann.id}")
+      expect tab.texts(css(".dot b")) == ["1.7", "4.3", "3.3"]
+      expect tab.texts(css(".summary dt")) == []
+      expect tab.is_visible("There's no self-rating, so there's nothing to compare.")
+      tab.visit("/reports")
+      expect tab.texts(anns_row(ann)) == ["Nothing to compare"]
+    }
+  })
+}
+
+// What a list of reports says about hers.
+fn anns_row(ann: Employee) -> Text { css("a[href='/reports/2027/{ann.id}'] + small") }
+
+test "one skipped self-rating doesn't stop the rest from being counted" with test_tabs {
+  play(() => {
+    Company { admin, ann, .. } = company_where_three_rated_ann()
+    ann.rate(ann, [4, 0, 3])
+    advance(admin)
+    tab = ann.client.open_tab("/reports/2027/{ann.id}")
+    expect tab.texts(css(".summary dd")) == ["1", "Listening", "0", "", "1", "Teaching"]
+  })
+}
+
+test "someone with one reviewer isn't listed as having no blind spots" with test_tabs {
+  play(() => {
+    firm = Company()
+    Company { admin, ann, bo, .. } = firm
+    firm.assign(ann, bo)
+    advance(admin)
+    ann.rate(ann, [5, 5, 5])
+    bo.rate(ann, [1, 5, 3])
+    advance(admin)
+    tab = ann.client.open_tab("/reports")
+    expect tab.texts(anns_row(ann)) == ["Nothing to compare"]
+    tab.click("Your 2027 report")
+    expect tab.is_visible("No skill was rated by 3 colleagues, so there's nothing to compare.")
   })
 }
 
