@@ -225,6 +225,62 @@ test "someone with one reviewer isn't listed as having no blind spots" with test
   })
 }
 
+// What Bo and Di each give a skill, beside Cy's 3. A low average is withheld from Cy.
+table Others | score: Int {
+  skipped    | 0
+  low        | 1
+  middling   | 3
+}
+
+// An `own` of 0 is a skip.
+data Rated { own: Int, others: Others }
+
+fn check_counts(reader: Employee, ann: Employee, skills: [Rated]) {
+  is_ann = reader.id == ann.id
+  withheld = skills.count(it => it.others == :low and not is_ann)
+  is_compared =
+    skills.any(it => it.own > 0 and (it.others == :middling or (it.others == :low and is_ann)))
+
+  tab = reader.client.open_tab("/reports")
+  row = tab.texts(anns_row(ann)).join("")
+  for count in ["blind spot", "hidden strength"] { expect row.contains(count) == is_compared }
+  expect row.contains("Nothing to compare") != is_compared
+  expect row.ends_with("{withheld.with_noun("skill", "skills")} withheld") == (withheld > 0)
+
+  var addresses: List<Text> = ["/reports/2027/{ann.id}"]
+  if is_ann { addresses.push("/") }
+  for address in addresses {
+    tab.visit(address)
+    for count in ["Blind spots", "Hidden strengths", "In line"] {
+      expect tab.screen().contains(count) == is_compared
+    }
+
+    why = tab.texts(css(".alert")).filter(it => it.contains("nothing to compare")).join("")
+    expect why.is_empty() == is_compared
+    if is_compared { continue }
+    expect why.contains("no self-rating") == skills.any(it => it.own == 0)
+    expect why.contains("3 colleagues") == skills.any(it => it.others == :skipped)
+    expect why.contains("withheld") == (withheld > 0)
+  }
+}
+
+test "every screen has counts just when its reader can see a compared skill, and else says why"
+    with test_tabs {
+  set_time_limit(5m)
+  first = Rated { own: each(0, 1, 3, 5), others: each(Others.all) }
+  rest = Rated { own: each(0, 3), others: each(Others.all) }
+  skills = [first, rest, rest]
+  play(() => {
+    Company { admin, ann, bo, cy, di, .. } = company_where_three_rated_ann()
+    for reviewer in [bo, di] { reviewer.rate(ann, skills.map(it => it.others.score)) }
+    ann.rate(ann, skills.map(it => it.own))
+    profiles.set_manager(admin, ann.id, cy.id)
+    advance(admin)
+    ann.client.send(Server.sharing.start(2027, cy.id))
+    for reader in [ann, cy] { check_counts(reader, ann, skills) }
+  })
+}
+
 fn company_with_a_described_skill() -> Company {
   firm = Company()
   var described = reviews.sample_plan()
