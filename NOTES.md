@@ -27,6 +27,7 @@ Reports:
 - Nor can a manager who rated someone work out another reviewer's rating from their own and the shared report.
 - A blind spot appears exactly when at least three reviewers rated the skill, and your own rating is more than the stated threshold above their average. A manager's copy has the same marks, except on a skill that's withheld from them.
 - Nothing is withheld from your own copy, on the screen or in print, whoever rated you.
+- No screen counts a report's blind spots unless its reader can see a skill that was compared, which is one that's a blind spot, a hidden strength or in line.
 - A skipped skill counts for nothing, and your own rating is never part of your colleagues' average.
 - There's no report until the review has closed.
 - Only you can read your report, or show it to your manager. They can read it only while they're still your manager.
@@ -52,6 +53,7 @@ Reviews:
 - A threshold is 0.5, 1, 1.5 or 2 points. A gap is measured before rounding, and one that equals the threshold isn't marked.
 - Your list of reports has the latest review once it closes, and the earlier ones that you took part in. Your chart recalls your previous report's average for each skill with exactly the same name.
 - A hidden strength is a blind spot the other way round, with the same threshold and the same three raters.
+- If a reader's copy has no compared skill, the report and its row in a list say that there's nothing to compare, in place of their counts. The report gives each reason that applies: no self-rating, too few raters or withheld. It still has its chart and table, and the row still counts withheld skills.
 - A report is shared with one named manager, so a new manager doesn't inherit it. The share ends for good when they stop being your manager, or their account is disabled.
 - A skill is withheld from a manager who rated it if any rating, taken out of its total, would leave only 1s or only 5s. It doesn't go by the rating that they really gave, or the employee could work that out from what's withheld.
 - If your manager was one of your approved reviewers that year, your report says so beside the button that shares it, before and after you share. It says that their copy may leave skills out, and to read theirs together. The words are the same whatever they rated, and whether they did. Like the button, they aren't printed.

@@ -17,7 +17,7 @@ Sign in at http://127.0.0.1:8081. Invite your colleagues and give them managers 
 
 Organizers and admins are trusted with invitations and managers, so choose them with care. Nobody confirms what they do, and one who invited made-up colleagues could work out a real reviewer's ratings.
 
-`stet test` runs the tests, which need Node 22.15 or later, and `stet prove` checks the proofs.
+`stet test` runs the tests, which need Node 22.15 or later, and `stet prove` checks the proofs. The test of a printout only runs with `stet test --browser`.
 
 ## What's proved, and what's only tested
 
@@ -71,6 +71,7 @@ Only tested:
 - What each answer scores, and that each threshold is what its label says.
 - That the lists of reports, forms and team members leave nothing out.
 - That employees are refused the organizers' queries, and can't see another team's nominations or progress. The access test runs twice: through a whole review, and with one left open. Only the first reaches the routes that open rating and close it.
+- That a screen only counts blind spots when its reader can see a skill that was compared, and otherwise says so.
 - Approvals that race, crashes, lost replies and screens that are out of date.
 - Accounts, mail, due dates, which year a review may be for, freeing a leaver's places, the progress figures, and all of the page.
 

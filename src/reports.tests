@@ -225,6 +225,28 @@ test "someone with one reviewer isn't listed as having no blind spots" with test
   })
 }
 
+test "a report with several reasons for comparing nothing names the skills for each"
+    with test_tabs {
+  play(() => {
+    Company { admin, ann, bo, cy, .. } = company_where_three_rated_ann()
+    ann.rate(ann, [4, 4, 0])
+    bo.rate(ann, [1, 0, 3])
+    profiles.set_manager(admin, ann.id, cy.id)
+    advance(admin)
+    ann.client.send(Server.sharing.start(2027, cy.id))
+    tab = cy.client.open_tab("/reports")
+    expect tab.texts(anns_row(ann)) == ["Nothing to compare, 1 skill withheld"]
+    tab.click("ann's 2027 report")
+    expect tab.is_visible(
+      "There's no self-rating for Teaching. Fewer than 3 colleagues rated Planning. The average is withheld for Listening. So there's nothing to compare."
+    )
+
+    tab.click("Table")
+    expect tab.texts(css("tbody td:last-child"))
+      == ["Withheld", "Too few ratings", "Not self-rated"]
+  })
+}
+
 // What Bo and Di each give a skill, beside Cy's 3. A low average is withheld from Cy.
 table Others | score: Int {
   skipped    | 0

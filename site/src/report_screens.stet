@@ -8,7 +8,7 @@ import ../../src/sharing { Sharing }
 import ./chart { Chart }
 import ./layout { Shell }
 import ./report_table { ReportTable }
-import ./report_words { skills_with }
+import ./report_words { has_compared_skill, skills_with, why_nothing_to_compare }
 import ../../src/pooling { Finding }
 
 fn title_of(report: Report) -> Text {
@@ -50,8 +50,12 @@ view ReportRow(report: Report) {
     <div>
       <a href="/reports/{report.year}/{report.subject.id}">{title_of(report)}</a>
       <small>
-        "{@blind_spots.with_noun("blind spot", "blind spots")}, "
-        "{@strengths.with_noun("hidden strength", "hidden strengths")}"
+        if has_compared_skill(report) {
+          "{@blind_spots.with_noun("blind spot", "blind spots")}, "
+          "{@strengths.with_noun("hidden strength", "hidden strengths")}"
+        } else {
+          "Nothing to compare"
+        }
         if @withheld > 0 { ", {@withheld.with_noun("skill", "skills")} withheld" }
       </small>
     </div>
@@ -156,16 +160,14 @@ pub view Summary(report: Report) {
       "Your copy leaves out {locale.list(@withheld)}. You know your own rating, so an average that high or low could show you what the others gave."
     </p>
   }
-  if report.lines.all(line => line.comparison.finding == :too_few_raters) {
-    <p class="alert warning">
-      "No skill was rated by {min_raters} colleagues, so there's nothing to compare."
-    </p>
-  } else if report.lines.any(line => line.comparison.others is not none) {
+  if has_compared_skill(report) {
     <dl class="stats summary">
       <Tally label="Blind spots" finding={:blind_spot} report={report}/>
       <Tally label="Hidden strengths" finding={:hidden_strength} report={report}/>
       <Tally label="In line" finding={:in_line} report={report}/>
     </dl>
+  } else {
+    <p class="alert warning">{why_nothing_to_compare(report)}</p>
   }
 }
 

@@ -1,4 +1,6 @@
 // How a report's figures and findings are written.
+import locale
+import ../../share/reviewers { min_raters }
 import ../../src/pooling { Average, Comparison, Finding }
 import ../../src/reports { Report }
 
@@ -42,6 +44,38 @@ pub fn gap_text(comparison: Comparison) -> Text? {
 
 pub fn skills_with(report: Report, finding: Finding) -> List<Text> {
   report.lines.filter(line => line.comparison.finding == finding).map(line => Text(line.skill.name))
+}
+
+// Unless this is true, a count of blind spots would read as a clean result.
+pub fn has_compared_skill(report: Report) -> Bool {
+  report.lines.any(line => line.comparison.finding is :blind_spot | :hidden_strength | :in_line)
+}
+
+// For a report with no compared skill. A skill may have two reasons, though it has one finding.
+pub fn why_nothing_to_compare(report: Report) -> Text {
+  unrated = report.lines.filter(it => it.comparison.own is none).map(it => Text(it.skill.name))
+  too_few = skills_with(report, :too_few_raters)
+  withheld = skills_with(report, :withheld)
+
+  var reasons = List<Text>()
+  if unrated.size == report.lines.size {
+    reasons.push("There's no self-rating")
+  } else if not unrated.is_empty() {
+    reasons.push("There's no self-rating for {locale.list(unrated)}")
+  }
+
+  if too_few.size == report.lines.size {
+    reasons.push("No skill was rated by {min_raters} colleagues")
+  } else if not too_few.is_empty() {
+    reasons.push("Fewer than {min_raters} colleagues rated {locale.list(too_few)}")
+  }
+
+  if not withheld.is_empty() {
+    reasons.push("The average is withheld for {locale.list(withheld)}")
+  }
+
+  if reasons is [only] { return "{only}, so there's nothing to compare." }
+  "{reasons.join(". ")}. So there's nothing to compare."
 }
 
 // Skills are matched by name, since the list may differ from year to year.
