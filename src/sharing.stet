@@ -17,9 +17,10 @@ export query status(user: User, db: State, year: Int) -> Sharing? {
       == (result is some(shown) and shown.is_shared and shown.manager.id == id)
   }
 
-  claim if succeeds and result is some(shown) {
-    shown.was_reviewer
-      == (db.nominations.row((year, user.id, shown.manager.id))?.status == :approved)
+  claim succeeds and every id: Text {
+    (facts.manages(db, id, user.id)
+        and db.nominations.row((year, user.id, id))?.status == :approved)
+      == (result is some(shown) and shown.was_reviewer and shown.manager.id == id)
   }
 
   manager_id = try db.manager_of(user.id)
