@@ -47,6 +47,8 @@ Reviews:
 - A manager's name that an earlier release approved stays approved, and they can fill in its form, or decline it until they have. One that it left waiting can only be declined or withdrawn.
 - Names can still be nominated and approved while rating is open.
 - Your list of reviewers doesn't mark who has filled in a form, though a name that stays approved can show it. Managers and organizers can often tell from the counts.
+- While rating is open, the progress tables on Manage and Team mark, in words, each person who hasn't filled in their own form, and can be narrowed to just them. Before that, they mark nobody.
+- On Team, someone with fewer than three approved reviewers is shown with how many more they need.
 - A limit is for one review, and counts forms about colleagues. A person's own form doesn't count.
 - A form needs an answer for every skill, from 1 to 5 or "Not observed", and has no written comments. It can be changed until the review closes. Unsaved answers aren't kept on the device, so the page asks before they're left.
 - A manager can undo a decision until that form is filled in, so they can tell that it has been.
