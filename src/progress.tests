@@ -1,5 +1,6 @@
 import test_tabs { BrowserTab, css }
 import server/scenarios
+import ../share/plan { Plan }
 import ./company { Company }
 import ./main { play }
 import ./reports { rate_ann }
@@ -73,5 +74,40 @@ test "three reviewers are enough, and a declined one takes no place" with test_t
       == ["3 approved", "0 approved, needs 3"]
     totals = admin.open_tab("/manage").texts(css(".stats dd:first-of-type"))
     expect totals == ["1 of 7", "0", "3 of 10", "1 of 7"]
+  })
+}
+
+// ## The warning before a close
+
+// Anyone in it has room to review all five of their colleagues.
+fn roomy_company() -> Company {
+  firm = Company()
+  reviews.replan(firm.admin, Plan { ..reviews.sample_plan(), usual_limit: 5 })
+  firm
+}
+
+// Three colleagues have rated Ann, and no other form is filled in. Rating is still open.
+fn company_with_no_own_forms() -> Company {
+  firm = roomy_company()
+  reviews.advance(firm.admin)
+  for reviewer in [firm.bo, firm.cy, firm.di] {
+    firm.assign(firm.ann, reviewer)
+    reviewer.rate(firm.ann, [2, 3, 3])
+  }
+
+  firm
+}
+
+// Reads the warning, and leaves the review open.
+fn warning(firm: Company) -> Text {
+  tab = firm.admin.open_tab("/manage")
+  tab.click("Close the review")
+  tab.texts(css("dialog p")).join("")
+}
+
+test "the warning counts someone whom three colleagues rated, but who hasn't rated herself"
+    with test_tabs {
+  play(() => {
+    expect warning(company_with_no_own_forms()).contains(" 6 people would get no comparison")
   })
 }
