@@ -39,10 +39,11 @@ pub fn Employee.nominate(self, reviewer: Employee) {
   @client.send(Server.nominations.add(reviews.current(@client).year, reviewer.id))
 }
 
-// Has the subject nominate the reviewer, and whoever approves for them do so.
+// Has the subject nominate the reviewer, and whoever approves for them do so. For the admin,
+// first make Mia their manager.
 pub fn Company.assign(self, subject: Employee, reviewer: Employee) {
   subject.nominate(reviewer)
-  approver = if subject.name is "ann" | "bo" { @mia.client } else { @admin }
+  approver = if subject.name is "ann" | "bo" | "Admin" { @mia.client } else { @admin }
   request = approvals.seen(subject, reviewer, year: reviews.current(@admin).year)
   approver.send(Server.approvals.decide(request, :approved))
 }

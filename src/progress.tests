@@ -1,8 +1,12 @@
+import random
 import test_tabs { BrowserTab, css }
 import server/scenarios
 import ../share/plan { Plan }
-import ./company { Company }
+import ./company { Company, Employee }
 import ./main { play }
+import ./people
+import ./pooling { Finding }
+import ./profiles { set_manager }
 import ./reports { rate_ann }
 import ./reviews
 import ./approvals
@@ -109,5 +113,84 @@ test "the warning counts someone whom three colleagues rated, but who hasn't rat
     with test_tabs {
   play(() => {
     expect warning(company_with_no_own_forms()).contains(" 6 people would get no comparison")
+  })
+}
+
+fn organizer(firm: Company) -> Employee {
+  Employee { name: "Admin", id: people.id_of(firm.admin, "admin"), client: firm.admin }
+}
+
+// In the order of their names.
+fn all_six(firm: Company) -> List<Employee> {
+  [organizer(firm), firm.ann, firm.bo, firm.cy, firm.di, firm.mia]
+}
+
+fn findings(subject: Employee) -> List<Finding> {
+  subject.client.send(Server.reports.one(2027, subject.id)).lines.map(it => it.comparison.finding)
+}
+
+fn gets_comparison(subject: Employee) -> Bool {
+  findings(subject).any(it => it is :blind_spot | :hidden_strength | :in_line)
+}
+
+// ## Drawn companies
+
+// How far a colleague has got with someone.
+type Reached = unasked | waiting | approved | rated
+
+// The forms that were filled in about one person.
+data Tally { subject: Employee, has_own: Bool, rated: Int = 0 }
+
+fn draw_scores(edit rng: random.Rng, may_skip: Bool) -> List<Int> {
+  List.filled_by(3, _ => if may_skip and rng.below(2) == 0 { 0 } else { 1 + rng.below(5) })
+}
+
+fn draw_forms(firm: Company, subject: Employee, edit rng: random.Rng, may_skip: Bool) -> Tally {
+  var tally = Tally { subject, has_own: rng.below(3) > 0 }
+  if tally.has_own { subject.rate(subject, draw_scores(edit rng, may_skip)) }
+  for reviewer in all_six(firm) {
+    is_manager = reviewer.name == "mia" and subject.name is "ann" | "bo" | "Admin"
+    if reviewer.id == subject.id or is_manager { continue }
+
+    // About half of the people get three forms.
+    match if rng.below(5) < 2 { Reached.rated } else { Reached.all[rng.below(4)] } {
+      :unasked => {}
+      :waiting => subject.nominate(reviewer)
+      :approved => firm.assign(subject, reviewer)
+      :rated => {
+        firm.assign(subject, reviewer)
+        reviewer.rate(subject, draw_scores(edit rng, may_skip))
+        tally.rated += 1
+      }
+    }
+  }
+
+  tally
+}
+
+test "the warning counts those who lack forms, and only a skip leaves anyone else uncompared" (
+  seed: u64,
+) with test_tabs {
+  set_time_limit(5m)
+  play(() => {
+    var rng = random.new(seed)
+    may_skip = rng.below(2) == 0
+    firm = roomy_company()
+    set_manager(firm.admin, organizer(firm).id, firm.mia.id)
+    reviews.advance(firm.admin)
+    var tallies = all_six(firm).map(it => draw_forms(firm, it, edit rng, may_skip))
+    if rng.below(2) == 0 {
+      leaver = tallies.remove(1 + rng.below(5))
+      firm.admin.send(Server.people.set_disabled(leaver.subject.id, true))
+    }
+
+    lacking = tallies.filter(it => it.rated < 3 or not it.has_own)
+    said = warning(firm)
+    expect lacking.is_empty()
+      or said.contains(" {lacking.size.with_noun("person", "people")} would get no comparison")
+
+    reviews.advance(firm.admin)
+    expect not lacking.any(it => gets_comparison(it.subject))
+    expect may_skip or tallies.count(it => not gets_comparison(it.subject)) == lacking.size
   })
 }
