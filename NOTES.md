@@ -36,11 +36,14 @@ Reviews:
 - There's at most one review for each year, and one is open at a time.
 - The skills and the threshold can't change once rating has opened.
 - A review only moves forward, and a closed one's plan, nominations and ratings never change. Otherwise two versions of a report could be compared to find one person's ratings.
+- The warning before a close counts everyone who lacks their own form or three colleagues' forms, and nobody whose own report would have a compared skill. Disabled accounts are left out, but the forms that they filled in count.
+- Neither that warning nor a progress table depends on the answers in any form. One that's all "Not observed" is filled in.
 
 ## Other rules
 - A new review is for this year or last, and has to follow the latest one.
 - A due date can't be set to a day that has ended in every time zone.
 - A review doesn't close by itself on its due date. An organizer closes it, and late forms count until then.
+- The warning before a close gives the number of unfilled forms, "at least" how many people would get no comparison, and how many each reason applies to. Someone with both is one person. A number of people is left out if it's none. The warning always says that skipped skills can leave people without a comparison, and never stops the close. Its figures are those of the moment that it opened.
 - A person has up to ten reviewers, not counting declined ones. They can withdraw a name until it's decided.
 - Only your direct manager is kept from reviewing you. A manager can nominate their team, and an organizer who stands in as your approver can review you.
 - If someone becomes your manager during an open review, your waiting or approved nomination of them is declined in that same change, which frees their place. Another change of manager doesn't bring it back, but your approver then can. A form that they've already filled in stays, counts and can be changed.

@@ -7,6 +7,8 @@ A yearly review that pools colleagues' private ratings, and shows each person wh
 3. Everyone rates themselves and their assigned colleagues, and skips what they haven't observed.
 4. The organizer closes the review. Each person gets a chart of the two views, with blind spots and hidden strengths marked, which they can print or share with their manager.
 
+Before a close, the organizer is warned of how many people would get no comparison, for lack of their own form or of three colleagues' forms. The real number may be higher. What's in a form is private, so the warning only goes by which forms are filled in, and skipped skills can leave others without a comparison.
+
 NOTES.md has the rules.
 
 ## Starting it

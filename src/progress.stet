@@ -19,6 +19,7 @@ pub data Progress {
   load: Load,
   done: Int,
   due: Int,
+  has_own_form: Bool,  // Whether they've filled that one in.
 }
 
 pub fn progress_of(db: State, year: Int, id: Str) -> Progress {
@@ -33,6 +34,7 @@ pub fn progress_of(db: State, year: Int, id: Str) -> Progress {
     load: limits.load_of(db, year, id),
     done: subjects.count(subject_id => db.sheets.has((year, subject_id, id))),
     due: subjects.size,
+    has_own_form: db.sheets.has((year, id, id)),
   }
 }
 

@@ -38,7 +38,7 @@ test "an organizer sees everyone's progress, and is warned of it before closing"
 
     tab.click("Close the review")
     expect tab.screen()
-      .contains("6 forms haven't been filled in, and 5 people would get no comparison.")
+      .contains("6 forms haven't been filled in, and at least 5 people would get no comparison:")
   })
 }
 
@@ -109,13 +109,6 @@ fn warning(firm: Company) -> Text {
   tab.texts(css("dialog p")).join("")
 }
 
-test "the warning counts someone whom three colleagues rated, but who hasn't rated herself"
-    with test_tabs {
-  play(() => {
-    expect warning(company_with_no_own_forms()).contains(" 6 people would get no comparison")
-  })
-}
-
 fn organizer(firm: Company) -> Employee {
   Employee { name: "Admin", id: people.id_of(firm.admin, "admin"), client: firm.admin }
 }
@@ -131,6 +124,88 @@ fn findings(subject: Employee) -> List<Finding> {
 
 fn gets_comparison(subject: Employee) -> Bool {
   findings(subject).any(it => it is :blind_spot | :hidden_strength | :in_line)
+}
+
+fn close_and_list_compared(firm: Company) -> List<Text> {
+  tab = firm.admin.open_tab("/manage")
+  for button in ["Close the review", "Close it"] { tab.click(button) }
+  all_six(firm).filter(it => gets_comparison(it)).map(it => it.name)
+}
+
+test "the warning counts someone whom three colleagues rated, but who hasn't rated herself"
+    with test_tabs {
+  play(() => {
+    firm = company_with_no_own_forms()
+    expect warning(firm)
+      == "6 forms haven't been filled in, and at least 6 people would get no comparison: 5 have too few colleagues' forms, and 6 haven't filled in their own form. Skipped skills can leave others without a comparison. Closing gives out the reports, and can't be undone."
+    expect close_and_list_compared(firm) == []
+  })
+}
+
+test "the warning stops counting her once she has rated herself" with test_tabs {
+  play(() => {
+    firm = company_with_no_own_forms()
+    firm.ann.rate(firm.ann, [4, 3, 3])
+    expect warning(firm).starts_with(
+      "5 forms haven't been filled in, and at least 5 people would get no comparison: 5 have too few colleagues' forms, and 5 haven't filled in their own form."
+    )
+    expect close_and_list_compared(firm) == ["ann"]
+    expect findings(firm.ann) == [:blind_spot, :in_line, :in_line]
+  })
+}
+
+test "the warning counts each person once, whichever reasons they have" with test_tabs {
+  play(() => {
+    firm = company_with_no_own_forms()
+    firm.bo.rate(firm.bo, [3, 3, 3])
+    expect warning(firm).starts_with(
+      "5 forms haven't been filled in, and at least 6 people would get no comparison: 5 have too few colleagues' forms, and 5 haven't filled in their own form."
+    )
+  })
+}
+
+test "the warning leaves out a disabled account, but not the form that it filled in"
+    with test_tabs {
+  play(() => {
+    firm = company_with_no_own_forms()
+    firm.admin.send(Server.people.set_disabled(firm.di.id, true))
+    expect warning(firm).starts_with(
+      "5 forms haven't been filled in, and at least 5 people would get no comparison: 4 have too few colleagues' forms, and 5 haven't filled in their own form."
+    )
+  })
+}
+
+test "the warning gives no reason that applies to nobody, and no number if it counts nobody"
+    with test_tabs {
+  play(() => {
+    firm = company_with_no_own_forms()
+    Company { admin, mia, ann, bo, cy, di } = firm
+    set_manager(admin, organizer(firm).id, mia.id)
+    for subject in all_six(firm) {
+      if subject.id != cy.id { subject.rate(subject, [3, 3, 3]) }
+      if subject.id == ann.id { continue }
+      reviewers = [ann, bo, cy, di].filter(it => it.id != subject.id)
+      for reviewer in reviewers[..3] {
+        firm.assign(subject, reviewer)
+        reviewer.rate(subject, [3, 3, 3])
+      }
+    }
+
+    expect warning(firm)
+      == "1 form hasn't been filled in, and at least 1 person would get no comparison: 1 hasn't filled in their own form. Skipped skills can leave others without a comparison. Closing gives out the reports, and can't be undone."
+    cy.rate(cy, [3, 3, 3])
+    expect warning(firm)
+      == "0 forms haven't been filled in. Skipped skills can still leave someone without a comparison. Closing gives out the reports, and can't be undone."
+  })
+}
+
+test "last year's forms don't count toward this year's warning" with test_tabs {
+  play(() => {
+    firm = reports.closed_company(year: 2026)
+    firm.admin.send(Server.reviews.start(2027, reviews.sample_plan()))
+    reviews.advance(firm.admin)
+    expect warning(firm).contains("6 have too few colleagues' forms, and 6 haven't filled in")
+  })
 }
 
 // ## Drawn companies
@@ -168,6 +243,12 @@ fn draw_forms(firm: Company, subject: Employee, edit rng: random.Rng, may_skip: 
   tally
 }
 
+// A count of none has to be left out, along with its words.
+fn states(said: Str, count: Int, one: Str, many: Str, words: Str) -> Bool {
+  if count == 0 { return not said.contains(words) }
+  said.contains(" {count.with_noun(one, many)} {words}")
+}
+
 test "the warning counts those who lack forms, and only a skip leaves anyone else uncompared" (
   seed: u64,
 ) with test_tabs {
@@ -186,8 +267,9 @@ test "the warning counts those who lack forms, and only a skip leaves anyone els
 
     lacking = tallies.filter(it => it.rated < 3 or not it.has_own)
     said = warning(firm)
-    expect lacking.is_empty()
-      or said.contains(" {lacking.size.with_noun("person", "people")} would get no comparison")
+    expect states(said, lacking.size, "person", "people", "would get no comparison")
+    expect states(said, tallies.count(it => it.rated < 3), "has", "have", "too few")
+    expect states(said, tallies.count(it => not it.has_own), "hasn't", "haven't", "filled in their")
 
     reviews.advance(firm.admin)
     expect not lacking.any(it => gets_comparison(it.subject))
