@@ -1,6 +1,6 @@
 import random
 import test_tabs { BrowserTab, css }
-import server/scenarios
+import server/scenarios { wait }
 import ../share/plan { Plan }
 import ./company { Company, Employee }
 import ./main { play }
@@ -13,9 +13,9 @@ import ./approvals
 
 with scenarios
 
-// Each row's cells, from its manager to its load.
+// Each row's cells while rating is open, from its manager to its load.
 fn figures(tab: BrowserTab) -> List<Text> {
-  tab.texts(css("tbody td")).chunks(7).map(cells => cells[1..6].join(" | "))
+  tab.texts(css("tbody td")).chunks(8).map(cells => cells[1..7].join(" | "))
 }
 
 test "an organizer sees everyone's progress, and is warned of it before closing" with test_tabs {
@@ -28,12 +28,12 @@ test "an organizer sees everyone's progress, and is warned of it before closing"
     tab = firm.admin.open_tab("/manage")
     expect tab.texts(css(".stats dd:first-of-type")) == ["2 of 6", "1", "7 of 13", "1 of 6"]
     expect figures(tab) == [
-      "No manager | 0 approved | 0 | 1 of 1 | 0 of 2 forms",
-      "mia | 4 approved | 4 | Done | 1 of 2 forms",
-      "mia | 3 approved | 1 | Done | 1 of 2 forms",
-      "No manager | 0 approved | 0 | 2 of 3 | 2 of 2 forms, 1 waiting",
-      "No manager | 0 approved, 1 waiting | 0 | 2 of 3 | 2 of 2 forms",
-      "No manager | 0 approved | 0 | 1 of 2 | 1 of 2 forms",
+      "No manager | 0 approved | 0 | Not filled in | 1 of 1 | 0 of 2 forms",
+      "mia | 4 approved | 4 | Filled in | Done | 1 of 2 forms",
+      "mia | 3 approved | 1 | Filled in | Done | 1 of 2 forms",
+      "No manager | 0 approved | 0 | Not filled in | 2 of 3 | 2 of 2 forms, 1 waiting",
+      "No manager | 0 approved, 1 waiting | 0 | Not filled in | 2 of 3 | 2 of 2 forms",
+      "No manager | 0 approved | 0 | Not filled in | 1 of 2 | 1 of 2 forms",
     ]
 
     tab.click("Close the review")
@@ -208,6 +208,82 @@ test "last year's forms don't count toward this year's warning" with test_tabs {
   })
 }
 
+// ## Finding those without their own form
+
+fn listed(tab: BrowserTab) -> List<Text> { tab.texts(css("tbody .who b")) }
+
+fn marked(tab: BrowserTab) -> List<Text> {
+  rows = tab.texts(css("tbody tr"))
+  var names = List<Text>()
+  for i, name in listed(tab) {
+    if rows[i].contains("Not filled in") { names.push(name) }
+  }
+
+  names
+}
+
+fn narrow(tab: BrowserTab) {
+  tab.click("Filter by Own form")
+  tab.click("Not filled in")
+}
+
+// The organizer's on Manage, and Mia's on Team.
+fn open_tables(firm: Company) -> (BrowserTab, BrowserTab) {
+  (firm.admin.open_tab("/manage"), firm.mia.client.open_tab("/team?section=progress"))
+}
+
+test "both tables mark those without their own form, and narrow to them" with test_tabs {
+  play(() => {
+    firm = company_with_no_own_forms()
+    firm.bo.rate(firm.bo, [3, 3, 3])
+    (manage, team) = open_tables(firm)
+    expect listed(team) == ["ann", "bo"] and marked(team) == ["ann"]
+    expect listed(manage).size == 6 and marked(manage) == ["Admin", "ann", "cy", "di", "mia"]
+
+    for tab in [manage, team] { narrow(tab) }
+    expect listed(team) == ["ann"]
+    expect listed(manage) == ["Admin", "ann", "cy", "di", "mia"]
+
+    firm.ann.rate(firm.ann, [4, 3, 3])
+    wait(5s)
+    expect listed(team) == []
+    expect listed(manage) == ["Admin", "cy", "di", "mia"]
+  })
+}
+
+test "neither table marks anyone until rating opens" with test_tabs {
+  play(() => {
+    firm = roomy_company()
+    for reviewer in [firm.bo, firm.cy, firm.di] { firm.assign(firm.ann, reviewer) }
+    (manage, team) = open_tables(firm)
+    expect listed(manage).size == 6 and listed(team).size == 2
+    for tab in [manage, team] {
+      expect marked(tab) == [] and not tab.screen().contains("Own form")
+    }
+
+    reviews.advance(firm.admin)
+    wait(5s)
+    expect marked(manage).size == 6 and marked(team).size == 2
+  })
+}
+
+test "skipping every skill changes the report, but not the warning or a table" with test_tabs {
+  is_own_form = each(true, false)
+  play(() => {
+    firm = company_with_no_own_forms()
+    firm.ann.rate(firm.ann, [4, 3, 3])
+    (manage, team) = open_tables(firm)
+    expect marked(manage) == ["Admin", "bo", "cy", "di", "mia"]
+    before = [warning(firm), manage.screen(), team.screen()]
+
+    skipper = if is_own_form { firm.ann } else { firm.di }
+    skipper.rate(firm.ann, [0, 0, 0])
+    for tab in [manage, team] { tab.reload() }
+    expect [warning(firm), manage.screen(), team.screen()] == before
+    expect close_and_list_compared(firm) == []
+  })
+}
+
 // ## Drawn companies
 
 // How far a colleague has got with someone.
@@ -264,6 +340,9 @@ test "the warning counts those who lack forms, and only a skip leaves anyone els
       leaver = tallies.remove(1 + rng.below(5))
       firm.admin.send(Server.people.set_disabled(leaver.subject.id, true))
     }
+
+    expect marked(firm.admin.open_tab("/manage"))
+      == tallies.filter(it => not it.has_own).map(it => it.subject.name)
 
     lacking = tallies.filter(it => it.rated < 3 or not it.has_own)
     said = warning(firm)

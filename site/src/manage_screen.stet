@@ -30,7 +30,7 @@ view ManageScreen() at "/manage" in Shell {
     <Stages review={review}/>
     if review.stage != :closed {
       <Totals people={@people}/>
-      <ProgressTable year={review.year} people={@people}/>
+      <ProgressTable review={review} people={@people}/>
     } else if @years.is_empty() {
       <p class="empty">
         "Everyone has their report. You can start the next review in {review.year + 1}."
@@ -91,7 +91,10 @@ fn why_left_out(people: [Progress]) -> Text {
   without_own = people.count(it => not it.has_own_form)
 
   var reasons = List<Text>()
-  if too_few > 0 { reasons.push("{too_few.with_noun("has", "have")} too few colleagues' forms") }
+  if too_few > 0 {
+    reasons.push("{too_few.with_noun("has", "have")} too few colleagues' forms")
+  }
+
   if without_own > 0 {
     reasons.push("{without_own.with_noun("hasn't", "haven't")} filled in their own form")
   }

@@ -7,6 +7,7 @@ import widgets/dialog
 import ../../share/reviewers { min_raters }
 import ../../src/limits
 import ../../src/progress { Progress }
+import ../../src/reviews { Review }
 import ./layout { Field }
 import ./parts { LoadMeter, Who }
 
@@ -17,6 +18,7 @@ data Row {
   manager: Text,
   approved: Int,
   answered: Int,
+  own_form: Text,
   left: Int,
   forms: Int,
 }
@@ -30,22 +32,24 @@ fn Row.new(shown: Progress) -> Row {
     manager: shown.manager_name else "No manager",
     approved: shown.approved,
     answered: shown.answered,
+    own_form: if shown.has_own_form { "Filled in" } else { "Not filled in" },
     left: shown.due - shown.done,
     forms: shown.load.forms,
   }
 }
 
-pub view ProgressTable(year: Int, people: [Progress]) {
+pub view ProgressTable(review: Review, people: [Progress]) {
   live by_id = Map.of(people, it => (it.person.id, it))
   live columns = [
     data_table.column("name", "Name"),
     data_table.column("manager", "Manager", filter: true),
     data_table.column("approved", "Reviewers"),
     data_table.column("answered", "Rated by"),
+    data_table.column("own_form", "Own form", filter: true, searchable: false),
     data_table.column("left", "Left to fill in"),
     data_table.column("forms", "Load"),
     data_table.actions_column("Limit"),
-  ]
+  ].filter(it => it.field != "own_form" or review.stage == :rating)
   live table =
     data_table.table(people.map(it => Row(it)), row => row.id, @columns, default_sort: "name")
   var edited_id: Text? = none
@@ -56,6 +60,7 @@ pub view ProgressTable(year: Int, people: [Progress]) {
       match field {
         "name" => <Who name={row.name} detail={shown.person.job_title}/>
         "approved" => <Reviewers shown={shown}/>
+        "own_form" => <span class.warning={not shown.has_own_form}>{row.own_form}</span>
         "left" => if row.left == 0 {
           <span class="badge success">"Done"</span>
         } else {
@@ -75,7 +80,7 @@ pub view ProgressTable(year: Int, people: [Progress]) {
     }
   </DataTable>
   if @edited_id is some(id) and @by_id.get(id) is some(shown) {
-    <LimitDialog year={year} shown={shown} on.close={@edited_id = none}/>
+    <LimitDialog year={review.year} shown={shown} on.close={@edited_id = none}/>
   }
 }
 

@@ -38,7 +38,7 @@ view TeamScreen(edit section: Section = :names) at "/team" in Shell {
     </tabs.Tabs>
     <tabs.Panel id="team" class="stack">
       if @section == :progress {
-        <ProgressTable year={review.year} people={@people}/>
+        <ProgressTable review={review} people={@people}/>
       } else {
         for slate in @slates.sorted_by(it => it.subject.name) key slate.subject.id {
           <SlateCard slate={slate}/>
