@@ -269,7 +269,7 @@ test "a manager sees each reviewer's load from every team, and approves those wi
     tab.click("Approve 2 with room for ann")
     tab.click("Decline cy for ann")
     expect tab.texts(loads) == ["1 of 2 forms, 1 waiting", "2 of 2 forms", "2 of 2 forms"]
-    expect tab.is_visible("2 approved, needs 3") and tab.count(css("nav .badge")) == 0
+    expect tab.is_visible("2 approved, needs 1 more") and tab.count(css("nav .badge")) == 0
 
     tab.click("Undo di for ann")
     home = ann.client.open_tab("/")

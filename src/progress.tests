@@ -75,9 +75,20 @@ test "three reviewers are enough, and a declined one takes no place" with test_t
     }
 
     expect mia.client.open_tab("/team").texts(css(".slate .status"))
-      == ["3 approved", "0 approved, needs 3"]
+      == ["3 approved", "0 approved, needs 3 more"]
     totals = admin.open_tab("/manage").texts(css(".stats dd:first-of-type"))
     expect totals == ["1 of 7", "0", "3 of 10", "1 of 7"]
+  })
+}
+
+test "a manager reads how many more reviewers someone needs" with test_tabs {
+  play(() => {
+    Company { mia, bo, di, .. } = company_with_no_own_forms()
+    bo.nominate(di)
+    tab = mia.client.open_tab("/team")
+    expect tab.texts(css(".slate .status")) == ["3 approved", "0 approved, needs 3 more"]
+    tab.click("Approve di for bo")
+    expect tab.texts(css(".slate .status")) == ["3 approved", "1 approved, needs 2 more"]
   })
 }
 

@@ -63,7 +63,9 @@ view SlateCard(slate: Slate) {
     <div class="stack">
       <Who name={@subject.name} detail={@subject.job_title}/>
       if @approved < min_raters {
-        <span class="status warning">"{@approved} approved, needs {min_raters}"</span>
+        <span class="status warning">
+          "{@approved} approved, needs {min_raters - @approved} more"
+        </span>
       } else {
         <span class="status success">"{@approved} approved"</span>
       }
