@@ -55,6 +55,11 @@ Proved of what people read (src/access.stet, src/forms.stet, src/reports.stet an
 - A reader who rated that skill gets the rater's copy of the line, which may withhold its average and its mark.
 - No form is opened for a report that's refused, so a refusal can't give a rating away.
 
+Proved of the rows behind the progress tables and the warning before a close (src/progress.stet). The compiler checks that neither of their queries can open a saved form.
+- While a review is open, the organizer gets one row for each person who hasn't left, and no others.
+- Each row is right about whether its person has filled in their own form for the open review, and how many colleagues have filled in one about them.
+- The warning's rule picks someone exactly when they lack their own form or three colleagues' forms. If the review closes with the same forms, their own report has no compared skill. The page's counting by that rule is only tested.
+
 Proved for any scores that a skill may get (src/pooling.stet):
 - It's a blind spot exactly when there are three scores or more, and your own is above their average by more than the threshold. With fewer, there's no average.
 - The number of raters is right, and so is the average, to the nearest tenth. With up to ten scores, that rounding never disagrees with whether it's marked as a blind spot or a hidden strength.
@@ -74,8 +79,9 @@ Only tested:
 - That the lists of reports, forms and team members leave nothing out.
 - That employees are refused the organizers' queries, and can't see another team's nominations or progress. The access test runs twice: through a whole review, and with one left open. Only the first reaches the routes that open rating and close it.
 - That a screen only counts blind spots when its reader can see a skill that was compared, and otherwise says so.
+- The warning's words and numbers, and whom a progress table marks or narrows to. One test draws companies, and sets the warning against everyone's report after the close. Another changes a form to all "Not observed", and finds the same warning and tables.
 - Approvals that race, crashes, lost replies and screens that are out of date.
-- Accounts, mail, due dates, which year a review may be for, freeing a leaver's places, the progress figures, and all of the page.
+- Accounts, mail, due dates, which year a review may be for, freeing a leaver's places, the other progress figures, and all of the page.
 
 What a report can't hide:
 - An average narrows the ratings down, even though it never settles one. "Below 1.5" from three raters means that each gave 1 or 2.

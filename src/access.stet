@@ -239,7 +239,8 @@ fn colleagues_sheets(db: State, year: Int, subject_id: Str) -> List<Sheet?> {
   forms_about(db, year, subject_id).filter(it => it.2 != subject_id).map(it => any_sheet(db, it))
 }
 
-fn forms_about(db: State, year: Int, subject_id: Str) -> List<Pairing> {
+// That a form has been filled in isn't private.
+pub fn forms_about(db: State, year: Int, subject_id: Str) -> List<Pairing> {
   spec wanted = facts.forms_about(db, year, subject_id)
   claim result == wanted
 
