@@ -1,14 +1,15 @@
 # Notes
 
 ## Open questions
-There are none.
+- **Should a list be allowed more than 2,000 people?** The download has everyone who isn't disabled, so a larger company's is refused if it's brought straight back. For now they can import it in parts, with "This is the whole company" unticked.
+- **May an organizer learn of one nomination from a preview?** It only counts the names that would be declined. But a list that gives one person a new manager has a count of 0 or 1, which says whether that manager has a waiting name or a blank form about them. For now the count is always shown.
 
 ## Rules that always hold
 Who may see and do what:
 - **A visitor** sees nothing but the sign-in. People join by invitation.
 - **An employee** sees their colleagues' names and job titles, and who has no room for another form. They nominate their own reviewers, fill in their own forms, and read their own reports.
 - **A manager** is anyone whom someone reports to. They approve or decline their team's nominations, see how many forms each nominee has, set their team's limits, and see how many forms their team has finished.
-- **An organizer** invites people, says who reports to whom, runs the review, sets anyone's limit, and sees how many forms everyone has finished. They approve for people who have no manager. They're trusted with invitations and managers, so nobody else confirms those.
+- **An organizer** invites people, says who reports to whom, imports and downloads the staff list, runs the review, sets anyone's limit, and sees how many forms everyone has finished. They approve for people who have no manager. They're trusted with invitations and managers, so nobody else confirms those.
 - **An admin** is an organizer who also gives out roles.
 
 Forms:
@@ -39,6 +40,16 @@ Reviews:
 - The warning before a close counts everyone who lacks their own form or three colleagues' forms, and nobody whose own report would have a compared skill. Disabled accounts are left out, but the forms that they filled in count.
 - Neither that warning nor a progress table depends on the answers in any form. One that's all "Not observed" is filled in.
 
+Importing the staff list:
+- A preview changes nothing. An import changes accounts and details just as its preview showed, wholly or not at all, even with a crash or another change at the same moment.
+- It does nothing that this organizer couldn't have done by hand. So it never changes a role, and never disables or enables an account that they couldn't, such as their own.
+- A new manager or a leaver has the same effect on nominations, forms and shares as when it's done by hand.
+- Nobody is disabled unless "This is the whole company" is ticked and they aren't listed.
+- A list with any problem can't be applied.
+- Only a new address is mailed. Importing the same list again changes nothing, and mails nobody.
+- A preview doesn't say whose names would be declined, and says nothing of shares.
+- No cell of the download runs as a formula. Brought straight back, it changes nothing.
+
 ## Other rules
 - A new review is for this year or last, and has to follow the latest one.
 - A due date can't be set to a day that has ended in every time zone.
@@ -65,3 +76,9 @@ Reviews:
 - Your own report says, on the screen and in print, not to show it to your reviewers.
 - When someone's account is disabled, the open review's nominations by them and of them are declined, unless the form is filled in. Enabling the account doesn't bring those back, but a manager can.
 - Everyone who has something waiting is mailed when a review starts, when rating opens, when it closes, and when an organizer sends reminders. If mail is held up, they get one for each review, with its latest news.
+- An import is refused, with a fresh preview, if it would by then invite, enable or disable other people, or if any detail that it changes has another old or new value. A different number of names to decline, or of kept accounts, doesn't stop it.
+- A preview shows someone twice if their details change and they're also enabled or kept. "Unchanged" counts the listed people who aren't shown.
+- A listed person whose account is kept disabled still gets their row's details, and can't be anyone's manager.
+- To an import, a manager who is disabled and stays so counts as none. So an empty Manager cell leaves them in place, and they get their team back if they're enabled later.
+- Someone who was disabled before they accepted their invitation gets no new link when a list enables them. They can reset their password, or be invited again by hand.
+- If mail isn't set up, a list that invites someone is refused, and any other is applied.
