@@ -170,6 +170,7 @@ fn Team.share_reports(self, year: Int) {
 }
 
 const only_for_organizers: List<Text> = [
+  "/people.csv",
   "/_calls/people/*",
   "/_calls/profiles/*",
   "/_calls/progress/everyone",

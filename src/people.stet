@@ -39,10 +39,15 @@ pub data Person {
   may_change: Bool,
 }
 
-export query list(staff: Staff) -> List<Person> {
+export query list(staff: Staff) -> List<Person> { current(staff) }
+
+pub fn current(staff: Staff) -> List<Person> {
   // The accounts are read first, so that one that has just been added already has its name.
   accounts = database.members().list().items
-  db = database.state()
+  everyone(staff, accounts, database.state())
+}
+
+pub fn everyone(staff: Staff, accounts: [members.Member], db: State) -> List<Person> {
   accounts.map(member => Person {
     id: member.id,
     name: account.name_of(db, member.id),

@@ -9,11 +9,14 @@ import ./nominations
 import ./forms
 import ./approvals
 
-pub fn set_manager(organizer: TestClient, id: Str, manager_id: Str) {
+pub fn edit_details(organizer: TestClient, id: Str, edited: fn(Details) -> Details) {
   everyone = organizer.send(Server.people.list())
   seen = everyone.first_where(it => it.id == id)?.details else panic("not listed")
-  change = Edit.of(seen, Details { ..seen, manager_id })
-  _ = organizer.send(Server.profiles.set_details(id, change))
+  _ = organizer.send(Server.profiles.set_details(id, Edit.of(seen, edited(seen))))
+}
+
+pub fn set_manager(organizer: TestClient, id: Str, manager_id: Str) {
+  edit_details(organizer, id, seen => Details { ..seen, manager_id })
 }
 
 test "an organizer corrects someone's name, and gives them a job title and a manager"

@@ -1,6 +1,7 @@
 // The server's routes.
 import server/backend
 import server/http
+import server/verbs { Verbs }
 import ./account
 import ./account_mail
 import ./approvals
@@ -15,6 +16,7 @@ import ./reports
 import ./reset
 import ./reviews
 import ./sharing
+import ./staff_list
 import ./state { database }
 
 // To keep one user from filling the server, add `calls_per_tenant` (`stet doc OVERLOAD`).
@@ -39,6 +41,7 @@ pub fn add(edit router: backend.Router) {
   reset.add_routes(edit router)
   reviews.add_routes(edit router)
   sharing.add_routes(edit router)
+  router.read("GET /people.csv", staff_list.download)
   backend.add_sign_out(edit router, database)
   router.background(() => account_mail.send_codes(database))
   router.background(() => account_mail.send_links(database))

@@ -2,7 +2,11 @@
 import calls
 import csv
 import unicode
+import server/backend { Staff }
+import server/http
+import server/sheets
 import ../share/list_limits { max_bytes, max_people, too_large }
+import ./people { Person }
 
 // One person's cells. `number` is the row's, as a spreadsheet shows it. A job title or a manager is
 // none if the list has no such column, and "" if the cell is empty.
@@ -14,6 +18,31 @@ table Column | heading: Str {
   job_title  | "Job title"
   manager    | "Manager"
 }
+
+// ## Writing
+
+pub fn download(staff: Staff) -> http.Response {
+  sheets.download("people.csv", write(people.current(staff)))
+}
+
+// Those who are disabled are left out, even as someone's manager.
+pub fn write(everyone: [Person]) -> csv.Writer {
+  enabled = everyone.filter(person => not person.is_disabled)
+  emails = Map.of(enabled, person => (person.id, person.email))
+
+  // This puts a ' before a cell that a spreadsheet would run or convert, which `read` takes off.
+  var sheet = csv.Writer.for_people(',', [:words, :words, :words, :words])
+  sheet.write_row(Column.all.map(column => Text(column.heading)))
+  for person in enabled {
+    manager = if person.details.manager_id is some(id) { emails.get(id) else "" } else { "" }
+    cells = [person.name, person.email, person.details.job_title, manager]
+    sheet.write_row(cells.map(cell => Text(unicode.trim(cell))))
+  }
+
+  sheet
+}
+
+// ## Reading
 
 // Fails, with what to do about it, unless the file is a list. Its rows may still have problems.
 pub fn read(file: [u8]) -> List<Row> {
@@ -94,7 +123,7 @@ fn next_row(edit reader: csv.Reader) -> List<Text>? {
     }
 
     if not has_row { return none }
-    cells = reader.row.map(cell => Text(unicode.trim(cell)))
+    cells = reader.row.map(cell => Text(unicode.trim(csv.unescape_formula(unicode.trim(cell)))))
     if cells.any(cell => not cell.is_empty()) { return cells }
   }
 }

@@ -1,3 +1,11 @@
+import test_tabs
+import server/scenarios { anonymous }
+import ./company { Company }
+import ./main { play }
+import ./people
+import ./profiles { Details }
+import ./state { JobTitle, UserName }
+
 // The list in the ticket's first case.
 pub const joiners = """
   Email,name,Office,Manager,Job title
@@ -77,4 +85,72 @@ test "any other file is refused, with what to do about it" {
   expect refusal("Email,Name\ne@x.io,Ng, Eve").starts_with("Row 2 has more cells than the header.")
   expect refusal("Name,Email\n\"Ann,a@x.io\nBo,b@x.io").contains("a quote isn't closed on line 2")
   expect refusal(List.filled(max_bytes + 1, u8(' '))).starts_with("That file is over 10 MB.")
+}
+
+// ## The download
+
+fn reads_back(name: UserName, job_title: JobTitle) {
+  person = Person {
+    id: "1",
+    name,
+    email: "+a@x.io",
+    role: :member,
+    details: Details { name, job_title, manager_id: "1" },
+    manager_name: none,
+    is_invited: false,
+    is_disabled: false,
+    may_change: true,
+  }
+
+  var sheet = write([person])
+  file = sheet.take_text()
+  for cell in csv.rows(file, ',')[1] {
+    expect unicode.trim(cell).bytes.first() is not some('=' | '@')
+  }
+
+  expect read(file).map(it => (it.name, it.email, it.job_title, it.manager))
+    == [(unicode.trim(name), "+a@x.io", unicode.trim(job_title), "+a@x.io")]
+}
+
+test "any name and job title are read back as they were written" (name: UserName, title: JobTitle) {
+  reads_back(name, title)
+}
+
+test "so are those that a spreadsheet would run or convert, or that look as if they'd been marked" {
+  pieces = ["", "'", "=", "+", "-", "@", ",", ";", "\"", " ", "\t", "\r", "\n", "007", "true", "a"]
+  for first in pieces {
+    for second in pieces {
+      for third in pieces {
+        text: Text = "{first}{second}{third}"
+        reads_back(UserName.of("{text}x") else panic("it fits"), JobTitle.of(text) else "")
+      }
+    }
+  }
+}
+
+test "only organizers download the list, which leaves out those who are disabled"
+    with scenarios, test_tabs {
+  play(() => {
+    Company { admin, mia, ann, bo, cy, di } = Company()
+    profiles.set_manager(admin, di.id, cy.id)
+    profiles.edit_details(admin, bo.id, it => Details {
+      ..it,
+      name: `=Bo "B", Jr`,
+      job_title: "+A1",
+    })
+
+    admin.send(Server.people.set_disabled(mia.id, true))
+
+    link = admin.open_tab("/people").attribute("Download the list", "href") else panic("no link")
+    expect csv.rows(admin.get(link).body, ',').map(row => row.join("|")) == [
+      "Name|Email|Job title|Manager",
+      "Admin|admin@example.com||",
+      "ann|ann@example.com||",
+      `'=Bo "B", Jr|bo@example.com|'+A1|`,
+      "cy|cy@example.com||",
+      "di|di@example.com||cy@example.com",
+    ]
+
+    expect ann.client.get(link).status() == 403 and anonymous().get(link).status() == 401
+  })
 }

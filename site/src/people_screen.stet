@@ -52,7 +52,12 @@ view PeopleScreen() at "/people" in Shell {
       <h1>"People"</h1>
       <p>"A person's manager approves their reviewers. If they have none, an organizer does."</p>
     </hgroup>
-    <button class="primary" on.click={@is_inviting = true}>"Invite someone"</button>
+    <div class="row">
+      <a class="button ghost" href="/people.csv" download="">
+        <Icon name={icons.download}/>"Download the list"
+      </a>
+      <button class="primary" on.click={@is_inviting = true}>"Invite someone"</button>
+    </div>
   </header>
   <DataTable table={@table} label="People">
     view cell(row, field) {
