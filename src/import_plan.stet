@@ -1,0 +1,212 @@
+// What a staff list would do to people's accounts and details. Nothing here reads or saves any.
+import json { Json }
+import unicode
+import server/account { is_email }
+import ./people { Person }
+import ./staff_list { Row }
+import ./state { JobTitle, UserName }
+
+// Two addresses are one account's if they have the same key. Accounts tell a long s and a Kelvin
+// sign from the letters that they look like, so those are swapped for what no address can hold.
+pub fn key_of(email: Str) -> Text {
+  unicode.name_key(email.replace("\u{17f}", "<s>").replace("\u{212a}", "<k>"))
+}
+
+// A manager goes by the key of their address, since they may not have an account yet.
+pub data Entry { name: UserName, job_title: JobTitle, manager: Text? }
+pub Entry is Json
+
+pub data Newcomer { email: Text, details: Entry }
+pub Newcomer is Json
+
+pub data Change<T> { was: T, now: T }
+pub Change<T: Json> is Json
+
+// What changes for someone who has an account. Whatever stays as it is, is none.
+pub data Update {
+  id: Text,
+  is_disabled: Bool? = none,
+  name: Change<UserName>? = none,
+  job_title: Change<JobTitle>? = none,
+  manager: Change<Text?>? = none,
+}
+
+pub Update is Json
+
+pub fn Update.changes_details(self) -> Bool {
+  @name is not none or @job_title is not none or @manager is not none
+}
+
+// `kept` has the ids of those whom the list would enable or disable, if this organizer could.
+pub data Plan { newcomers: List<Newcomer>, updates: List<Update>, kept: List<Text>, unchanged: Int }
+
+pub data Problem { row: Int, message: Text }
+pub data Problems { all: List<Problem> }
+
+// Fails with every problem, if the rows have any.
+pub fn plan(rows: [Row], is_whole_company: Bool, everyone: [Person]) -> Plan fails Problems {
+  roster = Roster(rows, is_whole_company, everyone)
+  var problems = List<Problem>(), entries = Map<Text, Entry>(), newcomers = List<Newcomer>()
+  for row in rows {
+    problems.append(roster.problems_of(row).map(message => Problem { row: row.number, message }))
+    details = roster.entry_of(row) else continue
+    key = key_of(row.email)
+    if not roster.by_key.has(key) { newcomers.push(Newcomer { email: row.email, details }) }
+    entries[key] = details
+  }
+
+  if not problems.is_empty() { fail Problems { all: problems } }
+
+  var updates = List<Update>(), kept = List<Text>(), unchanged = 0
+  for person in everyone {
+    entry = entries.get(key_of(person.email))
+    update = roster.update_for(person, entry)
+    fate = roster.fate_of(person)
+    if fate == :kept { kept.push(person.id) }
+    if update.changes_details() or update.is_disabled is not none {
+      updates.push(update)
+    } else if entry is not none and fate != :kept {
+      unchanged += 1
+    }
+  }
+
+  Plan { newcomers, updates, kept, unchanged }
+}
+
+// ## Accounts
+
+type Fate = stays | enabled | disabled | kept
+
+table fate(is_listed: Bool, is_whole_company: Bool, is_disabled: Bool, may_change: Bool) -> Fate {
+  true  | _    | true  | true  => :enabled
+  true  | _    | true  | false => :kept
+  false | true | false | true  => :disabled
+  false | true | false | false => :kept
+  _     | _    | _     | _     => :stays
+}
+
+// Who has an account, and who is listed.
+type Roster {
+  by_key: Map<Text, Person>,
+  keys: Map<Text, Text>,       // by id
+  first_rows: Map<Text, Int>,  // by key
+  is_whole_company: Bool,
+}
+
+fn Roster.new(rows: [Row], is_whole_company: Bool, everyone: [Person]) -> Roster {
+  var first_rows = Map<Text, Int>()
+  for row in rows {
+    if is_email(row.email) { _ = first_rows.get_or_insert(key_of(row.email), row.number) }
+  }
+
+  Roster {
+    by_key: Map.of(everyone, person => (key_of(person.email), person)),
+    keys: Map.of(everyone, person => (person.id, key_of(person.email))),
+    first_rows,
+    is_whole_company,
+  }
+}
+
+fn Roster.fate_of(self, person: Person) -> Fate {
+  is_listed = @first_rows.has(key_of(person.email))
+  fate(is_listed, @is_whole_company, person.is_disabled, person.may_change)
+}
+
+// ## Details
+
+// A manager who has left and isn't coming back counts as none, as they do in the download.
+fn Roster.manager_of(self, person: Person) -> Text? {
+  key = try @keys.get(try person.details.manager_id)
+  manager = try @by_key.get(key)
+  if manager.is_disabled and @fate_of(manager) != :enabled { none } else { key }
+}
+
+// Spaces round a saved text aren't a difference, since no cell could have them.
+fn cell_over(cell: Str, saved: Str) -> Text {
+  if cell == unicode.trim(saved) { saved } else { cell }
+}
+
+fn Roster.name_in(self, row: Row) -> UserName? {
+  UserName.of(cell_over(row.name, @by_key.get(key_of(row.email))?.details.name else ""))
+}
+
+fn Roster.job_title_in(self, row: Row) -> JobTitle? {
+  saved = @by_key.get(key_of(row.email))?.details.job_title else ""
+  JobTitle.of(if row.job_title is some(cell) { cell_over(cell, saved) } else { saved })
+}
+
+fn Roster.manager_in(self, row: Row) -> Text? {
+  cell = row.manager else return @manager_of(try @by_key.get(key_of(row.email)))
+  if cell.is_empty() { none } else { key_of(cell) }
+}
+
+// The details that a row leaves its person with. It's none only if the row has a problem.
+fn Roster.entry_of(self, row: Row) -> Entry? {
+  Entry { name: try @name_in(row), job_title: try @job_title_in(row), manager: @manager_in(row) }
+}
+
+fn change<T: Equal + Copy + Owned>(was: T, now: T) -> Change<T>? {
+  if was == now { none } else { Change { was, now } }
+}
+
+fn Roster.update_for(self, person: Person, entry: Entry?) -> Update {
+  is_disabled: Bool? = match @fate_of(person) {
+    :enabled => false
+    :disabled => true
+    :stays | :kept => none
+  }
+
+  listed = entry else return Update { id: person.id, is_disabled }
+  Update {
+    id: person.id,
+    is_disabled,
+    name: change(person.details.name, listed.name),
+    job_title: change(person.details.job_title, listed.job_title),
+    manager: change(@manager_of(person), listed.manager),
+  }
+}
+
+// ## Problems
+
+fn Roster.problems_of(self, row: Row) -> List<Text> {
+  var found = List<Text>()
+  if @name_in(row) is none {
+    found.push(
+      if row.name.is_blank() { "The name is missing." } else { "The name is over 100 characters." }
+    )
+  }
+
+  if @address_problem(row) is some(message) { found.push(message) }
+  if @job_title_in(row) is none { found.push("The job title is over 60 characters.") }
+  if @manager_problem(row) is some(message) { found.push(message) }
+  found
+}
+
+fn Roster.address_problem(self, row: Row) -> Text? {
+  if row.email.is_empty() { return "The email address is missing." }
+  if not is_email(row.email) { return "“{row.email}” isn't an email address." }
+  first = @first_rows[key_of(row.email)]
+  if first == row.number { none } else { "{row.email} is already on row {first}." }
+}
+
+fn Roster.manager_problem(self, row: Row) -> Text? {
+  email = try row.manager
+  if email.is_empty() { return none }
+  if not is_email(email) {
+    return "The manager has to be an email address, and “{email}” isn't one."
+  }
+
+  key = key_of(email)
+  if key == key_of(row.email) { return "Nobody can be their own manager." }
+  manager = @by_key.get(key) else {
+    if @first_rows.has(key) { return none }
+    return "The manager, {email}, isn't on the list and has no account."
+  }
+
+  match (@fate_of(manager), manager.is_disabled) {
+    (:disabled, _) => "The manager, {email}, isn't on the list, so would be disabled."
+    (:stays, true) => "The manager, {email}, is disabled, and isn't on the list."
+    (:kept, true) => "The manager, {email}, is disabled, and you may not enable their account."
+    else => none
+  }
+}
