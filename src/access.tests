@@ -171,6 +171,7 @@ fn Team.share_reports(self, year: Int) {
 
 const only_for_organizers: List<Text> = [
   "/people.csv",
+  "/_calls/imports/*",
   "/_calls/people/*",
   "/_calls/profiles/*",
   "/_calls/progress/everyone",

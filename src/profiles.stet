@@ -81,3 +81,22 @@ fn decline_if_unanswered(edit db: State, pairing: Pairing) {
     db.nominations.put(pairing, Nomination { status: :declined })
   }
 }
+
+// ## Many people at once
+
+// The waiting or approved names that go if these people, by id, are given these profiles.
+pub fn names_to_decline(db: State, edited: Map<Text, Profile>) -> List<Pairing> {
+  year = access.open_year(db) else return []
+  db.nominations.keys_in(:under(year)).filter(pairing => {
+    (_, subject_id, reviewer_id) = pairing
+    is_new_manager = edited.get(subject_id)?.manager_id == reviewer_id
+      and db.profile(subject_id).manager_id != reviewer_id
+    (is_new_manager or leaves(db, edited, subject_id) or leaves(db, edited, reviewer_id))
+      and db.nominations.get(pairing)?.status is some(:pending | :approved)
+      and not db.sheets.has(pairing)
+  })
+}
+
+fn leaves(db: State, edited: Map<Text, Profile>, id: Str) -> Bool {
+  edited.get(id)?.has_left == true and not db.profile(id).has_left
+}

@@ -2,10 +2,12 @@
 import server/backend
 import server/http
 import server/verbs { Verbs }
+import ../share/list_limits
 import ./account
 import ./account_mail
 import ./approvals
 import ./forms
+import ./imports
 import ./limits
 import ./nominations
 import ./people
@@ -26,11 +28,15 @@ pub fn config() -> http.Config {
   }
 }
 
+// A staff list is sent in base64, which makes it a third larger.
+const import_options = http.Options { max_body: list_limits.max_bytes * 3 / 2 }
+
 // A file's add_routes serves its queries and mutations.
 pub fn add(edit router: backend.Router) {
   account.add_routes(edit router)
   approvals.add_routes(edit router)
   forms.add_routes(edit router)
+  router.with(import_options, group => imports.add_routes(edit group))
   limits.add_routes(edit router)
   nominations.add_routes(edit router)
   people.add_routes(edit router)

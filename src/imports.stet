@@ -1,0 +1,139 @@
+// Importing the staff list. The page sends the file once for a preview, and again to apply it.
+import codec
+import json
+import sha256
+import server/backend { Staff }
+import ./access
+import ./import_plan { Change, key_of, Plan, Problem, Problems, Update }
+import ./people { Person }
+import ./profiles
+import ./staff_list
+import ./state { database, Profile, State }
+
+// `declined` counts names, and is none unless a review is open. The rest count people.
+pub data Counts {
+  invited: Int = 0,
+  changed: Int = 0,
+  enabled: Int = 0,
+  disabled: Int = 0,
+  kept: Int = 0,
+  unchanged: Int = 0,
+  declined: Int? = none,
+}
+
+fn counts_of(plan: Plan, declined: Int?) -> Counts {
+  Counts {
+    invited: plan.newcomers.size,
+    changed: plan.updates.count(update => update.changes_details()),
+    enabled: plan.updates.count(update => update.is_disabled == false),
+    disabled: plan.updates.count(update => update.is_disabled == true),
+    kept: plan.kept.size,
+    unchanged: plan.unchanged,
+    declined,
+  }
+}
+
+// Two plans have the same fingerprint if they do the same to everyone's account and details.
+fn fingerprint_of(plan: Plan) -> Text {
+  codec.hex(sha256.sha256(json.encode((plan.newcomers, plan.updates))))
+}
+
+// Everyone's id, by the key of their address.
+fn ids_of(everyone: [Person]) -> Map<Text, Text> {
+  Map.of(everyone, person => (key_of(person.email), person.id))
+}
+
+// In a preview, a manager who is yet to be invited has no id. Nobody can have nominated them, so
+// the same names are declined as if there were no manager.
+fn profiles_after(db: State, updates: [Update], ids: Map<Text, Text>) -> Map<Text, Profile> {
+  Map.of(updates, update => {
+    var profile = db.profile(update.id)
+    if update.is_disabled is some(is_disabled) { profile.has_left = is_disabled }
+    if update.job_title is some(title) { profile.job_title = title.now }
+    if update.manager is some(manager) { profile.manager_id = id_at(ids, manager.now) }
+    (update.id, profile)
+  })
+}
+
+fn id_at(ids: Map<Text, Text>, key: Text?) -> Text? { ids.get(try key) }
+
+// ## The preview
+
+pub type Effect = disabled | invited | changed | enabled | kept
+
+// A job title or a manager is "" if there's none.
+pub data Difference { label: Text, was: Text, now: Text }
+
+// Someone whose details change has a second line if they're also enabled or kept.
+pub data Line { effect: Effect, name: Text, email: Text, differences: List<Difference> = [] }
+
+pub data Proposal { counts: Counts, lines: List<Line>, fingerprint: Text }
+pub type Preview = problems(List<Problem>) | ready(Proposal)
+
+export query preview(staff: Staff, file: List<u8>, is_whole_company: Bool) -> Preview {
+  rows = staff_list.read(file)
+  everyone = people.current(staff)
+  plan = import_plan.plan(rows, is_whole_company, everyone) catch Problems(found) {
+    return :problems(found.all)
+  }
+
+  db = database.state()
+  edited = profiles_after(db, plan.updates, ids_of(everyone))
+  declined = access.open_year(db).map(_ => profiles.names_to_decline(db, edited).size)
+  :ready(Proposal {
+    counts: counts_of(plan, declined),
+    lines: lines_of(plan, everyone),
+    fingerprint: fingerprint_of(plan),
+  })
+}
+
+fn lines_of(plan: Plan, everyone: [Person]) -> List<Line> {
+  by_id = Map.of(everyone, person => (person.id, person))
+
+  // Two managers may have the same name, so each is shown with their address.
+  var labels = Map.of(everyone, it => (key_of(it.email), "{it.name} ({it.email})"))
+  for it in plan.newcomers { labels[key_of(it.email)] = "{it.details.name} ({it.email})" }
+
+  var lines = plan.newcomers.map(it => Line {
+    effect: :invited,
+    name: it.details.name,
+    email: it.email,
+    differences: [
+      Difference { label: "Job title", was: "", now: it.details.job_title },
+      Difference { label: "Manager", was: "", now: label_at(labels, it.details.manager) },
+    ].filter(difference => not difference.now.is_empty()),
+  })
+
+  for update in plan.updates {
+    Person { name, email, .. } = by_id[update.id]
+    if update.is_disabled is some(is_disabled) {
+      lines.push(Line { effect: if is_disabled { :disabled } else { :enabled }, name, email })
+    }
+
+    if update.changes_details() {
+      lines.push(Line { effect: :changed, name, email, differences: differences(update, labels) })
+    }
+  }
+
+  lines + plan.kept.map(id => Line { effect: :kept, name: by_id[id].name, email: by_id[id].email })
+}
+
+fn differences(update: Update, labels: Map<Text, Text>) -> List<Difference> {
+  var found = List<Difference>()
+  if update.name is some(Change { was, now }) { found.push(Difference { label: "Name", was, now }) }
+  if update.job_title is some(Change { was, now }) {
+    found.push(Difference { label: "Job title", was, now })
+  }
+
+  if update.manager is some(Change { was, now }) {
+    found.push(Difference {
+      label: "Manager",
+      was: label_at(labels, was),
+      now: label_at(labels, now),
+    })
+  }
+
+  found
+}
+
+fn label_at(labels: Map<Text, Text>, key: Text?) -> Text { labels[key else return ""] }
