@@ -12,8 +12,15 @@ import ./mail_settings { Mailer }
 
 // Keeps someone from waiting for a mail that can't come.
 pub fn check_can_send() {
-  _ = read_settings() catch _ { fail calls.forbidden("This site can't send email yet.") }
+  if not can_send() { fail cannot_send() }
 }
+
+pub fn can_send() -> Bool {
+  _ = read_settings() catch _ { return false }
+  true
+}
+
+pub fn cannot_send() -> calls.CallError { calls.forbidden("This site can't send email yet.") }
 
 pub fn read_settings() -> (Mailer, Href) { (mail_settings.mailer(), mail_settings.site_url()) }
 

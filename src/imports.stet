@@ -1,13 +1,17 @@
 // Importing the staff list. The page sends the file once for a preview, and again to apply it.
+import calls
 import codec
 import json
 import sha256
-import server/backend { Staff }
+import server/backend { After, Staff, Tx }
+import server/members
+import server/password_reset
 import ./access
-import ./import_plan { Change, key_of, Plan, Problem, Problems, Update }
+import ./account_mail
+import ./import_plan { Change, Entry, key_of, Plan, Problem, Problems, Update }
 import ./people { Person }
 import ./profiles
-import ./staff_list
+import ./staff_list { Row }
 import ./state { database, Profile, State }
 
 // `declined` counts names, and is none unless a review is open. The rest count people.
@@ -137,3 +141,76 @@ fn differences(update: Update, labels: Map<Text, Text>) -> List<Difference> {
 }
 
 fn label_at(labels: Map<Text, Text>, key: Text?) -> Text { labels[key else return ""] }
+
+// ## Applying it
+
+// `fingerprint` is the preview's. The file is read here, so that other changes needn't wait for
+// that.
+export mutation apply(
+  _: Staff,
+  file: List<u8>,
+  is_whole_company: Bool,
+  fingerprint: Text,
+) -> After<Import, Counts> {
+  can_mail = account_mail.can_send()
+  After(Import { rows: staff_list.read(file), is_whole_company, fingerprint, can_mail })
+}
+
+data Import { rows: List<Row>, is_whole_company: Bool, fingerprint: Text, can_mail: Bool }
+
+Import is backend.Change {
+  fn save(self, staff: Staff, edit db: State, edit tx: Tx) -> Counts {
+    everyone = people.everyone(staff, tx.members.list().items, db)
+    plan = import_plan.plan(@rows, @is_whole_company, everyone) catch _ {
+      fail outdated("the list now has problems")
+    }
+
+    if fingerprint_of(plan) != @fingerprint {
+      fail outdated("the list would now do something different")
+    }
+
+    if not @can_mail and not plan.newcomers.is_empty() { fail account_mail.cannot_send() }
+    declined = carry_out(plan, ids_of(everyone), staff, edit db, edit tx)
+    counts_of(plan, access.open_year(db).map(_ => declined))
+  }
+}
+
+// The page answers this code with a fresh preview.
+fn outdated(outcome: Str) -> calls.CallError {
+  calls.invalid(
+    "Nothing was applied. Someone's account or details changed after the preview, and {outcome}."
+  ).with_code("outdated")
+}
+
+// Returns how many names were declined.
+fn carry_out(
+  plan: Plan,
+  take known: Map<Text, Text>,
+  staff: Staff,
+  edit db: State,
+  edit tx: Tx,
+) -> Int {
+  var ids = known
+  for newcomer in plan.newcomers {
+    member = password_reset.invite(edit tx, newcomer.email, members.as_staff(staff), database)
+    ids[key_of(newcomer.email)] = member.id
+    db.names.put(member.id, newcomer.details.name)
+  }
+
+  for update in plan.updates {
+    if update.name is some(name) { db.names.put(update.id, name.now) }
+    match update.is_disabled {
+      some(true) => members.disable(edit tx, update.id, members.as_staff(staff), database)
+      some(false) => members.enable(edit tx, update.id, members.as_staff(staff), database)
+      none => {}
+    }
+  }
+
+  var edited = profiles_after(db, plan.updates, ids)
+  for newcomer in plan.newcomers {
+    Entry { job_title, manager, .. } = newcomer.details
+    edited[ids[key_of(newcomer.email)]] = Profile { job_title, manager_id: id_at(ids, manager) }
+  }
+
+  profiles.put_all(edit db, edited)
+}

@@ -1,16 +1,21 @@
-import calls { Edit }
-import server/scenarios { TestClient, checkpoint, consistently }
+import server/scenarios { Checkpoint, TestClient, checkpoint, consistently }
 import ../share/plan
 import ./approvals
+import ./forms
+import ./nominations
+import ./reports
 import ./reset
+import ./sharing
 import ./account { signed_in }
 import ./company { Company, Employee }
 import ./import_plan { five_problems, four_people }
 import ./main { play }
-import ./profiles { set_manager }
+import ./profiles { Details, edit_details, set_manager }
 import ./reviews { advance, sample_plan }
 import ./roles { Role }
 import ./staff_list { joiners }
+import ./progress
+import ./limits
 
 with scenarios
 
@@ -139,5 +144,234 @@ test "a preview counts the names that would be declined, while a review is open"
 
     advance(firm.admin)
     expect previewed(olga.client, all_but_di("cy"), is_ticked: true).counts.declined is none
+  })
+}
+
+// ## Applying it
+
+pub fn imported(organizer: TestClient, list: Str, is_ticked: Bool = false) -> Counts {
+  shown = previewed(organizer, list, is_ticked)
+  done = organizer.send(Server.imports.apply(list.bytes, is_ticked, shown.fingerprint))
+  expect done == shown.counts
+  done
+}
+
+// Each person's name, job title and manager.
+fn described(organizer: TestClient, emails: [Text]) -> List<Text> {
+  everyone(organizer)
+    .filter(it => emails.has(it.email.cut('@').0))
+    .map(it => "{it.name}|{it.details.job_title}|{it.manager_name else ""}")
+}
+
+// Who has been mailed, once all the mail has had time to go.
+fn mailed(since: Checkpoint) -> List<Text> {
+  scenarios.wait(20s)
+  names: List<Text> = ["eve", "fay", "admin", "olga", "omar", "mia", "ann", "bo", "cy", "di"]
+  names.flat_map(name => since.outgoing_calls("MAIL {name}@example.com").map(_ => name))
+}
+
+test "an import invites each new address once, and the same list again changes nothing" {
+  play(() => {
+    olga = Eight().olga.client
+    since = checkpoint()
+    expect imported(olga, joiners) == Counts { invited: 2, changed: 1, unchanged: 1 }
+    after = everyone(olga)
+    expect after.size == 10 and after[8..].all(it => it.is_invited and it.role == :member)
+    expect described(olga, ["ann", "bo", "eve", "fay"])
+      == ["Ann|Designer|Cy", "Bo||Mia", "Ng, Eve|Analyst|Fay Müller", "Fay Müller|Director|"]
+
+    first_link = account.mailed_code("eve", since)
+    expect imported(olga, joiners) == Counts { unchanged: 4 }
+    expect everyone(olga) == after
+
+    // She hasn't accepted yet, and still gets no second mail.
+    expect imported(olga, "Name,Email\nEve Ng,EVE@example.com") == Counts { changed: 1 }
+    expect mailed(since) == ["eve", "fay"]
+    accept(first_link)
+    expect signed_in("eve").send(Server.account.my_name()) == "Eve Ng"
+  })
+}
+
+test "a missing column is left alone, an empty cell is cleared, and no role changes" {
+  play(() => {
+    olga = Eight().olga.client
+    roles_before = everyone(olga).map(it => it.role)
+    _ = imported(olga, "Name,Email,Role\nAnn Lee,ann@example.com,Admin\nAl,admin@example.com,")
+    expect described(olga, ["admin", "ann"]) == ["Al||", "Ann Lee||Mia"]
+    _ = imported(olga, "Name,Email,Manager\nAnn Lee,ann@example.com,")
+    expect described(olga, ["ann"]) == ["Ann Lee||"]
+    expect everyone(olga).map(it => it.role) == roles_before
+  })
+}
+
+test "a list with a problem can't be applied, even without the page" {
+  play(() => {
+    olga = Eight().olga.client
+    since = checkpoint()
+    just_eve = previewed(olga, "Name,Email,Manager\nEve,eve@example.com,").fingerprint
+    for fingerprint in ["", just_eve] {
+      expect olga.send(Server.imports.apply(five_problems.bytes, false, fingerprint)) fails e
+        and e.kind is :invalid
+        and e.message.contains("has problems")
+    }
+
+    expect everyone(olga).size == 8 and mailed(since) == []
+  })
+}
+
+test "someone whom an import disables is signed out, and those it keeps aren't" {
+  play(() => {
+    Eight { firm, olga, omar } = Eight()
+    _ = imported(olga.client, four_people, is_ticked: true)
+    expect firm.di.client.send(Server.account.my_name()) fails e and e.kind is :signed_out
+    expect everyone(omar.client).filter(it => it.is_disabled).map(it => it.name) == ["Di"]
+
+    _ = imported(firm.admin, four_people, is_ticked: true)
+    expect everyone(firm.admin).filter(it => it.is_disabled).map(it => it.name)
+      == ["Olga", "Omar", "Di"]
+  })
+}
+
+fn nominees(subject: Employee) -> List<Text> {
+  subject.client.send(Server.nominations.mine()).nominees
+    .map(it => "{it.colleague.name} {it.status.name}")
+}
+
+test "a new manager's and a leaver's blank forms are declined for good, and filled ones count" {
+  play(() => {
+    Eight { firm, olga, .. } = eight_being_rated()
+    expect imported(olga.client, all_but_di("cy"), is_ticked: true).declined == 2
+    expected: List<Text> = [
+      "Bo approved", "Cy declined", "Di approved", "Cy approved", "Di declined",
+    ]
+    expect nominees(firm.ann) + nominees(firm.bo) == expected
+
+    rows = olga.client.send(Server.progress.everyone())
+    expect rows.filter(it => it.answered == 1).map(it => it.person.name) == ["Ann", "Bo"]
+    expect rows.first_where(it => it.person.name == "Cy")?.load
+      == limits.Load { forms: 1, limit: 5, waiting: 0 }
+
+    since = checkpoint()
+    expect imported(olga.client, "{all_but_di("mia")}\nDi,di@example.com,", is_ticked: true)
+      == Counts { changed: 2, enabled: 1, unchanged: 5, declined: 0 }
+    expect nominees(firm.ann) + nominees(firm.bo) == expected
+    expect signed_in("di").send(Server.forms.mine()).size == 2 and mailed(since) == []
+  })
+}
+
+test "a share lasts through an import, until one changes the manager or disables them" {
+  leaves = each(false, true)
+  play(() => {
+    Eight { firm, olga, .. } = Eight()
+    Company { admin, mia, ann, .. } = firm
+    admin.send(Server.reviews.start(2027, sample_plan()))
+    reports.rate_ann(firm)
+    advance(admin)
+    ann.client.send(Server.sharing.start(2027, mia.id))
+    reading = Server.reports.one(2027, ann.id)
+    figures = ann.client.send(reading).lines
+
+    _ = imported(olga.client, "Name,Email,Job title\nAnn,ann@example.com,Designer")
+    expect mia.client.send(reading).subject.job_title == "Designer"
+
+    lists: List<Text> = if leaves {
+      ["Name,Email\nAnn,ann@example.com\nCy,cy@example.com", four_people]
+    } else {
+      ["cy", "mia"].map(it => "Name,Email,Manager\nAnn,ann@example.com,{it}@example.com")
+    }
+
+    for list in lists {
+      _ = imported(olga.client, list, is_ticked: leaves)
+      is_away = everyone(admin).any(it => it.id == mia.id and it.is_disabled)
+      readers: List<Text> = if is_away { ["cy"] } else { ["cy", "mia"] }
+      for reader in readers {
+        expect signed_in(reader).send(reading) fails e and e.kind is :not_found
+      }
+
+      expect ann.client.send(reading).lines == figures
+    }
+
+    expect described(admin, ["ann"]) == ["Ann|Designer|Mia"]
+  })
+}
+
+test "an import is refused if it would do something other than its preview showed" {
+  meanwhile = each("moved", "retitled", "invited", "disabled")
+  play(() => {
+    Eight { firm, olga, omar } = Eight()
+    shown = previewed(olga.client, joiners)
+    match meanwhile {
+      "moved" => set_manager(omar.client, firm.ann.id, firm.di.id)
+      "retitled" => edit_details(omar.client, firm.bo.id, it => Details { ..it, job_title: "Chef" })
+      "invited" => omar.client.send(Server.people.invite("Fay", "fay@example.com", :member))
+      else => omar.client.send(Server.people.set_disabled(firm.cy.id, true))
+    }
+
+    before = everyone(olga.client)
+    expect olga.client.send(Server.imports.apply(joiners.bytes, false, shown.fingerprint)) fails e
+      and e.code == "outdated"
+    expect everyone(olga.client) == before
+  })
+}
+
+test "a preview of part of the company doesn't let a list be applied as the whole of it" {
+  play(() => {
+    olga = Eight().olga.client
+    shown = previewed(olga, four_people)
+    expect olga.send(Server.imports.apply(four_people.bytes, true, shown.fingerprint)) fails e
+      and e.code == "outdated"
+  })
+}
+
+test "other activity doesn't stop an import" {
+  play(() => {
+    Eight { firm, olga, omar } = eight_being_rated()
+    list = "Name,Email,Manager\nAnn,ann@example.com,cy@example.com\nCy,cy@example.com,"
+    shown = previewed(olga.client, list, is_ticked: true)
+    expect shown.counts == Counts { changed: 1, disabled: 3, kept: 3, unchanged: 1, declined: 3 }
+
+    edit_details(omar.client, firm.mia.id, it => Details { ..it, name: "Mia Lee" })
+    for person in [firm.ann, firm.di] {
+      edit_details(omar.client, person.id, it => Details { ..it, job_title: "Chef" })
+    }
+
+    _ = join("Otto", :staff)
+    firm.cy.rate(firm.ann, [3, 3, 3])
+    expect olga.client.send(Server.imports.apply(list.bytes, true, shown.fingerprint))
+      == Counts { ..shown.counts, kept: 4, declined: 2 }
+    expect described(olga.client, ["ann"]) == ["Ann|Chef|Cy"]
+  })
+}
+
+test "an employee is refused the preview, the apply and the download" {
+  play(() => {
+    Eight { firm, olga, .. } = Eight()
+    (mia, shown) = (firm.mia.client, previewed(olga.client, joiners))
+    expect mia.send(Server.imports.preview(joiners.bytes, false)) fails e and e.kind is :forbidden
+    expect mia.send(Server.imports.apply(joiners.bytes, false, shown.fingerprint)) fails e
+      and e.kind is :forbidden
+    expect mia.get("/people.csv").status() == 403
+  })
+}
+
+test "the download changes nothing when it's brought straight back" {
+  play(() => {
+    Eight { firm, olga, .. } = Eight()
+    edit_details(olga.client, firm.bo.id, it => Details { ..it, name: `=Bo "B", Jr` })
+    olga.client.send(Server.people.set_disabled(firm.mia.id, true))
+    before = everyone(olga.client)
+    expect imported(olga.client, olga.client.get("/people.csv").body, is_ticked: true)
+      == Counts { unchanged: 7 }
+    expect everyone(olga.client) == before
+  })
+}
+
+test "if mail isn't set up, only a list that invites nobody is applied" {
+  play(() => {
+    olga = Eight().olga.client
+    scenarios.start(["SMTP="])
+    expect imported(olga, joiners) fails e and e.message == "This site can't send email yet."
+    expect imported(olga, "Name,Email\nAnn Lee,ann@example.com") == Counts { changed: 1 }
+    expect everyone(olga).size == 8
   })
 }

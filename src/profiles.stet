@@ -100,3 +100,13 @@ pub fn names_to_decline(db: State, edited: Map<Text, Profile>) -> List<Pairing> 
 fn leaves(db: State, edited: Map<Text, Profile>, id: Str) -> Bool {
   edited.get(id)?.has_left == true and not db.profile(id).has_left
 }
+
+// Has the effect of `set_details` and `set_has_left` on each of these people, in one pass over the
+// shares and the nominations. Returns how many names it declined.
+pub fn put_all(edit db: State, edited: Map<Text, Profile>) -> Int {
+  declined = names_to_decline(db, edited)
+  sharing.remove_ended(edit db)
+  for pairing in declined { db.nominations.put(pairing, Nomination { status: :declined }) }
+  for id, profile in edited { db.profiles.put(id, profile) }
+  declined.size
+}
