@@ -50,6 +50,15 @@ h2 { font-family: var(--font-heading); font-size: 1.4rem }
 .sign-in-again::backdrop { background: var(--background) }
 fieldset[name=code] { display: contents }
 
+/* Importing the staff list. Only the middle scrolls, so the buttons stay in view. */
+.import { width: 60rem; max-width: calc(100% - 1.5rem); margin-top: 1.2rem }
+.import[open] { display: flex; flex-direction: column }
+.import > footer { margin: 0; padding-top: 1rem; border-top: 1px solid var(--border) }
+.import-body { margin-inline: -0.25rem; padding: 0.25rem; overflow-y: auto; overflow-wrap: anywhere }
+.import-body > * { flex: none }
+.import .stats { grid-template-columns: repeat(auto-fit, minmax(5rem, 1fr)); gap: 1rem }
+.import tr:has(.danger) { --row-background: color-mix(in srgb, var(--destructive) 8%, var(--background)) }
+
 /* A review's stages and plan */
 .stages { display: grid; grid-template-columns: repeat(3, 1fr); gap: 0.5rem; padding: 0.75rem 0 0; list-style: none }
 .stages li { display: grid; align-content: start; margin: 0; color: var(--muted-foreground) }

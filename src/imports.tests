@@ -1,3 +1,4 @@
+import test_tabs { BrowserTab, css }
 import server/scenarios { Checkpoint, TestClient, checkpoint, consistently }
 import ../share/plan
 import ./approvals
@@ -373,5 +374,138 @@ test "if mail isn't set up, only a list that invites nobody is applied" {
     expect imported(olga, joiners) fails e and e.message == "This site can't send email yet."
     expect imported(olga, "Name,Email\nAnn Lee,ann@example.com") == Counts { changed: 1 }
     expect everyone(olga).size == 8
+  })
+}
+
+// ## The page
+
+fn choose(tab: BrowserTab, file: [u8]) {
+  tab.add_file("staff.csv", "text/csv", file)
+  tab.type(css("input[type=file]"), "staff.csv")
+}
+
+fn open_import(organizer: TestClient, file: [u8]) -> BrowserTab {
+  tab = organizer.open_tab("/people")
+  tab.click("Import a list")
+  choose(tab, file)
+  tab
+}
+
+// Invited, changed, enabled, disabled, kept and unchanged.
+fn figures(tab: BrowserTab) -> Text { tab.texts(css("dialog dd")).join(" ") }
+
+fn column(tab: BrowserTab, selector: Str) -> List<Text> {
+  tab.texts(css("dialog tbody {selector}"))
+}
+
+test "an organizer previews a list and cancels, and then applies it" with test_tabs {
+  play(() => {
+    olga = Eight().olga.client
+    since = checkpoint()
+    tab = open_import(olga, joiners)
+    expect not tab.is_checked("This is the whole company")
+    expect tab.texts(css("dialog dt"))
+      == ["Invited", "Changed", "Enabled", "Disabled", "Kept", "Unchanged"]
+    expect figures(tab) == "2 1 0 0 0 1"
+    expect column(tab, "b") == ["Fay Müller", "Ng, Eve", "Ann"]
+    expect column(tab, ".badge") == ["Invited", "Invited", "Changed"]
+    expect column(tab, "td:last-child div div") == [
+      "Job title: Director",
+      "Job title: Analyst",
+      "Manager: Fay Müller (fay@example.com)",
+      "Job title: none → Designer",
+      "Manager: Mia (mia@example.com) → Cy (cy@example.com)",
+    ]
+
+    expect not tab.screen().contains("declined")
+    tab.click("This is the whole company")
+    tab.click("Cancel")
+    expect everyone(olga).size == 8 and mailed(since) == []
+
+    tab.click("Import a list")
+    expect not tab.is_checked("This is the whole company") and tab.is_disabled("Apply")
+    choose(tab, joiners)
+    tab.click("Apply")
+    expect tab.is_visible("The list was applied: 2 invited, 1 changed, 1 unchanged.")
+    expect tab.count(css("tbody tr")) == 10 and mailed(since) == ["eve", "fay"]
+
+    tab.click("Import a list")
+    choose(tab, joiners)
+    expect figures(tab) == "0 0 0 0 0 4" and tab.is_visible("This list would change nothing.")
+  })
+}
+
+test "ticking the box previews the list again, with those to be disabled first" with test_tabs {
+  play(() => {
+    tab = open_import(eight_being_rated().olga.client, all_but_di("cy"))
+    expect figures(tab) == "0 2 0 0 0 5" and tab.count(css("dialog .danger")) == 0
+    expect tab.is_visible(
+      "As of now, 1 waiting or approved name in the open review would be declined."
+    )
+
+    tab.click("This is the whole company")
+    expect figures(tab) == "0 2 0 1 0 5" and column(tab, "b") == ["Di", "Ann", "Bo"]
+    expect column(tab, ".danger") == ["Disabled"]
+    expect tab.is_visible("1 person isn't on the list, and would be disabled and signed out.")
+    expect tab.screen().contains("2 waiting or approved names")
+
+    tab.click("Apply")
+    expect tab.is_visible(
+      "The list was applied: 2 changed, 1 disabled, 5 unchanged. 2 names were declined in the open review."
+    )
+
+    tab.click("Import a list")
+    tab.click("This is the whole company")
+    choose(tab, "{four_people}\nDi Rao,di@example.com")
+    expect figures(tab) == "0 1 1 0 3 4"
+    expect column(tab, "b") == ["Di", "Di", "Admin", "Olga", "Omar"]
+    expect column(tab, "td:last-child")[..3]
+      == ["Name: Di → Di Rao", "Back on the list.", "You may not disable or enable this account."]
+  })
+}
+
+test "the page lists every problem, or says why a file is refused" with test_tabs {
+  play(() => {
+    tab = open_import(Eight().olga.client, five_problems)
+    expect tab.screen().contains("This list has 5 problems") and tab.is_disabled("Apply")
+    expect column(tab, "tr > :first-child") == ["4", "5", "6", "7", "8"]
+    expect column(tab, "tr > :last-child")[1] == "The name is missing."
+
+    choose(tab, joiners)
+    expect tab.is_enabled("Apply")
+    choose(tab, concat(["Name,Email\nFay M", [0xfc], "ller,fay@example.com"]))
+    expect tab.screen().contains("That file isn't CSV in UTF-8.")
+    expect tab.is_disabled("Apply") and figures(tab) == ""
+  })
+}
+
+test "a preview that's out of date gives way to a fresh one, with the reason" with test_tabs {
+  is_ann_moved = each(true, false)
+  play(() => {
+    Eight { firm, olga, omar } = Eight()
+    tab = open_import(olga.client, joiners)
+    if is_ann_moved {
+      set_manager(omar.client, firm.ann.id, firm.di.id)
+      tab.click("Apply")
+      expect tab.screen().contains("Nothing was applied. Someone's account or details changed")
+      expect tab.is_visible("Manager: Di (di@example.com) → Cy (cy@example.com)")
+      expect everyone(olga.client).size == 8
+    } else {
+      edit_details(omar.client, firm.di.id, it => Details { ..it, job_title: "Chef" })
+    }
+
+    tab.click("Apply")
+    expect tab.is_visible("The list was applied: 2 invited, 1 changed, 1 unchanged.")
+  })
+}
+
+test "if the reply is lost, the organizer is still told what was done" with test_tabs {
+  play(() => {
+    olga = Eight().olga.client
+    (tab, since) = (open_import(olga, joiners), checkpoint())
+    tab.set_network(:lost_reply(1))
+    tab.click("Apply")
+    expect mailed(since) == ["eve", "fay"]
+    expect tab.is_visible("The list was applied: 2 invited, 1 changed, 1 unchanged.")
   })
 }

@@ -7,6 +7,7 @@ import widgets/menus
 import ../../src/account
 import ../../src/people { Person }
 import ../../src/roles { Role }
+import ./import_dialog { ImportDialog }
 import ./layout { Shell }
 import ./parts { Who }
 import ./people_forms { InviteDialog, DetailsDialog, role_label }
@@ -44,6 +45,8 @@ view PeopleScreen() at "/people" in Shell {
     default_sort: "name",
   )
   var is_inviting = false
+  var is_importing = false
+  var last_import = ""
   var edited_id: Text? = none
 
   <title>"People"</title>
@@ -56,9 +59,13 @@ view PeopleScreen() at "/people" in Shell {
       <a class="button ghost" href="/people.csv" download="">
         <Icon name={icons.download}/>"Download the list"
       </a>
+      <button on.click={(@is_importing, @last_import) = (true, "")}>
+        <Icon name={icons.upload}/>"Import a list"
+      </button>
       <button class="primary" on.click={@is_inviting = true}>"Invite someone"</button>
     </div>
   </header>
+  if not @last_import.is_empty() { <p class="alert success" role="status">{@last_import}</p> }
   <DataTable table={@table} label="People">
     view cell(row, field) {
       person = @by_id.get(row.id) else return
@@ -76,6 +83,12 @@ view PeopleScreen() at "/people" in Shell {
   </DataTable>
   if @is_inviting {
     <InviteDialog is_admin={@is_admin} on.close={@is_inviting = false}/>
+  }
+  if @is_importing {
+    <ImportDialog
+      on.done={(@is_importing, @last_import) = (false, import_dialog.summary(value))}
+      on.close={@is_importing = false}
+    />
   }
   if @edited_id is some(id) and @by_id.get(id) is some(person) {
     <DetailsDialog person={person} everyone={@everyone} on.close={@edited_id = none}/>
