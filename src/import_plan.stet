@@ -9,7 +9,8 @@ import ./state { JobTitle, UserName }
 // Two addresses are one account's if they have the same key. Accounts tell a long s and a Kelvin
 // sign from the letters that they look like, so those are swapped for what no address can hold.
 pub fn key_of(email: Str) -> Text {
-  unicode.name_key(email.replace("\u{17f}", "<s>").replace("\u{212a}", "<k>"))
+  marked = email.replace("\u{17f}", "<s>").replace("\u{212a}", "<k>")
+  unicode.nfc(unicode.fold_simple(unicode.nfc(marked)))
 }
 
 // A manager goes by the key of their address, since they may not have an account yet.

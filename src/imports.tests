@@ -1,3 +1,4 @@
+import tasks
 import test_tabs { BrowserTab, css }
 import server/scenarios { Checkpoint, TestClient, checkpoint, consistently }
 import ../share/plan
@@ -158,9 +159,10 @@ pub fn imported(organizer: TestClient, list: Str, is_ticked: Bool = false) -> Co
 }
 
 // Each person's name, job title and manager.
-fn described(organizer: TestClient, emails: [Text]) -> List<Text> {
-  everyone(organizer)
-    .filter(it => emails.has(it.email.cut('@').0))
+fn described(organizer: TestClient, logins: [Text]) -> List<Text> {
+  all = everyone(organizer)
+  logins
+    .flat_map(login => all.filter(it => it.email == "{login}@example.com"))
     .map(it => "{it.name}|{it.details.job_title}|{it.manager_name else ""}")
 }
 
@@ -507,5 +509,149 @@ test "if the reply is lost, the organizer is still told what was done" with test
     tab.click("Apply")
     expect mailed(since) == ["eve", "fay"]
     expect tab.is_visible("The list was applied: 2 invited, 1 changed, 1 unchanged.")
+  })
+}
+
+// ## Races, crashes and size
+
+test "when two organizers apply one list together, each joiner gets one account and one mail" {
+  set_time_limit(2m)
+  play(() => {
+    Eight { olga, omar, .. } = Eight()
+    (both, since) = ([olga.client, omar.client], checkpoint())
+    shown = both.map(organizer => previewed(organizer, joiners))
+    simulate(only: [], () => {
+      replies = tasks.map_index(2, i => {
+        both[i].post_call(Server.imports.apply(joiners.bytes, false, shown[i].fingerprint))
+      })
+
+      expect replies.count(reply => reply.status() == 200) == 1
+      expect replies.count(reply => reply.contains("Nothing was applied.")) == 1
+    })
+
+    expect everyone(olga.client).size == 10 and mailed(since) == ["eve", "fay"]
+  })
+}
+
+test "an import that races an edit or an approval is whole, or else doesn't happen" {
+  set_time_limit(2m)
+  play(() => {
+    Eight { firm, olga, omar } = Eight()
+    Company { admin, mia, ann, cy, di, .. } = firm
+    admin.send(Server.reviews.start(2027, sample_plan()))
+    ann.nominate(cy)
+    applying =
+      Server.imports.apply(joiners.bytes, false, previewed(olga.client, joiners).fingerprint)
+    details = Details { name: "Ann", job_title: "", manager_id: mia.id }
+    moving = calls.Edit.of(details, Details { ..details, manager_id: di.id })
+    simulate(only: [], () => {
+      replies = tasks.map_index(3, i => match i {
+        0 => olga.client.post_call(applying)
+        1 => omar.client.post_call(Server.profiles.set_details(ann.id, moving))
+        else => mia.client.post_call(Server.approvals.decide(approvals.seen(ann, cy), :approved))
+      })
+
+      is_applied = replies[0].status() == 200
+      expect is_applied != (replies[1].status() == 200)
+      expect everyone(admin).size == if is_applied { 10 } else { 8 }
+      expect described(admin, ["ann"])[0] == if is_applied { "Ann|Designer|Cy" } else { "Ann||Di" }
+      expect (nominees(ann) == ["Cy declined"]) == is_applied
+    })
+  })
+}
+
+test "whatever fails, an import is saved wholly or not at all, and mails only if it's saved" {
+  set_time_limit(5m)
+  play(() => {
+    Eight { firm, olga, .. } = eight_being_rated()
+    list: Text = "{all_but_di("cy")}\nEve,eve@example.com,cy@example.com"
+    (shown, before) = (previewed(olga.client, list, is_ticked: true), everyone(olga.client))
+    since = checkpoint()
+    reply = simulate(() => {
+      olga.client.post_call(Server.imports.apply(list.bytes, true, shown.fingerprint))
+    })
+
+    left = previewed(olga.client, list, is_ticked: true)
+    if everyone(olga.client) == before {
+      expect reply.end is not :status(200) and left == shown and mailed(since) == []
+      expect firm.di.client.send(Server.account.my_name()) == "Di"
+    } else {
+      expect left.counts == Counts { unchanged: 8, declined: 0 }
+      expect nominees(firm.ann)[1] == "Cy declined" and nominees(firm.bo)[1] == "Di declined"
+      expect scenarios.becomes_true(
+        30m,
+        () => not since.outgoing_calls("MAIL eve@example.com").is_empty(),
+      )
+    }
+  })
+}
+
+test "2,000 joiners are previewed a page at a time, and each gets one invitation" with test_tabs {
+  set_time_limit(10m)
+  play(() => {
+    olga = Eight().olga.client
+    (tab, since) = (open_import(olga, staff_list.chain(2001)), checkpoint())
+    expect tab.screen().contains("That list has over 2,000 people.") and tab.is_disabled("Apply")
+
+    choose(tab, staff_list.chain(2000))
+    expect figures(tab) == "2,000 0 0 0 0 0" and column(tab, "b").size == 25
+    tab.type(css("dialog input[type=search]"), "p2000@")
+    expect column(tab, "b") == ["Person 1999", "Person 2000"]
+    tab.click("Apply")
+    expect tab.is_visible("The list was applied: 2,000 invited.")
+
+    managers = Map.of(everyone(olga), it => (it.name, it.manager_name))
+    for i in 1..=2000 {
+      expect managers["Person {i}"] == if i < 2000 { some("Person {i + 1}") } else { none }
+    }
+
+    expect scenarios.becomes_true(10m, () => since.outgoing_calls("MAIL").size >= 2000)
+    scenarios.wait(20s)
+    mails = since.outgoing_calls("MAIL")
+    expect mails.size == 2000 and Set.of(mails.map(mail => mail.header("to"))).size == 2000
+  })
+}
+
+test "a list takes two addresses for one, or refuses one, just when inviting by hand does" {
+  play(() => {
+    admin = signed_in("admin")
+    emails: List<Text> = [
+      "Ünï@Müller.de",
+      "ünï@müller.DE",
+      "u\u{308}nï@müller.de",
+      "ΣΑΣ@x.io",
+      "σας@x.io",
+      "ß@x.io",
+      "ss@x.io",
+      "\u{17f}@x.io",
+      "S@x.io",
+      "\u{212a}@x.io",
+      "k@x.io",
+      "İ@x.io",
+      "i@x.io",
+      "=a@x.io",
+      "\u{1f0}@x.io",
+      "J\u{30c}@x.io",
+      "\u{1fb3}@x.io",
+      "α\u{345}@x.io",
+      "αι@x.io",
+      "ﬁ@x.io",
+      "fi@x.io",
+      "a@x",
+      "a b@x.io",
+      "<s>@x.io",
+      "a\u{200b}@x.io",
+      "{"a".repeat(65)}@x.io",
+    ]
+
+    for email in emails {
+      shown = admin.send(Server.imports.preview("Name,Email\nAl,{email}".bytes, false))
+      size = everyone(admin).size
+      is_taken = admin.post_call(Server.people.invite("Al", email, :member)).status() == 200
+      match shown {
+        :ready(it) => expect is_taken and it.counts.invited == everyone(admin).size - size
+        :problems(_) => expect not is_taken
+      }
+    }
   })
 }
