@@ -37,7 +37,13 @@ pub fn review(db: State, year: Int) -> Review {
 
 pub fn latest_year(db: State) -> Int? { db.reviews.all().keys().last() }
 
-pub fn open_year(db: State) -> Int? { db.reviews.find(it => it.open, 0)?.0 }
+pub fn open_year(db: State) -> Int? {
+  claim if facts.has_one_open_review_at_most(db) {
+    every year: Int { (result == year) == facts.is_open(db, year) }
+  }
+
+  db.reviews.find(it => it.open, 0)?.0
+}
 
 pub fn closed_years(db: State) -> List<Int> {
   db.reviews.all().keys().filter(year => db.stage(year) == :closed)

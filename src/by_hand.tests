@@ -4,7 +4,6 @@ import random
 import server/scenarios { TestClient }
 import ../share/plan
 import ./account { signed_in }
-import ./approvals
 import ./company { Company }
 import ./imports { Eight }
 import ./main { play }

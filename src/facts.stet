@@ -97,6 +97,22 @@ pub spec fn asks_no_manager_anew(before: State, after: State) -> Bool {
   }
 }
 
+spec fn leaves(before: State, after: State, id: Text) -> Bool {
+  before.profiles.row(id)?.has_left != true and after.profiles.row(id)?.has_left == true
+}
+
+// A name in an open review that has no filled form, if one of its two people leaves in this change,
+// or its reviewer is made its subject's manager.
+pub spec fn loses_place(before: State, after: State, pairing: Pairing) -> Bool {
+  (year, subject_id, reviewer_id) = pairing
+  is_new_manager = before.profiles.row(subject_id)?.manager_id != reviewer_id
+    and after.profiles.row(subject_id)?.manager_id == reviewer_id
+  is_open(before, year)
+    and before.nominations.row(pairing)?.status is some(:pending | :approved)
+    and before.sheets.row(pairing) is none
+    and (is_new_manager or leaves(before, after, subject_id) or leaves(before, after, reviewer_id))
+}
+
 // ## Ratings
 
 // This is none if the form hasn't been filled in.

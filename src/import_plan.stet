@@ -44,8 +44,29 @@ pub data Plan { newcomers: List<Newcomer>, updates: List<Update>, kept: List<Tex
 pub data Problem { row: Int, message: Text }
 pub data Problems { all: List<Problem> }
 
+spec fn is_listed(rows: [Row], key: Text) -> Bool {
+  any row in rows { is_email(row.email) and key_of(row.email) == key }
+}
+
+// An account is only disabled or enabled if this organizer may change it. It's only enabled if it's
+// listed, and only disabled if a list of the whole company leaves it out.
+spec fn is_fair(update: Update, person: Person, rows: [Row], is_whole_company: Bool) -> Bool {
+  update.id == person.id and match update.is_disabled {
+    some(true) =>
+      person.may_change and is_whole_company and not is_listed(rows, key_of(person.email))
+    some(false) => person.may_change and is_listed(rows, key_of(person.email))
+    none => true
+  }
+}
+
 // Fails with every problem, if the rows have any.
 pub fn plan(rows: [Row], is_whole_company: Bool, everyone: [Person]) -> Plan fails Problems {
+  claim if succeeds {
+    every update in result.updates {
+      any person in everyone { is_fair(update, person, rows, is_whole_company) }
+    }
+  }
+
   roster = Roster(rows, is_whole_company, everyone)
   var problems = List<Problem>(), entries = Map<Text, Entry>(), newcomers = List<Newcomer>()
   for row in rows {
@@ -60,6 +81,10 @@ pub fn plan(rows: [Row], is_whole_company: Bool, everyone: [Person]) -> Plan fai
 
   var updates = List<Update>(), kept = List<Text>(), unchanged = 0
   for person in everyone {
+    invariant every earlier in updates {
+      any other in everyone { is_fair(earlier, other, rows, is_whole_company) }
+    }
+
     entry = entries.get(key_of(person.email))
     update = roster.update_for(person, entry)
     fate = roster.fate_of(person)
@@ -78,7 +103,7 @@ pub fn plan(rows: [Row], is_whole_company: Bool, everyone: [Person]) -> Plan fai
 
 type Fate = stays | enabled | disabled | kept
 
-table fate(is_listed: Bool, is_whole_company: Bool, is_disabled: Bool, may_change: Bool) -> Fate {
+table fate(has_row: Bool, is_whole_company: Bool, is_disabled: Bool, may_change: Bool) -> Fate {
   true  | _    | true  | true  => :enabled
   true  | _    | true  | false => :kept
   false | true | false | true  => :disabled
@@ -95,8 +120,13 @@ type Roster {
 }
 
 fn Roster.new(rows: [Row], is_whole_company: Bool, everyone: [Person]) -> Roster {
+  claim result.is_whole_company == is_whole_company
+  claim every key: Text { result.first_rows.has(key) == is_listed(rows, key) }
+
   var first_rows = Map<Text, Int>()
-  for row in rows {
+  for done, row in rows {
+    invariant every key: Text { first_rows.has(key) == is_listed(rows[..done], key) }
+
     if is_email(row.email) { _ = first_rows.get_or_insert(key_of(row.email), row.number) }
   }
 
@@ -109,8 +139,8 @@ fn Roster.new(rows: [Row], is_whole_company: Bool, everyone: [Person]) -> Roster
 }
 
 fn Roster.fate_of(self, person: Person) -> Fate {
-  is_listed = @first_rows.has(key_of(person.email))
-  fate(is_listed, @is_whole_company, person.is_disabled, person.may_change)
+  has_row = @first_rows.has(key_of(person.email))
+  fate(has_row, @is_whole_company, person.is_disabled, person.may_change)
 }
 
 // ## Details

@@ -160,6 +160,10 @@ data Import { rows: List<Row>, is_whole_company: Bool, fingerprint: Text, can_ma
 
 Import is backend.Change {
   fn save(self, staff: Staff, edit db: State, edit tx: Tx) -> Counts {
+    // No form is taken away, and nobody's own report changes.
+    claim identical(db.sheets, (old db).sheets) and identical(db.reviews, (old db).reviews)
+    claim never uses members.set_role
+
     everyone = people.everyone(staff, tx.members.list().items, db)
     plan = import_plan.plan(@rows, @is_whole_company, everyone) catch _ {
       fail outdated("the list now has problems")

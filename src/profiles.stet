@@ -86,15 +86,24 @@ fn decline_if_unanswered(edit db: State, pairing: Pairing) {
 
 // The waiting or approved names that go if these people, by id, are given these profiles.
 pub fn names_to_decline(db: State, edited: Map<Text, Profile>) -> List<Pairing> {
+  claim result.all_distinct(pairing => pairing)
+  claim every pairing: Pairing {
+    result.has(pairing) == (access.open_year(db) == pairing.0 and goes(db, edited, pairing))
+  }
+
   year = access.open_year(db) else return []
-  db.nominations.keys_in(:under(year)).filter(pairing => {
-    (_, subject_id, reviewer_id) = pairing
-    is_new_manager = edited.get(subject_id)?.manager_id == reviewer_id
-      and db.profile(subject_id).manager_id != reviewer_id
-    (is_new_manager or leaves(db, edited, subject_id) or leaves(db, edited, reviewer_id))
-      and db.nominations.get(pairing)?.status is some(:pending | :approved)
-      and not db.sheets.has(pairing)
-  })
+  names = db.nominations.keys_in(:under(year))
+  prove every pairing in names { pairing.0 == year }
+  names.filter(pairing => goes(db, edited, pairing))
+}
+
+fn goes(db: State, edited: Map<Text, Profile>, pairing: Pairing) -> Bool {
+  (_, subject_id, reviewer_id) = pairing
+  is_new_manager = edited.get(subject_id)?.manager_id == reviewer_id
+    and db.profile(subject_id).manager_id != reviewer_id
+  (is_new_manager or leaves(db, edited, subject_id) or leaves(db, edited, reviewer_id))
+    and db.nominations.get(pairing)?.status is some(:pending | :approved)
+    and not db.sheets.has(pairing)
 }
 
 fn leaves(db: State, edited: Map<Text, Profile>, id: Str) -> Bool {
@@ -104,9 +113,66 @@ fn leaves(db: State, edited: Map<Text, Profile>, id: Str) -> Bool {
 // Has the effect of `set_details` and `set_has_left` on each of these people, in one pass over the
 // shares and the nominations. Returns how many names it declined.
 pub fn put_all(edit db: State, edited: Map<Text, Profile>) -> Int {
+  claim identical(db, State {
+    ..old db,
+    profiles: db.profiles,
+    nominations: db.nominations,
+    shares: db.shares,
+  })
+
+  claim every id: Text {
+    db.profiles.row(id) == if edited.has(id) { edited.get(id) } else { (old db).profiles.row(id) }
+  }
+
+  // It declines every name that loses its place, and changes no other.
+  claim every pairing: Pairing {
+    db.nominations.row(pairing) == (old db).nominations.row(pairing)
+      or (facts.loses_place(old db, db, pairing)
+        and db.nominations.row(pairing)?.status == :declined)
+  }
+
+  claim if facts.has_one_open_review_at_most(old db) {
+    every pairing: Pairing {
+      if facts.loses_place(old db, db, pairing) { db.nominations.row(pairing)?.status == :declined }
+    }
+  }
+
+  // A share lasts just if its manager does, and none comes back.
+  claim every report: (Int, Text) {
+    every id: Text {
+      facts.is_shared_with(db, id, report.0, report.1)
+        == (facts.is_shared_with(old db, id, report.0, report.1)
+          and facts.manages(db, id, report.1))
+    }
+  }
+
   declined = names_to_decline(db, edited)
   sharing.remove_ended(edit db)
-  for pairing in declined { db.nominations.put(pairing, Nomination { status: :declined }) }
-  for id, profile in edited { db.profiles.put(id, profile) }
+  for done, pairing in declined {
+    invariant every other: Pairing {
+      db.nominations.row(other)
+        == if declined[..done].has(other) {
+          some(Nomination { status: :declined })
+        } else {
+          (old db).nominations.row(other)
+        }
+    }
+
+    db.nominations.put(pairing, Nomination { status: :declined })
+  }
+
+  for id, profile in edited {
+    invariant every other: Text {
+      db.profiles.row(other)
+        == if edited.has(other) and not _rest.has(other) {
+          edited.get(other)
+        } else {
+          (old db).profiles.row(other)
+        }
+    }
+
+    db.profiles.put(id, profile)
+  }
+
   declined.size
 }

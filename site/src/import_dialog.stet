@@ -93,7 +93,9 @@ pub view ImportDialog(on.done: Counts, on.close) {
           />
           "This is the whole company"
         </label>
-        <small id="whole-company" class="muted">"If so, everyone who isn't listed is disabled."</small>
+        <small id="whole-company" class="muted">
+          "If so, everyone who isn't listed is disabled."
+        </small>
       </div>
       match @preview {
         some(:problems(problems)) => <ProblemTable problems={problems}/>
@@ -128,7 +130,9 @@ pub fn summary(done: Counts) -> Text {
     (done.disabled, "disabled"),
     (done.kept, "kept"),
     (done.unchanged, "unchanged"),
-  ].filter(((count, _)) => count > 0).map(((count, word)) => "{count.with_commas()} {word}")
+  ]
+    .filter(((count, _)) => count > 0)
+    .map(((count, word)) => "{count.with_commas()} {word}")
   var text: Text = "The list was applied: {parts.join(", ")}."
   if done.declined is some(count) and count > 0 {
     text.add(" {count.with_noun("name was", "names were")} declined in the open review.")

@@ -31,7 +31,8 @@ fn Row.new(line: Line) -> Row {
 pub view ProposalView(proposal: Proposal) {
   live counts = proposal.counts
   live by_id = Map.of(proposal.lines, line => (Row(line).id, line))
-  live effects = Effect.all.map(it => data_table.FilterOption { value: it.name, label: label_of(it) })
+  live effects =
+    Effect.all.map(it => data_table.FilterOption { value: it.name, label: label_of(it) })
   live columns = [
     data_table.column("name", "Name", also_shows: ["email"]),
     data_table.column("effect", "Would be", options: @effects),
