@@ -15,11 +15,28 @@ NOTES.md has the rules.
 
     ADMIN_EMAIL=you@example.com ADMIN_PASSWORD=choose-a-password stet run --watch
 
-Sign in at http://127.0.0.1:8081. Invite your colleagues and give them managers under People, and then start a review under Manage. Until mail is set up, each invitation's link is printed in the terminal. The server also starts with no settings, but nobody can sign in until there's an admin. Admins can demote or disable each other.
+Sign in at http://127.0.0.1:8081. Under People, import your staff list, or invite your colleagues one at a time and give them managers. Then start a review under Manage. Until mail is set up, each invitation's link is printed in the terminal. The server also starts with no settings, but nobody can sign in until there's an admin. Admins can demote or disable each other.
 
 Organizers and admins are trusted with invitations and managers, so choose them with care. Nobody confirms what they do, and one who invited made-up colleagues could work out a real reviewer's ratings.
 
 `stet test` runs the tests, which need Node 22.15 or later, and `stet prove` checks the proofs. The test of a printout only runs with `stet test --browser`.
+
+## The staff list
+
+Organizers and admins can import a list on People at any time. They see a preview first, and nothing changes until they apply it. They can also download everyone who isn't disabled, to edit and bring back.
+
+    Name,Email,Job title,Manager
+    "Ng, Eve",eve@example.com,Analyst,fay@example.com
+    Fay Müller,fay@example.com,Director,
+
+- **The file** is CSV in UTF-8, with commas or semicolons, which Excel calls "CSV UTF-8". It has 1 to 2,000 people, and at most 10 MB and 18,278 columns.
+- **The header** has Name and Email, and may have Job title and Manager, once each and in any order or case. Other columns are ignored. A row can't have anything beyond the header's last column, since that's the sign of a comma that wasn't in quotes.
+- **A name** has up to 100 characters, and a job title up to 60. Manager holds the address of someone else, who is on any row or here already, and who will have an enabled account after the import.
+- **Spaces round a cell, and empty rows,** are ignored. An empty job title or manager means none. If a column is missing, that detail stays as it is.
+- **People are matched by address alone,** in any case. So a changed address is a new person, who has none of the old one's reports. If a domain has letters outside ASCII, write it in its `xn--` form, which is what some browsers send at sign-in.
+- **A new address** is invited as an employee. A known person gets the row's details and no mail, and is enabled if they were disabled. Roles never change.
+- **With "This is the whole company" ticked,** everyone who isn't listed is disabled. An account that you couldn't disable or enable by hand, such as your own, is kept as it is.
+- **The download** puts a `'` before a cell that a spreadsheet would run as a formula or turn into a number, and an import takes it off again.
 
 ## What's proved, and what's only tested
 
@@ -46,6 +63,11 @@ Proved of what's accepted (src/nominations.stet, src/approvals.stet, src/profile
 - A nomination or a share that follows the rules goes through, and so does a manager's approval of a waiting name who has room, other than their own.
 - A change of manager leaves every saved form and every review as it was, and those are all that the figures on your own report come from. The only nomination that it can change is yours of the new manager.
 - A form that's saved holds just the ratings that were sent, and no other row of the app's tables changes. That a complete form is accepted is only tested.
+
+Proved of an import (src/import_plan.stet, src/imports.stet and src/profiles.stet), besides all that's proved for every mutation:
+- Its plan only disables someone if the box is ticked and they aren't listed, and only enables someone who is listed. It does neither to an account that's marked as one this organizer may not change. That marking, and that the plan is what's carried out, are only tested.
+- It leaves every saved form and every review as it was. The compiler checks that it never calls `set_role`.
+- The step that saves its managers and leavers declines exactly the open review's waiting names and blank forms that are by or about a leaver, or by someone's new manager about them. It changes no other name. A share lasts through it just if its manager does, and none comes back.
 
 Proved of what people read (src/access.stet, src/forms.stet, src/reports.stet and src/sharing.stet). The compiler checks that only `own_sheet` and `comparisons` can open a saved form, and that only `forms.save` can make one.
 - The form that you open is about the person you asked for, and has its review's skills in order. It shows the ratings that you saved on it, and nobody else's.
@@ -80,6 +102,7 @@ Only tested:
 - That employees are refused the organizers' queries, and can't see another team's nominations or progress. The access test runs twice: through a whole review, and with one left open. Only the first reaches the routes that open rating and close it.
 - That a screen only counts blind spots when its reader can see a skill that was compared, and otherwise says so.
 - The warning's words and numbers, and whom a progress table marks or narrows to. One test draws companies, and sets the warning against everyone's report after the close. Another changes a form to all "Not observed", and finds the same warning and tables.
+- Reading a staff list, its problems, its preview and the download. One test draws companies and lists, and sets each import against the same changes made by hand. Others have an import race another change, crash, or find its preview out of date. test/largest_list.mjs sends the largest file to the built server.
 - Approvals that race, crashes, lost replies and screens that are out of date.
 - Accounts, mail, due dates, which year a review may be for, freeing a leaver's places, the other progress figures, and all of the page.
 
@@ -94,14 +117,14 @@ What a report can't hide:
 
 src/ is the server, site/ is the page, and share/ has the types that both use. Start at src/state.stet, which has the data, and src/access.stet, which says who may see and do what.
 
-The page uses Stet's look, data table, combobox, dialogs, menus, tabs, toasts, tooltips, avatars and icons. The chart is drawn by hand, since Stet has no part for one. Reviewers are picked with a plain combobox and not a MultiSelect, since each name is saved at once and has a status of its own. The few skills stay in the order they were entered, so extra/sortable isn't used.
+The page uses Stet's look, data table, combobox, dialogs, menus, tabs, toasts, tooltips, file button, avatars and icons. The chart is drawn by hand, since Stet has no part for one. Reviewers are picked with a plain combobox and not a MultiSelect, since each name is saved at once and has a status of its own. The few skills stay in the order they were entered, so extra/sortable isn't used. A staff list is one file that's previewed and never stored, so it doesn't use the upload queue.
 
 ## Putting it online
 Stet's pages are experimental.
 
 For a hosting service, run `stet release --verify --target x86_64-linux-gnu` and then `stet deploy docker`, which adds a Dockerfile and out/backup. Ship everything in out/, and give it these settings. `stet doc DEPLOY BACKUPS` has the rest.
 - HOST=0.0.0.0 serves other machines, and PORT is 8080 by default. HOSTS lists the names that people call it by, separated by commas, such as notes.example.com or a router's nas.lan or nas.fritz.box. The server refuses any other, apart from an address or a local name such as localhost.
-- STET_BEHIND_PROXY=https says that a proxy in front of it handles TLS. With no proxy, as on a local network, set it to `none`. Passwords and cookies then travel unencrypted.
+- STET_BEHIND_PROXY=https says that a proxy in front of it handles TLS. It has to let through a request of 14 MB for the largest staff list. With no proxy, as on a local network, set it to `none`. Passwords and cookies then travel unencrypted.
 - DATA is the folder that it saves in, which has to be on a disk that lasts. After the first start, set DATA_THERE=1, so that it won't start empty if that disk is missing. Back it up with `out/backup --from FOLDER --to NEW_FOLDER`, and never with cp.
 - ADMIN_EMAIL and ADMIN_PASSWORD add an admin. Use an address that's yours, since its mail can reset the password. If no admin can sign in, a new address adds another.
 - SMTP is the mail relay's HOST:PORT, and SMTP_LOGIN is user:password@HOST if it needs a login. MAIL_FROM is the sender's address, and SITE_URL is where a mail's links lead.
