@@ -6,6 +6,7 @@ import ./account { joined, signed_in }
 import ./approvals { seen }
 import ./company { Company, Employee, hire }
 import ./forms
+import ./imports
 import ./limits
 import ./main { play }
 import ./people { invited }
@@ -89,6 +90,8 @@ test "nobody can tell how Bo rated Ann, before the close or after it" with scena
       },
     )
 
+    _ = imports.previewed(admin, "Name,Email,Manager\nann,ann@example.com,bo@example.com")
+    _ = imports.imported(admin, "Name,Email,Job title\nbo,bo@example.com,Chef")
     if is_closed {
       advance(admin)
       ann.client.send(Server.sharing.start(2027, mia.id))
