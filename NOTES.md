@@ -1,8 +1,8 @@
 # Notes
 
 ## Open questions
-- **Should a list be allowed more than 2,000 people?** The download has everyone who isn't disabled, so a larger company's is refused if it's brought straight back. For now they can import it in parts, with "This is the whole company" unticked.
-- **May an organizer learn of one nomination from a preview?** It only counts the names that would be declined. But a list that gives one person a new manager has a count of 0 or 1, which says whether that manager has a waiting name or a blank form about them. For now the count is always shown.
+- **Is it all right that a manager who rated a skill sometimes isn't told of "Mixed views"?** The ticket says that a manager sees the note, but its absence can give ratings away. One who gave 4, and sees 2.7 from three colleagues with no note, knows that the other two each gave 2. So at such averages their copy doesn't say either way, and tells them so. With three raters, those are 2.7 and 3.3. It only affects a manager who rated before they became the manager, or whom an earlier release approved.
+- **May the note show which ratings were given, though not by whom?** From three colleagues, 2.0 with the note can only be 1, 1 and 4, and 4.0 can only be 2, 5 and 5. The like happens with up to eight. No reviewer's own rating can be told from that, so the note is shown.
 
 ## Rules that always hold
 Who may see and do what:
@@ -25,8 +25,9 @@ Forms:
 
 Reports:
 - A report never shows an individual reviewer's ratings. A skill that fewer than three reviewers rated has no average at all, and one at either end of the scale is only "Below 1.5" or "Above 4.5".
-- Nor can a manager who rated someone work out another reviewer's rating from their own and the shared report.
+- Nor can a manager who rated someone work out another reviewer's rating from their own and the shared report, including from whether it says "Mixed views".
 - A blind spot appears exactly when at least three reviewers rated the skill, and your own rating is more than the stated threshold above their average. A manager's copy has the same marks, except on a skill that's withheld from them.
+- "Mixed views" is never on a skill whose colleagues' ratings are all within 2 points of each other. On your own report, it's on every other skill that has an average. Skips, your own rating and the threshold play no part in it, and it changes no average or mark.
 - Nothing is withheld from your own copy, on the screen or in print, whoever rated you.
 - No screen counts a report's blind spots unless its reader can see a skill that was compared, which is one that's a blind spot, a hidden strength or in line.
 - A skipped skill counts for nothing, and your own rating is never part of your colleagues' average.
@@ -47,7 +48,7 @@ Importing the staff list:
 - Nobody is disabled unless "This is the whole company" is ticked and they aren't listed.
 - A list with any problem can't be applied.
 - Only a new address is mailed. Importing the same list again changes nothing, and mails nobody.
-- A preview doesn't say whose names would be declined, and says nothing of shares.
+- A preview always gives the number of names that would be declined, even if that tells of one nomination, since organizers are trusted. It doesn't say whose they are, and says nothing of shares.
 - No cell of the download runs as a formula. Brought straight back, it changes nothing.
 
 ## Other rules
@@ -69,14 +70,17 @@ Importing the staff list:
 - A threshold is 0.5, 1, 1.5 or 2 points. A gap is measured before rounding, and one that equals the threshold isn't marked.
 - Your list of reports has the latest review once it closes, and the earlier ones that you took part in. Your chart recalls your previous report's average for each skill with exactly the same name.
 - A hidden strength is a blind spot the other way round, with the same threshold and the same three raters.
+- "Mixed views" is written with a skill's average, on the chart, in the table and in print, for any closed review. So a skill with too few raters, or one that's withheld, never has it, and nor does a recalled average. It isn't counted anywhere. A copy explains it below the chart or table only if that copy has it.
 - If a reader's copy has no compared skill, the report and its row in a list say that there's nothing to compare, in place of their counts. The report gives each reason that applies: no self-rating, too few raters or withheld. It still has its chart and table, and the row still counts withheld skills.
 - A report is shared with one named manager, so a new manager doesn't inherit it. The share ends for good when they stop being your manager, or their account is disabled.
 - A skill is withheld from a manager who rated it if any rating, taken out of its total, would leave only 1s or only 5s. It doesn't go by the rating that they really gave, or the employee could work that out from what's withheld.
+- A manager sees "Mixed views" as the employee does, except on a skill that they rated whose total could be one rating with all the rest the same, 2 points from it. There they get the average and the mark, and are told that their copy doesn't say whether colleagues were divided. That goes by the total alone, and not by their real rating or by whether views were mixed.
 - If your manager was one of your approved reviewers that year, your report says so beside the button that shares it, before and after you share. It says that their copy may leave skills out, and to read theirs together. The words are the same whatever they rated, and whether they did. Like the button, they aren't printed.
 - Your own report says, on the screen and in print, not to show it to your reviewers.
 - When someone's account is disabled, the open review's nominations by them and of them are declined, unless the form is filled in. Enabling the account doesn't bring those back, but a manager can.
 - Everyone who has something waiting is mailed when a review starts, when rating opens, when it closes, and when an organizer sends reminders. If mail is held up, they get one for each review, with its latest news.
 - An import is refused, with a fresh preview, if it would by then invite, enable or disable other people, or if any detail that it changes has another old or new value. A different number of names to decline, or of kept accounts, doesn't stop it.
+- A list has at most 2,000 people, even one that was downloaded. A larger company imports theirs in parts, with "This is the whole company" unticked.
 - A preview shows someone twice if their details change and they're also enabled or kept. "Unchanged" counts the listed people who aren't shown.
 - A listed person whose account is kept disabled still gets their row's details, and can't be anyone's manager.
 - To an import, a manager who is disabled and stays so counts as none. So an empty Manager cell leaves them in place, and they get their team back if they're enabled later.
