@@ -26,6 +26,9 @@ h2 { font-family: var(--font-heading); font-size: 1.4rem }
 .who b { font-weight: 600 }
 .who small { color: var(--muted-foreground); font-weight: 400 }
 
+/* A table pulls a badge toward the start of its cell, and so over any text before it. */
+.badge.beside { margin-inline-start: 0.35rem }
+
 @media print { .own-account, .screen-only { display: none } }
 
 /* Signing in */

@@ -1,4 +1,4 @@
-import test_tabs { open_tab }
+import test_tabs { css, open_tab }
 import server/scenarios { TestClient, anonymous, checkpoint }
 import ./account { mailed_code, signed_in }
 import ./main { play }
@@ -60,5 +60,26 @@ test "an admin can disable another, even the first, but not themselves" with sce
     ann.send(Server.people.set_disabled(id_of(ann, "admin"), true))
     expect first.send(Server.people.list()) fails e and e.kind is :signed_out
     expect ann.send(Server.people.set_disabled(ann_id, true)) fails e and e.kind is :forbidden
+  })
+}
+
+test "on People, a role stands clear of the label beside it" with scenarios, test_tabs {
+  test_tabs.browser_only()
+  play(() => {
+    admin = signed_in("admin")
+    for name in ["bo", "cy"] {
+      admin.send(Server.people.invite(name, "{name}@example.com", :member))
+    }
+
+    admin.send(Server.people.set_disabled(id_of(admin, "cy"), true))
+    tab = admin.open_tab("/people")
+    expect tab.texts(css("td .badge")) == ["Invited", "Disabled"]
+    for width in [1280, 390] {
+      tab.resize(width, 800)
+      roles = tab.bounding_boxes(css("td span:has(+ .badge)"))
+      for i, label in tab.bounding_boxes(css("td .badge")) {
+        expect label.x - (roles[i].x + roles[i].width) >= 5.0
+      }
+    }
   })
 }

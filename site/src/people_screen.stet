@@ -96,11 +96,11 @@ view PeopleScreen() at "/people" in Shell {
 }
 
 view Standing(person: Person) {
-  "{role_label(person.role)} "
+  <span>"{role_label(person.role)} "</span>
   if person.is_disabled {
-    <span class="badge">"Disabled"</span>
+    <span class="badge beside">"Disabled"</span>
   } else if person.is_invited {
-    <span class="badge warning">"Invited"</span>
+    <span class="badge warning beside">"Invited"</span>
   }
 }
 
