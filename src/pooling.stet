@@ -1,13 +1,16 @@
 // Turns one skill's scores into all that a report may say about them.
 import ../share/plan { Threshold }
-import ../share/reviewers { max_reviewers, min_raters }
+import ../share/reviewers { max_reviewers, min_raters, mixed_spread }
 import ../share/scale { Score }
 
 // An average of 1.0 or 5.0 would show what every reviewer gave, so a report only says that it's
 // below 1.5 or above 4.5.
 pub type Average = near_bottom | about(tenths: Int) | near_top
 
-pub data Pooled { raters: Int, average: Average }
+// Whether colleagues were divided. Only a rater's copy may leave that untold.
+pub type Views = close | mixed | untold
+
+pub data Pooled { raters: Int, average: Average, views: Views }
 
 pub type Finding =
   | blind_spot
@@ -29,6 +32,10 @@ pub fn compare(own: Score?, scores: [Score], threshold: Threshold) -> Comparison
     others.raters == scores.size and is_average(others.average, scores.sum(), scores.size)
   }
 
+  claim if result.others is some(others) {
+    others.views == if has_three_points_apart(scores) { Views.mixed } else { Views.close }
+  }
+
   // Each side is multiplied by the number of raters, so that nothing is rounded.
   claim (result.finding == :blind_spot)
     == (scores.size >= 3
@@ -45,7 +52,7 @@ pub fn compare(own: Score?, scores: [Score], threshold: Threshold) -> Comparison
   }
 
   total: Int = scores.sum()
-  others = Pooled { raters, average: average(total, raters) }
+  others = Pooled { raters, average: average(total, raters), views: views(scores) }
   Comparison { own, others, finding: finding(own, total, raters, threshold) }
 }
 
@@ -53,17 +60,30 @@ pub fn compare(own: Score?, scores: [Score], threshold: Threshold) -> Comparison
 // The mark is withheld along with the average, since it too can show that the rest all gave 1.
 pub fn compare_for_rater(own: Score?, scores: [Score], threshold: Threshold) -> Comparison {
   spec is_withheld = scores.size >= 3 and not (scores.size + 4 < scores.sum() < 5 * scores.size - 4)
+  spec is_untold = scores.size >= 3
+    and [2 * scores.size + 2, 3 * scores.size - 2, 3 * scores.size + 2, 4 * scores.size - 2].has(
+      scores.sum()
+    )
+  spec full = compare(own, scores, threshold)
   claim if is_withheld {
     result == Comparison { own, others: none, finding: :withheld }
+  } else if is_untold {
+    full.others is some(others)
+      and result == Comparison { ..full, others: Pooled { ..others, views: :untold } }
   } else {
-    result == compare(own, scores, threshold)
+    result == full
   }
 
   if scores.size >= min_raters and may_expose_the_rest(scores.sum(), scores.size) {
     return Comparison { own, others: none, finding: :withheld }
   }
 
-  compare(own, scores, threshold)
+  var shown = compare(own, scores, threshold)
+  if edit shown.others is some(others) and views_may_expose_the_rest(scores.sum(), scores.size) {
+    others.views = :untold
+  }
+
+  shown
 }
 
 // Whether taking some score out of this total would leave only 1s, or only 5s. It doesn't go by the
@@ -71,6 +91,30 @@ pub fn compare_for_rater(own: Score?, scores: [Score], threshold: Threshold) -> 
 fn may_expose_the_rest(total: Int, raters: Int) -> Bool {
   rest = raters - 1
   total - 5 <= rest or total - 1 >= 5 * rest
+}
+
+// Whether this total could be one score, with all the rest as far from it as close views allow. A
+// reader who gave 4 and sees 2.7 from three can't tell 2 and 2 from 1 and 3, until they hear that
+// views were close. Mixed views go untold at these totals too, or silence would say the same.
+fn views_may_expose_the_rest(total: Int, raters: Int) -> Bool {
+  widest = mixed_spread - 1
+  for each_other in 2..=4 {
+    given = total - each_other * (raters - 1)
+    if 1 <= given <= 5 and (given - each_other).abs() == widest { return true }
+  }
+
+  false
+}
+
+spec fn has_three_points_apart(scores: [Score]) -> Bool {
+  any high in scores {
+    any low in scores { high - low >= 3 }
+  }
+}
+
+fn views(scores: [Score]) -> Views {
+  (some(lowest), some(highest)) = (scores.min(), scores.max()) else return :close
+  if highest - lowest >= mixed_spread { :mixed } else { :close }
 }
 
 // A figure is within half a tenth of the true average.

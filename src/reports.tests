@@ -52,7 +52,7 @@ fn own_report(subject: Employee) -> Report {
 }
 
 fn pooled(own: Int, raters: Int, tenths: Int, finding: Finding) -> Comparison {
-  Comparison { own, others: Pooled { raters, average: :about(tenths) }, finding }
+  Comparison { own, others: Pooled { raters, average: :about(tenths), views: :close }, finding }
 }
 
 test "a report pools just its subject's colleagues, and leaves out what they skipped" {
