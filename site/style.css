@@ -144,6 +144,7 @@ td .load { display: inline-grid; padding-top: 0.4rem; vertical-align: middle }
 /* Reports */
 .blind_spot { --finding: light-dark(#b4430f, #fb9a5b) }
 .hidden_strength { --finding: light-dark(#0f766e, #5fd4c4) }
+.mixed-note { display: block; color: var(--primary-text); white-space: nowrap }
 .share-note { max-width: 21rem }
 .summary dd:first-of-type { color: var(--finding, inherit) }
 .how-to-read { --column-width: 14rem; color: var(--muted-foreground); font-size: 0.9rem }

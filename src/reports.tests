@@ -342,3 +342,159 @@ test "on every screen, a keyboard can reach each tooltip" with test_tabs {
     check_tips_take_focus(tab, ["/", "/manage", "/reports", report, "{report}?display=figures"])
   })
 }
+
+// ## Mixed views
+
+// Ann gives herself `own`, and each of `colleagues` is one reviewer's form. The review then closes.
+pub fn review_ann(firm: Company, own: [Int], colleagues: [List<Int>]) {
+  Company { admin, ann, bo, cy, di, .. } = firm
+  advance(admin)
+  ann.rate(ann, own)
+  for i, scores in colleagues {
+    reviewer = if i < 3 { [bo, cy, di][i] } else { company.hire("reviewer{i}") }
+    firm.assign(ann, reviewer)
+    reviewer.rate(ann, scores)
+  }
+
+  advance(admin)
+}
+
+// Listening gets 1, 3 and 5, Planning gets 3, 3 and 3, and Teaching gets 2, 3 and 4.
+pub fn company_divided_on_listening(year: Int = 2027) -> Company {
+  firm = Company(year: year)
+  review_ann(firm, [3, 3, 3], [[1, 3, 2], [3, 3, 3], [5, 3, 4]])
+  firm
+}
+
+// Both the chart and the table have these averages and findings, and the note on just the `mixed`
+// skills. They explain it only if there are any.
+pub fn check_notes(tab: BrowserTab, averages: [Text], findings: [Text], mixed: [Text]) {
+  expect tab.texts(css(".dot b")) == averages and tab.texts(css(".verdict .badge")) == findings
+  expect tab.texts(css(".chart-row:has(.note) .skill b")) == mixed
+  expect tab.texts(css(".dot .note")) == mixed.map(_ => Text("Mixed views"))
+  check_explanation(tab, is_there: not mixed.is_empty())
+
+  tab.click("Table")
+  for i, cells in tab.texts(css("tbody td")).chunks(6).list() {
+    note = if mixed.has(cells[0]) { " Mixed views" } else { "" }
+    expect cells[2] == "{averages[i]}{note}" and cells[5] == findings[i]
+  }
+
+  check_explanation(tab, is_there: not mixed.is_empty())
+  tab.click("Chart")
+}
+
+fn check_explanation(tab: BrowserTab, is_there: Bool) {
+  for words in ["Mixed views", "3 or more points apart", "where, and with whom, that skill shows"] {
+    expect tab.screen().contains(words) == is_there
+  }
+}
+
+pub const three_middling: List<Text> = ["3.0", "3.0", "3.0"]
+pub const three_in_line: List<Text> = ["In line", "In line", "In line"]
+
+test "of three skills with the same average, only the divided one has the note" with test_tabs {
+  play(() => {
+    ann = company_divided_on_listening().ann
+    tab = ann.client.open_tab("/reports")
+    expect tab.texts(anns_row(ann)) == ["0 blind spots, 0 hidden strengths"]
+    tab.click("Your 2027 report")
+    check_notes(tab, three_middling, three_in_line, ["Listening"])
+    expect tab.texts(css(".summary dt")) == ["Blind spots", "Hidden strengths", "In line"]
+
+    // The simulated browser has no print styles, which hide this class.
+    expect not tab.texts(css(".screen-only")).any(it => it.contains("Mixed views"))
+  })
+}
+
+test "the note is in addition to a skill's mark, whatever the threshold" with test_tabs {
+  threshold = each(Threshold.one, Threshold.two)
+  play(() => {
+    firm = Company()
+    reviews.replan(firm.admin, plan.Plan { ..reviews.sample_plan(), threshold })
+    review_ann(firm, [5, 1, 5], [[1, 2, 3], [4, 2, 3], [4, 5, 5]])
+    tab = firm.ann.client.open_tab("/reports/2027/{firm.ann.id}")
+    marked: List<Text> = ["Blind spot", "Hidden strength", "Blind spot"]
+    findings = if threshold == :one { marked } else { three_in_line }
+    check_notes(tab, ["3.0", "3.0", "3.7"], findings, ["Listening", "Planning"])
+    expect tab.texts(css(".summary dd:first-of-type")).join(" ")
+      == if threshold == :one { "2 1 0" } else { "0 0 3" }
+  })
+}
+
+test "skips and the self-rating play no part in the note" with test_tabs {
+  play(() => {
+    firm = Company()
+    review_ann(firm, [1, 0, 3], [[4, 1, 3], [4, 2, 3], [5, 5, 3], [0, 0, 0]])
+    tab = firm.ann.client.open_tab("/reports/2027/{firm.ann.id}")
+    findings: List<Text> = ["Hidden strength", "Not self-rated", "In line"]
+    check_notes(tab, ["4.3", "2.7", "3.0"], findings, ["Planning"])
+    expect tab.texts(css(".skill small")) == ["3 colleagues", "3 colleagues", "3 colleagues"]
+  })
+}
+
+test "with ten reviewers, the note goes by the highest and the lowest alone" with test_tabs {
+  play(() => {
+    firm = Company()
+    var colleagues: List<List<Int>> = [[1, 2, 3], [4, 4, 3]]
+    colleagues.grow_by(8, [3, 3, 3])
+    review_ann(firm, [3, 3, 3], colleagues)
+    tab = firm.ann.client.open_tab("/reports/2027/{firm.ann.id}")
+    check_notes(tab, ["2.9", "3.0", "3.0"], three_in_line, ["Listening"])
+  })
+}
+
+test "two colleagues who disagree get no note, since there's no average" with test_tabs {
+  play(() => {
+    firm = Company()
+    review_ann(firm, [3, 3, 3], [[1, 3, 3], [5, 3, 3], [0, 3, 3]])
+    tab = firm.ann.client.open_tab("/reports/2027/{firm.ann.id}")
+    expect tab.texts(css(".verdict .badge")) == ["Too few ratings", "In line", "In line"]
+    check_explanation(tab, is_there: false)
+  })
+}
+
+test "last year's report has its note, but the average that's recalled from it doesn't"
+    with test_tabs {
+  play(() => {
+    firm = company_divided_on_listening(year: 2026)
+    firm.admin.send(Server.reviews.start(2027, reviews.sample_plan()))
+    review_ann(firm, [3, 3, 3], [[3, 3, 3], [3, 3, 3], [3, 3, 3]])
+    tab = firm.ann.client.open_tab("/reports/2026/{firm.ann.id}")
+    check_notes(tab, three_middling, three_in_line, ["Listening"])
+
+    tab.visit("/reports/2027/{firm.ann.id}")
+    expect tab.texts(css(".skill small"))[0] == "3 colleagues · 3.0 in 2026"
+    check_notes(tab, three_middling, three_in_line, [])
+  })
+}
+
+test "the note is printed, and on a phone it's clear of the rest, even at the ends of the scale"
+    with test_tabs {
+  test_tabs.browser_only()
+  play(() => {
+    firm = Company()
+    var colleagues: List<List<Int>> = [[1, 4, 2], [5, 1, 5]]
+    colleagues.grow_by(5, [3, 1, 5])
+    review_ann(firm, [3, 1, 5], colleagues)
+    tab = firm.ann.client.open_tab("/reports/2027/{firm.ann.id}")
+    for width in [320, 390, 1280] {
+      tab.resize(width, 800)
+      expect not tab.overflows_horizontally(css("html"))
+      notes = tab.bounding_boxes(css(".note"))
+      expect notes.size == 3
+      rest = tab.bounding_boxes(css(".mark, .mark b, .skill, .verdict"))
+      for note in notes {
+        expect note.x >= 0.0 and note.x + note.width <= F64(width)
+        expect not rest.any(it => it.overlaps(note))
+      }
+    }
+
+    for display in ["chart", "figures"] {
+      tab.visit("/reports/2027/{firm.ann.id}?display={display}")
+      tab.set_printing(true)
+      expect tab.count(css(".note, .mixed-note")) == 3
+      check_explanation(tab, is_there: true)
+    }
+  })
+}

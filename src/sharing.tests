@@ -5,7 +5,9 @@ import ./account
 import ./approvals
 import ./company { Company }
 import ./main { play }
-import ./reports { closed_company, company_where_three_rated_ann }
+import ./reports {
+  check_notes, closed_company, company_where_three_rated_ann, three_in_line, three_middling,
+}
 import ./reviews
 import ./people
 
@@ -229,5 +231,64 @@ test "the note on a manager's copy goes by their approval, even if they never ra
     profiles.set_manager(admin, ann.id, cy.id)
     own = ann.client.open_tab("/reports/2027/{ann.id}")
     expect own.is_visible(read_cys_copy) == (decision == :approved)
+  })
+}
+
+// ## Mixed views
+
+test "a manager sees the note on a report that's shared with them" with test_tabs {
+  play(() => {
+    Company { mia, ann, .. } = reports.company_divided_on_listening()
+    ann.client.send(Server.sharing.start(2027, mia.id))
+    tab = mia.client.open_tab("/reports/2027/{ann.id}")
+    check_notes(tab, three_middling, three_in_line, ["Listening"])
+    expect not tab.screen().contains("Your copy")
+  })
+}
+
+test "a manager who rated gets the note, except where its absence could give the others away"
+    with test_tabs {
+  // Mia gives Planning 4, so hearing that views were close would show her two 2s.
+  (from_bo, from_cy) = each((2, 2), (1, 3))
+  play(() => {
+    firm = Company()
+    Company { admin, mia, ann, bo, cy, di } = firm
+    for reviewer in [bo, cy, di] { firm.assign(ann, reviewer) }
+    reviews.advance(admin)
+    ann.rate(ann, [3, 3, 3])
+    firm.rate_ann_as_next_manager([1, 4, 0])
+    bo.rate(ann, [3, from_bo, 1])
+    cy.rate(ann, [5, from_cy, 2])
+    di.rate(ann, [0, 0, 5])
+    reviews.advance(admin)
+    ann.client.send(Server.sharing.start(2027, mia.id))
+
+    averages: List<Text> = ["3.0", "2.7", "2.7"]
+    tab = mia.client.open_tab("/reports/2027/{ann.id}")
+    check_notes(tab, averages, three_in_line, ["Listening", "Teaching"])
+    expect tab.screen().contains("doesn't say whether colleagues were divided on Planning.")
+
+    own = ann.client.open_tab("/reports/2027/{ann.id}")
+    var mixed: List<Text> = ["Listening", "Teaching"]
+    if from_bo == 1 { mixed.insert(1, "Planning") }
+    check_notes(own, averages, three_in_line, mixed)
+    expect not own.screen().contains("Your copy")
+  })
+}
+
+test "a skill that's withheld from a manager has no note" with test_tabs {
+  play(() => {
+    firm = Company()
+    Company { admin, mia, ann, bo, cy, .. } = firm
+    for reviewer in [bo, cy] { firm.assign(ann, reviewer) }
+    reviews.advance(admin)
+    firm.rate_ann_as_next_manager([4, 3, 3])
+    for reviewer in [bo, cy] { reviewer.rate(ann, [1, 3, 3]) }
+    reviews.advance(admin)
+    ann.client.send(Server.sharing.start(2027, mia.id))
+    tab = mia.client.open_tab("/reports/2027/{ann.id}")
+    expect tab.texts(css(".verdict .badge"))[0] == "Withheld"
+    expect not tab.screen().contains("Mixed views")
+    expect ann.client.open_tab("/reports/2027/{ann.id}").screen().contains("Mixed views")
   })
 }

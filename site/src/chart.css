@@ -40,6 +40,21 @@ small { color: var(--muted-foreground) }
 .dot { z-index: 1; min-width: 13px; height: 13px; border-radius: 7px; background: var(--primary-text) }
 .dot b { top: calc(100% + 5px); color: var(--primary-text) }
 
+/* The note hangs below the average, so its track is taller. */
+.track.mixed { min-height: 7.5rem }
+.note {
+  position: absolute;
+  top: calc(100% + 5px + 1.25rem);
+  left: 50%;
+  padding-inline: 0.35rem;
+  border-radius: 6px;
+  background: color-mix(in srgb, var(--primary) 12%, var(--background));
+  color: var(--primary-text);
+  font-size: 0.75rem;
+  white-space: nowrap;
+  translate: -50%;
+}
+
 @media print { .chart-row { grid-template-columns: 10rem 1fr 9rem; column-gap: 1.75rem } }
 
 @media screen and (width < 56rem) {

@@ -3,7 +3,7 @@ import ../../share/reviewers { min_raters }
 import ../../share/scale { Rating }
 import ../../src/pooling { Comparison }
 import ../../src/reports { Line, Report }
-import ./report_words { average_text, bounds, earlier_text, finding_label, gap_text }
+import ./report_words { average_text, bounds, earlier_text, finding_label, gap_text, mixed_label }
 
 // How far along a track a rating is, as a percentage.
 fn along(tenths: Int) -> F64 { F64(tenths - 10) * 2.5 }
@@ -55,7 +55,7 @@ view ChartRow(line: Line, earlier: Text?) {
 }
 
 view Track(comparison: Comparison) {
-  <div class="track">
+  <div class="track" class.mixed={comparison.others?.views == :mixed}>
     if comparison.others is some(others) {
       (low, high) = bounds(others.average)
       middle = (along(low) + along(high)) / 2.0
@@ -70,6 +70,7 @@ view Track(comparison: Comparison) {
       <span class="mark dot" style.left="{middle}%" style.width="{along(high) - along(low)}%">
         <span class="sr-only">"Colleagues: "</span>
         <b>{average_text(others.average)}</b>
+        if others.views == :mixed { <span class="note">{mixed_label}</span> }
       </span>
     }
     if comparison.own is some(own) {

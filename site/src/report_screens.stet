@@ -2,13 +2,13 @@
 import icons { Icon }
 import locale
 import widgets/tabs
-import ../../share/reviewers { min_raters }
+import ../../share/reviewers { min_raters, mixed_spread }
 import ../../src/reports { Report }
 import ../../src/sharing { Sharing }
 import ./chart { Chart }
 import ./layout { Shell }
 import ./report_table { ReportTable }
-import ./report_words { has_compared_skill, skills_with, why_nothing_to_compare }
+import ./report_words { has_compared_skill, mixed_label, skills_with, skills_with_views, why_nothing_to_compare }
 import ../../src/pooling { Finding }
 
 fn title_of(report: Report) -> Text {
@@ -117,6 +117,7 @@ view ReportScreen(
       :figures => <ReportTable report={@report}/>
     }
   </tabs.Panel>
+  <AboutViews report={@report}/>
   <HowToRead threshold={@report.threshold.label}/>
 }
 
@@ -132,6 +133,22 @@ view ShareButton(year: Int, choice: Sharing) {
     <small class="share-note">
       "{choice.manager.name} was one of your reviewers, so their copy may leave skills out. Read theirs together, and not yours."
     </small>
+  }
+}
+
+view AboutViews(report: Report) {
+  live untold = skills_with_views(report, :untold)
+
+  if not skills_with_views(report, :mixed).is_empty() {
+    <p class="how-to-read">
+      <b>"{mixed_label} "</b>
+      "means that colleagues' highest and lowest ratings for a skill are {mixed_spread} or more points apart. It may depend on who is there, so think about where, and with whom, that skill shows."
+    </p>
+  }
+  if not @untold.is_empty() {
+    <p class="how-to-read">
+      "Your copy doesn't say whether colleagues were divided on {locale.list(@untold)}. You know your own rating, so with some averages that could show you what the others gave."
+    </p>
   }
 }
 

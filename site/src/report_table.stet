@@ -2,7 +2,7 @@
 import fields
 import extra/data_table
 import ../../src/reports { Line, Report }
-import ./report_words { average_text, bounds, finding_label, gap_text }
+import ./report_words { average_text, bounds, finding_label, gap_text, mixed_label }
 
 // `others` and `gap` are only for sorting by.
 data Row {
@@ -10,6 +10,7 @@ data Row {
   own: Int?,
   others: Int?,
   others_text: Text,
+  is_mixed: Bool,
   raters: Int?,
   gap: Int?,
   gap_text: Text,
@@ -27,6 +28,7 @@ fn Row.new(line: Line) -> Row {
     own: comparison.own.map(score => Int(score)),
     others: middle,
     others_text: average.map(average_text) else "",
+    is_mixed: comparison.others?.views == :mixed,
     raters: comparison.others?.raters,
     gap: if comparison.own is some(own) { middle.map(tenths => 10 * own - tenths) } else { none },
     gap_text: gap_text(comparison) else "",
@@ -48,7 +50,10 @@ pub view ReportTable(report: Report) {
   <data_table.Table table={@table} label="Ratings by skill">
     view cell(row, field) {
       match field {
-        "others" => "{row.others_text}"
+        "others" => {
+          "{row.others_text}"
+          if row.is_mixed { <small class="mixed-note">" {mixed_label}"</small> }
+        }
         "gap" => "{row.gap_text}"
         else => "{@table.cell_text(row, field)}"
       }

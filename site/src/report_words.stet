@@ -1,7 +1,7 @@
 // How a report's figures and findings are written.
 import locale
 import ../../share/reviewers { min_raters }
-import ../../src/pooling { Average, Comparison, Finding }
+import ../../src/pooling { Average, Comparison, Finding, Views }
 import ../../src/reports { Report }
 
 pub table finding_label(finding: Finding) -> Str {
@@ -12,6 +12,8 @@ pub table finding_label(finding: Finding) -> Str {
   :not_self_rated  => "Not self-rated"
   :withheld        => "Withheld"
 }
+
+pub const mixed_label = "Mixed views"
 
 fn points(tenths: Int) -> Text { "{tenths / 10}.{tenths % 10}" }
 
@@ -44,6 +46,10 @@ pub fn gap_text(comparison: Comparison) -> Text? {
 
 pub fn skills_with(report: Report, finding: Finding) -> List<Text> {
   report.lines.filter(line => line.comparison.finding == finding).map(line => Text(line.skill.name))
+}
+
+pub fn skills_with_views(report: Report, views: Views) -> List<Text> {
+  report.lines.filter(it => it.comparison.others?.views == views).map(it => Text(it.skill.name))
 }
 
 // Unless this is true, a count of blind spots would read as a clean result.
