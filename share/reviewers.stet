@@ -3,7 +3,8 @@
 // A skill that fewer colleagues than this have rated gets no average, and can't be a blind spot.
 pub const min_raters = 3
 
-// A skill has mixed views if its colleagues' highest and lowest ratings are at least this far apart.
+// A skill has mixed views if its colleagues' highest and lowest ratings are at least this far
+// apart.
 pub const mixed_spread = 3
 
 // Whether someone is sure to get no comparison, whatever is in the forms that were filled in.

@@ -60,14 +60,10 @@ pub fn compare(own: Score?, scores: [Score], threshold: Threshold) -> Comparison
 // The mark is withheld along with the average, since it too can show that the rest all gave 1.
 pub fn compare_for_rater(own: Score?, scores: [Score], threshold: Threshold) -> Comparison {
   spec is_withheld = scores.size >= 3 and not (scores.size + 4 < scores.sum() < 5 * scores.size - 4)
-  spec is_untold = scores.size >= 3
-    and [2 * scores.size + 2, 3 * scores.size - 2, 3 * scores.size + 2, 4 * scores.size - 2].has(
-      scores.sum()
-    )
   spec full = compare(own, scores, threshold)
   claim if is_withheld {
     result == Comparison { own, others: none, finding: :withheld }
-  } else if is_untold {
+  } else if scores.size >= 3 and is_untold(scores.sum(), scores.size) {
     full.others is some(others)
       and result == Comparison { ..full, others: Pooled { ..others, views: :untold } }
   } else {
@@ -104,6 +100,14 @@ fn views_may_expose_the_rest(total: Int, raters: Int) -> Bool {
   }
 
   false
+}
+
+// One 4 among 2s, one 1 or one 5 among 3s, or one 2 among 4s.
+spec fn is_untold(total: Int, raters: Int) -> Bool {
+  total == 2 * raters + 2
+    or total == 3 * raters - 2
+    or total == 3 * raters + 2
+    or total == 4 * raters - 2
 }
 
 spec fn has_three_points_apart(scores: [Score]) -> Bool {
@@ -150,6 +154,16 @@ fn finding(own: Score?, total: Int, raters: Int, threshold: Threshold) -> Findin
 pub proof fn agreement_is_no_blind_spot(own: Score, scores: [Score], threshold: Threshold) {
   require every score in scores { score >= own }
   claim compare(own, scores, threshold).finding != :blind_spot
+}
+
+// Neither copy says that views were mixed when every score is within 2 points of the rest.
+pub proof fn close_scores_are_never_mixed(own: Score?, scores: [Score], threshold: Threshold) {
+  require every one in scores {
+    every other in scores { one <= other + 2 }
+  }
+
+  claim compare(own, scores, threshold).others?.views != :mixed
+  claim compare_for_rater(own, scores, threshold).others?.views != :mixed
 }
 
 // Rounding never makes the figures on a report disagree with its mark.
@@ -219,6 +233,10 @@ fn alternative_keeping(scores: [Score], reviewer: Size, kept: Size) -> List<Scor
     or result.sum() == scores.sum()
     or (is_extreme(scores.sum() - scores[kept], scores.size - 1)
       and is_extreme(result.sum() - scores[kept], scores.size - 1))
+  claim scores.size < 3
+    or has_three_points_apart(result) == has_three_points_apart(scores)
+    or is_extreme(scores.sum() - scores[kept], scores.size - 1)
+    or is_untold(scores.sum(), scores.size)
 
   var rest: List<Score> = scores
   rest.remove(kept)
@@ -231,14 +249,57 @@ fn alternative_keeping(scores: [Score], reviewer: Size, kept: Size) -> List<Scor
     alternative(rest, if reviewer < kept { reviewer } else { reviewer - 1 })
   }
 
+  spec changed = other
   other.insert(kept, scores[kept])
+  proof apart_with(scores, kept, rest)
+  proof apart_with(other, kept, changed)
+  proof if total != rest.size and total != 5 * rest.size and rest.size >= 2 {
+    same_views_with(scores[kept], rest, changed, scores[reviewer])
+  }
+
   other
+}
+
+// Whether two scores would be 3 points apart, if `given` were added to `rest`.
+spec fn are_apart_with(given: Score, rest: [Score]) -> Bool {
+  has_three_points_apart(rest) or any score in rest { score - given >= 3 or given - score >= 3 }
+}
+
+proof fn apart_with(scores: [Score], kept: Size, rest: [Score]) {
+  require kept < scores.size and rest == scores[..kept] + scores[kept + 1..]
+  claim has_three_points_apart(scores) == are_apart_with(scores[kept], rest)
+
+  prove every score in rest { scores.has(score) }
+  prove every score in scores { score == scores[kept] or rest.has(score) }
+}
+
+proof fn same_views_with(given: Score, rest: [Score], changed: [Score], usual: Score) {
+  require rest.size >= 2 and changed.size == rest.size and changed.sum() == rest.sum()
+  require not is_extreme(rest.sum(), rest.size)
+  require if rest.all(score => score == usual) {
+    every score in changed { -1 <= score - usual <= 1 }
+  } else {
+    is_permutation(changed, rest)
+  }
+
+  claim are_apart_with(given, changed) == are_apart_with(given, rest)
+    or is_untold(rest.sum() + given, rest.size + 1)
+
+  if rest.all(score => score == usual) {
+    prove rest.sum() == usual * rest.size
+    prove any score in changed { score >= usual }
+    prove any score in changed { score <= usual }
+  } else {
+    prove every score in rest { changed.has(score) }
+    prove every score in changed { rest.has(score) }
+  }
 }
 
 spec fn is_extreme(total: Int, raters: Int) -> Bool { total == raters or total == 5 * raters }
 
-// Moves a point between this reviewer and another. That's only impossible if everyone gave 1, or
-// everyone gave 5, and then theirs moves alone.
+// Swaps this reviewer's score with a different one. If all are the same, it moves a point to them
+// from another. That's only impossible if everyone gave 1, or everyone gave 5, and then theirs
+// moves alone.
 fn alternative(scores: [Score], reviewer: Size) -> List<Score> {
   require reviewer < scores.size
   claim result.size == scores.size and result[reviewer] != scores[reviewer]
@@ -246,24 +307,23 @@ fn alternative(scores: [Score], reviewer: Size) -> List<Score> {
     or result.sum() == scores.sum()
     or (scores.sum() == scores.size and result.sum() == scores.size + 1)
     or (scores.sum() == 5 * scores.size and result.sum() == 5 * scores.size - 1)
+  claim if scores.all(score => score == scores[reviewer]) {
+    every score in result { -1 <= score - scores[reviewer] <= 1 }
+  } else {
+    is_permutation(result, scores)
+  }
 
   var other: List<Score> = scores
   theirs = scores[reviewer]
-  for i, score in scores {
-    if i == reviewer { continue }
-    step = if theirs < 5 and score > 1 {
-      1
-    } else if theirs > 1 and score < 5 {
-      -1
-    } else {
-      continue
-    }
-
-    other[reviewer] = theirs + step
-    other[i] = score - step
+  if scores.find_where(score => score != theirs) is some(differing) {
+    other.swap(reviewer, differing)
     return other
   }
 
   other[reviewer] = if theirs < 5 { theirs + 1 } else { 4 }
+  if 1 < theirs < 5 and scores.size > 1 {
+    other[if reviewer == 0 { 1 } else { 0 }] = theirs - 1
+  }
+
   other
 }

@@ -8,7 +8,9 @@ import ../../src/sharing { Sharing }
 import ./chart { Chart }
 import ./layout { Shell }
 import ./report_table { ReportTable }
-import ./report_words { has_compared_skill, mixed_label, skills_with, skills_with_views, why_nothing_to_compare }
+import ./report_words {
+  has_compared_skill, mixed_label, skills_with, skills_with_views, why_nothing_to_compare,
+}
 import ../../src/pooling { Finding }
 
 fn title_of(report: Report) -> Text {
