@@ -268,11 +268,10 @@ spec fn are_apart_with(given: Score, rest: [Score]) -> Bool {
 proof fn apart_with(scores: [Score], kept: Size, rest: [Score]) {
   require kept < scores.size and rest == scores[..kept] + scores[kept + 1..]
   claim has_three_points_apart(scores) == are_apart_with(scores[kept], rest)
-
-  prove every score in rest { scores.has(score) }
-  prove every score in scores { score == scores[kept] or rest.has(score) }
 }
 
+// Changing the rest as `alternative` does can only alter the views if they all gave `usual`, and
+// `given` is 2 points from that.
 proof fn same_views_with(given: Score, rest: [Score], changed: [Score], usual: Score) {
   require rest.size >= 2 and changed.size == rest.size and changed.sum() == rest.sum()
   require not is_extreme(rest.sum(), rest.size)
@@ -285,14 +284,7 @@ proof fn same_views_with(given: Score, rest: [Score], changed: [Score], usual: S
   claim are_apart_with(given, changed) == are_apart_with(given, rest)
     or is_untold(rest.sum() + given, rest.size + 1)
 
-  if rest.all(score => score == usual) {
-    prove rest.sum() == usual * rest.size
-    prove any score in changed { score >= usual }
-    prove any score in changed { score <= usual }
-  } else {
-    prove every score in rest { changed.has(score) }
-    prove every score in changed { rest.has(score) }
-  }
+  if rest.all(score => score == usual) { prove rest.sum() == usual * rest.size }
 }
 
 spec fn is_extreme(total: Int, raters: Int) -> Bool { total == raters or total == 5 * raters }
