@@ -5,7 +5,7 @@ A yearly review that pools colleagues' private ratings, and shows each person wh
 1. An organizer plans the review: its skills, its due dates, a limit on forms, and the threshold for a blind spot.
 2. Employees nominate reviewers, other than their own manager. Their managers approve the names, with each reviewer's load in view.
 3. Everyone rates themselves and their assigned colleagues, and skips what they haven't observed.
-4. The organizer closes the review. Each person gets a chart of the two views, with blind spots and hidden strengths marked, which they can print or share with their manager.
+4. The organizer closes the review. Each person gets a chart of the two views, with blind spots and hidden strengths marked, which they can print or share with their manager. A skill's average says "Mixed views" if the colleagues' highest and lowest ratings are 3 or more points apart.
 
 Before a close, the organizer is warned of how many people would get no comparison, for lack of their own form or of three colleagues' forms. The real number may be higher. What's in a form is private, so the warning only goes by which forms are filled in, and skipped skills can leave others without a comparison.
 
@@ -19,7 +19,7 @@ Sign in at http://127.0.0.1:8081. Under People, import your staff list, or invit
 
 Organizers and admins are trusted with invitations and managers, so choose them with care. Nobody confirms what they do, and one who invited made-up colleagues could work out a real reviewer's ratings.
 
-`stet test` runs the tests, which need Node 22.15 or later, and `stet prove` checks the proofs. The test of a printout only runs with `stet test --browser`.
+`stet test` runs the tests, which need Node 22.15 or later, and `stet prove` checks the proofs. The tests of printouts and of layout only run with `stet test --browser`.
 
 ## The staff list
 
@@ -74,7 +74,7 @@ Proved of what people read (src/access.stet, src/forms.stet, src/reports.stet an
 - You can read a report exactly when its review has closed, and it's yours, or its subject shared it with you and you're still their manager.
 - The server tells you that your report is shared exactly when it is, and with whom. It says that your manager was a reviewer exactly when they were approved for you that year.
 - Each line of a report pools that subject's colleagues' scores for that year and skill, each once, with no skips and no self-rating. It's set against their own score, by the threshold that the report states.
-- A reader who rated that skill gets the rater's copy of the line, which may withhold its average and its mark.
+- A reader who rated that skill gets the rater's copy of the line, which may withhold its average and its mark, or just whether views were mixed.
 - No form is opened for a report that's refused, so a refusal can't give a rating away.
 
 Proved of the rows behind the progress tables and the warning before a close (src/progress.stet). The compiler checks that neither of their queries can open a saved form.
@@ -86,6 +86,7 @@ Proved for any scores that a skill may get (src/pooling.stet):
 - It's a blind spot exactly when there are three scores or more, and your own is above their average by more than the threshold. With fewer, there's no average.
 - The number of raters is right, and so is the average, to the nearest tenth. With up to ten scores, that rounding never disagrees with whether it's marked as a blind spot or a hidden strength.
 - A skill that you didn't rate yourself on is never called in line.
+- A skill that has an average has mixed views exactly when two of its scores are 3 or more points apart. A rater's copy says the same, unless it withholds the skill, or the total is that of one 4 among 2s, one 1 or 5 among 3s, or one 2 among 4s. At those totals it doesn't say, and is otherwise the same. Neither copy calls views mixed when all the scores are within 2 points.
 - No reviewer's score can be worked out from the result alone, since other scores, in which theirs is different, give the very same one.
 - Nor can it from a rater's copy and that rater's own score. With up to ten scores, a rater's copy says no more about them than the subject's does.
 
@@ -101,6 +102,8 @@ Only tested:
 - That the lists of reports, forms and team members leave nothing out.
 - That employees are refused the organizers' queries, and can't see another team's nominations or progress. The access test runs twice: through a whole review, and with one left open. Only the first reaches the routes that open rating and close it.
 - That a screen only counts blind spots when its reader can see a skill that was compared, and otherwise says so.
+- That the chart, the table and a printout show "Mixed views" where the server found it, and explain it only then.
+- That a rater is kept from knowing whether views were mixed at no more totals than they need be. The test tries every choice of three to ten scores.
 - The warning's words and numbers, and whom a progress table marks or narrows to. One test draws companies, and sets the warning against everyone's report after the close. Another changes a form to all "Not observed", and finds the same warning and tables.
 - Reading a staff list, its problems, its preview and the download. One test draws companies and lists, and sets each import against the same changes made by hand. Others have an import race another change, crash, or find its preview out of date. test/largest_list.mjs sends the largest file to the built server.
 - Approvals that race, crashes, lost replies and screens that are out of date.
@@ -108,8 +111,9 @@ Only tested:
 
 What a report can't hide:
 - An average narrows the ratings down, even though it never settles one. "Below 1.5" from three raters means that each gave 1 or 2.
-- The subject's copy is only safe from a reader who knows none of the scores. One score can be enough: with three raters, a 3 and an average of 1.7 leave two 1s. That applies to an employee who is told a rating, and to a reviewer who is shown the employee's screen or printout, which the report warns against. A manager can still be that reviewer, if they rated before they became the manager, or an earlier release approved them.
-- A rater's copy is only safe from a reader who knows no score but their own. An employee who sees a skill withheld on it learns that their manager rated that skill.
+- "Mixed views" narrows them further, and can settle which ratings were given, though never by whom. With 2.0 from three raters, they were 1, 1 and 4.
+- The subject's copy is only safe from a reader who knows none of the scores. One score can be enough: with three raters, a 3 and an average of 1.7 leave two 1s, and a 4 and 2.7 with no "Mixed views" leave two 2s. That applies to an employee who is told a rating, and to a reviewer who is shown the employee's screen or printout, which the report warns against. A manager can still be that reviewer, if they rated before they became the manager, or an earlier release approved them.
+- A rater's copy is only safe from a reader who knows no score but their own. An employee who sees a skill withheld on it, or reads that it doesn't say whether colleagues were divided on one, learns that their manager rated that skill.
 - Someone who knows all the other scores can work out the last. That includes an organizer who invites made-up colleagues to review them.
 - Whoever can read the server's data folder can read every rating.
 
