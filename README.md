@@ -93,7 +93,7 @@ Proved for any scores that a skill may get (src/pooling.stet):
 Where the proofs stop:
 - They trust Stet's store, and that sign-in found the right user. They say nothing of a call that panics, or of how long one takes.
 - They're about this build's changes. Rows from another build or an `upgrade` are only checked for the limit on forms, as the server starts.
-- They don't rule out new code that copies your ratings elsewhere during a call of yours, or tests with `==` whether two of one reviewer's forms are the same. Two tests change a reviewer's ratings, and compare what the routes then send to others.
+- They don't rule out new code that copies your ratings elsewhere during a call of yours, or tests with `==` whether two of one reviewer's forms are the same. Three tests change a reviewer's ratings, and compare what the routes then send to others.
 
 Only checked at each save: that nobody but you or an organizer sets your name.
 

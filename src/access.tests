@@ -65,8 +65,8 @@ fn post_ratings(reviewer: Employee, subject: Employee, scores: [Int]) -> Reply {
   reviewer.client.post_call(Server.forms.save(2027, subject.id, change))
 }
 
-// Each of Bo's ratings differs between the two worlds. Cy's makes up for the first, the second is
-// at the bottom of the scale, and only two people rate the third.
+// Each of Bo's ratings differs between the two worlds. Cy's makes up for the first, on which views
+// are mixed in both. The second is at the bottom of the scale, and only two people rate the third.
 test "nobody can tell how Bo rated Ann, before the close or after it" with scenarios {
   set_time_limit(10m)
   is_closed = each(false, true)
@@ -76,17 +76,17 @@ test "nobody can tell how Bo rated Ann, before the close or after it" with scena
     for reviewer in [bo, cy, di] { firm.assign(ann, reviewer) }
     advance(admin)
     ann.rate(ann, [5, 5, 5])
-    di.rate(ann, [3, 1, 0])
+    di.rate(ann, [5, 1, 0])
     _ = worlds.secretly_either(
       owner: bo.client,
       outsiders: [ann.client, mia.client, admin],
       () => {
-        cy.rate(ann, [5, 1, 2])
+        cy.rate(ann, [3, 1, 2])
         post_ratings(bo, ann, [1, 1, 1])
       },
       () => {
         cy.rate(ann, [2, 1, 2])
-        post_ratings(bo, ann, [4, 2, 5])
+        post_ratings(bo, ann, [2, 2, 5])
       },
     )
 
@@ -117,6 +117,35 @@ test "a manager who rated Ann can't tell from her shared report what the others 
       outsiders: [mia.client],
       () => post_ratings(bo, ann, [1, 1, 5]),
       () => post_ratings(bo, ann, [2, 2, 4]),
+    )
+
+    advance(admin)
+    ann.client.send(Server.sharing.start(2027, mia.id))
+  })
+}
+
+// In the first world views are close, and knowing so would show Mia two 2s, and then two 4s. In the
+// second they're mixed, with the same averages.
+test "nor can she tell from whether it says that views were mixed" with scenarios {
+  set_time_limit(10m)
+  two_worlds.run(play, worlds => {
+    firm = Company()
+    Company { admin, mia, ann, bo, cy, .. } = firm
+    for reviewer in [bo, cy] { firm.assign(ann, reviewer) }
+    advance(admin)
+    ann.rate(ann, [3, 3, 3])
+    firm.rate_ann_as_next_manager([4, 2, 3])
+    _ = worlds.secretly_either(
+      owner: bo.client,
+      outsiders: [mia.client],
+      () => {
+        cy.rate(ann, [2, 4, 3])
+        post_ratings(bo, ann, [2, 4, 3])
+      },
+      () => {
+        cy.rate(ann, [3, 3, 3])
+        post_ratings(bo, ann, [1, 5, 3])
+      },
     )
 
     advance(admin)
