@@ -40,9 +40,9 @@ Organizers and admins can import a list on People at any time. They see a previe
 
 ## What's proved, and what's only tested
 
-Claims about saved data are written in the terms of src/facts.stet, which reads the rows without the server's indexes or helpers. The functions that count someone's forms and reviewers, list whom their forms are about, and look up their load, their limit and their manager, are proved to agree with it.
+The proofs are about what the server saves and sends. What the page then shows is only tested. Below, a reviewer's *name* means a nomination of them, and a *leaver* is someone whom the app has marked as having left. That disabling an account marks them so is only tested.
 
-Proved for every mutation, and checked again at each save (src/state.stet and src/rules.stet):
+Proved of every change to the data, and checked again at each save (src/state.stet and src/rules.stet):
 - No approval, and no change of a limit, leaves a reviewer with more forms than their limit.
 - Only you nominate your reviewers, and you get no more than ten. Only your manager approves them, or an organizer if you have none, and never you.
 - While someone is your manager, their name is never added, approved or put back to waiting for you.
@@ -51,49 +51,54 @@ Proved for every mutation, and checked again at each save (src/state.stet and sr
 - Only an organizer says who reports to whom. Only they or your manager set your limit.
 - Only you can share your report, only with your manager, and only once its review has closed.
 
-Proved for every mutation, with no check at the save:
+Proved of every change, with no check at the save:
 - Nothing that anyone else does, such as changing your manager back, shares your report with someone.
-- No change during an open review, such as a change of manager, leaves your manager with a waiting name or a blank form about you, unless they were already your manager and had it. An earlier release may have saved those.
+- During an open review, nothing leaves your manager waiting to be approved for you, or with a blank form about you. That includes a change of manager. The exception is a name that an earlier release saved that way.
 
-Proved of all the rows, since a new server starts so and every mutation keeps it so (src/state.stet):
+Proved of all the saved data, since it's true of a new server and every change keeps it true (src/state.stet):
 - Everyone is within their limit, nobody has over ten reviewers, and at most one review is open.
 - Every saved form has one rating for each skill, belongs to its reviewer, and is about themselves or someone they're approved for.
 
 Proved of what's accepted (src/nominations.stet, src/approvals.stet, src/profiles.stet, src/sharing.stet and src/forms.stet):
-- A nomination or a share that follows the rules goes through, and so does a manager's approval of a waiting name who has room, other than their own.
-- A change of manager leaves every saved form and every review as it was, and those are all that the figures on your own report come from. The only nomination that it can change is yours of the new manager.
-- A form that's saved holds just the ratings that were sent, and no other row of the app's tables changes. That a complete form is accepted is only tested.
+- A share that follows the rules goes through. So does a nomination, unless you've already nominated that person in this review, even if they were declined.
+- While the review is open, a manager can approve any of their team's waiting names except their own, if the reviewer has room and neither person has left.
+- A change of manager leaves every saved form and every review as it was, so it changes no figure on your own report. The only name that it can change is the new manager's, among your reviewers.
+- A form that's saved holds just the ratings that were sent, and nothing else in the app's tables changes. That a complete form is accepted is only tested.
 
-Proved of an import (src/import_plan.stet, src/imports.stet and src/profiles.stet), besides all that's proved for every mutation:
-- Its plan only disables someone if the box is ticked and they aren't listed, and only enables someone who is listed. It does neither to an account that's marked as one this organizer may not change. That marking, and that the plan is what's carried out, are only tested.
+Proved of an import (src/import_plan.stet, src/imports.stet and src/profiles.stet), besides all that's proved of every change:
 - It leaves every saved form and every review as it was. The compiler checks that it never calls `set_role`.
-- The step that saves its managers and leavers declines exactly the open review's waiting names and blank forms that are by or about a leaver, or by someone's new manager about them. It changes no other name. A share lasts through it just if its manager does, and none comes back.
+- It only plans to disable someone if "This is the whole company" is ticked and they aren't listed, and to enable someone if they are listed. It plans neither for an account that this organizer may not change.
+- Given its leavers and new managers, it declines a name in the open review exactly when the name is by or about a leaver, or is that of the person's new manager. A name whose form is filled in stays, and no other name changes.
+- A share lasts through it just if its manager does, and none comes back.
 
-Proved of what people read (src/access.stet, src/forms.stet, src/reports.stet and src/sharing.stet). The compiler checks that only `own_sheet` and `comparisons` can open a saved form, and that only `forms.save` can make one.
-- The form that you open is about the person you asked for, and has its review's skills in order. It shows the ratings that you saved on it, and nobody else's.
-- You can read a report exactly when its review has closed, and it's yours, or its subject shared it with you and you're still their manager.
+The rest of an import is only tested. That includes matching a row's address to an account, and so who counts as listed. It also includes which accounts this organizer may change, who is invited, what details people get, and that what's saved is what was planned and previewed.
+
+Proved of the forms and reports that people are sent (src/access.stet, src/forms.stet, src/reports.stet and src/sharing.stet). The compiler checks that only `own_sheet` and `comparisons` can open a saved form, and that only `forms.save` can make one.
+- The form that you open is about the person you asked for, and has its review's skills in order. It comes with the ratings that you saved on it, and nobody else's.
+- You can read a report exactly when its review has closed, and it's yours, or its owner shared it with you and you're still their manager.
 - The server tells you that your report is shared exactly when it is, and with whom. It says that your manager was a reviewer exactly when they were approved for you that year.
-- Each line of a report pools that subject's colleagues' scores for that year and skill, each once, with no skips and no self-rating. It's set against their own score, by the threshold that the report states.
-- A reader who rated that skill gets the rater's copy of the line, which may withhold its average and its mark, or just whether views were mixed.
+- Each line of your report pools your colleagues' scores for that year and skill, each once, with no skips and no self-rating. It's set against your own score, by the threshold that the report states.
+- A manager who rated a skill gets a *rater's copy* of that line. It may withhold the average and the mark, or just whether views were mixed.
 - No form is opened for a report that's refused, so a refusal can't give a rating away.
 
-Proved of the rows behind the progress tables and the warning before a close (src/progress.stet). The compiler checks that neither of their queries can open a saved form.
-- While a review is open, the organizer gets one row for each person who hasn't left, and no others.
+Proved of the figures behind the progress tables and the warning before a close (src/progress.stet). The compiler checks that neither of their queries can open a saved form.
+- While a review is open, the organizer gets one row for each person who isn't a leaver, and no others.
 - Each row is right about whether its person has filled in their own form for the open review, and how many colleagues have filled in one about them.
 - The warning's rule picks someone exactly when they lack their own form or three colleagues' forms. If the review closes with the same forms, their own report has no compared skill. The page's counting by that rule is only tested.
 
 Proved for any scores that a skill may get (src/pooling.stet):
-- It's a blind spot exactly when there are three scores or more, and your own is above their average by more than the threshold. With fewer, there's no average.
-- The number of raters is right, and so is the average, to the nearest tenth. With up to ten scores, that rounding never disagrees with whether it's marked as a blind spot or a hidden strength.
+- It's a blind spot exactly when there are three scores or more, and your own is above their average by more than the threshold. A hidden strength is the same the other way round. With fewer scores, there's no average.
+- The number of raters is right. So is the average, which is given to the nearest tenth, or as "Below 1.5" or "Above 4.5". With up to ten scores, rounding never makes a figure disagree with its mark.
 - A skill that you didn't rate yourself on is never called in line.
-- A skill that has an average has mixed views exactly when two of its scores are 3 or more points apart. A rater's copy says the same, unless it withholds the skill, or the total is that of one 4 among 2s, one 1 or 5 among 3s, or one 2 among 4s. At those totals it doesn't say, and is otherwise the same. Neither copy calls views mixed when all the scores are within 2 points.
-- No reviewer's score can be worked out from the result alone, since other scores, in which theirs is different, give the very same one.
-- Nor can it from a rater's copy and that rater's own score. With up to ten scores, a rater's copy says no more about them than the subject's does.
+- On your own copy, a skill with an average has "Mixed views" exactly when two of its scores are 3 or more points apart. No copy has it when all the scores are within 2 points.
+- A rater's copy is the same as yours, except at two kinds of total. It withholds the skill if the total could be one score with the rest all 1s, or all 5s. Otherwise, it doesn't say whether views were mixed if the total could be one score with the rest all the same, 2 points from it.
+- From a skill's line alone, nobody can be certain what a particular reviewer gave. Nor can a rater, from their copy and their own score. But it may leave just two possibilities for each reviewer, and show which scores were given. See "What a report can't hide".
+- With up to ten scores, a rater's copy says no more about them than yours does.
 
 Where the proofs stop:
 - They trust Stet's store, and that sign-in found the right user. They say nothing of a call that panics, or of how long one takes.
-- They're about this build's changes. Rows from another build or an `upgrade` are only checked for the limit on forms, as the server starts.
-- They don't rule out new code that copies your ratings elsewhere during a call of yours, or tests with `==` whether two of one reviewer's forms are the same. Three tests change a reviewer's ratings, and compare what the routes then send to others.
+- They're about this build's changes. Data from another build or an `upgrade` is only checked for the limit on forms, as the server starts.
+- They don't stop a programmer from adding code that copies your ratings elsewhere during a call of yours, or that tests with `==` whether two of one reviewer's forms are the same. Three tests change a reviewer's ratings, and compare what the routes then send to others.
 
 Only checked at each save: that nobody but you or an organizer sets your name.
 
@@ -112,7 +117,7 @@ Only tested:
 What a report can't hide:
 - An average narrows the ratings down, even though it never settles one. "Below 1.5" from three raters means that each gave 1 or 2.
 - "Mixed views" narrows them further, and can settle which ratings were given, though never by whom. With 2.0 from three raters, they were 1, 1 and 4.
-- The subject's copy is only safe from a reader who knows none of the scores. One score can be enough: with three raters, a 3 and an average of 1.7 leave two 1s, and a 4 and 2.7 with no "Mixed views" leave two 2s. That applies to an employee who is told a rating, and to a reviewer who is shown the employee's screen or printout, which the report warns against. A manager can still be that reviewer, if they rated before they became the manager, or an earlier release approved them.
+- Your own copy is only safe from a reader who knows none of the scores. One score can be enough: with three raters, a 3 and an average of 1.7 leave two 1s, and a 4 and 2.7 with no "Mixed views" leave two 2s. That applies to an employee who is told a rating, and to a reviewer who is shown the employee's screen or printout, which the report warns against. A manager can still be that reviewer, if they rated before they became the manager, or an earlier release approved them.
 - A rater's copy is only safe from a reader who knows no score but their own. An employee who sees a skill withheld on it, or reads that it doesn't say whether colleagues were divided on one, learns that their manager rated that skill.
 - Someone who knows all the other scores can work out the last. That includes an organizer who invites made-up colleagues to review them.
 - Whoever can read the server's data folder can read every rating.
@@ -120,6 +125,8 @@ What a report can't hide:
 ## The code
 
 src/ is the server, site/ is the page, and share/ has the types that both use. Start at src/state.stet, which has the data, and src/access.stet, which says who may see and do what.
+
+Claims about saved data are written in the terms of src/facts.stet, which reads the rows without the server's indexes or helpers. The functions that count someone's forms and reviewers, list whom their forms are about, and look up their load, their limit and their manager, are proved to agree with it.
 
 The page uses Stet's look, data table, combobox, dialogs, menus, tabs, toasts, tooltips, file button, avatars and icons. The chart is drawn by hand, since Stet has no part for one. Reviewers are picked with a plain combobox and not a MultiSelect, since each name is saved at once and has a status of its own. The few skills stay in the order they were entered, so extra/sortable isn't used. A staff list is one file that's previewed and never stored, so it doesn't use the upload queue.
 
