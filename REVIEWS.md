@@ -44,3 +44,47 @@ These aren't written down, though an owner might want them as they are.
 - **Team is slow for an organizer who approves for everyone,** as after a list with no Manager column. With 1,999 people and five names each, it took 18 s to open, and 5 s for each "Approve 5 with room". The server answered in 0.14 s.
 - **A leaver's shared report stays open to their manager,** and they can no longer sign in to stop sharing it.
 - **If a manager undoes an approval and approves it again,** the reviewer's open form loses its unsaved answers, without asking.
+
+## 2027-01-08, second review, at 0fba03b
+I looked where the review above didn't, and found three bugs, all on the page. None changes a saved rating, a limit or a figure. The first point for the owner, on a reused address, matters more than any of them. The code hasn't changed, so the four bugs above are still open.
+
+### What I tried
+All of it ran on the built server and in Chromium.
+- **An upgrade:** data saved by the build of 6c3cabe, with a share, a manager who had rated, and a form open through the restart. The figures were the same, the manager's copy was reduced, and the form saved.
+- **Accounts:** a reused or changed address, inviting someone twice, withdrawing an accepted invitation, and a demotion with People open. A reset link ended at a change of password or a disabling. I restarted with ADMIN_EMAIL set to a disabled, an invited, an ordinary and a new address.
+- **The plan:** two organizers adding and removing skills at once, odd dates and limits, a reload, and the two farthest time zones.
+- **The page:** a save while offline, Back after signing out, a second person on the same browser, and high contrast. I printed twelve skills as a table, and as a chart from dark mode.
+- **Load:** 2,000 people, with 500 simulated home screens following two nominations a second. That kept two cores busy, and no save took over 12 ms. Manage and People each opened in 0.2 s.
+- **Staff lists:** tabs, a `sep=` line, an unclosed quote, a repeated header and invisible characters in an address were all refused. Names such as `'t Hart` were kept.
+
+### Bugs, worst first
+**1. In high contrast, a form doesn't show which rating is chosen.**
+- *Input:* turn on forced colors, as Windows' contrast themes do. I used Chromium's emulation of `forced-colors: active`. Bo opens the form on which he gave Ann 1, 2 and 3.
+- *Right answer:* his choices are marked. Otherwise he can't check a rating before he saves it, or afterwards.
+- *What it did:* each skill's answers looked just as on a blank form. On a report's chart, the colleagues' dots, their key and the lines for the gaps vanished too, though the figures stayed.
+
+**2. A plan that's being edited as rating opens shows a skill that isn't in the review, and can't be saved.**
+- *Input:* an organizer opens "Edit the plan", and renames Listening to Late. Before they save, another opens rating. The first then changes "Forms due", and saves.
+- *Right answer:* the locked skills are the review's own, and the date is saved, since dates can still change.
+- *What it did:* the field locked with Late in it. Save was refused with "Rating has opened, so the skills and the threshold can't change", and the locked field couldn't be put back. A reload cleared it. This is like bug 3 above, on another form.
+
+**3. A long word in a skill runs over a form's answers, or pushes them off a phone.**
+- *Input:* give a skill the description `See https://intranet.example.com/people/competency_framework/2026/planning_and_organising for examples.` Name another `Verantwortungsbewusstsein`, and make it a hidden strength.
+- *Right answer:* they wrap, as they do on the chart. Both are well within their limits, and neither can be changed once rating opens.
+- *What it did:* at 1,200 px, the address ran through the answer "1 Rarely". At 360 px, the form was 626 px wide, and that skill showed only 1, 2 and 3 until it was scrolled sideways. The long name ran off the screen in the report's summary.
+
+### For the owner to decide
+These follow from rules in README.md or NOTES.md. I tried them, and each could hurt someone.
+- **A new employee who is given a leaver's address gets the leaver's account.** Bo, an organizer, rated Ann and left. A list then had `Bo Newman,bo@example.com`. The preview showed a change of name and "Back on the list", with no warning and no role. After a password reset, the newcomer had Bo's report, Bo's role, and the 1, 2 and 5 that Bo gave Ann, at that form's URL. Until that reset, the leaver's own password worked again. "Invite someone" refuses the address, and nothing frees it, so there's no safe way to add this person under it.
+- **A changed address lets one colleague count as two.** Eve rated Cy, got a new address, and was nominated and approved again. With only Di besides her, Cy's report had a blind spot from three raters, who were two people.
+- **A manager's copy has no warning against showing it to reviewers.** Mia hadn't rated Ann, so her copy had all of Ann's figures, and a Print button. Only Ann's had the warning, though her reviewers were Mia's own team.
+- **A leaver can stop the usual limit from being lowered.** Bo filled in three forms and was disabled. A usual limit of 2 was refused: "Bo already has 3 forms". He's in no table, and the server refuses him a limit of his own: "Bo has left."
+- **A manager who never accepts their invitation holds up their team.** The admin was refused when approving one of its names, and would have to change each person's manager.
+- **A review that's started for the wrong year can't be undone.** In January 2027 the form starts on 2027. Once that review had closed, no other could be started, for 2026 or for 2027.
+
+These aren't written down, though an owner might want them as they are.
+- **Saving someone's limit as the usual number doesn't hold it there.** Mia saved 5 for Cy while the usual limit was 5. When that went up to 9, so did Cy's.
+- **Namesakes can't be told apart when nominating.** Two engineers called Wei Wang, in different teams, were two identical rows.
+- **Inviting someone again resets their role,** without saying so. An invited admin became an employee, since the dialog starts on Employee.
+- **Your own printed report doesn't have your name on it,** so two from a shared printer can be mixed up.
+- **A plan that hasn't been started is lost, without asking,** on a visit to People and back.
