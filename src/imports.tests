@@ -379,6 +379,78 @@ test "if mail isn't set up, only a list that invites nobody is applied" {
   })
 }
 
+// ## A leaver's address
+
+pub fn problems_in(organizer: TestClient, list: Str, is_ticked: Bool = false) -> List<Problem> {
+  match organizer.send(Server.imports.preview(list.bytes, is_ticked)) {
+    :problems(found) => found
+    :ready(_) => []
+  }
+}
+
+fn disabled_names(organizer: TestClient) -> List<Text> {
+  everyone(organizer).filter(it => it.is_disabled).map(it => it.name)
+}
+
+const bo_newman = "Name,Email\nBo Newman,bo@example.com\nFay,fay@example.com"
+
+const bos_address = Problem {
+  row: 2,
+  message: "bo@example.com belongs to Bo, whose account is disabled. A newcomer needs another address. Someone who has come back can be enabled by hand first.",
+}
+
+test "a list can't give a leaver's account to another name, but can change its capitals" {
+  play(() => {
+    Eight { firm, olga, .. } = Eight()
+    shown_before = previewed(olga.client, bo_newman)
+    olga.client.send(Server.people.set_disabled(firm.bo.id, true))
+    (before, since) = (everyone(olga.client), checkpoint())
+    expect problems_in(olga.client, bo_newman) == [bos_address]
+    applying = Server.imports.apply(bo_newman.bytes, false, shown_before.fingerprint)
+    expect olga.client.send(applying) fails e and e.message.contains("has problems")
+    expect everyone(olga.client) == before and mailed(since) == []
+
+    expect imported(olga.client, "Name,Email\nBO,Bo@example.com\nFay,fay@example.com")
+      == Counts { invited: 1, changed: 1, enabled: 1 }
+    expect signed_in("bo").send(Server.account.my_name()) == "BO"
+  })
+}
+
+test "that's so even for an account that this organizer couldn't enable" {
+  play(() => {
+    Eight { firm, olga, .. } = Eight()
+    firm.admin.send(Server.people.set_role(firm.bo.id, :staff))
+    firm.admin.send(Server.people.set_disabled(firm.bo.id, true))
+    for organizer in [olga.client, firm.admin] {
+      expect problems_in(organizer, bo_newman) == [bos_address]
+    }
+
+    expect imported(olga.client, "Name,Email\nBo,bo@example.com") == Counts { kept: 1 }
+    expect disabled_names(olga.client) == ["Bo"]
+  })
+}
+
+test "someone who comes back under a new name is enabled by hand, and keeps their reports" {
+  play(() => {
+    Eight { firm, olga, .. } = Eight()
+    Company { admin, di, .. } = firm
+    edit_details(olga.client, di.id, it => Details { ..it, name: "Di Shaw" })
+    admin.send(Server.reviews.start(2027, sample_plan()))
+    advance(admin)
+    di.rate(di, [1, 2, 3])
+    advance(admin)
+    lines = di.client.send(Server.reports.one(2027, di.id)).lines
+    olga.client.send(Server.people.set_disabled(di.id, true))
+
+    list = "Name,Email\nDi Okoye,di@example.com"
+    expect problems_in(olga.client, list) is [problem] and problem.message.contains("Di Shaw")
+    olga.client.send(Server.people.set_disabled(di.id, false))
+    expect imported(olga.client, list) == Counts { changed: 1 }
+    expect signed_in("di").send(Server.reports.mine()).map(it => (it.subject.name, it.lines))
+      == [(Text("Di Okoye"), lines)]
+  })
+}
+
 // ## The page
 
 fn choose(tab: BrowserTab, file: [u8]) {
