@@ -98,7 +98,23 @@ fn set_disabled_if_allowed(organizer: TestClient, id: Str, is_disabled: Bool) {
   }
 }
 
-fn do_by_hand(organizer: TestClient, list: Drawn) {
+// A row with a disabled account's address and another name is a problem. This gives those rows'
+// numbers, and the list with the leaver's own name on each, in capitals.
+fn mended(organizer: TestClient, take list: Drawn) -> (List<Int>, Drawn) {
+  leavers = everyone(organizer).filter(it => it.is_disabled)
+  var numbers = List<Int>()
+  for i, edit row in list.rows {
+    leaver = leavers.first_where(it => it.email == "{row.login}@example.com") else continue
+    if row.name.lower_ascii() == leaver.name.lower_ascii() { continue }
+    numbers.push(i + 2)
+    row.name = UserName.of(leaver.name.upper_ascii()) else panic("it fits")
+  }
+
+  (numbers, list)
+}
+
+fn do_by_hand(organizer: TestClient, drawn: Drawn) {
+  (_, list) = mended(organizer, drawn)
   before = everyone(organizer)
   for row in list.rows {
     email: Text = "{row.login}@example.com"
@@ -164,7 +180,10 @@ test "an import leaves all as the same changes by hand would, and doing it again
   seed: u64,
 ) with scenarios {
   set_time_limit(5m)
-  by_import = play_drawn(seed, (organizer, list) => {
+  by_import = play_drawn(seed, (organizer, drawn) => {
+    (problem_rows, list) = mended(organizer, drawn)
+    problems = imports.problems_in(organizer, drawn.text(), drawn.is_ticked)
+    expect problems.map(it => it.row) == problem_rows
     _ = imports.imported(organizer, list.text(), list.is_ticked)
     again = imports.previewed(organizer, list.text(), list.is_ticked)
     expect again.lines.all(line => line.effect == :kept) and again.counts.declined == 0

@@ -13,6 +13,12 @@ pub fn key_of(email: Str) -> Text {
   unicode.nfc(unicode.fold_simple(unicode.nfc(marked)))
 }
 
+// Whether two names differ by no more than capitals. "WEISS" is "Weiß", though "Weiss" isn't.
+fn is_same_name(one: Str, other: Str) -> Bool {
+  (a, b) = (unicode.nfc(unicode.trim(one)), unicode.nfc(unicode.trim(other)))
+  unicode.equals_no_case(a, b) or unicode.upper(a) == b or a == unicode.upper(b)
+}
+
 // A manager goes by the key of their address, since they may not have an account yet.
 pub data Entry { name: UserName, job_title: JobTitle, manager: Text? }
 pub Entry is Json
@@ -59,11 +65,25 @@ spec fn is_fair(update: Update, person: Person, rows: [Row], is_whole_company: B
   }
 }
 
+spec fn spares_leaver(update: Update, person: Person) -> Bool {
+  update.id == person.id
+    and if person.is_disabled and update.name is some(name) {
+      is_same_name(name.now, person.details.name)
+    }
+}
+
 // Fails with every problem, if the rows have any.
 pub fn plan(rows: [Row], is_whole_company: Bool, everyone: [Person]) -> Plan fails Problems {
   claim if succeeds {
     every update in result.updates {
       any person in everyone { is_fair(update, person, rows, is_whole_company) }
+    }
+  }
+
+  // A disabled account never gets another name, even as it's enabled.
+  claim if succeeds and everyone.all_distinct(person => key_of(person.email)) {
+    every update in result.updates {
+      any person in everyone { spares_leaver(update, person) }
     }
   }
 
