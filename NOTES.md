@@ -47,6 +47,7 @@ Importing the staff list:
 - A new manager or a leaver has the same effect on nominations, forms and shares as when it's done by hand.
 - Nobody is disabled unless "This is the whole company" is ticked and they aren't listed.
 - A list with any problem can't be applied.
+- A list never changes a disabled account's name, capitals aside, even as it enables it. Such a row is a problem, even if this organizer couldn't enable the account.
 - Only a new address is mailed. Importing the same list again changes nothing, and mails nobody.
 - A preview always gives the number of names that would be declined, even if that tells of one nomination, since organizers are trusted. It doesn't say whose they are, and says nothing of shares.
 - No cell of the download runs as a formula. Brought straight back, it changes nothing.
@@ -82,7 +83,8 @@ Importing the staff list:
 - An import is refused, with a fresh preview, if it would by then invite, enable or disable other people, or if any detail that it changes has another old or new value. A different number of names to decline, or of kept accounts, doesn't stop it.
 - A list has at most 2,000 people, even one that was downloaded. A larger company imports theirs in parts, with "This is the whole company" unticked.
 - A preview shows someone twice if their details change and they're also enabled or kept. "Unchanged" counts the listed people who aren't shown.
-- A listed person whose account is kept disabled still gets their row's details, and can't be anyone's manager.
+- A listed person whose account is kept disabled still gets their row's job title, manager and capitals, and can't be anyone's manager.
+- When a row is set against a leaver's name, accents count, but not how they were typed, and nor do spaces round the name. "WEISS" is "Weiß" in capitals, and "Weiss" is another name.
 - To an import, a manager who is disabled and stays so counts as none. So an empty Manager cell leaves them in place, and they get their team back if they're enabled later.
 - Someone who was disabled before they accepted their invitation gets no new link when a list enables them. They can reset their password, or be invited again by hand.
 - If mail isn't set up, a list that invites someone is refused, and any other is applied.

@@ -35,6 +35,7 @@ Organizers and admins can import a list on People at any time. They see a previe
 - **Spaces round a cell, and empty rows,** are ignored. An empty job title or manager means none. If a column is missing, that detail stays as it is.
 - **People are matched by address alone,** in any case. So a changed address is a new person, who has none of the old one's reports. If a domain has letters outside ASCII, write it in its `xn--` form, which is what some browsers send at sign-in.
 - **A new address** is invited as an employee. A known person gets the row's details and no mail, and is enabled if they were disabled. Roles never change.
+- **A disabled account's address** is a problem on a row whose name differs from that account's by more than capitals. A newcomer needs another address, and someone who has come back under a new name can be enabled by hand first. A list can't tell who is who, so a namesake isn't noticed, and nor is an address that's handed on while its account is enabled. Either one gets that account, with its role, its reports and the ratings that it gave.
 - **With "This is the whole company" ticked,** everyone who isn't listed is disabled. An account that you couldn't disable or enable by hand, such as your own, is kept as it is.
 - **The download** puts a `'` before a cell that a spreadsheet would run as a formula or turn into a number, and an import takes it off again.
 
@@ -68,6 +69,7 @@ Proved of what's accepted (src/nominations.stet, src/approvals.stet, src/profile
 Proved of an import (src/import_plan.stet, src/imports.stet and src/profiles.stet), besides all that's proved of every change:
 - It leaves every saved form and every review as it was. The compiler checks that it never calls `set_role`.
 - It only plans to disable someone if "This is the whole company" is ticked and they aren't listed, and to enable someone if they are listed. It plans neither for an account that this organizer may not change.
+- It never plans a new name for a disabled account, capitals aside, even one that it enables. This takes it that no two accounts share an address. Telling whether two names differ only in capitals is only tested.
 - Given its leavers and new managers, it declines a name in the open review exactly when the name is by or about a leaver, or is that of the person's new manager. A name whose form is filled in stays, and no other name changes.
 - A share lasts through it just if its manager does, and none comes back.
 

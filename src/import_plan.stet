@@ -81,7 +81,8 @@ pub fn plan(rows: [Row], is_whole_company: Bool, everyone: [Person]) -> Plan fai
   }
 
   // A disabled account never gets another name, even as it's enabled.
-  claim if succeeds and everyone.all_distinct(person => key_of(person.email)) {
+  spec is_one_each = everyone.all_distinct(person => key_of(person.email))
+  claim if succeeds and is_one_each {
     every update in result.updates {
       any person in everyone { spares_leaver(update, person) }
     }
@@ -90,6 +91,10 @@ pub fn plan(rows: [Row], is_whole_company: Bool, everyone: [Person]) -> Plan fai
   roster = Roster(rows, is_whole_company, everyone)
   var problems = List<Problem>(), entries = Map<Text, Entry>(), newcomers = List<Newcomer>()
   for row in rows {
+    invariant if problems.is_empty() {
+      every listed, entry in entries { roster.allows_name(listed, entry.name) }
+    }
+
     problems.append(roster.problems_of(row).map(message => Problem { row: row.number, message }))
     details = roster.entry_of(row) else continue
     key = key_of(row.email)
@@ -103,6 +108,12 @@ pub fn plan(rows: [Row], is_whole_company: Bool, everyone: [Person]) -> Plan fai
   for person in everyone {
     invariant every earlier in updates {
       any other in everyone { is_fair(earlier, other, rows, is_whole_company) }
+    }
+
+    invariant if is_one_each {
+      every earlier in updates {
+        any other in everyone { spares_leaver(earlier, other) }
+      }
     }
 
     entry = entries.get(key_of(person.email))
@@ -142,6 +153,9 @@ type Roster {
 fn Roster.new(rows: [Row], is_whole_company: Bool, everyone: [Person]) -> Roster {
   claim result.is_whole_company == is_whole_company
   claim every key: Text { result.first_rows.has(key) == is_listed(rows, key) }
+  claim if everyone.all_distinct(person => key_of(person.email)) {
+    every person in everyone { result.by_key.get(key_of(person.email)) == person }
+  }
 
   var first_rows = Map<Text, Int>()
   for done, row in rows {
@@ -219,7 +233,17 @@ fn Roster.update_for(self, person: Person, entry: Entry?) -> Update {
 
 // ## Problems
 
+spec fn Roster.allows_name(self, key: Text, name: Text) -> Bool {
+  if @by_key.get(key) is some(known) and known.is_disabled {
+    name == known.details.name or is_same_name(name, known.details.name)
+  }
+}
+
 fn Roster.problems_of(self, row: Row) -> List<Text> {
+  claim if result.is_empty() and @name_in(row) is some(name) {
+    @allows_name(key_of(row.email), name)
+  }
+
   var found = List<Text>()
   if @name_in(row) is none {
     found.push(
@@ -228,6 +252,7 @@ fn Roster.problems_of(self, row: Row) -> List<Text> {
   }
 
   if @address_problem(row) is some(message) { found.push(message) }
+  if @leaver_problem(row) is some(message) { found.push(message) }
   if @job_title_in(row) is none { found.push("The job title is over 60 characters.") }
   if @manager_problem(row) is some(message) { found.push(message) }
   found
@@ -238,6 +263,13 @@ fn Roster.address_problem(self, row: Row) -> Text? {
   if not is_email(row.email) { return "“{row.email}” isn't an email address." }
   first = @first_rows[key_of(row.email)]
   if first == row.number { none } else { "{row.email} is already on row {first}." }
+}
+
+// A list can't tell who is who, so another name is taken for another person.
+fn Roster.leaver_problem(self, row: Row) -> Text? {
+  known = try @by_key.get(key_of(row.email))
+  if not known.is_disabled or is_same_name(row.name, known.details.name) { return none }
+  "{row.email} belongs to {known.name}, whose account is disabled. A newcomer needs another address. Someone who has come back can be enabled by hand first."
 }
 
 fn Roster.manager_problem(self, row: Row) -> Text? {

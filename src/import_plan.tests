@@ -124,16 +124,45 @@ test "only a list of the whole company disables anyone, and it keeps those it ma
 }
 
 test "a listed account is enabled or kept disabled, and gets its row's details either way" {
-  list = "Name,Email\nDi,di@example.com\nOmar K,omar@example.com\nAdmin,admin@example.com"
+  list = "Name,Email\nDi,di@example.com\nOMAR,omar@example.com\nAdmin,admin@example.com"
   expect planned(list, disabled: ["Di", "Omar", "Admin"]) == Plan {
     newcomers: [],
     updates: [
-      Update { id: "Omar", name: Change { was: "Omar", now: "Omar K" } },
+      Update { id: "Omar", name: Change { was: "Omar", now: "OMAR" } },
       Update { id: "Di", is_disabled: false },
     ],
     kept: ["Admin", "Omar"],
     unchanged: 0,
   }
+}
+
+fn leaver_may_be_listed_as(saved: UserName, listed: Str) -> Bool {
+  details = Details { name: saved, job_title: "", manager_id: none }
+  leaver = Person { ..employee("Bo"), name: saved, details, is_disabled: true }
+  _ = plan(staff_list.read("Name,Email\n{listed},BO@example.com"), false, [
+    leaver,
+  ]) catch Problems(_) {
+    return false
+  }
+
+  true
+}
+
+test "a leaver's name may differ in its capitals, in any script, and in nothing else" {
+  same: List<(UserName, Text)> = [
+    ("Bo Lee", "bo LEE"),
+    (" Bo ", "Bo"),
+    ("Zoë", "ZOE\u{308}"),
+    ("Νίκος", "ΝΊΚΟΣ"),
+    ("Weiß", "WEISS"),
+    ("IŞIK", "Işık"),
+  ]
+  for (saved, listed) in same { expect leaver_may_be_listed_as(saved, listed) }
+
+  different: List<(UserName, Text)> = [
+    ("Bo Lee", "Bo"), ("Bo Lee", "BoLee"), ("Bo Lee", "Lee Bo"), ("Zoë", "Zoe"), ("Weiß", "Weiss"),
+  ]
+  for (saved, listed) in different { expect not leaver_may_be_listed_as(saved, listed) }
 }
 
 test "a manager has to have an enabled account after the import" {

@@ -530,11 +530,11 @@ test "ticking the box previews the list again, with those to be disabled first" 
 
     tab.click("Import a list")
     tab.click("This is the whole company")
-    choose(tab, "{four_people}\nDi Rao,di@example.com")
+    choose(tab, "{four_people}\nDI,di@example.com")
     expect figures(tab) == "0 1 1 0 3 4"
     expect column(tab, "b") == ["Di", "Di", "Admin", "Olga", "Omar"]
     expect column(tab, "td:last-child")[..3]
-      == ["Name: Di → Di Rao", "Back on the list.", "You may not disable or enable this account."]
+      == ["Name: Di → DI", "Back on the list.", "You may not disable or enable this account."]
   })
 }
 
