@@ -1,5 +1,5 @@
 import tasks
-import test_tabs { BrowserTab, css }
+import test_tabs { BrowserTab, css, open_tab }
 import server/scenarios { Checkpoint, TestClient, checkpoint, consistently }
 import ../share/plan
 import ./approvals
@@ -448,6 +448,58 @@ test "someone who comes back under a new name is enabled by hand, and keeps thei
     expect imported(olga.client, list) == Counts { changed: 1 }
     expect signed_in("di").send(Server.reports.mine()).map(it => (it.subject.name, it.lines))
       == [(Text("Di Okoye"), lines)]
+  })
+}
+
+// ## A new address
+
+test "a list only invites addresses that Sign in takes, and says what's wrong with the rest"
+    with test_tabs {
+  play(() => {
+    olga = Eight().olga.client
+    refused: List<Text> = ["o’neil@example.com", "jörg@example.com", "a@bücher.de", "a@-x.com"]
+    taken: List<Text> = ["o'neil@example.com", "a@xn--bcher-kva.de"]
+    (list, since) = (list_of(refused + taken), checkpoint())
+    expect problems_in(olga, list).map(it => "{it.row}: {it.message}") == [
+      "2: Sign in won't take “o’neil@example.com”, since it has “’”, which is outside ASCII.",
+      "3: Sign in won't take “jörg@example.com”, since it has “ö”, which is outside ASCII.",
+      "4: Sign in won't take “a@bücher.de”, since it has “ü”, which is outside ASCII. Write the domain in its xn-- form.",
+      "5: Sign in won't take “a@-x.com”, since a part of its domain begins or ends with a hyphen, or is over 63 characters.",
+    ]
+
+    expect olga.send(Server.imports.apply(list.bytes, false, "")) fails e
+      and e.message.contains("has problems")
+    expect consistently(20s, () => since.outgoing_calls("MAIL").is_empty())
+
+    expect imported(olga, list_of(taken)) == Counts { invited: 2 }
+    for email in taken { join_through_page(email, since) }
+  })
+}
+
+fn list_of(emails: [Text]) -> Text { "Name,Email\n{emails.map(it => "Al,{it}").join("\n")}" }
+
+// Uses the link that was mailed to this address, and then signs in with it.
+fn join_through_page(email: Str, since: Checkpoint) {
+  tab = open_tab("/reset#{account.code_mailed_to(email, since)}", browser: email)
+  tab.type("Password", "a-password")
+  tab.click("Set password")
+  tab.click("Sign in with it")
+  tab.type("Email", email)
+  tab.type("Password", "a-password")
+  tab.click("Sign in")
+  expect tab.is_visible("Sign out")
+}
+
+test "an address that an earlier release invited is still matched, and comes back unchanged" {
+  play(() => {
+    olga = Eight().olga.client
+    for email in ["jörg@example.com", "a@-x.com"] {
+      olga.send(Server.people.invite("Al", email, :member))
+    }
+
+    expect imported(olga, olga.get("/people.csv").body, is_ticked: true) == Counts { unchanged: 10 }
+    expect imported(olga, "Name,Email,Manager\nJörg,JÖRG@example.com,a@-x.com")
+      == Counts { changed: 1 }
   })
 }
 
