@@ -1,3 +1,4 @@
+import random
 import tasks
 import test_tabs { BrowserTab, css, open_tab }
 import server/scenarios { Checkpoint, TestClient, checkpoint, consistently }
@@ -488,6 +489,48 @@ fn join_through_page(email: Str, since: Checkpoint) {
   tab.type("Password", "a-password")
   tab.click("Sign in")
   expect tab.is_visible("Sign out")
+}
+
+// An ordinary address, with one or two odd pieces put in anywhere.
+fn draw_address(edit rng: random.Rng, number: Int) -> Text {
+  pieces: List<Text> = [
+    "ö",
+    "’",
+    "ß",
+    "\u{212a}",
+    "\u{301}",
+    "。",
+    "..",
+    "/.",
+    "=?",
+    "xn--",
+    "Z",
+    "7",
+  ]
+    + ["d".repeat(62), "d".repeat(63)]
+    + `!#$%&'*+-./:=?@[\]^_{|}~`.bytes.map(byte => "{Char(byte)}")
+  var parts: List<Text> = ["a", "{number}", "@", "b", ".", "c", "d"]
+  for _ in 0..=rng.below(2) {
+    parts.insert(rng.below(parts.size + 1), pieces[rng.below(pieces.size)])
+  }
+
+  parts.join("")
+}
+
+test "whatever their address, anyone whom a list invites gets a link and can sign in" (seed: u64)
+    with test_tabs {
+  set_time_limit(5m)
+  play(() => {
+    admin = signed_in("admin")
+    var rng = random.new(seed)
+    for number in 0..40 {
+      email = draw_address(edit rng, number)
+      (list, since) = (list_of([email]), checkpoint())
+      if problems_in(admin, list).is_empty() and imported(admin, list).invited == 1 {
+        join_through_page(everyone(admin).last()?.email else panic("they're listed"), since)
+      }
+    }
+  })
 }
 
 test "an address that an earlier release invited is still matched, and comes back unchanged" {
