@@ -48,6 +48,7 @@ Importing the staff list:
 - Nobody is disabled unless "This is the whole company" is ticked and they aren't listed.
 - A list with any problem can't be applied.
 - A list never changes a disabled account's name, capitals aside, even as it enables it. Such a row is a problem, even if this organizer couldn't enable the account.
+- Anyone whom a list invites can sign in with that address. An address that already has an account is matched, whatever characters it has.
 - Only a new address is mailed. Importing the same list again changes nothing, and mails nobody.
 - A preview always gives the number of names that would be declined, even if that tells of one nomination, since organizers are trusted. It doesn't say whose they are, and says nothing of shares.
 - No cell of the download runs as a formula. Brought straight back, it changes nothing.

@@ -33,8 +33,9 @@ Organizers and admins can import a list on People at any time. They see a previe
 - **The header** has Name and Email, and may have Job title and Manager, once each and in any order or case. Other columns are ignored. A row can't have anything beyond the header's last column, since that's the sign of a comma that wasn't in quotes.
 - **A name** has up to 100 characters, and a job title up to 60. Manager holds the address of someone else, who is on any row or here already, and who will have an enabled account after the import.
 - **Spaces round a cell, and empty rows,** are ignored. An empty job title or manager means none. If a column is missing, that detail stays as it is.
-- **People are matched by address alone,** in any case. So a changed address is a new person, who has none of the old one's reports. If a domain has letters outside ASCII, write it in its `xn--` form, which is what some browsers send at sign-in.
-- **A new address** is invited as an employee. A known person gets the row's details and no mail, and is enabled if they were disabled. Roles never change.
+- **People are matched by address alone,** in any case. So a changed address is a new person, who has none of the old one's reports.
+- **A new address** is a problem unless Sign in takes it just as it's written. So it can't have a character outside ASCII, such as a curly apostrophe, and a domain that has one is written in its `xn--` form. It's also a problem if its invitation couldn't be mailed, as with a `%` or a `!`.
+- **A newcomer** is invited as an employee. A known person gets the row's details and no mail, and is enabled if they were disabled. Roles never change.
 - **A disabled account's address** is a problem on a row whose name differs from that account's by more than capitals. A newcomer needs another address, and someone who has come back under a new name can be enabled by hand first. A list can't tell who is who, so a namesake isn't noticed, and nor is an address that's handed on while its account is enabled. Either one gets that account, with its role, its reports and the ratings that it gave.
 - **With "This is the whole company" ticked,** everyone who isn't listed is disabled. An account that you couldn't disable or enable by hand, such as your own, is kept as it is.
 - **The download** puts a `'` before a cell that a spreadsheet would run as a formula or turn into a number, and an import takes it off again.
@@ -112,7 +113,7 @@ Only tested:
 - That the chart, the table and a printout show "Mixed views" where the server found it, and explain it only then.
 - That a rater is kept from knowing whether views were mixed at no more totals than they need be. The test tries every choice of three to ten scores.
 - The warning's words and numbers, and whom a progress table marks or narrows to. One test draws companies, and sets the warning against everyone's report after the close. Another changes a form to all "Not observed", and finds the same warning and tables.
-- Reading a staff list, its problems, its preview and the download. One test draws companies and lists, and sets each import against the same changes made by hand. Others have an import race another change, crash, or find its preview out of date. test/largest_list.mjs sends the largest file to the built server.
+- Reading a staff list, its problems, its preview and the download. One test draws companies and lists, and sets each import against the same changes made by hand. Another draws odd addresses, and has everyone who is invited sign in through the page. Others have an import race another change, crash, or find its preview out of date. test/largest_list.mjs sends the largest file to the built server.
 - Approvals that race, crashes, lost replies and screens that are out of date.
 - Accounts, mail, due dates, which year a review may be for, freeing a leaver's places, the other progress figures, and all of the page.
 

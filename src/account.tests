@@ -1,7 +1,8 @@
 // Scenes get their users from `joined`, `signed_in` and `join_by_form`, and from people.tests.
 import test_tabs { BrowserTab, open_tab }
 import server/scenarios {
-  Checkpoint, Reply, TestClient, anonymous, as_user, becomes_true, checkpoint, last_as_reply,
+  Checkpoint, OutgoingCall, Reply, TestClient, anonymous, as_user, becomes_true, checkpoint,
+  last_as_reply,
 }
 import ./main { play }
 import ./people { invited }
@@ -26,10 +27,14 @@ pub fn mailed_code(name: Str, since: Checkpoint) -> Text {
 }
 
 pub fn code_mailed_to(email: Str, since: Checkpoint) -> Text {
-  to_them: Text = "MAIL {email}"
-  expect becomes_true(20s, () => not since.outgoing_calls(to_them).is_empty())
-  line = copy last_as_reply(since.outgoing_calls(to_them)).body.lines()[0]
+  expect becomes_true(20s, () => not mails_to(email, since).is_empty())
+  line = copy last_as_reply(mails_to(email, since)).body.lines()[0]
   Text(line.cut('#').1 else line)
+}
+
+// An address such as a..b@example.com is sent with quotes round its first part.
+pub fn mails_to(email: Str, since: Checkpoint) -> List<OutgoingCall> {
+  since.outgoing_calls("MAIL").filter(it => it.text.replace("\"", "").starts_with("MAIL {email} "))
 }
 
 // The settings in `play` add an admin, who is `signed_in("admin")`.

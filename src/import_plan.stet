@@ -1,5 +1,6 @@
 // What a staff list would do to people's accounts and details. Nothing here reads or saves any.
 import json { Json }
+import smtp
 import unicode
 import server/account { is_email }
 import ./people { Person }
@@ -261,8 +262,28 @@ fn Roster.problems_of(self, row: Row) -> List<Text> {
 fn Roster.address_problem(self, row: Row) -> Text? {
   if row.email.is_empty() { return "The email address is missing." }
   if not is_email(row.email) { return "“{row.email}” isn't an email address." }
-  first = @first_rows[key_of(row.email)]
+  key = key_of(row.email)
+  if not @by_key.has(key) and new_address_problem(row.email) is some(message) { return message }
+  first = @first_rows[key]
   if first == row.number { none } else { "{row.email} is already on row {first}." }
+}
+
+// A newcomer has to get their link, and then get their address through a browser's email field.
+// `is_email` allows more than either does. Of what it allows, all that `Address.parse` takes will
+// do.
+fn new_address_problem(email: Str) -> Text? {
+  if smtp.Address.parse(email) is not none { return none }
+  for (at, c) in unicode.char_indices(email) {
+    if c <= '\u{7f}' { continue }
+    advice = if email[..at].has('@') { " Write the domain in its xn-- form." } else { "" }
+    return "Sign in won't take “{email}”, since it has “{c}”, which is outside ASCII.{advice}"
+  }
+
+  if email.cut('@').1 is some(domain) and smtp.Address.parse("a@{domain}") is none {
+    "Sign in won't take “{email}”, since a part of its domain begins or ends with a hyphen, or is over 63 characters."
+  } else {
+    "No invitation can be mailed to “{email}”, since it has a %, a !, =? or a misplaced dot before the @."
+  }
 }
 
 // A list can't tell who is who, so another name is taken for another person.

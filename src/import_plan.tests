@@ -106,6 +106,24 @@ test "a row can have several problems, and its team doesn't get one for that" {
   ]
 }
 
+test "a new address may have whatever Sign in takes, unless it can't be mailed" {
+  taken: List<Text> = [
+    "A#$&'*+-/=^_`\{|}~?9@x.io",
+    ".a..b.@x.io",
+    "a@1-2.3",
+    "a@{"d".repeat(63)}.io",
+  ]
+  for email in taken { expect problems("Name,Email\nAl,{email}") == [] }
+
+  for email in ["a@x-.io", "a@x.-io", "a@{"d".repeat(64)}.io"] {
+    expect problems("Name,Email\nAl,{email}") is [only] and only.contains("a part of its domain")
+  }
+
+  for email in ["a%b@x.io", "a!b@x.io", "a=?b@x.io", "..@x.io", "a/../b@x.io"] {
+    expect problems("Name,Email\nAl,{email}") is [only] and only.contains("can be mailed")
+  }
+}
+
 // The list in the ticket's fourth case.
 pub const four_people =
   "Name,Email\nMia,mia@example.com\nAnn,ann@example.com\nBo,bo@example.com\nCy,cy@example.com"

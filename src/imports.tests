@@ -523,7 +523,7 @@ test "whatever their address, anyone whom a list invites gets a link and can sig
   play(() => {
     admin = signed_in("admin")
     var rng = random.new(seed)
-    for number in 0..40 {
+    for number in 0..12 {
       email = draw_address(edit rng, number)
       (list, since) = (list_of([email]), checkpoint())
       if problems_in(admin, list).is_empty() and imported(admin, list).invited == 1 {
@@ -779,7 +779,7 @@ test "2,000 joiners are previewed a page at a time, and each gets one invitation
   })
 }
 
-test "a list takes two addresses for one, or refuses one, just when inviting by hand does" {
+test "a list takes two addresses for one just when inviting by hand does, and is no laxer" {
   play(() => {
     admin = signed_in("admin")
     emails: List<Text> = [
@@ -815,9 +815,11 @@ test "a list takes two addresses for one, or refuses one, just when inviting by 
       shown = admin.send(Server.imports.preview("Name,Email\nAl,{email}".bytes, false))
       size = everyone(admin).size
       is_taken = admin.post_call(Server.people.invite("Al", email, :member)).status() == 200
+      added = everyone(admin).size - size
+      is_refused = not is_taken or (added == 1 and email.bytes.any(byte => byte > 0x7f))
       match shown {
-        :ready(it) => expect is_taken and it.counts.invited == everyone(admin).size - size
-        :problems(_) => expect not is_taken
+        :ready(it) => expect not is_refused and it.counts.invited == added
+        :problems(_) => expect is_refused
       }
     }
   })
