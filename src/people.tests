@@ -1,6 +1,7 @@
-import test_tabs { css, open_tab }
-import server/scenarios { TestClient, anonymous, checkpoint }
-import ./account { mailed_code, signed_in }
+import test_tabs { BrowserTab, css, open_tab }
+import server/scenarios { TestClient, anonymous, checkpoint, wait }
+import ./account { mailed_code, mails_to, signed_in }
+import ./imports { Eight, imported }
 import ./main { play }
 import ./people
 import ./reset
@@ -81,5 +82,66 @@ test "on People, a role stands clear of the label beside it" with scenarios, tes
         expect label.x - (roles[i].x + roles[i].width) >= 5.0
       }
     }
+  })
+}
+
+// ## Inviting someone again
+
+fn accepts(code: Str) -> Bool {
+  anonymous().post_call(Server.reset.set_password(code, "a-password")).status() == 200
+}
+
+fn offers_to_invite_again(tab: BrowserTab, name: Str) -> Bool {
+  tab.reload()
+  tab.click("Change {name}")
+  expect tab.is_visible("Edit details")
+  tab.is_visible("Invite again")
+}
+
+test "someone who was disabled before they accepted is invited again from People"
+    with scenarios, test_tabs {
+  play(() => {
+    (olga, start) = (Eight().olga.client, checkpoint())
+    list = "Name,Email,Job title,Manager\nEve,eve@example.com,Analyst,mia@example.com"
+    _ = imported(olga, list)
+    (first_link, tab) = (mailed_code("eve", start), olga.open_tab("/people"))
+    olga.send(Server.people.set_disabled(id_of(olga, "eve"), true))
+    expect not offers_to_invite_again(tab, "Eve")
+
+    since = checkpoint()
+    expect imported(olga, list).enabled == 1
+    anonymous().send(Server.reset.send_link("eve@example.com"))
+    wait(20s)
+    expect since.outgoing_calls("MAIL").is_empty()
+
+    expect offers_to_invite_again(tab, "Eve")
+    tab.click("Invite again")
+    expect tab.is_visible("A new invitation is on its way to Eve.")
+    wait(20s)
+    expect since.outgoing_calls("MAIL").map(mail => mail.header("subject")) == ["You're invited"]
+    expect not accepts(first_link) and accepts(mailed_code("eve", since))
+
+    expect signed_in("eve").send(Server.account.my_name()) == "Eve"
+    expect olga.send(Server.people.list()).last() is some(eve)
+      and (eve.details.job_title, eve.manager_name) == ("Analyst", "Mia")
+    expect not offers_to_invite_again(tab, "Eve")
+  })
+}
+
+test "an admin whose week is up is invited again by an admin, for another week"
+    with scenarios, test_tabs {
+  play(() => {
+    Eight { firm, olga, .. } = Eight()
+    firm.admin.send(Server.people.invite("Wen", "wen@example.com", :admin))
+    wait(8 * scenarios.day)
+    (tab, since) = (firm.admin.open_tab("/people"), checkpoint())
+    expect not offers_to_invite_again(olga.client.open_tab("/people"), "Wen")
+    expect offers_to_invite_again(tab, "Wen")
+    tab.click("Invite again")
+    link = mailed_code("wen", since)
+    tab.close()
+
+    wait(6 * scenarios.day)
+    expect accepts(link) and signed_in("wen").send(Server.account.is_admin())
   })
 }
