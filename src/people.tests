@@ -4,6 +4,7 @@ import ./account { mailed_code, mails_to, signed_in }
 import ./imports { Eight, imported }
 import ./main { play }
 import ./people
+import ./profiles
 import ./reset
 import ./roles { Role }
 
@@ -143,5 +144,52 @@ test "an admin whose week is up is invited again by an admin, for another week"
 
     wait(6 * scenarios.day)
     expect accepts(link) and signed_in("wen").send(Server.account.is_admin())
+  })
+}
+
+type Mishap = disabled | enabled | listed | renamed | promoted | day_passes | week_passes | asks
+
+fn befall(mishap: Mishap, admin: TestClient, id: Str) {
+  match mishap {
+    :disabled | :enabled => admin.send(Server.people.set_disabled(id, mishap == :disabled))
+    :listed => _ = imported(admin, "Name,Email,Job title\nEve,eve@example.com,Chef")
+    :renamed => profiles.edit_details(admin, id, it => Details { ..it, name: "EVE" })
+    :promoted => admin.send(Server.people.set_role(id, :staff))
+    :day_passes => wait(scenarios.day)
+    :week_passes => wait(7 * scenarios.day)
+    :asks => anonymous().send(Server.reset.send_link("eve@example.com"))
+  }
+
+  wait(20s)
+}
+
+test "whatever has befallen an invitee, People can let them in just as they are" (
+  role: Role,
+  mishaps: [Mishap; 4],
+) with scenarios, test_tabs {
+  set_time_limit(5m)
+  play(() => {
+    (admin, start) = (signed_in("admin"), checkpoint())
+    admin.send(Server.people.invite("Eve", "eve@example.com", role))
+    var old_links: List<Text> = [mailed_code("eve", start)]
+    for mishap in mishaps {
+      befall(mishap, admin, id_of(admin, "eve"))
+      old_links.push(mailed_code("eve", start))
+    }
+
+    (before, tab) = (admin.send(Server.people.list()), admin.open_tab("/people"))
+    is_marked = tab.is_visible(css("td .badge", text: "Invited"))
+    expect offers_to_invite_again(tab, before[1].name) == is_marked
+    if not is_marked { return }
+
+    since = checkpoint()
+    tab.click("Invite again")
+    link = mailed_code("eve", since)
+    tab.close()
+    expect not old_links.any(accepts)
+    wait(7 * scenarios.day - 1h)
+    expect mails_to("eve@example.com", since).size == 1
+    expect admin.send(Server.people.list()) == before
+    expect accepts(link) and signed_in("eve").send(Server.account.my_name()) == before[1].name
   })
 }
