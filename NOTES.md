@@ -87,5 +87,6 @@ Importing the staff list:
 - A listed person whose account is kept disabled still gets their row's job title, manager and capitals, and can't be anyone's manager.
 - When a row is set against a leaver's name, accents count, but not how they were typed, and nor do spaces round the name. "WEISS" is "Weiß" in capitals, and "Weiss" is another name.
 - To an import, a manager who is disabled and stays so counts as none. So an empty Manager cell leaves them in place, and they get their team back if they're enabled later.
-- Someone who was disabled before they accepted their invitation gets no new link when a list enables them. They can reset their password, or be invited again by hand.
+- An invitation ends after a week, or when its account is disabled. Enabling the account, by hand or by a list, mails nobody, and "Forgot your password?" sends nothing for an invitation that has ended. They need "Invite again".
+- People has "Invite again" for anyone who is marked Invited, and whose account this organizer may change. It mails a link that's good for a week, ends the old one, and changes nothing else about them. It's refused if they've since accepted, been disabled or been withdrawn, or if mail isn't set up.
 - If mail isn't set up, a list that invites someone is refused, and any other is applied.

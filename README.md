@@ -15,7 +15,7 @@ NOTES.md has the rules.
 
     ADMIN_EMAIL=you@example.com ADMIN_PASSWORD=choose-a-password stet run --watch
 
-Sign in at http://127.0.0.1:8081. Under People, import your staff list, or invite your colleagues one at a time and give them managers. Then start a review under Manage. Until mail is set up, each invitation's link is printed in the terminal. The server also starts with no settings, but nobody can sign in until there's an admin. Admins can demote or disable each other.
+Sign in at http://127.0.0.1:8081. Under People, import your staff list, or invite your colleagues one at a time and give them managers. Then start a review under Manage. Until mail is set up, each invitation's link is printed in the terminal. A link lasts a week, or until its account is disabled. After that, "Forgot your password?" sends nothing, so choose "Invite again" on People. The server also starts with no settings, but nobody can sign in until there's an admin. Admins can demote or disable each other.
 
 Organizers and admins are trusted with invitations and managers, so choose them with care. Nobody confirms what they do, and one who invited made-up colleagues could work out a real reviewer's ratings.
 
@@ -61,10 +61,11 @@ Proved of all the saved data, since it's true of a new server and every change k
 - Everyone is within their limit, nobody has over ten reviewers, and at most one review is open.
 - Every saved form has one rating for each skill, belongs to its reviewer, and is about themselves or someone they're approved for.
 
-Proved of what's accepted (src/nominations.stet, src/approvals.stet, src/profiles.stet, src/sharing.stet and src/forms.stet):
+Proved of what's accepted (src/nominations.stet, src/approvals.stet, src/profiles.stet, src/sharing.stet, src/people.stet and src/forms.stet):
 - A share that follows the rules goes through. So does a nomination, unless you've already nominated that person in this review, even if they were declined.
 - While the review is open, a manager can approve any of their team's waiting names except their own, if the reviewer has room and neither person has left.
 - A change of manager leaves every saved form and every review as it was, so it changes no figure on your own report. The only name that it can change is the new manager's, among your reviewers.
+- "Invite again" changes nothing in the app's tables, so no name, job title or manager, and the compiler checks that it never calls `set_role`. Who may use it, and what it mails, are only tested.
 - A form that's saved holds just the ratings that were sent, and nothing else in the app's tables changes. That a complete form is accepted is only tested.
 
 Proved of an import (src/import_plan.stet, src/imports.stet and src/profiles.stet), besides all that's proved of every change:

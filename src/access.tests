@@ -91,7 +91,11 @@ test "nobody can tell how Bo rated Ann, before the close or after it" with scena
     )
 
     _ = imports.previewed(admin, "Name,Email,Manager\nann,ann@example.com,bo@example.com")
-    _ = imports.imported(admin, "Name,Email,Job title\nbo,bo@example.com,Chef")
+    _ = imports.imported(
+      admin,
+      "Name,Email,Job title\nbo,bo@example.com,Chef\nEve,eve@example.com,",
+    )
+    admin.send(Server.people.invite_again(people.id_of(admin, "eve")))
     if is_closed {
       advance(admin)
       ann.client.send(Server.sharing.start(2027, mia.id))
@@ -214,7 +218,7 @@ const only_for_organizers: List<Text> = [
 // List what a lower role may use after `except`, so that a route that's added later is refused too.
 const only_for_admins = """
   /_calls/people/* except /_calls/people/list /_calls/people/invite /_calls/people/withdraw
-  /_calls/people/set_disabled
+  /_calls/people/invite_again /_calls/people/set_disabled
   """
 
 fn customer(name: Str, user: Employee) -> Customer {

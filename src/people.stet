@@ -4,6 +4,7 @@
 //
 // Nothing here sets a password or an address, since whoever can do that can sign in as anyone, and
 // read what's private to them. People choose their own passwords, by a link that's mailed to them.
+import calls
 import server/backend { After, Staff, Tx }
 import server/members
 import server/password_reset
@@ -78,6 +79,28 @@ Invitation is backend.Change {
     member = password_reset.invite(edit tx, @email, members.as_staff(staff), database)
     members.set_role(edit tx, member.id, @role.rank(), members.as_staff(staff), database)
     db.names.put(member.id, @name)
+  }
+}
+
+// Mails a new link to someone who hasn't accepted, and ends their old one. That's their only way in
+// once the old one has ended, since they get no reset link.
+export mutation invite_again(_: Staff, id: Text) -> After<Renewal, ()> {
+  account_mail.check_can_send()
+  After(Renewal { id })
+}
+
+data Renewal { id: Text }
+
+Renewal is backend.Change {
+  fn save(self, staff: Staff, edit db: State, edit tx: Tx) {
+    claim identical(db, old db)
+    claim never uses members.set_role
+
+    member = tx.members.get(@id) else fail calls.not_found("That invitation has been withdrawn.")
+    name = account.name_of(db, @id)
+    if not member.invited { fail calls.invalid("{name} has already accepted.") }
+    if member.disabled { fail calls.invalid("{name}'s account is disabled.") }
+    _ = password_reset.invite(edit tx, member.name, members.as_staff(staff), database)
   }
 }
 

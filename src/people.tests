@@ -1,3 +1,4 @@
+import tasks
 import test_tabs { BrowserTab, css, open_tab }
 import server/scenarios { TestClient, anonymous, checkpoint, wait }
 import ./account { mailed_code, mails_to, signed_in }
@@ -136,7 +137,14 @@ test "an admin whose week is up is invited again by an admin, for another week"
     firm.admin.send(Server.people.invite("Wen", "wen@example.com", :admin))
     wait(8 * scenarios.day)
     (tab, since) = (firm.admin.open_tab("/people"), checkpoint())
-    expect not offers_to_invite_again(olga.client.open_tab("/people"), "Wen")
+    hers = olga.client.open_tab("/people")
+    expect not offers_to_invite_again(hers, "Wen")
+    hers.close()
+    for client in [olga.client, firm.mia.client] {
+      expect client.send(Server.people.invite_again(id_of(firm.admin, "wen"))) fails e
+        and e.kind is :forbidden
+    }
+
     expect offers_to_invite_again(tab, "Wen")
     tab.click("Invite again")
     link = mailed_code("wen", since)
@@ -144,6 +152,65 @@ test "an admin whose week is up is invited again by an admin, for another week"
 
     wait(6 * scenarios.day)
     expect accepts(link) and signed_in("wen").send(Server.account.is_admin())
+  })
+}
+
+test "inviting again is refused if they've accepted, been disabled or withdrawn, or mail is off"
+    with scenarios {
+  (meanwhile, refusal) = each(
+    ("accepted", "Eve has already accepted."),
+    ("disabled", "Eve's account is disabled."),
+    ("withdrawn", "That invitation has been withdrawn."),
+    ("no mail", "This site can't send email yet."),
+  )
+
+  play(() => {
+    (admin, start) = (signed_in("admin"), checkpoint())
+    admin.send(Server.people.invite("Eve", "eve@example.com", :member))
+    (link, id) = (mailed_code("eve", start), id_of(admin, "eve"))
+    match meanwhile {
+      "accepted" => expect accepts(link)
+      "disabled" => admin.send(Server.people.set_disabled(id, true))
+      "withdrawn" => admin.send(Server.people.withdraw(id))
+      else => scenarios.start(["SMTP="])
+    }
+
+    expect admin.send(Server.people.invite_again(id)) fails e and e.message == refusal
+    wait(20s)
+    expect mails_to("eve@example.com", start).size == 1
+    expect accepts(link) == (meanwhile == "no mail")
+  })
+}
+
+test "if she accepts just as she's invited again, only one of the two happens" with scenarios {
+  play(() => {
+    (admin, start) = (signed_in("admin"), checkpoint())
+    admin.send(Server.people.invite("Eve", "eve@example.com", :member))
+    (link, id, since) = (mailed_code("eve", start), id_of(admin, "eve"), checkpoint())
+    simulate(only: [], () => {
+      worked = tasks.map_index(2, i => match i {
+        0 => accepts(link)
+        else => admin.post_call(Server.people.invite_again(id)).status() == 200
+      })
+
+      expect worked[0] != worked[1]
+      wait(20s)
+      expect mails_to("eve@example.com", since).size == if worked[1] { 1 } else { 0 }
+    })
+  })
+}
+
+test "an invitation that has ended gets no reset link, and the page says what to do"
+    with scenarios, test_tabs {
+  play(() => {
+    signed_in("admin").send(Server.people.invite("Eve", "eve@example.com", :member))
+    wait(8 * scenarios.day)
+    (tab, since) = (open_tab("/forgot-password"), checkpoint())
+    tab.type("Email", "eve@example.com")
+    tab.click("Send a link")
+    expect tab.screen().contains("none is sent for an invitation that has ended")
+    wait(20s)
+    expect since.outgoing_calls("MAIL").is_empty()
   })
 }
 
@@ -189,7 +256,7 @@ test "whatever has befallen an invitee, People can let them in just as they are"
     expect not old_links.any(accepts)
     wait(7 * scenarios.day - 1h)
     expect mails_to("eve@example.com", since).size == 1
-    expect admin.send(Server.people.list()) == before
+    expect signed_in("admin").send(Server.people.list()) == before
     expect accepts(link) and signed_in("eve").send(Server.account.my_name()) == before[1].name
   })
 }

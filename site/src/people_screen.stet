@@ -4,6 +4,7 @@ import icons { Icon }
 import extra/data_table { DataTable }
 import widgets/dialog
 import widgets/menus
+import widgets/toasts
 import ../../src/account
 import ../../src/people { Person }
 import ../../src/roles { Role }
@@ -118,11 +119,19 @@ fn set_disabled(person: Person, is_disabled: Bool) {
   }
 }
 
+fn invite_again(person: Person) {
+  await Server.people.invite_again(person.id)
+  toasts.show("A new invitation is on its way to {person.name}.", kind: :success)
+}
+
 view PersonMenu(person: Person, is_admin: Bool, on.edit) {
   <menus.Menu class="ghost icon" aria-label="Change {person.name}">
     view label() { <Icon name={icons.ellipsis}/> }
     <menus.MenuItem on.click={on.edit()}>"Edit details"</menus.MenuItem>
     if person.may_change {
+      if person.is_invited and not person.is_disabled {
+        <menus.MenuItem on.click={await invite_again(person)}>"Invite again"</menus.MenuItem>
+      }
       for role in Role.all.filter(it => is_admin and it != person.role) key role {
         <menus.MenuItem on.click={await Server.people.set_role(person.id, role)}>
           "Make {role_label(role).lower_ascii()}"

@@ -20,7 +20,7 @@ view ForgotPassword() at "/forgot-password" in Lobby {
     <button class="primary">"Send a link"</button>
     <p role="status">
       if @is_sent {
-        "If that address has an account, a link is on its way. We send at most one every ten minutes. If your invitation has expired, ask to be invited again."
+        "If that address has an account, a link is on its way. We send at most one every ten minutes. But none is sent for an invitation that has ended, so if yours no longer works, ask an organizer to invite you again."
       }
     </p>
     <a href="/">"Back"</a>
