@@ -1,4 +1,4 @@
-import test_tabs { css }
+import test_tabs { BrowserTab, css }
 import server/scenarios { kill, start, wait }
 import ./approvals { seen }
 import ./company { Company }
@@ -173,5 +173,45 @@ test "every way out of a form asks first, just when it has unsaved ratings" with
 
     // A test's tab reloads whatever it's asked, and otherwise says no.
     if is_edited and way_out != :reload { expect tab.is_checked("Listening: Often") }
+  })
+}
+
+// ## Locking
+
+const skill_names: List<Text> = ["Listening", "Planning", "Teaching"]
+
+fn marked(tab: BrowserTab) -> Answers {
+  Answers {
+    ratings: skill_names.map(skill => {
+      Rating.all.first_where(rating => tab.is_checked("{skill}: {rating.label}"))
+    }),
+  }
+}
+
+fn check_locked(tab: BrowserTab, saved: Answers, lost_changes: Bool = false) {
+  expect tab.is_disabled("Listening: Often") and marked(tab) == saved
+  expect tab.screen().contains("Your changes weren't saved.") == lost_changes
+  tab.click("Reports")
+  expect tab.address() == "/reports" and tab.browser_messages().is_empty()
+}
+
+test "a form that's open at the close locks on what's saved, and says if that lost changes"
+    with test_tabs {
+  play(() => {
+    firm = Company()
+    Company { admin, ann, bo, cy, di, .. } = firm
+    for reviewer in [bo, cy, di] { firm.assign(ann, reviewer) }
+    advance(admin)
+    bo.rate(ann, [1, 4, 2])
+    di.rate(ann, [3, 3, 3])
+    tabs = [bo, cy, di].map(reviewer => reviewer.client.open_tab("/forms/2027/{ann.id}"))
+    for skill in ["Listening", "Planning"] { tabs[0].click("{skill}: Always") }
+    tabs[1].click("Listening: Often")
+
+    advance(admin)
+    wait(20s)
+    check_locked(tabs[0], answers([1, 4, 2]), lost_changes: true)
+    check_locked(tabs[1], Answers { ratings: [none, none, none] }, lost_changes: true)
+    check_locked(tabs[2], answers([3, 3, 3]), lost_changes: false)
   })
 }

@@ -1,4 +1,4 @@
-import test_tabs { css }
+import test_tabs { BrowserTab, css }
 import server/scenarios { TestClient, anonymous, wait }
 import ../share/plan { Skill }
 import ./account { joined, signed_in }
@@ -160,5 +160,36 @@ test "a stage whose day has passed says so, and doesn't stop other edits"
     replan(admin, Plan { ..plan, ratings_due: march(3) })
     expect admin.open_tab("/manage").texts(css(".stages small"))
       == ["Was due Mar 1, 2027", "Due Mar 3, 2027", "Once the review closes"]
+  })
+}
+
+fn check_locked_plan(tab: BrowserTab, saved: Plan) {
+  expect tab.is_disabled("Blind spot threshold") and tab.is_disabled("Skill 1")
+  expect tab.value("Blind spot threshold") == saved.threshold.name
+  expect tab.count(css(".skill-fields")) == saved.skills.size
+  for i, skill in saved.skills {
+    expect tab.value("Skill {i + 1}") == skill.name
+    expect tab.value("Description {i + 1}") == skill.description
+  }
+}
+
+const lost_questions =
+  "Rating has opened, so your changes to the skills or the threshold weren't saved."
+
+test "a plan that's being edited as rating opens locks on what's saved, and its dates still save"
+    with scenarios, test_tabs {
+  play(() => {
+    admin = signed_in("admin")
+    admin.send(Server.reviews.start(2027, sample_plan()))
+    tab = admin.open_tab("/manage/2027/plan")
+    tab.type("Skill 1", "Late")
+    advance(admin)
+    wait(20s)
+    check_locked_plan(tab, sample_plan())
+    expect tab.is_visible(lost_questions)
+
+    tab.type("Forms due", "2027-03-29")
+    tab.click("Save")
+    expect current(admin).plan == Plan { ..sample_plan(), ratings_due: march(29) }
   })
 }
