@@ -215,3 +215,39 @@ test "a form that's open at the close locks on what's saved, and says if that lo
     check_locked(tabs[2], answers([3, 3, 3]), lost_changes: false)
   })
 }
+
+type Timing = watching | offline | saving_too_late
+
+test "whatever was picked here or saved elsewhere, a locked form shows what counted" (
+  first: [Rating; 3]?,
+  picks: [Rating?; 3],
+  elsewhere: [Rating; 3]?,
+  timing: Timing,
+) with test_tabs {
+  set_time_limit(2m)
+  play(() => {
+    Company { admin, ann, .. } = Company()
+    advance(admin)
+    if first is some(ratings) { ann.rate(ann, ratings.map(it => Int(it.score else 0))) }
+    tab = ann.client.open_tab("/forms/2027/{ann.id}")
+    began = marked(tab).ratings
+    for i, pick in picks {
+      if pick is some(rating) { tab.click("{skill_names[i]}: {rating.label}") }
+    }
+
+    picked = marked(tab).ratings
+    if timing == :offline { tab.set_network(:offline) }
+    if timing == :saving_too_late {
+      tab.set_network(:late_request(5s))
+      tab.click("Save ratings")
+    }
+
+    if elsewhere is some(ratings) { ann.rate(ann, ratings.map(it => Int(it.score else 0))) }
+    advance(admin)
+    tab.set_network(:ok)
+    wait(2m)
+    saved = ann.client.send(Server.forms.one(2027, ann.id)).answers
+    lost = [0, 1, 2].any(i => picked[i] != began[i] and picked[i] != saved.ratings[i])
+    check_locked(tab, saved, lost_changes: lost)
+  })
+}

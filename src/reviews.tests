@@ -193,3 +193,55 @@ test "a plan that's being edited as rating opens locks on what's saved, and its 
     expect current(admin).plan == Plan { ..sample_plan(), ratings_due: march(29) }
   })
 }
+
+type PlanEdit = rename | describe | add | remove | threshold | limit
+type Absence = stays | offline | reloads | comes_back
+
+test "whatever was typed in a plan or saved elsewhere, its locked fields show what's saved" (
+  edits: [PlanEdit?; 2],
+  is_replanned: Bool,
+  absence: Absence,
+) with scenarios, test_tabs {
+  set_time_limit(2m)
+  play(() => {
+    admin = signed_in("admin")
+    admin.send(Server.reviews.start(2027, sample_plan()))
+    tab = admin.open_tab("/manage/2027/plan")
+    for typed in edits {
+      match typed else continue {
+        :rename => tab.type("Skill 1", "Late")
+        :describe => tab.type("Description 1", "Too late")
+        :add => tab.click("Add a skill")
+        :remove => tab.click("Remove skill 2")
+        :threshold => tab.type("Blind spot threshold", "2 points")
+        :limit => tab.type("Usual limit on forms", "7")
+      }
+    }
+
+    if absence is :offline | :reloads { tab.set_network(:offline) }
+    if absence == :comes_back { tab.click("People") }
+    if is_replanned {
+      skills: List<Skill> = [Skill { id: 1, name: "Hearing" }, Skill { id: 4, name: "Focus" }]
+      replan(admin, Plan { ..sample_plan(), skills, threshold: :half })
+    }
+
+    advance(admin)
+    tab.set_network(:ok)
+    if absence == :reloads { tab.reload() }
+    if absence == :comes_back { tab.back() }
+    wait(2m)
+    saved = current(admin).plan
+    check_locked_plan(tab, saved)
+    if absence is :stays | :offline {
+      expect tab.is_visible(lost_questions) == edits.any(it => it is not none and it != :limit)
+      expect tab.value("Usual limit on forms") == if edits.has(:limit) { "7" } else { "2" }
+    }
+
+    // The first press may only point out what someone else has changed.
+    tab.type("Forms due", "2027-03-29")
+    tab.type("Usual limit on forms", "7")
+    tab.click("Save")
+    if is_replanned and tab.is_visible("Save") { tab.click("Save") }
+    expect current(admin).plan == Plan { ..saved, usual_limit: 7, ratings_due: march(29) }
+  })
+}
