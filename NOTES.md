@@ -22,6 +22,7 @@ Forms:
 - Nobody else can read or change your ratings, whatever their role. That you've filled in a form isn't private.
 - A form that has been filled in can't be taken away.
 - A saved form has one answer for each of its review's skills.
+- A locked field, on any screen, shows what's saved.
 
 Reports:
 - A report never shows an individual reviewer's ratings. A skill that fewer than three reviewers rated has no average at all, and one at either end of the scale is only "Below 1.5" or "Above 4.5".
@@ -68,6 +69,8 @@ Importing the staff list:
 - On Team, someone with fewer than three approved reviewers is shown with how many more they need.
 - A limit is for one review, and counts forms about colleagues. A person's own form doesn't count.
 - A form needs an answer for every skill, from 1 to 5 or "Not observed", and has no written comments. It can be changed until the review closes. Unsaved answers aren't kept on the device, so the page asks before they're left.
+- A form that's open at the close locks on what's saved. If it had unsaved changes, it says that they weren't saved, and leaving it asks nothing.
+- A plan that's being edited as rating opens gets its saved skills and threshold back, and says so if they had been changed. What was typed for its dates and limit stays, and can be saved.
 - A manager can undo a decision until that form is filled in, so they can tell that it has been.
 - A threshold is 0.5, 1, 1.5 or 2 points. A gap is measured before rounding, and one that equals the threshold isn't marked.
 - Your list of reports has the latest review once it closes, and the earlier ones that you took part in. Your chart recalls your previous report's average for each skill with exactly the same name.

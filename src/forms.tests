@@ -151,9 +151,11 @@ test "a link doesn't throw away ratings that haven't been saved" with test_tabs 
 
 type WayOut = link | back_button | browser_back | reload | sign_out
 
-test "every way out of a form asks first, just when it has unsaved ratings" with test_tabs {
+test "every way out of a form asks first, just when it has ratings that can be saved"
+    with test_tabs {
   way_out = each(WayOut.all)
-  (was_saved, is_edited) = (each(false, true), each(false, true))
+  (was_saved, is_edited, is_closed) = (each(false, true), each(false, true), each(false, true))
+  asks = is_edited and not is_closed
   play(() => {
     Company { admin, ann, .. } = Company()
     advance(admin)
@@ -161,6 +163,11 @@ test "every way out of a form asks first, just when it has unsaved ratings" with
     tab = ann.client.open_tab("/")
     tab.click(css("#forms a"))
     if is_edited { tab.click("Listening: Often") }
+    if is_closed {
+      advance(admin)
+      wait(20s)
+    }
+
     match way_out {
       :link => tab.click("Reports")
       :back_button => tab.click("Back")
@@ -169,10 +176,10 @@ test "every way out of a form asks first, just when it has unsaved ratings" with
       :sign_out => tab.click("Sign out")
     }
 
-    expect tab.browser_messages().any(message => message.contains("Leave")) == is_edited
+    expect tab.browser_messages().any(message => message.contains("Leave")) == asks
 
     // A test's tab reloads whatever it's asked, and otherwise says no.
-    if is_edited and way_out != :reload { expect tab.is_checked("Listening: Often") }
+    if asks and way_out != :reload { expect tab.is_checked("Listening: Often") }
   })
 }
 
@@ -216,6 +223,37 @@ test "a form that's open at the close locks on what's saved, and says if that lo
   })
 }
 
+test "changes that were undone, or saved just in time, aren't said to be lost" with test_tabs {
+  how = each("undone", "saved elsewhere", "reply lost")
+  play(() => {
+    Company { admin, ann, .. } = Company()
+    advance(admin)
+    ann.rate(ann, [1, 4, 2])
+    tab = ann.client.open_tab("/forms/2027/{ann.id}")
+    tab.click("Listening: Always")
+    match how {
+      "undone" => tab.click("Listening: Rarely")
+      "saved elsewhere" => {
+        tab.set_network(:offline)
+        ann.rate(ann, [5, 4, 2])
+      }
+      else => {
+        tab.set_network(:lost_reply(1))
+        tab.click("Save ratings")
+      }
+    }
+
+    advance(admin)
+    if how == "saved elsewhere" { tab.set_network(:ok) }
+    expect not test_tabs.becomes_true(1m, () => tab.screen().contains("weren't saved"))
+    if how == "reply lost" {
+      expect tab.address() == "/"
+    } else {
+      check_locked(tab, answers([if how == "undone" { 1 } else { 5 }, 4, 2]))
+    }
+  })
+}
+
 type Timing = watching | offline | saving_too_late
 
 test "whatever was picked here or saved elsewhere, a locked form shows what counted" (
@@ -230,12 +268,12 @@ test "whatever was picked here or saved elsewhere, a locked form shows what coun
     advance(admin)
     if first is some(ratings) { ann.rate(ann, ratings.map(it => Int(it.score else 0))) }
     tab = ann.client.open_tab("/forms/2027/{ann.id}")
-    began = marked(tab).ratings
+    began = marked(tab)
     for i, pick in picks {
       if pick is some(rating) { tab.click("{skill_names[i]}: {rating.label}") }
     }
 
-    picked = marked(tab).ratings
+    picked = marked(tab)
     if timing == :offline { tab.set_network(:offline) }
     if timing == :saving_too_late {
       tab.set_network(:late_request(5s))
@@ -247,7 +285,6 @@ test "whatever was picked here or saved elsewhere, a locked form shows what coun
     tab.set_network(:ok)
     wait(2m)
     saved = ann.client.send(Server.forms.one(2027, ann.id)).answers
-    lost = [0, 1, 2].any(i => picked[i] != began[i] and picked[i] != saved.ratings[i])
-    check_locked(tab, saved, lost_changes: lost)
+    check_locked(tab, saved, lost_changes: picked != began and picked != saved)
   })
 }

@@ -16,9 +16,11 @@ view FormScreen(year: Int, subject_id: Text) at "/forms/{year}/{subject_id}" in 
   live name = @shown.assignment.subject.name
   live heading: Text = if @is_own { "Rate yourself" } else { "Rate {@name}" }
   var draft = Draft.of(@shown.answers)
+  live is_locked = @shown.stage != :rating
+  live has_changes = form_state.is_dirty("ratings")
 
   task guard_unsaved_ratings {
-    run while form_state.is_dirty("ratings")
+    run while @has_changes and not @is_locked
 
     await router.ask_before_leaving("Leave without saving your ratings?")
   }
@@ -38,6 +40,11 @@ view FormScreen(year: Int, subject_id: Text) at "/forms/{year}/{subject_id}" in 
     <p class="alert warning">"Rating hasn't opened yet. This is what you'll be asked."</p>
   } else if @shown.stage == :closed {
     <p class="alert warning">"This review has closed, so the form can't be changed."</p>
+    if @has_changes {
+      <p class="alert danger" role="alert">
+        "Your changes weren't saved. Only saved ratings count, so only those are shown."
+      </p>
+    }
   } else if not @is_own {
     <p class="alert">
       <Icon name={icons.lock}/>
@@ -64,34 +71,41 @@ view FormScreen(year: Int, subject_id: Text) at "/forms/{year}/{subject_id}" in 
           number={i}
           skill={skill}
           answer={edit @draft.ratings[i]}
-          disabled={@shown.stage != :rating}
+          saved={@shown.answers.ratings[i]}
+          is_locked={@is_locked}
         />
       }
     </div>
     <footer>
       <a class="button" href="/">"Back"</a>
-      if @shown.stage == :rating { <button class="primary">"Save ratings"</button> }
+      if not @is_locked { <button class="primary">"Save ratings"</button> }
     </footer>
   </form>
 }
 
-view Question(number: Int, skill: Skill, edit answer: Draft<Rating?>, ...fieldset) {
-  <fieldset class="question" name="skill-{number}" aria-label={skill.name} ...>
+// A locked question reads as the record of what was given, so it shows `saved` and not the draft.
+view Question(number: Int, skill: Skill, edit answer: Draft<Rating?>, saved: Rating?, is_locked: Bool) {
+  <fieldset class="question" name="skill-{number}" aria-label={skill.name} disabled={is_locked}>
     <div>
       <b>{skill.name}</b>
       <p class="muted">{skill.description}</p>
     </div>
     <div class="scale">
       for rating in Rating.all {
+        label: Text = "{skill.name}: {rating.label}"
         <label>
-          <input
-            type="radio"
-            name="skill-{number}"
-            aria-label="{skill.name}: {rating.label}"
-            value={rating.name}
-            checked={edit @answer}
-            required
-          />
+          if is_locked {
+            <input type="radio" aria-label={label} checked={saved == rating}/>
+          } else {
+            <input
+              type="radio"
+              name="skill-{number}"
+              aria-label={label}
+              value={rating.name}
+              checked={edit @answer}
+              required
+            />
+          }
           <b>
             if rating.score is some(score) { "{score}" } else { "Skip" }
           </b>
