@@ -1,0 +1,155 @@
+#!/usr/bin/env node
+// Looks at the built app in Chromium with forced colors, as in Windows' contrast themes. Those
+// drop every background that isn't a system color. It's skipped if there's no Chromium.
+import assert from "node:assert/strict"
+import { spawn } from "node:child_process"
+import { randomUUID } from "node:crypto"
+import { writeFileSync } from "node:fs"
+import { chromium, openTab, waitFor } from "./support/chromium.mjs"
+
+const { PROGRAM, SKIP_FILE, URL: site } = process.env
+if (!chromium) {
+  writeFileSync(SKIP_FILE, "Chromium wasn't found")
+  process.exit(0)
+}
+
+// ## The company
+
+const password = "a-long-password"
+const server = spawn(PROGRAM, {
+  env: { ...process.env, ADMIN_EMAIL: "admin@example.com", ADMIN_PASSWORD: password, SMTP: "log" },
+})
+let log = ""
+for (const stream of [server.stdout, server.stderr]) stream.on("data", chunk => (log += chunk))
+
+async function call(user, name, args = {}) {
+  const reply = await fetch(`${site}/_calls/${name}`, {
+    method: "POST",
+    headers: { "content-type": "application/json", "idempotency-key": randomUUID(), cookie: user.cookie ?? "" },
+    body: JSON.stringify(args),
+  })
+  const body = await reply.text()
+  assert.equal(reply.status, 200, `${name}: ${body}`)
+  user.cookie = reply.headers.get("set-cookie")?.split(";")[0] ?? user.cookie
+  return JSON.parse(body)
+}
+
+async function signIn(email) {
+  const user = {}
+  await call(user, "account/sign_in", { email, password })
+  return user
+}
+
+async function hire(admin, name) {
+  const [email, since] = [`${name}@example.com`, log.length]
+  const code = () => log.slice(since).match(/\/reset#([\w-]+)[^\w-]/)?.[1]
+  await call(admin, "people/invite", { name, email, role: "member" })
+  await waitFor("an invitation", code)
+  await call({}, "reset/set_password", { code: code(), password })
+  const { id } = (await call(admin, "people/list")).find(person => person.email === email)
+  return { id, ...(await signIn(email)) }
+}
+
+const year = new Date().getUTCFullYear()
+const advance = async (admin, step) => call(admin, step, { seen: await call(admin, "reviews/latest") })
+
+// Ann has a blind spot, a hidden strength and a skill that's in line. Rating is still open.
+async function rateAnn(admin) {
+  const people = []
+  for (const name of ["ann", "bo", "cy", "di"]) people.push(await hire(admin, name))
+  const [ann, bo, cy, di] = people
+  const skills = ["Listening", "Planning", "Teaching"].map((name, id) => ({ id, name }))
+  const due = `${year + 1}-06-01`
+  const plan = { skills, threshold: "one", usual_limit: 3, nominations_due: due, ratings_due: due }
+  await call(admin, "reviews/start", { year, plan })
+  await advance(admin, "reviews/open_rating")
+  for (const [reviewer, ratings] of [
+    [ann, ["always", "rarely", "often"]],
+    [bo, ["rarely", "often", "skipped"]],
+    [cy, ["sometimes", "always", "usually"]],
+    [di, ["always", "usually", "usually"]],
+    [await hire(admin, "eve"), ["rarely", "usually", "usually"]],
+  ]) {
+    if (reviewer !== ann) {
+      await call(ann, "nominations/add", { year, reviewer_id: reviewer.id })
+      const seen = { year, subject_id: ann.id, reviewer_id: reviewer.id, status: "pending" }
+      await call(admin, "approvals/decide", { seen, status: "approved" })
+    }
+
+    const change = { was: { ratings: [null, null, null] }, now: { ratings } }
+    await call(reviewer, "forms/save", { year, subject_id: ann.id, change })
+  }
+
+  return { ann, bo }
+}
+
+// ## Looking
+
+function luminance(color) {
+  const linear = part => (part <= 0.04045 ? part / 12.92 : ((part + 0.055) / 1.055) ** 2.4)
+  const part = shift => linear(((color >> shift) & 255) / 255)
+  return 0.2126 * part(16) + 0.7152 * part(8) + 0.0722 * part(0)
+}
+
+// Whether a pixel has the contrast with the page's background that WCAG asks of a graphic.
+function standsOut(picture, x, y) {
+  const both = [picture.at(x, y), picture.at(0, picture.height - 1)].map(it => luminance(it) + 0.05)
+  return Math.max(...both) >= 3 * Math.min(...both)
+}
+
+// How much of a box stands out, from 0 to 1.
+function ink(picture, { left, top, right, bottom }) {
+  let [inked, all] = [0, 0]
+  for (let y = Math.ceil(top); y < Math.floor(bottom); y++) {
+    for (let x = Math.ceil(left); x < Math.floor(right); x++, all++) inked += standsOut(picture, x, y)
+  }
+
+  return inked / all
+}
+
+const faults = []
+
+async function look(tab, screen, check) {
+  for (const theme of ["light", "dark"]) {
+    const picture = await tab.picture(theme, { isForced: true })
+    const inks = async selector => (await tab.boxes(selector)).map(box => ink(picture, box))
+    await check(inks, (isRight, fault) => isRight || faults.push(`${screen}, ${theme}: ${fault}`))
+  }
+}
+
+// Each skill has six answers. Bo gave 1, 3 and "Not observed".
+async function checkBosForm(inks, expect) {
+  const filled = (await inks(".scale label")).flatMap((share, i) => (share > 0.5 ? [i] : []))
+  expect(`${filled}` === "0,8,17", `the marked answers are [${filled}]`)
+  const words = await inks(".scale label > :not(input)")
+  expect(words.every(share => share > 0.03 && share < 0.97), "an answer can't be read")
+}
+
+async function checkChart(inks, expect) {
+  const count = async (selector, least, most) =>
+    (await inks(selector)).filter(share => share >= least && share <= most).length
+  expect((await count(".mark.dot", 0.7, 1)) === 3, "a colleagues' dot isn't solid")
+  expect((await count(".legend .dot", 0.7, 1)) === 1, "the dots' key isn't solid")
+  expect((await count(".ring", 0.15, 0.5)) === 4, "a self-rating or its key isn't a ring")
+  expect((await count(".gap", 0.8, 1)) === 3, "a gap has no line")
+}
+
+let tab
+try {
+  tab = await openTab()
+  await waitFor("the server", () => fetch(`${site}/healthz`).then(it => it.ok, () => false))
+  const admin = await signIn("admin@example.com")
+  const { ann, bo } = await rateAnn(admin)
+
+  await tab.visit(`${site}/forms/${year}/${ann.id}`, bo.cookie, ".scale :checked")
+  await look(tab, "Bo's form", checkBosForm)
+  await advance(admin, "reviews/close")
+  await tab.waitToShow(".scale :disabled")
+  await look(tab, "Bo's locked form", checkBosForm)
+  await tab.visit(`${site}/reports/${year}/${ann.id}`, ann.cookie, ".blind_spot .gap")
+  await look(tab, "Ann's chart", checkChart)
+  assert.deepEqual(faults, [])
+} finally {
+  server.kill()
+  await tab?.close()
+}
