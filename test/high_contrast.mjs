@@ -107,13 +107,42 @@ function ink(picture, { left, top, right, bottom }) {
   return inked / all
 }
 
+// The box round each patch of one color that stands out, and is larger than a letter's stroke.
+function* shapes(picture) {
+  const { width, height } = picture
+  const isSeen = new Uint8Array(width * height)
+  for (let start = 0; start < isSeen.length; start++) {
+    const [left, top] = [start % width, Math.floor(start / width)]
+    const color = picture.at(left, top)
+    if (isSeen[start] || color === picture.at(0, height - 1) || !standsOut(picture, left, top)) continue
+    const [patch, box] = [[[left, top]], { left, top, right: 0, bottom: 0 }]
+    isSeen[start] = 1
+    for (const [x, y] of patch) {
+      box.left = Math.min(box.left, x)
+      box.right = Math.max(box.right, x + 1)
+      box.bottom = Math.max(box.bottom, y + 1)
+      for (const [a, b] of [[x - 1, y], [x + 1, y], [x, y - 1], [x, y + 1]]) {
+        if (a < 0 || a >= width || b < 0 || b >= height) continue
+        if (!isSeen[b * width + a] && picture.at(a, b) === color) patch.push([a, b])
+        if (picture.at(a, b) === color) isSeen[b * width + a] = 1
+      }
+    }
+
+    if (patch.length >= 60 && Math.min(box.right - box.left, box.bottom - top) >= 3) yield box
+  }
+}
+
 const faults = []
 
-async function look(tab, screen, check) {
+// On any screen, whatever stands out in ordinary colors has to leave a mark in forced ones.
+async function look(tab, screen, check = () => {}) {
   for (const theme of ["light", "dark"]) {
-    const picture = await tab.picture(theme, { isForced: true })
-    const inks = async selector => (await tab.boxes(selector)).map(box => ink(picture, box))
-    await check(inks, (isRight, fault) => isRight || faults.push(`${screen}, ${theme}: ${fault}`))
+    const expect = (isRight, fault) => isRight || faults.push(`${screen}, ${theme}: ${fault}`)
+    const ordinary = await tab.picture(theme, { isForced: false })
+    const forced = await tab.picture(theme, { isForced: true })
+    const lost = [...shapes(ordinary)].filter(box => ink(forced, box) < 0.05)
+    expect(lost.length === 0, `nothing shows at ${lost.map(box => `(${box.left}, ${box.top})`).join(" ")}`)
+    await check(async selector => (await tab.boxes(selector)).map(box => ink(forced, box)), expect)
   }
 }
 
@@ -141,6 +170,17 @@ try {
   const admin = await signIn("admin@example.com")
   const { ann, bo } = await rateAnn(admin)
 
+  for (const [path, user, selector] of [
+    ["/", ann, ".stages"],
+    ["/team", admin, ".slots"],
+    ["/manage", admin, ".slots"],
+    [`/manage/${year}/plan`, admin, ".skill-fields"],
+    ["/people", admin, "td .who"],
+  ]) {
+    await tab.visit(`${site}${path}`, user.cookie, selector)
+    await look(tab, path)
+  }
+
   await tab.visit(`${site}/forms/${year}/${ann.id}`, bo.cookie, ".scale :checked")
   await look(tab, "Bo's form", checkBosForm)
   await advance(admin, "reviews/close")
@@ -148,7 +188,9 @@ try {
   await look(tab, "Bo's locked form", checkBosForm)
   await tab.visit(`${site}/reports/${year}/${ann.id}`, ann.cookie, ".blind_spot .gap")
   await look(tab, "Ann's chart", checkChart)
-  assert.deepEqual(faults, [])
+  await tab.visit(`${site}/reports/${year}/${ann.id}?display=figures`, ann.cookie, "td")
+  await look(tab, "Ann's table")
+  assert(faults.length === 0, faults.join("\n"))
 } finally {
   server.kill()
   await tab?.close()
