@@ -82,6 +82,7 @@ Importing the staff list:
 - A manager sees "Mixed views" as the employee does, except on a skill that they rated whose total could be one rating with all the rest the same, 2 points from it. There they get the average and the mark, and are told that their copy doesn't say whether colleagues were divided. That goes by the total alone, and not by their real rating or by whether views were mixed.
 - If your manager was one of your approved reviewers that year, your report says so beside the button that shares it, before and after you share. It says that their copy may leave skills out, and to read theirs together. The words are the same whatever they rated, and whether they did. Like the button, they aren't printed.
 - Your own report says, on the screen and in print, not to show it to your reviewers.
+- With forced colors, light or dark, a form's chosen answers are filled in, even once it's locked. A chart has a solid dot for colleagues, a hollow ring for the self-rating and the line between them. The bars for the current stage, a reviewer's load and your filled-in forms show too.
 - When someone's account is disabled, the open review's nominations by them and of them are declined, unless the form is filled in. Enabling the account doesn't bring those back, but a manager can.
 - Everyone who has something waiting is mailed when a review starts, when rating opens, when it closes, and when an organizer sends reminders. If mail is held up, they get one for each review, with its latest news.
 - An import is refused, with a fresh preview, if it would by then invite, enable or disable other people, or if any detail that it changes has another old or new value. A different number of names to decline, or of kept accounts, doesn't stop it.

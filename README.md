@@ -116,6 +116,7 @@ Only tested:
 - The warning's words and numbers, and whom a progress table marks or narrows to. One test draws companies, and sets the warning against everyone's report after the close. Another changes a form to all "Not observed", and finds the same warning and tables.
 - Reading a staff list, its problems, its preview and the download. One test draws companies and lists, and sets each import against the same changes made by hand. Another draws odd addresses, and has everyone who is invited sign in through the page. Others have an import race another change, crash, or find its preview out of date. test/largest_list.mjs sends the largest file to the built server.
 - That a locked form or plan shows what's saved. The tests draw what was typed, what was saved elsewhere, and whether the page was online.
+- High contrast. test/high_contrast.mjs reads the pixels of the main screens in Chromium's emulation of forced colors, light and dark, and is skipped without Chromium. It hasn't been tried on Windows.
 - Approvals that race, crashes, lost replies and screens that are out of date.
 - Accounts, mail, due dates, which year a review may be for, freeing a leaver's places, the other progress figures, and all of the page.
 

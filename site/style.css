@@ -149,3 +149,22 @@ td .load { display: inline-grid; padding-top: 0.4rem; vertical-align: middle }
 .summary dd:first-of-type { color: var(--finding, inherit) }
 .how-to-read { --column-width: 14rem; color: var(--muted-foreground); font-size: 0.9rem }
 .how-to-read b { color: var(--foreground) }
+
+/* Forced colors, as in Windows' contrast themes, drop any background that isn't a system color. */
+@media screen and (forced-colors: active) {
+  .stages li::before, progress { box-sizing: border-box; border: 1px solid CanvasText }
+  .slots i { border-block: 1px solid CanvasText }
+  .stages [aria-current]::before, .slots .taken { background: CanvasText }
+  progress::-webkit-progress-value { background: CanvasText }
+  progress::-moz-progress-bar { background: CanvasText }
+
+  /* If it adjusted this, the browser would put a patch of the page's color behind the words. */
+  .question .scale label:has(:checked) {
+    forced-color-adjust: none;
+    border-color: Highlight;
+    outline-color: CanvasText;
+    background: Highlight;
+    color: HighlightText;
+    opacity: 1;
+  }
+}

@@ -55,6 +55,13 @@ small { color: var(--muted-foreground) }
   translate: -50%;
 }
 
+/* Forced colors drop any background that isn't a system color. The dot stays solid, and the ring hollow. */
+@media screen and (forced-colors: active) {
+  .dot, .gap { background: CanvasText }
+  .track { forced-color-adjust: none; --border: GrayText }
+  .track > * { forced-color-adjust: auto }
+}
+
 @media print { .chart-row { grid-template-columns: 10rem 1fr 9rem; column-gap: 1.75rem } }
 
 @media screen and (width < 56rem) {

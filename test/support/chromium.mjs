@@ -53,7 +53,7 @@ export async function openTab() {
 
   const { targetId } = await send("Target.createTarget", { url: "about:blank" })
   sessionId = (await send("Target.attachToTarget", { targetId, flatten: true })).sessionId
-  await send("Emulation.setDeviceMetricsOverride", { width: 1280, height: 1400, deviceScaleFactor: 1, mobile: false })
+  await send("Emulation.setDeviceMetricsOverride", { width: 1280, height: 1000, deviceScaleFactor: 1, mobile: false })
 
   const boxes = selector =>
     run(it => [...document.querySelectorAll(it)].map(found => found.getBoundingClientRect().toJSON()), selector)
