@@ -275,7 +275,14 @@ fn new_address_problem(email: Str) -> Text? {
   if smtp.Address.parse(email) is not none { return none }
   for (at, c) in unicode.char_indices(email) {
     if c <= '\u{7f}' { continue }
-    advice = if email[..at].has('@') { " Write the domain in its xn-- form." } else { "" }
+    advice = if email[..at].has('@') {
+      " Write the domain in its xn-- form."
+    } else if c is '‘' | '’' {
+      " That's a curly apostrophe, so type a straight one."
+    } else {
+      ""
+    }
+
     return "Sign in won't take “{email}”, since it has “{c}”, which is outside ASCII.{advice}"
   }
 

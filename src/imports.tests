@@ -462,7 +462,7 @@ test "a list only invites addresses that Sign in takes, and says what's wrong wi
     taken: List<Text> = ["o'neil@example.com", "a@xn--bcher-kva.de"]
     (list, since) = (list_of(refused + taken), checkpoint())
     expect problems_in(olga, list).map(it => "{it.row}: {it.message}") == [
-      "2: Sign in won't take “o’neil@example.com”, since it has “’”, which is outside ASCII.",
+      "2: Sign in won't take “o’neil@example.com”, since it has “’”, which is outside ASCII. That's a curly apostrophe, so type a straight one.",
       "3: Sign in won't take “jörg@example.com”, since it has “ö”, which is outside ASCII.",
       "4: Sign in won't take “a@bücher.de”, since it has “ü”, which is outside ASCII. Write the domain in its xn-- form.",
       "5: Sign in won't take “a@-x.com”, since a part of its domain begins or ends with a hyphen, or is over 63 characters.",
