@@ -1,6 +1,7 @@
 #!/usr/bin/env node
 // Imports the largest list that's allowed through the built server: 2,000 people with every cell
-// full, in a file of 10 MB. It then brings the download back, and replaces the whole company.
+// full, in a file of 10 MB. It then brings the download back, replaces the whole company, and
+// lists all the leavers again.
 import assert from "node:assert/strict"
 import { spawn } from "node:child_process"
 import { randomUUID } from "node:crypto"
@@ -68,10 +69,20 @@ try {
   await importList(largest("b", 2000, 10_000_000), true, { invited: 2000, disabled: 1999, kept: 1 })
   await waitFor("the other invitations", () => invitations() >= 3999)
 
+  const renamed = largest("a", 1999, 10_000_000).toString().replaceAll("𠮷,a", "𠀋,a")
+  const list = { file: Buffer.from(renamed).toString("base64"), is_whole_company: false }
+  const { problems } = await call("imports/preview", list)
+  assert.equal(problems.filter(it => it.message.includes("whose account is disabled")).length, 1999)
+  await importList(largest("a", 1999, 10_000_000), false, { enabled: 1999 })
+
+  const { id } = (await call("people/list", {})).find(person => person.email.startsWith("a0"))
+  await call("people/invite_again", { id })
+  await waitFor("the new invitation", () => invitations() >= 4000)
+
   const file = largest("c", 2000, 10_000_001).toString("base64")
   const refusal = await call("imports/preview", { file, is_whole_company: false }, 400)
   assert.match(refusal.message, /over 10 MB/)
-  assert.equal(invitations(), 3999)
+  assert.equal(invitations(), 4000)
 } finally {
   server.kill()
 }
