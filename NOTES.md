@@ -1,8 +1,7 @@
 # Notes
 
 ## Open questions
-- **Is it all right that a manager who rated a skill sometimes isn't told of "Mixed views"?** The ticket says that a manager sees the note, but its absence can give ratings away. One who gave 4, and sees 2.7 from three colleagues with no note, knows that the other two each gave 2. So at such averages their copy doesn't say either way, and tells them so. With three raters, those are 2.7 and 3.3. It only affects a manager who rated before they became the manager, or whom an earlier release approved.
-- **May the note show which ratings were given, though not by whom?** From three colleagues, 2.0 with the note can only be 1, 1 and 4, and 4.0 can only be 2, 5 and 5. The like happens with up to eight. No reviewer's own rating can be told from that, so the note is shown.
+- **Is it all right that a list also refuses a few addresses that Sign in takes?** An invitation can't be mailed to one such as `a%b@example.com` or `a!b@example.com`, so that person could never sign in. The ticket says that anyone whom a list invites can, so a new address like that is a problem too. "Invite someone" still accepts one, and its mail never goes.
 
 ## Rules that always hold
 Who may see and do what:
@@ -79,6 +78,7 @@ Importing the staff list:
 - If a reader's copy has no compared skill, the report and its row in a list say that there's nothing to compare, in place of their counts. The report gives each reason that applies: no self-rating, too few raters or withheld. It still has its chart and table, and the row still counts withheld skills.
 - A report is shared with one named manager, so a new manager doesn't inherit it. The share ends for good when they stop being your manager, or their account is disabled.
 - A skill is withheld from a manager who rated it if any rating, taken out of its total, would leave only 1s or only 5s. It doesn't go by the rating that they really gave, or the employee could work that out from what's withheld.
+- "Mixed views" is shown even where it settles which ratings were given, as 2.0 from three colleagues does, since it never shows by whom.
 - A manager sees "Mixed views" as the employee does, except on a skill that they rated whose total could be one rating with all the rest the same, 2 points from it. There they get the average and the mark, and are told that their copy doesn't say whether colleagues were divided. That goes by the total alone, and not by their real rating or by whether views were mixed.
 - If your manager was one of your approved reviewers that year, your report says so beside the button that shares it, before and after you share. It says that their copy may leave skills out, and to read theirs together. The words are the same whatever they rated, and whether they did. Like the button, they aren't printed.
 - Your own report says, on the screen and in print, not to show it to your reviewers.
