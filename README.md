@@ -15,7 +15,7 @@ NOTES.md has the rules.
 
     ADMIN_EMAIL=you@example.com ADMIN_PASSWORD=choose-a-password stet run --watch
 
-Sign in at http://127.0.0.1:8081. Under People, import your staff list, or invite your colleagues one at a time and give them managers. Then start a review under Manage. Until mail is set up, each invitation's link is printed in the terminal. A link lasts a week, or until its account is disabled. After that, "Forgot your password?" sends nothing, so choose "Invite again" on People. The server also starts with no settings, but nobody can sign in until there's an admin. Admins can demote or disable each other.
+Sign in at http://127.0.0.1:8081. Under People, import your staff list, or invite your colleagues one at a time and give them managers. Then start a review under Manage. Until mail is set up, each invitation's link is printed in the terminal. An invitation lasts a week, or until its account is disabled. If it ends unused, "Forgot your password?" sends nothing, so choose "Invite again" on People. The server also starts with no settings, but nobody can sign in until there's an admin. Admins can demote or disable each other.
 
 Organizers and admins are trusted with invitations and managers, so choose them with care. Nobody confirms what they do, and one who invited made-up colleagues could work out a real reviewer's ratings.
 

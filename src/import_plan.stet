@@ -236,7 +236,7 @@ fn Roster.update_for(self, person: Person, entry: Entry?) -> Update {
 
 spec fn Roster.allows_name(self, key: Text, name: Text) -> Bool {
   if @by_key.get(key) is some(known) and known.is_disabled {
-    name == known.details.name or is_same_name(name, known.details.name)
+    is_same_name(name, known.details.name)
   }
 }
 
@@ -269,8 +269,7 @@ fn Roster.address_problem(self, row: Row) -> Text? {
 }
 
 // A newcomer has to get their link, and then get their address through a browser's email field.
-// `is_email` allows more than either does. Of what it allows, all that `Address.parse` takes will
-// do.
+// `is_email` allows more than either does, and `Address.parse` refuses just the difference.
 fn new_address_problem(email: Str) -> Text? {
   if smtp.Address.parse(email) is not none { return none }
   for (at, c) in unicode.char_indices(email) {

@@ -84,7 +84,13 @@ view FormScreen(year: Int, subject_id: Text) at "/forms/{year}/{subject_id}" in 
 }
 
 // A locked question reads as the record of what was given, so it shows `saved` and not the draft.
-view Question(number: Int, skill: Skill, edit answer: Draft<Rating?>, saved: Rating?, is_locked: Bool) {
+view Question(
+  number: Int,
+  skill: Skill,
+  edit answer: Draft<Rating?>,
+  saved: Rating?,
+  is_locked: Bool,
+) {
   <fieldset class="question" name="skill-{number}" aria-label={skill.name} disabled={is_locked}>
     <div>
       <b>{skill.name}</b>

@@ -69,7 +69,7 @@ view PlanScreen(year: Int) at "/manage/{year}/plan" in Shell {
     @has_changed_questions = not @asks_the_same
   }
 
-  // What was typed in a field that's now locked would look saved, and keep the rest from being saved.
+  // Typing that's left in a locked field would look saved, and keep the rest from being saved.
   task put_back_questions {
     run while @is_locked and not @asks_the_same
 
