@@ -34,7 +34,7 @@ Organizers and admins can import a list on People at any time. They see a previe
 - **A name** has up to 100 characters, and a job title up to 60. Manager holds the address of someone else, who is on any row or here already, and who will have an enabled account after the import.
 - **Spaces round a cell, and empty rows,** are ignored. An empty job title or manager means none. If a column is missing, that detail stays as it is.
 - **People are matched by address alone,** in any case. So a changed address is a new person, who has none of the old one's reports.
-- **A new address** is a problem unless Sign in takes it just as it's written. So it can't have a character outside ASCII, such as a curly apostrophe, and a domain that has one is written in its `xn--` form. It's also a problem if its invitation couldn't be mailed, as with a `%` or a `!`.
+- **A new address** is a problem unless Sign in takes it just as it's written. So it can't have a character outside ASCII, such as a curly apostrophe, and a domain that has one is written in its `xn--` form. It's also a problem if its invitation couldn't be mailed, as with a `%` or a `!`. "Invite someone" still takes such an address, though its mail never goes. An address that already has an account is matched, whatever characters it has.
 - **A newcomer** is invited as an employee. A known person gets the row's details and no mail, and is enabled if they were disabled. Roles never change.
 - **A disabled account's address** is a problem on a row whose name differs from that account's by more than capitals. A newcomer needs another address, and someone who has come back under a new name can be enabled by hand first. A list can't tell who is who, so a namesake isn't noticed, and nor is an address that's handed on while its account is enabled. Either one gets that account, with its role, its reports and the ratings that it gave.
 - **With "This is the whole company" ticked,** everyone who isn't listed is disabled. An account that you couldn't disable or enable by hand, such as your own, is kept as it is.
