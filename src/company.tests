@@ -1,14 +1,17 @@
 // A small company for scenes to start from.
 import calls { Edit }
-import server/scenarios { TestClient }
-import ./account { signed_in }
+import server/scenarios { TestClient, checkpoint }
+import ./account { accepts, mailed_code, signed_in }
 import ./approvals
 import ./forms
 import ./nominations
-import ./people { invited }
+import ./people { id_of }
 import ./profiles { set_manager }
 import ./reviews { sample_plan }
+import ./roles { Role }
 
+// `Server.FILE.NAME(…)` makes the call that the page would. A client's `send` sends it and returns
+// the result, or fails as it would on the page. `post_call` returns the whole reply.
 pub data Employee { name: Text, id: Text, client: TestClient }
 
 // Mia manages Ann and Bo. Cy, Di and Mia have no manager, so the admin approves for them.
@@ -21,9 +24,13 @@ pub data Company {
   di: Employee,
 }
 
-pub fn hire(name: Str) -> Employee {
-  (client, id) = invited(name)
-  Employee { name, id, client }
+// The admin invites them, and they accept and sign in. Their address is their name in lower case,
+// at example.com.
+pub fn hire(name: Str, role: Role = :member) -> Employee {
+  (admin, login, since) = (signed_in("admin"), name.lower_ascii(), checkpoint())
+  admin.send(Server.people.invite(name, "{login}@example.com", role))
+  expect accepts(mailed_code(login, since))
+  Employee { name, id: id_of(admin, login), client: signed_in(login) }
 }
 
 // Their review has just started, with `sample_plan`.
@@ -35,15 +42,30 @@ pub fn Company.new(year: Int = 2027) -> Company {
   Company { admin, mia, ann, bo, cy, di }
 }
 
+pub fn Company.admin_as_employee(self) -> Employee {
+  Employee { name: "Admin", id: id_of(@admin, "admin"), client: @admin }
+}
+
+// In the order of their names.
+pub fn Company.everyone(self) -> List<Employee> {
+  [@admin_as_employee(), @ann, @bo, @cy, @di, @mia]
+}
+
+pub fn Company.manager_of(self, employee: Employee) -> Employee? {
+  manager = try employee.client.send(Server.nominations.mine()).manager
+  copy (@everyone().first_where(it => it.id == manager.id)
+    else panic("their manager was hired later"))
+}
+
 pub fn Employee.nominate(self, reviewer: Employee) {
   @client.send(Server.nominations.add(reviews.current(@client).year, reviewer.id))
 }
 
-// Has the subject nominate the reviewer, and whoever approves for them do so. For the admin,
-// first make Mia their manager.
+// Has the subject nominate the reviewer, and their manager approve, or else the admin. So the admin
+// needs a manager to be a subject.
 pub fn Company.assign(self, subject: Employee, reviewer: Employee) {
   subject.nominate(reviewer)
-  approver = if subject.name is "ann" | "bo" | "Admin" { @mia.client } else { @admin }
+  approver = @manager_of(subject)?.client else @admin
   request = approvals.seen(subject, reviewer, year: reviews.current(@admin).year)
   approver.send(Server.approvals.decide(request, :approved))
 }
@@ -57,10 +79,8 @@ pub fn Employee.rate(self, subject: Employee, scores: [Int]) {
 
 // Mia rates Ann while the admin is her manager, and then gets her back. Rating has to be open.
 pub fn Company.rate_ann_as_next_manager(self, scores: [Int]) {
-  set_manager(@admin, @ann.id, people.id_of(@admin, "admin"))
-  @ann.nominate(@mia)
-  request = approvals.seen(@ann, @mia, year: reviews.current(@admin).year)
-  @admin.send(Server.approvals.decide(request, :approved))
+  set_manager(@admin, @ann.id, @admin_as_employee().id)
+  @assign(@ann, @mia)
   @mia.rate(@ann, scores)
   set_manager(@admin, @ann.id, @mia.id)
 }

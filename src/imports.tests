@@ -7,15 +7,13 @@ import ./approvals
 import ./forms
 import ./nominations
 import ./reports
-import ./reset
 import ./sharing
-import ./account { signed_in }
-import ./company { Company, Employee }
+import ./account { accepts, signed_in }
+import ./company { Company, Employee, hire }
 import ./import_plan { five_problems, four_people }
 import ./main { play }
 import ./profiles { Details, edit_details, set_manager }
 import ./reviews { advance, sample_plan }
-import ./roles { Role }
 import ./staff_list { joiners }
 import ./progress
 import ./limits
@@ -25,21 +23,9 @@ with scenarios
 // The ticket's eight people. Mia manages Ann and Bo, and no review has started.
 pub data Eight { firm: Company, olga: Employee, omar: Employee }
 
-// Their name has a capital. An Employee's doesn't, since it's how they sign in.
-fn join(name: state.UserName, role: Role = :member) -> Employee {
-  (admin, login, since) = (signed_in("admin"), name.lower_ascii(), checkpoint())
-  admin.send(Server.people.invite(name, "{login}@example.com", role))
-  accept(account.mailed_code(login, since))
-  Employee { name: login, id: people.id_of(admin, login), client: signed_in(login) }
-}
-
-fn accept(code: Str) {
-  scenarios.anonymous().send(Server.reset.set_password(code, "a-password"))
-}
-
 pub fn Eight.new() -> Eight {
-  (admin, olga, omar) = (signed_in("admin"), join("Olga", :staff), join("Omar", :staff))
-  (mia, ann, bo, cy, di) = (join("Mia"), join("Ann"), join("Bo"), join("Cy"), join("Di"))
+  (admin, olga, omar) = (signed_in("admin"), hire("Olga", :staff), hire("Omar", :staff))
+  (mia, ann, bo, cy, di) = (hire("Mia"), hire("Ann"), hire("Bo"), hire("Cy"), hire("Di"))
   for report in [ann, bo] { set_manager(admin, report.id, mia.id) }
   Eight { firm: Company { admin, mia, ann, bo, cy, di }, olga, omar }
 }
@@ -191,7 +177,7 @@ test "an import invites each new address once, and the same list again changes n
     // She hasn't accepted yet, and still gets no second mail.
     expect imported(olga, "Name,Email\nEve Ng,EVE@example.com") == Counts { changed: 1 }
     expect mailed(since) == ["eve", "fay"]
-    accept(first_link)
+    expect accepts(first_link)
     expect signed_in("eve").send(Server.account.my_name()) == "Eve Ng"
   })
 }
@@ -339,7 +325,7 @@ test "other activity doesn't stop an import" {
       edit_details(omar.client, person.id, it => Details { ..it, job_title: "Chef" })
     }
 
-    _ = join("Otto", :staff)
+    _ = hire("Otto", :staff)
     firm.cy.rate(firm.ann, [3, 3, 3])
     expect olga.client.send(Server.imports.apply(list.bytes, true, shown.fingerprint))
       == Counts { ..shown.counts, kept: 4, declined: 2 }

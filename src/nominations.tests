@@ -1,6 +1,6 @@
 import test_tabs { css }
 import server/scenarios { wait }
-import ./company { Company, Employee, hire }
+import ./company { Company, hire }
 import ./main { play }
 import ./reviews { advance }
 import ./people
@@ -34,8 +34,7 @@ test "a manager may be reviewed by their team, and may review anyone else" {
   play(() => {
     firm = Company()
     Company { admin, mia, ann, cy, di, .. } = firm
-    organizer = Employee { name: "Admin", id: people.id_of(admin, "admin"), client: admin }
-    for (subject, reviewer) in [(mia, ann), (cy, mia), (cy, organizer)] {
+    for (subject, reviewer) in [(mia, ann), (cy, mia), (cy, firm.admin_as_employee())] {
       firm.assign(subject, reviewer)
       expect reviewer.client.send(Server.forms.mine()).last()?.subject.id == subject.id
     }

@@ -1,9 +1,9 @@
 import test_tabs { css }
 import server/scenarios { TestClient }
 import ./account { signed_in }
-import ./company { Company }
+import ./company { Company, hire }
 import ./main { play }
-import ./people { invited }
+import ./people
 import ./reviews
 import ./nominations
 import ./forms
@@ -22,7 +22,7 @@ pub fn set_manager(organizer: TestClient, id: Str, manager_id: Str) {
 test "an organizer corrects someone's name, and gives them a job title and a manager"
     with scenarios, test_tabs {
   play(() => {
-    _ = (invited("ann"), invited("mia"))
+    _ = (hire("ann"), hire("mia"))
     tab = signed_in("admin").open_tab("/people")
     tab.click("Change ann")
     tab.click("Edit details")
@@ -40,15 +40,15 @@ test "an organizer corrects someone's name, and gives them a job title and a man
 test "a manager has to be someone else who works here, and only an organizer says who"
     with scenarios {
   play(() => {
-    (admin, (ann, ann_id), (_, mia_id)) = (signed_in("admin"), invited("ann"), invited("mia"))
+    (admin, ann, mia) = (signed_in("admin"), hire("ann"), hire("mia"))
     own = Details { name: "ann", job_title: "", manager_id: none }
     moving =
-      Server.profiles.set_details(ann_id, Edit.of(own, Details { ..own, manager_id: mia_id }))
-    expect ann.send(moving) fails e and e.kind is :forbidden
-    expect set_manager(admin, ann_id, ann_id) fails e and e.message.contains("their own manager")
-    expect set_manager(admin, ann_id, "nobody") fails e and e.kind is :not_found
-    admin.send(Server.people.set_disabled(mia_id, true))
-    expect set_manager(admin, ann_id, mia_id) fails e and e.message == "mia has left."
+      Server.profiles.set_details(ann.id, Edit.of(own, Details { ..own, manager_id: mia.id }))
+    expect ann.client.send(moving) fails e and e.kind is :forbidden
+    expect set_manager(admin, ann.id, ann.id) fails e and e.message.contains("their own manager")
+    expect set_manager(admin, ann.id, "nobody") fails e and e.kind is :not_found
+    admin.send(Server.people.set_disabled(mia.id, true))
+    expect set_manager(admin, ann.id, mia.id) fails e and e.message == "mia has left."
   })
 }
 

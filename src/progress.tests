@@ -120,15 +120,6 @@ fn warning(firm: Company) -> Text {
   tab.texts(css("dialog p")).join("")
 }
 
-fn organizer(firm: Company) -> Employee {
-  Employee { name: "Admin", id: people.id_of(firm.admin, "admin"), client: firm.admin }
-}
-
-// In the order of their names.
-fn all_six(firm: Company) -> List<Employee> {
-  [organizer(firm), firm.ann, firm.bo, firm.cy, firm.di, firm.mia]
-}
-
 fn findings(subject: Employee) -> List<Finding> {
   subject.client.send(Server.reports.one(2027, subject.id)).lines.map(it => it.comparison.finding)
 }
@@ -140,7 +131,7 @@ fn gets_comparison(subject: Employee) -> Bool {
 fn close_and_list_compared(firm: Company) -> List<Text> {
   tab = firm.admin.open_tab("/manage")
   for button in ["Close the review", "Close it"] { tab.click(button) }
-  all_six(firm).filter(it => gets_comparison(it)).map(it => it.name)
+  firm.everyone().filter(it => gets_comparison(it)).map(it => it.name)
 }
 
 test "the warning counts someone whom three colleagues rated, but who hasn't rated herself"
@@ -191,8 +182,8 @@ test "the warning gives no reason that applies to nobody, and no number if it co
   play(() => {
     firm = company_with_no_own_forms()
     Company { admin, mia, ann, bo, cy, di } = firm
-    set_manager(admin, organizer(firm).id, mia.id)
-    for subject in all_six(firm) {
+    set_manager(admin, firm.admin_as_employee().id, mia.id)
+    for subject in firm.everyone() {
       if subject.id != cy.id { subject.rate(subject, [3, 3, 3]) }
       if subject.id == ann.id { continue }
       reviewers = [ann, bo, cy, di].filter(it => it.id != subject.id)
@@ -310,9 +301,9 @@ fn draw_scores(edit rng: random.Rng, may_skip: Bool) -> List<Int> {
 fn draw_forms(firm: Company, subject: Employee, edit rng: random.Rng, may_skip: Bool) -> Tally {
   var tally = Tally { subject, has_own: rng.below(3) > 0 }
   if tally.has_own { subject.rate(subject, draw_scores(edit rng, may_skip)) }
-  for reviewer in all_six(firm) {
-    is_manager = reviewer.name == "mia" and subject.name is "ann" | "bo" | "Admin"
-    if reviewer.id == subject.id or is_manager { continue }
+  manager_id = firm.manager_of(subject)?.id
+  for reviewer in firm.everyone() {
+    if reviewer.id == subject.id or reviewer.id == manager_id { continue }
 
     // About half of the people get three forms.
     match if rng.below(5) < 2 { Reached.rated } else { Reached.all[rng.below(4)] } {
@@ -344,9 +335,9 @@ test "the warning counts those who lack forms, and only a skip leaves anyone els
     var rng = random.new(seed)
     may_skip = rng.below(2) == 0
     firm = roomy_company()
-    set_manager(firm.admin, organizer(firm).id, firm.mia.id)
+    set_manager(firm.admin, firm.admin_as_employee().id, firm.mia.id)
     reviews.advance(firm.admin)
-    var tallies = all_six(firm).map(it => draw_forms(firm, it, edit rng, may_skip))
+    var tallies = firm.everyone().map(it => draw_forms(firm, it, edit rng, may_skip))
     if rng.below(2) == 0 {
       leaver = tallies.remove(1 + rng.below(5))
       firm.admin.send(Server.people.set_disabled(leaver.subject.id, true))

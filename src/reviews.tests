@@ -1,7 +1,8 @@
 import test_tabs { BrowserTab, css }
 import server/scenarios { TestClient, anonymous, wait }
 import ../share/plan { Skill }
-import ./account { joined, signed_in }
+import ./account { signed_in }
+import ./company { hire }
 import ./main { play }
 
 // A day in the month that every scene starts in.
@@ -42,7 +43,7 @@ pub fn replan(organizer: TestClient, plan: Plan) {
 
 test "an organizer starts a review, which employees see and visitors don't" with scenarios {
   play(() => {
-    (admin, ann) = (signed_in("admin"), joined("ann"))
+    (admin, ann) = (signed_in("admin"), hire("ann").client)
     expect ann.send(Server.reviews.start(2027, sample_plan())) fails e and e.kind is :forbidden
     expect ann.send(Server.reviews.latest()) is none
     admin.send(Server.reviews.start(2027, sample_plan()))
@@ -111,7 +112,7 @@ test "a review isn't closed by someone who hasn't seen that its date was put bac
 
 test "an employee can't move a review on, or change its plan" with scenarios {
   play(() => {
-    (admin, ann) = (signed_in("admin"), joined("ann"))
+    (admin, ann) = (signed_in("admin"), hire("ann").client)
     admin.send(Server.reviews.start(2027, sample_plan()))
     for _ in 0..2 {
       expect advance(ann) fails e and e.kind is :forbidden
