@@ -72,7 +72,7 @@ test "nobody can tell how Bo rated Ann, before the close or after it" with scena
   is_closed = each(false, true)
   two_worlds.run(play, worlds => {
     firm = Company()
-    Company { admin, mia, ann, bo, cy, di } = firm
+    Company { admin, mia, ann, bo, cy, di, .. } = firm
     for reviewer in [bo, cy, di] { firm.assign(ann, reviewer) }
     advance(admin)
     ann.rate(ann, [5, 5, 5])

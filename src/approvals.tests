@@ -57,7 +57,7 @@ test "an organizer who has no manager can't approve their own reviewers" {
 test "four managers race for a reviewer who has room for two, and exactly two succeed" {
   set_time_limit(2m)
   play(() => {
-    Company { admin, mia, ann, bo, cy, di } = Company()
+    Company { admin, mia, ann, bo, cy, di, .. } = Company()
     popular = hire("pat")
     set_manager(admin, cy.id, bo.id)
     set_manager(admin, di.id, ann.id)
@@ -79,7 +79,7 @@ test "undoing an approval frees its place" {
     firm = Company()
     Company { mia, ann, bo, cy, di, .. } = firm
     for subject in [bo, di] { firm.assign(subject, cy) }
-    expect firm.assign(ann, cy) fails e and e.message.contains("cy has reached their limit")
+    expect firm.assign(ann, cy) fails e and e.message.contains("Cy has reached their limit")
     expect statuses(ann) == [:pending]
 
     mia.client.send(Server.approvals.decide(seen(bo, cy, :approved), :pending))
@@ -161,17 +161,16 @@ test "a new manager's name is declined, and only a later manager can bring it ba
 test "a name that's approved just as its owner becomes the manager ends up declined" {
   set_time_limit(2m)
   play(() => {
-    Company { admin, mia, ann, di, .. } = Company()
-    ann.nominate(di)
+    (admin, mia, ann, cy) = company.one_waiting_name()
     simulate(only: [], () => {
       (approval, _) = tasks.all(
-        () => mia.client.post_call(Server.approvals.decide(seen(ann, di), :approved)),
-        () => set_manager(admin, ann.id, di.id),
+        () => mia.client.post_call(Server.approvals.decide(seen(ann, cy), :approved)),
+        () => set_manager(admin, ann.id, cy.id),
       )
 
       expect approval.status() == 200 or approval.contains("Only a person's manager can decide")
       expect statuses(ann) == [:declined]
-      expect di.client.send(Server.forms.mine()).map(it => it.subject.name) == ["di"]
+      expect cy.client.send(Server.forms.mine()).map(it => it.subject.name) == ["Cy"]
     })
   })
 }
@@ -245,7 +244,7 @@ test "a manager's approved name can't be put back to waiting, and its form can b
 
 // ## Through the page
 
-const anns_card = `[aria-label="Reviewers for ann"]`
+const anns_card = `[aria-label="Reviewers for Ann"]`
 
 test "a manager sees each reviewer's load from every team, and approves those with room"
     with test_tabs {
@@ -259,19 +258,19 @@ test "a manager sees each reviewer's load from every team, and approves those wi
 
     tab = mia.client.open_tab("/team")
     loads = css("{anns_card} .load small")
-    expect tab.texts(css(".slate > .stack b")) == ["ann", "bo"]
+    expect tab.texts(css(".slate > .stack b")) == ["Ann", "Bo"]
     expect tab.texts(css("nav .badge")) == ["3"]
     expect tab.texts(loads)
       == ["0 of 2 forms, 2 waiting", "2 of 2 forms, 1 waiting", "1 of 2 forms, 1 waiting"]
     expect tab.count(css(".slots i")) == 6 and tab.count(css(".slots .taken")) == 3
-    expect tab.is_disabled("Approve cy for ann")
+    expect tab.is_disabled("Approve Cy for Ann")
 
-    tab.click("Approve 2 with room for ann")
-    tab.click("Decline cy for ann")
+    tab.click("Approve 2 with room for Ann")
+    tab.click("Decline Cy for Ann")
     expect tab.texts(loads) == ["1 of 2 forms, 1 waiting", "2 of 2 forms", "2 of 2 forms"]
     expect tab.is_visible("2 approved, needs 1 more") and tab.count(css("nav .badge")) == 0
 
-    tab.click("Undo di for ann")
+    tab.click("Undo Di for Ann")
     home = ann.client.open_tab("/")
     expect home.texts(css("#reviewers .badge")) == ["Approved", "Declined", "Waiting"]
     expect home.is_visible("1 approved, 1 waiting") and not home.is_visible("Team")
@@ -281,14 +280,14 @@ test "a manager sees each reviewer's load from every team, and approves those wi
 test "the manager who loses a reviewer's last place is told why" with test_tabs {
   play(() => {
     firm = Company()
-    Company { admin, mia, ann, bo, cy, di } = firm
+    Company { admin, mia, ann, bo, cy, di, .. } = firm
     firm.assign(bo, cy)
     for subject in [ann, di] { subject.nominate(cy) }
     (slow, quick) = (mia.client.open_tab("/team"), admin.open_tab("/team"))
     slow.set_network(:late_request(2s))
-    slow.click("Approve cy for ann")
-    quick.click("Approve cy for di")
-    expect becomes_true(10s, () => slow.screen().contains("cy has reached their limit of 2 forms."))
+    slow.click("Approve Cy for Ann")
+    quick.click("Approve Cy for Di")
+    expect becomes_true(10s, () => slow.screen().contains("Cy has reached their limit of 2 forms."))
     expect statuses(ann) == [:pending] and statuses(di) == [:approved]
   })
 }

@@ -5,7 +5,7 @@ import server/scenarios { TestClient }
 import ../share/plan
 import ./account { signed_in }
 import ./company { Company }
-import ./imports { Eight }
+import ./imports
 import ./main { play }
 import ./nominations
 import ./people { id_of, Person }
@@ -63,9 +63,9 @@ fn draw_list(edit rng: random.Rng) -> Drawn {
 }
 
 // Last year's reports are shared, this year's names are at every stage, and some people have left.
-fn draw_company(edit rng: random.Rng) -> Eight {
-  eight = Eight()
-  Company { admin, mia, ann, bo, cy, di } = eight.firm
+fn draw_company(edit rng: random.Rng) -> Company {
+  firm = Company.before_any_review()
+  Company { admin, omar, mia, ann, bo, cy, di, .. } = firm
   admin.send(Server.reviews.start(2026, sample_plan()))
   for _ in 0..2 { advance(admin) }
   for report in [ann, bo] { report.client.send(Server.sharing.start(2026, mia.id)) }
@@ -75,17 +75,17 @@ fn draw_company(edit rng: random.Rng) -> Eight {
     for reviewer in [ann, bo, cy, di].filter(it => it.id != subject.id) {
       stage = rng.below(4)
       if stage == 1 { subject.nominate(reviewer) }
-      if stage >= 2 { eight.firm.assign(subject, reviewer) }
+      if stage >= 2 { firm.assign(subject, reviewer) }
       if stage == 3 { reviewer.rate(subject, [3, 3, 3]) }
     }
   }
 
   if rng.below(4) == 0 { set_manager(admin, bo.id, di.id) }
-  for leaver in [eight.omar, di, mia] {
+  for leaver in [omar, di, mia] {
     if rng.below(4) == 0 { admin.send(Server.people.set_disabled(leaver.id, true)) }
   }
 
-  eight
+  firm
 }
 
 fn everyone(organizer: TestClient) -> List<Person> {
@@ -167,10 +167,10 @@ fn play_drawn(seed: u64, act: fn(TestClient, Drawn) fails CallError) -> List<Tex
   var seen = List<Text>()
   play(() => {
     var rng = random.new(seed)
-    Eight { firm, olga, .. } = draw_company(edit rng)
-    organizer = if rng.below(2) == 0 { olga.client } else { firm.admin }
+    Company { admin, olga, .. } = draw_company(edit rng)
+    organizer = if rng.below(2) == 0 { olga.client } else { admin }
     for _ in 0..=rng.below(2) { act(organizer, draw_list(edit rng)) }
-    seen = outcome(firm.admin)
+    seen = outcome(admin)
   })
 
   seen

@@ -1,6 +1,7 @@
-// A small company for scenes to start from.
+// The company that scenes start from.
 import calls { Edit }
 import server/scenarios { TestClient, checkpoint }
+import ../share/plan { Limit, Plan }
 import ./account { accepts, mailed_code, signed_in }
 import ./approvals
 import ./forms
@@ -14,9 +15,11 @@ import ./roles { Role }
 // the result, or fails as it would on the page. `post_call` returns the whole reply.
 pub data Employee { name: Text, id: Text, client: TestClient }
 
-// Mia manages Ann and Bo. Cy, Di and Mia have no manager, so the admin approves for them.
+// Olga and Omar are organizers, and Mia manages Ann and Bo. Nobody else has a manager.
 pub data Company {
   admin: TestClient,
+  olga: Employee,
+  omar: Employee,
   mia: Employee,
   ann: Employee,
   bo: Employee,
@@ -33,13 +36,28 @@ pub fn hire(name: Str, role: Role = :member) -> Employee {
   Employee { name, id: id_of(admin, login), client: signed_in(login) }
 }
 
-// Their review has just started, with `sample_plan`.
-pub fn Company.new(year: Int = 2027) -> Company {
-  admin = signed_in("admin")
-  (ann, bo, cy, di, mia) = (hire("ann"), hire("bo"), hire("cy"), hire("di"), hire("mia"))
+pub fn Company.before_any_review() -> Company {
+  (admin, olga, omar) = (signed_in("admin"), hire("Olga", role: :staff), hire("Omar", role: :staff))
+  (mia, ann, bo, cy, di) = (hire("Mia"), hire("Ann"), hire("Bo"), hire("Cy"), hire("Di"))
   for report in [ann, bo] { set_manager(admin, report.id, mia.id) }
-  admin.send(Server.reviews.start(year, sample_plan()))
-  Company { admin, mia, ann, bo, cy, di }
+  Company { admin, olga, omar, mia, ann, bo, cy, di }
+}
+
+// Their review has just started, with `sample_plan`.
+pub fn Company.new(year: Int = 2027, usual_limit: Limit = 2) -> Company {
+  firm = Company.before_any_review()
+  firm.admin.send(Server.reviews.start(year, Plan { ..sample_plan(), usual_limit }))
+  firm
+}
+
+// Just the admin, Mia, Ann and Cy, whom Ann has nominated. A race is tried in more orders if its
+// scene is short.
+pub fn one_waiting_name() -> (TestClient, Employee, Employee, Employee) {
+  (admin, mia, ann, cy) = (signed_in("admin"), hire("Mia"), hire("Ann"), hire("Cy"))
+  set_manager(admin, ann.id, mia.id)
+  admin.send(Server.reviews.start(2027, sample_plan()))
+  ann.nominate(cy)
+  (admin, mia, ann, cy)
 }
 
 pub fn Company.admin_as_employee(self) -> Employee {
@@ -48,7 +66,7 @@ pub fn Company.admin_as_employee(self) -> Employee {
 
 // In the order of their names.
 pub fn Company.everyone(self) -> List<Employee> {
-  [@admin_as_employee(), @ann, @bo, @cy, @di, @mia]
+  [@admin_as_employee(), @ann, @bo, @cy, @di, @mia, @olga, @omar]
 }
 
 pub fn Company.manager_of(self, employee: Employee) -> Employee? {

@@ -83,8 +83,8 @@ test "a reviewer fills in a form, skipping a skill, and finds it after a restart
     advance(admin)
 
     tab = bo.client.open_tab("/")
-    expect tab.texts(css("#forms li b")) == ["bo", "ann", "cy"]
-    tab.click("Fill in the form about ann")
+    expect tab.texts(css("#forms li b")) == ["Bo", "Ann", "Cy"]
+    tab.click("Fill in the form about Ann")
     tab.click("Listening: Usually")
     tab.click("Teaching: Rarely")
     tab.click("Save ratings")
@@ -98,7 +98,7 @@ test "a reviewer fills in a form, skipping a skill, and finds it after a restart
     kill()
     start([])
     expect bo.client.send(Server.forms.one(2027, ann.id)).answers == answers([4, 0, 1])
-    tab.click("Change the form about ann")
+    tab.click("Change the form about Ann")
     expect tab.is_checked("Listening: Usually") and tab.is_checked("Planning: Not observed")
   })
 }

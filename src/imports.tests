@@ -2,7 +2,6 @@ import random
 import tasks
 import test_tabs { BrowserTab, css, open_tab }
 import server/scenarios { Checkpoint, TestClient, checkpoint, consistently }
-import ../share/plan
 import ./approvals
 import ./forms
 import ./nominations
@@ -20,16 +19,6 @@ import ./limits
 
 with scenarios
 
-// The ticket's eight people. Mia manages Ann and Bo, and no review has started.
-pub data Eight { firm: Company, olga: Employee, omar: Employee }
-
-pub fn Eight.new() -> Eight {
-  (admin, olga, omar) = (signed_in("admin"), hire("Olga", :staff), hire("Omar", :staff))
-  (mia, ann, bo, cy, di) = (hire("Mia"), hire("Ann"), hire("Bo"), hire("Cy"), hire("Di"))
-  for report in [ann, bo] { set_manager(admin, report.id, mia.id) }
-  Eight { firm: Company { admin, mia, ann, bo, cy, di }, olga, omar }
-}
-
 pub fn previewed(organizer: TestClient, list: Str, is_ticked: Bool = false) -> Proposal {
   :ready(proposal) = organizer.send(Server.imports.preview(list.bytes, is_ticked))
     else panic("the list has problems")
@@ -44,7 +33,7 @@ fn everyone(organizer: TestClient) -> List<Person> { organizer.send(Server.peopl
 
 test "a preview shows the old and the new, and changes nothing" {
   play(() => {
-    olga = Eight().olga.client
+    olga = Company.before_any_review().olga.client
     (before, since) = (everyone(olga), checkpoint())
     shown = previewed(olga, joiners)
     expect shown.counts == Counts { invited: 2, changed: 1, unchanged: 1 }
@@ -66,14 +55,14 @@ test "a preview shows the old and the new, and changes nothing" {
 
 test "who is disabled, and who is kept, depends on who imports" {
   play(() => {
-    Eight { firm, olga, .. } = Eight()
+    Company { admin, olga, .. } = Company.before_any_review()
     expect previewed(olga.client, four_people).counts == Counts { unchanged: 4 }
 
     hers = previewed(olga.client, four_people, is_ticked: true)
     expect hers.counts == Counts { disabled: 1, kept: 3, unchanged: 4 }
     expect named(hers, :disabled) == ["Di"] and named(hers, :kept) == ["Admin", "Olga", "Omar"]
 
-    admins = previewed(firm.admin, four_people, is_ticked: true)
+    admins = previewed(admin, four_people, is_ticked: true)
     expect named(admins, :disabled) == ["Olga", "Omar", "Di"] and named(admins, :kept) == ["Admin"]
 
     managed = """
@@ -89,22 +78,21 @@ test "who is disabled, and who is kept, depends on who imports" {
   })
 }
 
-// The ticket's fifth case. Only Di's form about Ann and Cy's about Bo are filled in.
-pub fn eight_being_rated() -> Eight {
-  eight = Eight()
-  Company { admin, ann, bo, cy, di, .. } = eight.firm
-  admin.send(Server.reviews.start(2027, plan.Plan { ..sample_plan(), usual_limit: 5 }))
+// Only Di's form about Ann and Cy's about Bo are filled in.
+fn company_being_rated() -> Company {
+  firm = Company(usual_limit: 5)
+  Company { admin, ann, bo, cy, di, .. } = firm
   for (subject, reviewer) in [(ann, bo), (ann, cy), (ann, di), (bo, cy), (bo, di)] {
-    eight.firm.assign(subject, reviewer)
+    firm.assign(subject, reviewer)
   }
 
   advance(admin)
   di.rate(ann, [3, 3, 3])
   cy.rate(bo, [3, 3, 3])
-  eight
+  firm
 }
 
-pub fn all_but_di(manager: Str) -> Text {
+fn all_but_di(manager: Str) -> Text {
   """
     Name,Email,Manager
     Admin,admin@example.com,
@@ -119,19 +107,17 @@ pub fn all_but_di(manager: Str) -> Text {
 
 test "a preview counts the names that would be declined, while a review is open" {
   play(() => {
-    Eight { firm, olga, .. } = eight_being_rated()
+    Company { admin, olga, mia, bo, cy, di, .. } = company_being_rated()
     expected = Counts { changed: 2, disabled: 1, unchanged: 5, declined: 2 }
     expect previewed(olga.client, all_but_di("cy"), is_ticked: true).counts == expected
 
     // A waiting name counts, and one that's already declined doesn't.
-    firm.di.nominate(firm.mia)
-    firm.mia.client.send(
-      Server.approvals.decide(approvals.seen(firm.bo, firm.di, :approved), :declined)
-    )
-    firm.cy.nominate(firm.di)
+    di.nominate(mia)
+    mia.client.send(Server.approvals.decide(approvals.seen(bo, di, :approved), :declined))
+    cy.nominate(di)
     expect previewed(olga.client, all_but_di("cy"), is_ticked: true).counts.declined == 3
 
-    advance(firm.admin)
+    advance(admin)
     expect previewed(olga.client, all_but_di("cy"), is_ticked: true).counts.declined is none
   })
 }
@@ -162,7 +148,7 @@ fn mailed(since: Checkpoint) -> List<Text> {
 
 test "an import invites each new address once, and the same list again changes nothing" {
   play(() => {
-    olga = Eight().olga.client
+    olga = Company.before_any_review().olga.client
     since = checkpoint()
     expect imported(olga, joiners) == Counts { invited: 2, changed: 1, unchanged: 1 }
     after = everyone(olga)
@@ -184,7 +170,7 @@ test "an import invites each new address once, and the same list again changes n
 
 test "a missing column is left alone, an empty cell is cleared, and no role changes" {
   play(() => {
-    olga = Eight().olga.client
+    olga = Company.before_any_review().olga.client
     roles_before = everyone(olga).map(it => it.role)
     _ = imported(olga, "Name,Email,Role\nAnn Lee,ann@example.com,Admin\nAl,admin@example.com,")
     expect described(olga, ["admin", "ann"]) == ["Al||", "Ann Lee||Mia"]
@@ -196,7 +182,7 @@ test "a missing column is left alone, an empty cell is cleared, and no role chan
 
 test "a list with a problem can't be applied, even without the page" {
   play(() => {
-    olga = Eight().olga.client
+    olga = Company.before_any_review().olga.client
     since = checkpoint()
     just_eve = previewed(olga, "Name,Email,Manager\nEve,eve@example.com,").fingerprint
     for fingerprint in ["", just_eve] {
@@ -211,14 +197,13 @@ test "a list with a problem can't be applied, even without the page" {
 
 test "someone whom an import disables is signed out, and those it keeps aren't" {
   play(() => {
-    Eight { firm, olga, omar } = Eight()
+    Company { admin, olga, omar, di, .. } = Company.before_any_review()
     _ = imported(olga.client, four_people, is_ticked: true)
-    expect firm.di.client.send(Server.account.my_name()) fails e and e.kind is :signed_out
+    expect di.client.send(Server.account.my_name()) fails e and e.kind is :signed_out
     expect everyone(omar.client).filter(it => it.is_disabled).map(it => it.name) == ["Di"]
 
-    _ = imported(firm.admin, four_people, is_ticked: true)
-    expect everyone(firm.admin).filter(it => it.is_disabled).map(it => it.name)
-      == ["Olga", "Omar", "Di"]
+    _ = imported(admin, four_people, is_ticked: true)
+    expect everyone(admin).filter(it => it.is_disabled).map(it => it.name) == ["Olga", "Omar", "Di"]
   })
 }
 
@@ -229,12 +214,12 @@ fn nominees(subject: Employee) -> List<Text> {
 
 test "a new manager's and a leaver's blank forms are declined for good, and filled ones count" {
   play(() => {
-    Eight { firm, olga, .. } = eight_being_rated()
+    Company { olga, ann, bo, .. } = company_being_rated()
     expect imported(olga.client, all_but_di("cy"), is_ticked: true).declined == 2
     expected: List<Text> = [
       "Bo approved", "Cy declined", "Di approved", "Cy approved", "Di declined",
     ]
-    expect nominees(firm.ann) + nominees(firm.bo) == expected
+    expect nominees(ann) + nominees(bo) == expected
 
     rows = olga.client.send(Server.progress.everyone())
     expect rows.filter(it => it.answered == 1).map(it => it.person.name) == ["Ann", "Bo"]
@@ -244,7 +229,7 @@ test "a new manager's and a leaver's blank forms are declined for good, and fill
     since = checkpoint()
     expect imported(olga.client, "{all_but_di("mia")}\nDi,di@example.com,", is_ticked: true)
       == Counts { changed: 2, enabled: 1, unchanged: 5, declined: 0 }
-    expect nominees(firm.ann) + nominees(firm.bo) == expected
+    expect nominees(ann) + nominees(bo) == expected
     expect signed_in("di").send(Server.forms.mine()).size == 2 and mailed(since) == []
   })
 }
@@ -252,8 +237,8 @@ test "a new manager's and a leaver's blank forms are declined for good, and fill
 test "a share lasts through an import, until one changes the manager or disables them" {
   leaves = each(false, true)
   play(() => {
-    Eight { firm, olga, .. } = Eight()
-    Company { admin, mia, ann, .. } = firm
+    firm = Company.before_any_review()
+    Company { admin, olga, mia, ann, .. } = firm
     admin.send(Server.reviews.start(2027, sample_plan()))
     reports.rate_ann(firm)
     advance(admin)
@@ -288,13 +273,13 @@ test "a share lasts through an import, until one changes the manager or disables
 test "an import is refused if it would do something other than its preview showed" {
   meanwhile = each("moved", "retitled", "invited", "disabled")
   play(() => {
-    Eight { firm, olga, omar } = Eight()
+    Company { olga, omar, ann, bo, cy, di, .. } = Company.before_any_review()
     shown = previewed(olga.client, joiners)
     match meanwhile {
-      "moved" => set_manager(omar.client, firm.ann.id, firm.di.id)
-      "retitled" => edit_details(omar.client, firm.bo.id, it => Details { ..it, job_title: "Chef" })
+      "moved" => set_manager(omar.client, ann.id, di.id)
+      "retitled" => edit_details(omar.client, bo.id, it => Details { ..it, job_title: "Chef" })
       "invited" => omar.client.send(Server.people.invite("Fay", "fay@example.com", :member))
-      else => omar.client.send(Server.people.set_disabled(firm.cy.id, true))
+      else => omar.client.send(Server.people.set_disabled(cy.id, true))
     }
 
     before = everyone(olga.client)
@@ -306,7 +291,7 @@ test "an import is refused if it would do something other than its preview showe
 
 test "a preview of part of the company doesn't let a list be applied as the whole of it" {
   play(() => {
-    olga = Eight().olga.client
+    olga = Company.before_any_review().olga.client
     shown = previewed(olga, four_people)
     expect olga.send(Server.imports.apply(four_people.bytes, true, shown.fingerprint)) fails e
       and e.code == "outdated"
@@ -315,18 +300,18 @@ test "a preview of part of the company doesn't let a list be applied as the whol
 
 test "other activity doesn't stop an import" {
   play(() => {
-    Eight { firm, olga, omar } = eight_being_rated()
+    Company { olga, omar, mia, ann, cy, di, .. } = company_being_rated()
     list = "Name,Email,Manager\nAnn,ann@example.com,cy@example.com\nCy,cy@example.com,"
     shown = previewed(olga.client, list, is_ticked: true)
     expect shown.counts == Counts { changed: 1, disabled: 3, kept: 3, unchanged: 1, declined: 3 }
 
-    edit_details(omar.client, firm.mia.id, it => Details { ..it, name: "Mia Lee" })
-    for person in [firm.ann, firm.di] {
+    edit_details(omar.client, mia.id, it => Details { ..it, name: "Mia Lee" })
+    for person in [ann, di] {
       edit_details(omar.client, person.id, it => Details { ..it, job_title: "Chef" })
     }
 
     _ = hire("Otto", :staff)
-    firm.cy.rate(firm.ann, [3, 3, 3])
+    cy.rate(ann, [3, 3, 3])
     expect olga.client.send(Server.imports.apply(list.bytes, true, shown.fingerprint))
       == Counts { ..shown.counts, kept: 4, declined: 2 }
     expect described(olga.client, ["ann"]) == ["Ann|Chef|Cy"]
@@ -335,20 +320,21 @@ test "other activity doesn't stop an import" {
 
 test "an employee is refused the preview, the apply and the download" {
   play(() => {
-    Eight { firm, olga, .. } = Eight()
-    (mia, shown) = (firm.mia.client, previewed(olga.client, joiners))
-    expect mia.send(Server.imports.preview(joiners.bytes, false)) fails e and e.kind is :forbidden
-    expect mia.send(Server.imports.apply(joiners.bytes, false, shown.fingerprint)) fails e
+    Company { olga, mia, .. } = Company.before_any_review()
+    shown = previewed(olga.client, joiners)
+    expect mia.client.send(Server.imports.preview(joiners.bytes, false)) fails e
       and e.kind is :forbidden
-    expect mia.get("/people.csv").status() == 403
+    expect mia.client.send(Server.imports.apply(joiners.bytes, false, shown.fingerprint)) fails e
+      and e.kind is :forbidden
+    expect mia.client.get("/people.csv").status() == 403
   })
 }
 
 test "the download changes nothing when it's brought straight back" {
   play(() => {
-    Eight { firm, olga, .. } = Eight()
-    edit_details(olga.client, firm.bo.id, it => Details { ..it, name: `=Bo "B", Jr` })
-    olga.client.send(Server.people.set_disabled(firm.mia.id, true))
+    Company { olga, mia, bo, .. } = Company.before_any_review()
+    edit_details(olga.client, bo.id, it => Details { ..it, name: `=Bo "B", Jr` })
+    olga.client.send(Server.people.set_disabled(mia.id, true))
     before = everyone(olga.client)
     expect imported(olga.client, olga.client.get("/people.csv").body, is_ticked: true)
       == Counts { unchanged: 7 }
@@ -358,7 +344,7 @@ test "the download changes nothing when it's brought straight back" {
 
 test "if mail isn't set up, only a list that invites nobody is applied" {
   play(() => {
-    olga = Eight().olga.client
+    olga = Company.before_any_review().olga.client
     scenarios.start(["SMTP="])
     expect imported(olga, joiners) fails e and e.message == "This site can't send email yet."
     expect imported(olga, "Name,Email\nAnn Lee,ann@example.com") == Counts { changed: 1 }
@@ -388,9 +374,9 @@ const bos_address = Problem {
 
 test "a list can't give a leaver's account to another name, but can change its capitals" {
   play(() => {
-    Eight { firm, olga, .. } = Eight()
+    Company { olga, bo, .. } = Company.before_any_review()
     shown_before = previewed(olga.client, bo_newman)
-    olga.client.send(Server.people.set_disabled(firm.bo.id, true))
+    olga.client.send(Server.people.set_disabled(bo.id, true))
     (before, since) = (everyone(olga.client), checkpoint())
     expect problems_in(olga.client, bo_newman) == [bos_address]
     applying = Server.imports.apply(bo_newman.bytes, false, shown_before.fingerprint)
@@ -405,10 +391,10 @@ test "a list can't give a leaver's account to another name, but can change its c
 
 test "that's so even for an account that this organizer couldn't enable" {
   play(() => {
-    Eight { firm, olga, .. } = Eight()
-    firm.admin.send(Server.people.set_role(firm.bo.id, :staff))
-    firm.admin.send(Server.people.set_disabled(firm.bo.id, true))
-    for organizer in [olga.client, firm.admin] {
+    Company { admin, olga, bo, .. } = Company.before_any_review()
+    admin.send(Server.people.set_role(bo.id, :staff))
+    admin.send(Server.people.set_disabled(bo.id, true))
+    for organizer in [olga.client, admin] {
       expect problems_in(organizer, bo_newman) == [bos_address]
     }
 
@@ -419,8 +405,7 @@ test "that's so even for an account that this organizer couldn't enable" {
 
 test "someone who comes back under a new name is enabled by hand, and keeps their reports" {
   play(() => {
-    Eight { firm, olga, .. } = Eight()
-    Company { admin, di, .. } = firm
+    Company { admin, olga, di, .. } = Company.before_any_review()
     edit_details(olga.client, di.id, it => Details { ..it, name: "Di Shaw" })
     admin.send(Server.reviews.start(2027, sample_plan()))
     advance(admin)
@@ -443,7 +428,7 @@ test "someone who comes back under a new name is enabled by hand, and keeps thei
 test "a list only invites addresses that Sign in takes, and says what's wrong with the rest"
     with test_tabs {
   play(() => {
-    olga = Eight().olga.client
+    olga = Company.before_any_review().olga.client
     refused: List<Text> = ["o’neil@example.com", "jörg@example.com", "a@bücher.de", "a@-x.com"]
     taken: List<Text> = ["o'neil@example.com", "a@xn--bcher-kva.de"]
     (list, since) = (list_of(refused + taken), checkpoint())
@@ -521,7 +506,7 @@ test "whatever their address, anyone whom a list invites gets a link and can sig
 
 test "an address that an earlier release invited is still matched, and comes back unchanged" {
   play(() => {
-    olga = Eight().olga.client
+    olga = Company.before_any_review().olga.client
     for email in ["jörg@example.com", "a@-x.com"] {
       olga.send(Server.people.invite("Al", email, :member))
     }
@@ -555,7 +540,7 @@ fn column(tab: BrowserTab, selector: Str) -> List<Text> {
 
 test "an organizer previews a list and cancels, and then applies it" with test_tabs {
   play(() => {
-    olga = Eight().olga.client
+    olga = Company.before_any_review().olga.client
     since = checkpoint()
     tab = open_import(olga, joiners)
     expect not tab.is_checked("This is the whole company")
@@ -592,7 +577,7 @@ test "an organizer previews a list and cancels, and then applies it" with test_t
 
 test "ticking the box previews the list again, with those to be disabled first" with test_tabs {
   play(() => {
-    tab = open_import(eight_being_rated().olga.client, all_but_di("cy"))
+    tab = open_import(company_being_rated().olga.client, all_but_di("cy"))
     expect figures(tab) == "0 2 0 0 0 5" and tab.count(css("dialog .danger")) == 0
     expect tab.is_visible(
       "As of now, 1 waiting or approved name in the open review would be declined."
@@ -621,7 +606,7 @@ test "ticking the box previews the list again, with those to be disabled first" 
 
 test "the page lists every problem, or says why a file is refused" with test_tabs {
   play(() => {
-    tab = open_import(Eight().olga.client, five_problems)
+    tab = open_import(Company.before_any_review().olga.client, five_problems)
     expect tab.screen().contains("This list has 5 problems") and tab.is_disabled("Apply")
     expect column(tab, "tr > :first-child") == ["4", "5", "6", "7", "8"]
     expect column(tab, "tr > :last-child")[1] == "The name is missing."
@@ -637,16 +622,16 @@ test "the page lists every problem, or says why a file is refused" with test_tab
 test "a preview that's out of date gives way to a fresh one, with the reason" with test_tabs {
   is_ann_moved = each(true, false)
   play(() => {
-    Eight { firm, olga, omar } = Eight()
+    Company { olga, omar, ann, di, .. } = Company.before_any_review()
     tab = open_import(olga.client, joiners)
     if is_ann_moved {
-      set_manager(omar.client, firm.ann.id, firm.di.id)
+      set_manager(omar.client, ann.id, di.id)
       tab.click("Apply")
       expect tab.screen().contains("Nothing was applied. Someone's account or details changed")
       expect tab.is_visible("Manager: Di (di@example.com) → Cy (cy@example.com)")
       expect everyone(olga.client).size == 8
     } else {
-      edit_details(omar.client, firm.di.id, it => Details { ..it, job_title: "Chef" })
+      edit_details(omar.client, di.id, it => Details { ..it, job_title: "Chef" })
     }
 
     tab.click("Apply")
@@ -656,7 +641,7 @@ test "a preview that's out of date gives way to a fresh one, with the reason" wi
 
 test "if the reply is lost, the organizer is still told what was done" with test_tabs {
   play(() => {
-    olga = Eight().olga.client
+    olga = Company.before_any_review().olga.client
     (tab, since) = (open_import(olga, joiners), checkpoint())
     tab.set_network(:lost_reply(1))
     tab.click("Apply")
@@ -670,7 +655,7 @@ test "if the reply is lost, the organizer is still told what was done" with test
 test "when two organizers apply one list together, each joiner gets one account and one mail" {
   set_time_limit(2m)
   play(() => {
-    Eight { olga, omar, .. } = Eight()
+    Company { olga, omar, .. } = Company.before_any_review()
     (both, since) = ([olga.client, omar.client], checkpoint())
     shown = both.map(organizer => previewed(organizer, joiners))
     simulate(only: [], () => {
@@ -689,8 +674,7 @@ test "when two organizers apply one list together, each joiner gets one account 
 test "an import that races an edit or an approval is whole, or else doesn't happen" {
   set_time_limit(2m)
   play(() => {
-    Eight { firm, olga, omar } = Eight()
-    Company { admin, mia, ann, cy, di, .. } = firm
+    Company { admin, olga, omar, mia, ann, cy, di, .. } = Company.before_any_review()
     admin.send(Server.reviews.start(2027, sample_plan()))
     ann.nominate(cy)
     applying =
@@ -716,7 +700,7 @@ test "an import that races an edit or an approval is whole, or else doesn't happ
 test "whatever fails, an import is saved wholly or not at all, and mails only if it's saved" {
   set_time_limit(5m)
   play(() => {
-    Eight { firm, olga, .. } = eight_being_rated()
+    Company { olga, ann, bo, di, .. } = company_being_rated()
     list: Text = "{all_but_di("cy")}\nEve,eve@example.com,cy@example.com"
     (shown, before) = (previewed(olga.client, list, is_ticked: true), everyone(olga.client))
     since = checkpoint()
@@ -727,10 +711,10 @@ test "whatever fails, an import is saved wholly or not at all, and mails only if
     left = previewed(olga.client, list, is_ticked: true)
     if everyone(olga.client) == before {
       expect reply.end is not :status(200) and left == shown and mailed(since) == []
-      expect firm.di.client.send(Server.account.my_name()) == "Di"
+      expect di.client.send(Server.account.my_name()) == "Di"
     } else {
       expect left.counts == Counts { unchanged: 8, declined: 0 }
-      expect nominees(firm.ann)[1] == "Cy declined" and nominees(firm.bo)[1] == "Di declined"
+      expect nominees(ann)[1] == "Cy declined" and nominees(bo)[1] == "Di declined"
       expect scenarios.becomes_true(
         30m,
         () => not since.outgoing_calls("MAIL eve@example.com").is_empty(),
@@ -742,7 +726,7 @@ test "whatever fails, an import is saved wholly or not at all, and mails only if
 test "2,000 joiners are previewed a page at a time, and each gets one invitation" with test_tabs {
   set_time_limit(10m)
   play(() => {
-    olga = Eight().olga.client
+    olga = Company.before_any_review().olga.client
     (tab, since) = (open_import(olga, staff_list.chain(2001)), checkpoint())
     expect tab.screen().contains("That list has over 2,000 people.") and tab.is_disabled("Apply")
 

@@ -10,7 +10,7 @@ with scenarios
 test "a limit is set by the person's manager or an organizer, and never below their forms" {
   play(() => {
     firm = Company()
-    Company { admin, mia, ann, bo, cy, di } = firm
+    Company { admin, mia, ann, bo, cy, di, .. } = firm
     raise = Server.limits.set(2027, ann.id, Edit.of(2, 3))
     for other in [ann, bo] {
       expect other.client.send(raise) fails e and e.kind is :forbidden
@@ -18,9 +18,9 @@ test "a limit is set by the person's manager or an organizer, and never below th
 
     _ = mia.client.send(raise)
     for subject in [bo, cy, di] { firm.assign(subject, ann) }
-    expect firm.assign(mia, ann) fails e and e.message == "ann has reached their limit of 3 forms."
+    expect firm.assign(mia, ann) fails e and e.message == "Ann has reached their limit of 3 forms."
     expect admin.send(Server.limits.set(2027, ann.id, Edit.of(3, 2))) fails e
-      and e.message == "ann already has 3 forms, so that limit is too low."
+      and e.message == "Ann already has 3 forms, so that limit is too low."
   })
 }
 
@@ -29,7 +29,7 @@ test "the usual limit can't drop below the forms of anyone who follows it" {
     firm = Company()
     for subject in [firm.ann, firm.bo] { firm.assign(subject, firm.cy) }
     lower = plan.Plan { ..sample_plan(), usual_limit: 1 }
-    expect replan(firm.admin, lower) fails e and e.message.contains("cy already has 2 forms")
+    expect replan(firm.admin, lower) fails e and e.message.contains("Cy already has 2 forms")
     _ = firm.admin.send(Server.limits.set(2027, firm.cy.id, Edit.of(2, 4)))
     replan(firm.admin, lower)
   })
@@ -38,8 +38,7 @@ test "the usual limit can't drop below the forms of anyone who follows it" {
 test "of an approval and a limit of none that arrive together, just one goes through" {
   set_time_limit(2m)
   play(() => {
-    Company { admin, mia, ann, cy, .. } = Company()
-    ann.nominate(cy)
+    (admin, mia, ann, cy) = company.one_waiting_name()
     racing = [
       mia.client.new_call(Server.approvals.decide(seen(ann, cy), :approved)),
       admin.new_call(Server.limits.set(2027, cy.id, Edit.of(2, 0))),

@@ -15,10 +15,10 @@ test "nobody nominates themselves, a stranger, a leaver, or the same colleague t
     admin.send(Server.people.set_disabled(cy.id, true))
     expect ann.nominate(ann) fails e and e.message.contains("nominate yourself")
     expect ann.nominate(bo) fails e and e.message == "You've already nominated them."
-    expect ann.nominate(cy) fails e and e.message == "cy has left."
+    expect ann.nominate(cy) fails e and e.message == "Cy has left."
     expect ann.client.send(Server.nominations.add(2027, "nobody")) fails e and e.kind is :not_found
     others = ann.client.send(Server.nominations.mine()).others
-    expect others.map(it => it.colleague.name).sorted() == ["Admin", "di"]
+    expect others.map(it => it.colleague.name).sorted() == ["Admin", "Di", "Olga", "Omar"]
   })
 }
 
@@ -73,18 +73,18 @@ test "names can be added while rating is open, but not once the review has close
 test "an employee nominates two colleagues over a bad network, and withdraws one" with test_tabs {
   play(() => {
     tab = Company().ann.client.open_tab("/")
-    for name in ["cy", "bo"] {
+    for name in ["Cy", "Bo"] {
       tab.type("Nominate a colleague", name)
       tab.set_network(:lost_reply(1))
       tab.press("enter")
       wait(20s)
     }
 
-    expect tab.texts(css("#reviewers li b")) == ["bo", "cy"]
+    expect tab.texts(css("#reviewers li b")) == ["Bo", "Cy"]
     expect tab.is_visible("0 approved, 2 waiting") and not tab.screen().contains("already")
     expect tab.has_text(css("#reviewers"), "Nominate at least 1 more.")
-    tab.click("Withdraw bo")
-    expect tab.texts(css("#reviewers li b")) == ["cy"]
+    tab.click("Withdraw Bo")
+    expect tab.texts(css("#reviewers li b")) == ["Cy"]
   })
 }
 
@@ -94,10 +94,10 @@ test "an employee is told who approves their names, and who has no room" with te
     for subject in [firm.bo, firm.di] { firm.assign(subject, firm.cy) }
     firm.assign(firm.cy, firm.bo)
     tab = firm.ann.client.open_tab("/")
-    expect tab.is_visible("mia approves these names.")
-    tab.type("Nominate a colleague", "cy")
+    expect tab.is_visible("Mia approves these names.")
+    tab.type("Nominate a colleague", "Cy")
     expect tab.is_visible("At their limit")
-    tab.type("Nominate a colleague", "bo")
+    tab.type("Nominate a colleague", "Bo")
     expect not tab.is_visible("At their limit")
   })
 }
@@ -107,10 +107,10 @@ test "an employee isn't offered their manager, and is told why" with test_tabs {
     Company { ann, cy, .. } = Company()
     for (employee, is_offered) in [(ann, false), (cy, true)] {
       tab = employee.client.open_tab("/")
-      expect tab.screen().contains("You can't nominate your manager, mia.") != is_offered
+      expect tab.screen().contains("You can't nominate your manager, Mia.") != is_offered
       tab.type("Nominate a colleague", "mi")
       expect tab.texts(css("[role=option] b")).join(" ")
-        == if is_offered { "Admin mia" } else { "Admin" }
+        == if is_offered { "Admin Mia" } else { "Admin" }
     }
   })
 }

@@ -2,8 +2,8 @@ import tasks
 import test_tabs { BrowserTab, css, open_tab }
 import server/scenarios { TestClient, anonymous, checkpoint, wait }
 import ./account { accepts, mailed_code, mails_to, signed_in }
-import ./company { hire }
-import ./imports { Eight, imported }
+import ./company { Company, hire }
+import ./imports { imported }
 import ./main { play }
 import ./people
 import ./profiles
@@ -93,7 +93,7 @@ fn offers_to_invite_again(tab: BrowserTab, name: Str) -> Bool {
 test "someone who was disabled before they accepted is invited again from People"
     with scenarios, test_tabs {
   play(() => {
-    (olga, start) = (Eight().olga.client, checkpoint())
+    (olga, start) = (Company.before_any_review().olga.client, checkpoint())
     list = "Name,Email,Job title,Manager\nEve,eve@example.com,Analyst,mia@example.com"
     _ = imported(olga, list)
     (first_link, tab) = (mailed_code("eve", start), olga.open_tab("/people"))
@@ -123,15 +123,15 @@ test "someone who was disabled before they accepted is invited again from People
 test "an admin whose week is up is invited again by an admin, for another week"
     with scenarios, test_tabs {
   play(() => {
-    Eight { firm, olga, .. } = Eight()
-    firm.admin.send(Server.people.invite("Wen", "wen@example.com", :admin))
+    Company { admin, olga, mia, .. } = Company.before_any_review()
+    admin.send(Server.people.invite("Wen", "wen@example.com", :admin))
     wait(8 * scenarios.day)
-    (tab, since) = (firm.admin.open_tab("/people"), checkpoint())
+    (tab, since) = (admin.open_tab("/people"), checkpoint())
     hers = olga.client.open_tab("/people")
     expect not offers_to_invite_again(hers, "Wen")
     hers.close()
-    for client in [olga.client, firm.mia.client] {
-      expect client.send(Server.people.invite_again(id_of(firm.admin, "wen"))) fails e
+    for client in [olga.client, mia.client] {
+      expect client.send(Server.people.invite_again(id_of(admin, "wen"))) fails e
         and e.kind is :forbidden
     }
 

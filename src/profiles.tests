@@ -56,7 +56,7 @@ test "a leaver's unanswered nominations are declined, but their ratings still co
     with scenarios {
   play(() => {
     firm = Company()
-    Company { admin, mia, ann, bo, cy, di } = firm
+    Company { admin, mia, ann, bo, cy, di, .. } = firm
     for (subject, reviewer) in [(ann, cy), (bo, cy), (cy, di), (mia, di)] {
       firm.assign(subject, reviewer)
     }
@@ -67,8 +67,8 @@ test "a leaver's unanswered nominations are declined, but their ratings still co
 
     expect ann.client.send(Server.nominations.mine()).nominees[0].status == :approved
     expect bo.client.send(Server.nominations.mine()).nominees[0].status == :declined
-    expect di.client.send(Server.forms.mine()).map(it => it.subject.name) == ["di", "mia"]
+    expect di.client.send(Server.forms.mine()).map(it => it.subject.name) == ["Di", "Mia"]
     again = Server.approvals.decide(approvals.seen(bo, cy, :declined), :approved)
-    expect mia.client.send(again) fails e and e.message == "cy has left."
+    expect mia.client.send(again) fails e and e.message == "Cy has left."
   })
 }

@@ -1,7 +1,6 @@
 import random
 import test_tabs { BrowserTab, css }
 import server/scenarios { wait }
-import ../share/plan { Plan }
 import ./company { Company, Employee }
 import ./main { play }
 import ./people
@@ -26,19 +25,21 @@ test "an organizer sees everyone's progress, and is warned of it before closing"
     firm.di.nominate(firm.cy)
 
     tab = firm.admin.open_tab("/manage")
-    expect tab.texts(css(".stats dd:first-of-type")) == ["2 of 6", "1", "7 of 13", "1 of 6"]
+    expect tab.texts(css(".stats dd:first-of-type")) == ["2 of 8", "1", "7 of 15", "1 of 8"]
     expect figures(tab) == [
       "No manager | 0 approved | 0 | Not filled in | 1 of 1 | 0 of 2 forms",
-      "mia | 4 approved | 4 | Filled in | Done | 1 of 2 forms",
-      "mia | 3 approved | 1 | Filled in | Done | 1 of 2 forms",
+      "Mia | 4 approved | 4 | Filled in | Done | 1 of 2 forms",
+      "Mia | 3 approved | 1 | Filled in | Done | 1 of 2 forms",
       "No manager | 0 approved | 0 | Not filled in | 2 of 3 | 2 of 2 forms, 1 waiting",
       "No manager | 0 approved, 1 waiting | 0 | Not filled in | 2 of 3 | 2 of 2 forms",
       "No manager | 0 approved | 0 | Not filled in | 1 of 2 | 1 of 2 forms",
+      "No manager | 0 approved | 0 | Not filled in | 1 of 1 | 0 of 2 forms",
+      "No manager | 0 approved | 0 | Not filled in | 1 of 1 | 0 of 2 forms",
     ]
 
     tab.click("Close the review")
     expect tab.screen()
-      .contains("6 forms haven't been filled in, and at least 5 people would get no comparison:")
+      .contains("8 forms haven't been filled in, and at least 7 people would get no comparison:")
   })
 }
 
@@ -51,10 +52,10 @@ test "a manager sees just their team's progress, and changes a limit" with test_
 
     tab = firm.mia.client.open_tab("/team")
     tab.click("Progress and limits")
-    tab.click("Change bo's limit")
+    tab.click("Change Bo's limit")
     tab.type("Most forms in this review", "0")
     tab.click("Save")
-    expect tab.screen().contains("bo already has 1 form, so that limit is too low.")
+    expect tab.screen().contains("Bo already has 1 form, so that limit is too low.")
     tab.type("Most forms in this review", "4")
     tab.click("Save")
     expect tab.texts(css("tbody .load small")) == ["0 of 2 forms", "1 of 4 forms"]
@@ -64,7 +65,7 @@ test "a manager sees just their team's progress, and changes a limit" with test_
 test "three reviewers are enough, and a declined one takes no place" with test_tabs {
   play(() => {
     firm = Company()
-    Company { admin, mia, ann, bo, cy, di } = firm
+    Company { admin, mia, ann, bo, cy, di, .. } = firm
     reviews.advance(admin)
     extra = company.hire("extra")
     ann.nominate(extra)
@@ -77,7 +78,7 @@ test "three reviewers are enough, and a declined one takes no place" with test_t
     expect mia.client.open_tab("/team").texts(css(".slate .status"))
       == ["3 approved", "0 approved, needs 3 more"]
     totals = admin.open_tab("/manage").texts(css(".stats dd:first-of-type"))
-    expect totals == ["1 of 7", "0", "3 of 10", "1 of 7"]
+    expect totals == ["1 of 9", "0", "3 of 12", "1 of 9"]
   })
 }
 
@@ -87,23 +88,16 @@ test "a manager reads how many more reviewers someone needs" with test_tabs {
     bo.nominate(di)
     tab = mia.client.open_tab("/team")
     expect tab.texts(css(".slate .status")) == ["3 approved", "0 approved, needs 3 more"]
-    tab.click("Approve di for bo")
+    tab.click("Approve Di for Bo")
     expect tab.texts(css(".slate .status")) == ["3 approved", "1 approved, needs 2 more"]
   })
 }
 
 // ## The warning before a close
 
-// Anyone in it has room to review all five of their colleagues.
-fn roomy_company() -> Company {
-  firm = Company()
-  reviews.replan(firm.admin, Plan { ..reviews.sample_plan(), usual_limit: 5 })
-  firm
-}
-
 // Three colleagues have rated Ann, and no other form is filled in. Rating is still open.
 fn company_with_no_own_forms() -> Company {
-  firm = roomy_company()
+  firm = Company(usual_limit: 7)
   reviews.advance(firm.admin)
   for reviewer in [firm.bo, firm.cy, firm.di] {
     firm.assign(firm.ann, reviewer)
@@ -139,7 +133,7 @@ test "the warning counts someone whom three colleagues rated, but who hasn't rat
   play(() => {
     firm = company_with_no_own_forms()
     expect warning(firm)
-      == "6 forms haven't been filled in, and at least 6 people would get no comparison: 5 have too few colleagues' forms, and 6 haven't filled in their own form. Skipped skills can leave others without a comparison. Closing gives out the reports, and can't be undone."
+      == "8 forms haven't been filled in, and at least 8 people would get no comparison: 7 have too few colleagues' forms, and 8 haven't filled in their own form. Skipped skills can leave others without a comparison. Closing gives out the reports, and can't be undone."
     expect close_and_list_compared(firm) == []
   })
 }
@@ -149,9 +143,9 @@ test "the warning stops counting her once she has rated herself" with test_tabs 
     firm = company_with_no_own_forms()
     firm.ann.rate(firm.ann, [4, 3, 3])
     expect warning(firm).starts_with(
-      "5 forms haven't been filled in, and at least 5 people would get no comparison: 5 have too few colleagues' forms, and 5 haven't filled in their own form."
+      "7 forms haven't been filled in, and at least 7 people would get no comparison: 7 have too few colleagues' forms, and 7 haven't filled in their own form."
     )
-    expect close_and_list_compared(firm) == ["ann"]
+    expect close_and_list_compared(firm) == ["Ann"]
     expect findings(firm.ann) == [:blind_spot, :in_line, :in_line]
   })
 }
@@ -161,7 +155,7 @@ test "the warning counts each person once, whichever reasons they have" with tes
     firm = company_with_no_own_forms()
     firm.bo.rate(firm.bo, [3, 3, 3])
     expect warning(firm).starts_with(
-      "5 forms haven't been filled in, and at least 6 people would get no comparison: 5 have too few colleagues' forms, and 5 haven't filled in their own form."
+      "7 forms haven't been filled in, and at least 8 people would get no comparison: 7 have too few colleagues' forms, and 7 haven't filled in their own form."
     )
   })
 }
@@ -172,7 +166,7 @@ test "the warning leaves out a disabled account, but not the form that it filled
     firm = company_with_no_own_forms()
     firm.admin.send(Server.people.set_disabled(firm.di.id, true))
     expect warning(firm).starts_with(
-      "5 forms haven't been filled in, and at least 5 people would get no comparison: 4 have too few colleagues' forms, and 5 haven't filled in their own form."
+      "7 forms haven't been filled in, and at least 7 people would get no comparison: 6 have too few colleagues' forms, and 7 haven't filled in their own form."
     )
   })
 }
@@ -181,7 +175,7 @@ test "the warning gives no reason that applies to nobody, and no number if it co
     with test_tabs {
   play(() => {
     firm = company_with_no_own_forms()
-    Company { admin, mia, ann, bo, cy, di } = firm
+    Company { admin, mia, ann, bo, cy, di, .. } = firm
     set_manager(admin, firm.admin_as_employee().id, mia.id)
     for subject in firm.everyone() {
       if subject.id != cy.id { subject.rate(subject, [3, 3, 3]) }
@@ -206,7 +200,7 @@ test "last year's forms don't count toward this year's warning" with test_tabs {
     firm = reports.closed_company(year: 2026)
     firm.admin.send(Server.reviews.start(2027, reviews.sample_plan()))
     reviews.advance(firm.admin)
-    expect warning(firm).contains("6 have too few colleagues' forms, and 6 haven't filled in")
+    expect warning(firm).contains("8 have too few colleagues' forms, and 8 haven't filled in")
   })
 }
 
@@ -239,33 +233,34 @@ test "both tables mark those without their own form, and narrow to them" with te
     firm = company_with_no_own_forms()
     firm.bo.rate(firm.bo, [3, 3, 3])
     (manage, team) = open_tables(firm)
-    expect listed(team) == ["ann", "bo"] and marked(team) == ["ann"]
-    expect listed(manage).size == 6 and marked(manage) == ["Admin", "ann", "cy", "di", "mia"]
+    expect listed(team) == ["Ann", "Bo"] and marked(team) == ["Ann"]
+    expect listed(manage).size == 8
+      and marked(manage) == ["Admin", "Ann", "Cy", "Di", "Mia", "Olga", "Omar"]
 
     for tab in [manage, team] { narrow(tab) }
-    expect listed(team) == ["ann"]
-    expect listed(manage) == ["Admin", "ann", "cy", "di", "mia"]
+    expect listed(team) == ["Ann"]
+    expect listed(manage) == ["Admin", "Ann", "Cy", "Di", "Mia", "Olga", "Omar"]
 
     firm.ann.rate(firm.ann, [4, 3, 3])
     wait(5s)
     expect listed(team) == []
-    expect listed(manage) == ["Admin", "cy", "di", "mia"]
+    expect listed(manage) == ["Admin", "Cy", "Di", "Mia", "Olga", "Omar"]
   })
 }
 
 test "neither table marks anyone until rating opens" with test_tabs {
   play(() => {
-    firm = roomy_company()
+    firm = Company(usual_limit: 7)
     for reviewer in [firm.bo, firm.cy, firm.di] { firm.assign(firm.ann, reviewer) }
     (manage, team) = open_tables(firm)
-    expect listed(manage).size == 6 and listed(team).size == 2
+    expect listed(manage).size == 8 and listed(team).size == 2
     for tab in [manage, team] {
       expect marked(tab) == [] and not tab.screen().contains("Own form")
     }
 
     reviews.advance(firm.admin)
     wait(5s)
-    expect marked(manage).size == 6 and marked(team).size == 2
+    expect marked(manage).size == 8 and marked(team).size == 2
   })
 }
 
@@ -275,7 +270,7 @@ test "skipping every skill changes the report, but not the warning or a table" w
     firm = company_with_no_own_forms()
     firm.ann.rate(firm.ann, [4, 3, 3])
     (manage, team) = open_tables(firm)
-    expect marked(manage) == ["Admin", "bo", "cy", "di", "mia"]
+    expect marked(manage) == ["Admin", "Bo", "Cy", "Di", "Mia", "Olga", "Omar"]
     before = [warning(firm), manage.screen(), team.screen()]
 
     skipper = if is_own_form { firm.ann } else { firm.di }
@@ -302,7 +297,7 @@ fn draw_forms(firm: Company, subject: Employee, edit rng: random.Rng, may_skip: 
   var tally = Tally { subject, has_own: rng.below(3) > 0 }
   if tally.has_own { subject.rate(subject, draw_scores(edit rng, may_skip)) }
   manager_id = firm.manager_of(subject)?.id
-  for reviewer in firm.everyone() {
+  for reviewer in [firm.admin_as_employee(), firm.ann, firm.bo, firm.cy, firm.di, firm.mia] {
     if reviewer.id == subject.id or reviewer.id == manager_id { continue }
 
     // About half of the people get three forms.
@@ -334,7 +329,7 @@ test "the warning counts those who lack forms, and only a skip leaves anyone els
   play(() => {
     var rng = random.new(seed)
     may_skip = rng.below(2) == 0
-    firm = roomy_company()
+    firm = Company(usual_limit: 7)
     set_manager(firm.admin, firm.admin_as_employee().id, firm.mia.id)
     reviews.advance(firm.admin)
     var tallies = firm.everyone().map(it => draw_forms(firm, it, edit rng, may_skip))

@@ -39,7 +39,7 @@ test "a reminder lists what's left, and skips those who have finished or left" w
 
     (since, tab) = (checkpoint(), firm.admin.open_tab("/manage"))
     tab.click("Send reminders")
-    expect tab.screen().contains("Reminding 4 people.")
+    expect tab.screen().contains("Reminding 6 people.")
     expect mailed_tasks("ann", since).is_empty() and mailed_tasks("di", since).is_empty()
     expect mailed_tasks("mia", since) == [
       "Nominate at least 3 reviewers (due 2027-03-08).",

@@ -236,7 +236,7 @@ test "a report with several reasons for comparing nothing names the skills for e
     ann.client.send(Server.sharing.start(2027, cy.id))
     tab = cy.client.open_tab("/reports")
     expect tab.texts(anns_row(ann)) == ["Nothing to compare, 1 skill withheld"]
-    tab.click("ann's 2027 report")
+    tab.click("Ann's 2027 report")
     expect tab.is_visible(
       "There's no self-rating for Teaching. Fewer than 3 colleagues rated Planning. The average is withheld for Listening. So there's nothing to compare."
     )

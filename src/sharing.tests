@@ -17,13 +17,13 @@ test "a manager reads a report for just as long as its owner shares it" with tes
   play(() => {
     firm = closed_company()
     own = firm.ann.client.open_tab("/reports/2027/{firm.ann.id}")
-    own.click("Share with mia")
-    expect own.screen().contains("You and mia can see this.")
+    own.click("Share with Mia")
+    expect own.screen().contains("You and Mia can see this.")
     expect firm.admin.send(Server.reports.shared_with_me()).is_empty()
 
     tab = firm.mia.client.open_tab("/reports")
-    expect tab.texts(css("main li a")) == ["Your 2027 report", "ann's 2027 report"]
-    tab.click("ann's 2027 report")
+    expect tab.texts(css("main li a")) == ["Your 2027 report", "Ann's 2027 report"]
+    tab.click("Ann's 2027 report")
     expect tab.texts(css(".dot b")) == ["3.3", "3.7"]
 
     own.click("Stop sharing")
@@ -101,7 +101,7 @@ test "a shared report shows no figures from an earlier year, even the manager's 
     with test_tabs {
   play(() => {
     firm = Company(year: 2026)
-    Company { admin, mia, ann, bo, cy, di } = firm
+    Company { admin, mia, ann, bo, cy, di, .. } = firm
     reports.rate_ann(firm)
     for reviewer in [bo, cy, di] {
       firm.assign(mia, reviewer)
@@ -113,7 +113,7 @@ test "a shared report shows no figures from an earlier year, even the manager's 
     for _ in 0..2 { reviews.advance(admin) }
     ann.client.send(Server.sharing.start(2027, mia.id))
     tab = mia.client.open_tab("/reports/2027/{ann.id}")
-    expect tab.is_visible("ann's 2027 report") and not tab.screen().contains("in 2026")
+    expect tab.is_visible("Ann's 2027 report") and not tab.screen().contains("in 2026")
   })
 }
 
@@ -132,7 +132,7 @@ test "a manager who rated a skill isn't shown an average that could give the oth
 
     tab = mia.client.open_tab("/reports")
     expect tab.is_visible("1 blind spot, 0 hidden strengths, 2 skills withheld")
-    tab.click("ann's 2027 report")
+    tab.click("Ann's 2027 report")
     expect tab.texts(css(".dot b")) == ["3.0"] and tab.texts(css(".ring b")) == ["3", "5", "3"]
     expect tab.texts(css(".verdict .badge")) == ["Withheld", "Blind spot", "Withheld"]
     expect tab.texts(css(".skill small"))
@@ -161,7 +161,7 @@ test "a report can't be shared before its review has closed" {
 const keep_it_from_reviewers =
   "Don't show this report to your reviewers, since they might work out each other's ratings."
 
-const read_cys_copy = "cy was one of your reviewers, so their copy may leave skills out. Read theirs together, and not yours."
+const read_cys_copy = "Cy was one of your reviewers, so their copy may leave skills out. Read theirs together, and not yours."
 
 fn check_anns_three_lines(tab: BrowserTab) {
   expect tab.texts(css(".dot b")) == ["1.7", "4.3", "3.3"]
@@ -175,7 +175,7 @@ test "a manager who wasn't a reviewer reads it all, and its owner is told to kee
     ann.rate(ann, [4, 4, 3])
     reviews.advance(admin)
     own = ann.client.open_tab("/reports/2027/{ann.id}")
-    own.click("Share with mia")
+    own.click("Share with Mia")
     check_anns_three_lines(own)
     expect own.is_visible(keep_it_from_reviewers) and not own.screen().contains("leave skills out")
 
@@ -197,7 +197,7 @@ test "a printout has all the figures, and the warning" with test_tabs {
     own = ann.client.open_tab("/reports/2027/{ann.id}")
     own.set_printing(true)
     check_anns_three_lines(own)
-    expect own.is_visible(keep_it_from_reviewers) and not own.is_visible("Share with mia")
+    expect own.is_visible(keep_it_from_reviewers) and not own.is_visible("Share with Mia")
   })
 }
 
@@ -211,7 +211,7 @@ test "a reviewer who rated and then became the manager still counts, and gets a 
     own = ann.client.open_tab("/reports/2027/{ann.id}")
     check_anns_three_lines(own)
     expect own.is_visible(read_cys_copy)
-    own.click("Share with cy")
+    own.click("Share with Cy")
     expect own.is_visible("Stop sharing") and own.is_visible(read_cys_copy)
 
     tab = cy.client.open_tab("/reports/2027/{ann.id}")
@@ -252,7 +252,7 @@ test "a manager who rated gets the note, except where its absence could give the
   (from_bo, from_cy) = each((2, 2), (1, 3))
   play(() => {
     firm = Company()
-    Company { admin, mia, ann, bo, cy, di } = firm
+    Company { admin, mia, ann, bo, cy, di, .. } = firm
     for reviewer in [bo, cy, di] { firm.assign(ann, reviewer) }
     reviews.advance(admin)
     ann.rate(ann, [3, 3, 3])

@@ -131,7 +131,7 @@ test "so are those that a spreadsheet would run or convert, or that look as if t
 test "only organizers download the list, which leaves out those who are disabled"
     with scenarios, test_tabs {
   play(() => {
-    Company { admin, mia, ann, bo, cy, di } = Company()
+    Company { admin, mia, ann, bo, cy, di, .. } = Company()
     profiles.set_manager(admin, di.id, cy.id)
     profiles.edit_details(admin, bo.id, it => Details {
       ..it,
@@ -145,10 +145,12 @@ test "only organizers download the list, which leaves out those who are disabled
     expect csv.rows(admin.get(link).body, ',').map(row => row.join("|")) == [
       "Name|Email|Job title|Manager",
       "Admin|admin@example.com||",
-      "ann|ann@example.com||",
+      "Olga|olga@example.com||",
+      "Omar|omar@example.com||",
+      "Ann|ann@example.com||",
       `'=Bo "B", Jr|bo@example.com|'+A1|`,
-      "cy|cy@example.com||",
-      "di|di@example.com||cy@example.com",
+      "Cy|cy@example.com||",
+      "Di|di@example.com||cy@example.com",
     ]
 
     expect ann.client.get(link).status() == 403 and anonymous().get(link).status() == 401
