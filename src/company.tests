@@ -8,7 +8,7 @@ import ./forms
 import ./nominations
 import ./people { id_of }
 import ./profiles { set_manager }
-import ./reviews { sample_plan }
+import ./reviews { advance, sample_plan }
 import ./roles { Role }
 
 // `Server.FILE.NAME(…)` makes the call that the page would. A client's `send` sends it and returns
@@ -101,4 +101,53 @@ pub fn Company.rate_ann_as_next_manager(self, scores: [Int]) {
   @assign(@ann, @mia)
   @mia.rate(@ann, scores)
   set_manager(@admin, @ann.id, @mia.id)
+}
+
+// ## Reviews that are under way
+// Each of these moves the company's review on, and returns the company.
+
+// Opens rating, and gives Ann one form for each of `given`: from Bo, Cy and Di, and then from new
+// hires. She fills in her own only if it's given.
+pub fn Company.with_ann_rated(self, given: [List<Int>], own: List<Int>? = none) -> Company {
+  advance(@admin)
+  if own is some(scores) { @ann.rate(@ann, scores) }
+  for i, scores in given {
+    reviewer = if i < 3 { [@bo, @cy, @di][i] } else { hire("reviewer{i}") }
+    @assign(@ann, reviewer)
+    reviewer.rate(@ann, scores)
+  }
+
+  self
+}
+
+// Bo's, Cy's and Di's forms, with averages of 1.7, 4.3 and 3.3.
+pub const low_high_middling: List<List<Int>> = [[1, 5, 3], [3, 3, 3], [1, 5, 4]]
+
+// Listening gets 1, 3 and 5, Planning gets 3, 3 and 3, and Teaching gets 2, 3 and 4.
+pub const divided_on_listening: List<List<Int>> = [[1, 3, 2], [3, 3, 3], [5, 3, 4]]
+
+// Opens rating, and has four colleagues rate Ann, and Ann rate Bo. Her skills come out as:
+// - Listening: she gave 5, and four others average 13 / 4, so it's a blind spot.
+// - Planning: she gave 2, and three others average 11 / 3, so it's a hidden strength.
+// - Teaching: she gave 5, and the only two who rated it gave 1, so nothing is said.
+pub fn Company.with_sample_forms(self) -> Company {
+  Company { admin, ann, bo, cy, di, .. } = self
+  for reviewer in [bo, cy, di] { @assign(ann, reviewer) }
+  @assign(bo, ann)
+  advance(admin)
+  ann.rate(ann, [5, 2, 5])
+  ann.rate(bo, [1, 1, 1])
+  bo.rate(bo, [1, 5, 1])
+  bo.rate(ann, [1, 1, 1])
+  bo.rate(ann, [2, 4, 1])  // He changes his mind.
+  cy.rate(ann, [3, 4, 1])
+  di.rate(ann, [4, 3, 0])
+  @rate_ann_as_next_manager([4, 0, 0])
+  self
+}
+
+// Rating has to be open.
+pub fn Company.closed(self) -> Company {
+  advance(@admin)
+  self
 }

@@ -16,7 +16,7 @@ fn employee(name: UserName, manager_id: Text? = none) -> Person {
   }
 }
 
-// The ticket's eight people, as Olga sees them.
+// The people in company.tests, as Olga sees them.
 fn company(disabled: [Text] = []) -> List<Person> {
   staff: List<UserName> = ["Admin", "Olga", "Omar"]
   everyone = staff.map(name => Person { ..employee(name), may_change: false }) + [
@@ -66,7 +66,7 @@ test "a missing column leaves a detail alone, and an empty cell clears it" {
     == [Update { ..renamed, manager: Change { was: mia, now: none } }]
 }
 
-// The list in the ticket's third case.
+// Rows 4 to 8 have a problem each.
 pub const five_problems = """
   Name,Email,Manager
   Eve,eve@example.com,
@@ -124,7 +124,7 @@ test "a new address may have whatever Sign in takes, unless it can't be mailed" 
   }
 }
 
-// The list in the ticket's fourth case.
+// This changes nobody's details, and leaves out Di, the admin and the organizers.
 pub const four_people =
   "Name,Email\nMia,mia@example.com\nAnn,ann@example.com\nBo,bo@example.com\nCy,cy@example.com"
 

@@ -12,7 +12,7 @@ import ./company { Company, Employee, hire }
 import ./import_plan { five_problems, four_people }
 import ./main { play }
 import ./profiles { Details, edit_details, set_manager }
-import ./reviews { advance, sample_plan }
+import ./reviews { advance }
 import ./staff_list { joiners }
 import ./progress
 import ./limits
@@ -237,11 +237,7 @@ test "a new manager's and a leaver's blank forms are declined for good, and fill
 test "a share lasts through an import, until one changes the manager or disables them" {
   leaves = each(false, true)
   play(() => {
-    firm = Company.before_any_review()
-    Company { admin, olga, mia, ann, .. } = firm
-    admin.send(Server.reviews.start(2027, sample_plan()))
-    reports.rate_ann(firm)
-    advance(admin)
+    Company { admin, olga, mia, ann, .. } = Company().with_sample_forms().closed()
     ann.client.send(Server.sharing.start(2027, mia.id))
     reading = Server.reports.one(2027, ann.id)
     figures = ann.client.send(reading).lines
@@ -405,9 +401,8 @@ test "that's so even for an account that this organizer couldn't enable" {
 
 test "someone who comes back under a new name is enabled by hand, and keeps their reports" {
   play(() => {
-    Company { admin, olga, di, .. } = Company.before_any_review()
+    Company { admin, olga, di, .. } = Company()
     edit_details(olga.client, di.id, it => Details { ..it, name: "Di Shaw" })
-    admin.send(Server.reviews.start(2027, sample_plan()))
     advance(admin)
     di.rate(di, [1, 2, 3])
     advance(admin)
@@ -674,8 +669,7 @@ test "when two organizers apply one list together, each joiner gets one account 
 test "an import that races an edit or an approval is whole, or else doesn't happen" {
   set_time_limit(2m)
   play(() => {
-    Company { admin, olga, omar, mia, ann, cy, di, .. } = Company.before_any_review()
-    admin.send(Server.reviews.start(2027, sample_plan()))
+    Company { admin, olga, omar, mia, ann, cy, di, .. } = Company()
     ann.nominate(cy)
     applying =
       Server.imports.apply(joiners.bytes, false, previewed(olga.client, joiners).fingerprint)

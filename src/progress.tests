@@ -6,11 +6,14 @@ import ./main { play }
 import ./people
 import ./pooling { Finding }
 import ./profiles { set_manager }
-import ./reports { rate_ann }
+import ./reports
 import ./reviews
 import ./approvals
 
 with scenarios
+
+// With these forms about Ann, her own 4, 3 and 3 would give one blind spot.
+const three_alike: List<List<Int>> = [[2, 3, 3], [2, 3, 3], [2, 3, 3]]
 
 // Each row's cells while rating is open, from its manager to its load.
 fn figures(tab: BrowserTab) -> List<Text> {
@@ -19,8 +22,7 @@ fn figures(tab: BrowserTab) -> List<Text> {
 
 test "an organizer sees everyone's progress, and is warned of it before closing" with test_tabs {
   play(() => {
-    firm = Company()
-    rate_ann(firm)
+    firm = Company().with_sample_forms()
     for reviewer in [firm.cy, firm.di] { firm.assign(firm.bo, reviewer) }
     firm.di.nominate(firm.cy)
 
@@ -84,7 +86,7 @@ test "three reviewers are enough, and a declined one takes no place" with test_t
 
 test "a manager reads how many more reviewers someone needs" with test_tabs {
   play(() => {
-    Company { mia, bo, di, .. } = company_with_no_own_forms()
+    Company { mia, bo, di, .. } = Company().with_ann_rated(three_alike)
     bo.nominate(di)
     tab = mia.client.open_tab("/team")
     expect tab.texts(css(".slate .status")) == ["3 approved", "0 approved, needs 3 more"]
@@ -94,18 +96,6 @@ test "a manager reads how many more reviewers someone needs" with test_tabs {
 }
 
 // ## The warning before a close
-
-// Three colleagues have rated Ann, and no other form is filled in. Rating is still open.
-fn company_with_no_own_forms() -> Company {
-  firm = Company(usual_limit: 7)
-  reviews.advance(firm.admin)
-  for reviewer in [firm.bo, firm.cy, firm.di] {
-    firm.assign(firm.ann, reviewer)
-    reviewer.rate(firm.ann, [2, 3, 3])
-  }
-
-  firm
-}
 
 // Reads the warning, and leaves the review open.
 fn warning(firm: Company) -> Text {
@@ -131,7 +121,7 @@ fn close_and_list_compared(firm: Company) -> List<Text> {
 test "the warning counts someone whom three colleagues rated, but who hasn't rated herself"
     with test_tabs {
   play(() => {
-    firm = company_with_no_own_forms()
+    firm = Company().with_ann_rated(three_alike)
     expect warning(firm)
       == "8 forms haven't been filled in, and at least 8 people would get no comparison: 7 have too few colleagues' forms, and 8 haven't filled in their own form. Skipped skills can leave others without a comparison. Closing gives out the reports, and can't be undone."
     expect close_and_list_compared(firm) == []
@@ -140,7 +130,7 @@ test "the warning counts someone whom three colleagues rated, but who hasn't rat
 
 test "the warning stops counting her once she has rated herself" with test_tabs {
   play(() => {
-    firm = company_with_no_own_forms()
+    firm = Company().with_ann_rated(three_alike)
     firm.ann.rate(firm.ann, [4, 3, 3])
     expect warning(firm).starts_with(
       "7 forms haven't been filled in, and at least 7 people would get no comparison: 7 have too few colleagues' forms, and 7 haven't filled in their own form."
@@ -152,7 +142,7 @@ test "the warning stops counting her once she has rated herself" with test_tabs 
 
 test "the warning counts each person once, whichever reasons they have" with test_tabs {
   play(() => {
-    firm = company_with_no_own_forms()
+    firm = Company().with_ann_rated(three_alike)
     firm.bo.rate(firm.bo, [3, 3, 3])
     expect warning(firm).starts_with(
       "7 forms haven't been filled in, and at least 8 people would get no comparison: 7 have too few colleagues' forms, and 7 haven't filled in their own form."
@@ -163,7 +153,7 @@ test "the warning counts each person once, whichever reasons they have" with tes
 test "the warning leaves out a disabled account, but not the form that it filled in"
     with test_tabs {
   play(() => {
-    firm = company_with_no_own_forms()
+    firm = Company().with_ann_rated(three_alike)
     firm.admin.send(Server.people.set_disabled(firm.di.id, true))
     expect warning(firm).starts_with(
       "7 forms haven't been filled in, and at least 7 people would get no comparison: 6 have too few colleagues' forms, and 7 haven't filled in their own form."
@@ -174,7 +164,7 @@ test "the warning leaves out a disabled account, but not the form that it filled
 test "the warning gives no reason that applies to nobody, and no number if it counts nobody"
     with test_tabs {
   play(() => {
-    firm = company_with_no_own_forms()
+    firm = Company(usual_limit: 7).with_ann_rated(three_alike)
     Company { admin, mia, ann, bo, cy, di, .. } = firm
     set_manager(admin, firm.admin_as_employee().id, mia.id)
     for subject in firm.everyone() {
@@ -197,7 +187,7 @@ test "the warning gives no reason that applies to nobody, and no number if it co
 
 test "last year's forms don't count toward this year's warning" with test_tabs {
   play(() => {
-    firm = reports.closed_company(year: 2026)
+    firm = Company(year: 2026).with_sample_forms().closed()
     firm.admin.send(Server.reviews.start(2027, reviews.sample_plan()))
     reviews.advance(firm.admin)
     expect warning(firm).contains("8 have too few colleagues' forms, and 8 haven't filled in")
@@ -230,7 +220,7 @@ fn open_tables(firm: Company) -> (BrowserTab, BrowserTab) {
 
 test "both tables mark those without their own form, and narrow to them" with test_tabs {
   play(() => {
-    firm = company_with_no_own_forms()
+    firm = Company().with_ann_rated(three_alike)
     firm.bo.rate(firm.bo, [3, 3, 3])
     (manage, team) = open_tables(firm)
     expect listed(team) == ["Ann", "Bo"] and marked(team) == ["Ann"]
@@ -250,7 +240,7 @@ test "both tables mark those without their own form, and narrow to them" with te
 
 test "neither table marks anyone until rating opens" with test_tabs {
   play(() => {
-    firm = Company(usual_limit: 7)
+    firm = Company()
     for reviewer in [firm.bo, firm.cy, firm.di] { firm.assign(firm.ann, reviewer) }
     (manage, team) = open_tables(firm)
     expect listed(manage).size == 8 and listed(team).size == 2
@@ -267,7 +257,7 @@ test "neither table marks anyone until rating opens" with test_tabs {
 test "skipping every skill changes the report, but not the warning or a table" with test_tabs {
   is_own_form = each(true, false)
   play(() => {
-    firm = company_with_no_own_forms()
+    firm = Company().with_ann_rated(three_alike)
     firm.ann.rate(firm.ann, [4, 3, 3])
     (manage, team) = open_tables(firm)
     expect marked(manage) == ["Admin", "Bo", "Cy", "Di", "Mia", "Olga", "Omar"]

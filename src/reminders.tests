@@ -2,7 +2,6 @@ import test_tabs
 import server/scenarios { Checkpoint, checkpoint, last_as_reply, set_peer, wait }
 import ./company { Company }
 import ./main { play }
-import ./reports { rate_ann }
 import ./reviews { advance }
 import ./people
 import ./account
@@ -31,8 +30,7 @@ test "people are mailed as a review reaches each stage" {
 
 test "a reminder lists what's left, and skips those who have finished or left" with test_tabs {
   play(() => {
-    firm = Company()
-    rate_ann(firm)
+    firm = Company().with_sample_forms()
     firm.bo.nominate(firm.cy)
     firm.admin.send(Server.people.set_disabled(firm.di.id, true))
     wait(20s)

@@ -1,6 +1,6 @@
 import test_tabs { BrowserTab, css }
 import server/scenarios
-import ./company { Company, Employee }
+import ./company { Company, divided_on_listening, Employee, low_high_middling }
 import ./main { play }
 import ./people
 import ./pooling { Average, Finding, Pooled }
@@ -8,44 +8,6 @@ import ./reviews { advance }
 import ./sharing
 
 with scenarios
-
-// Four colleagues are approved for Ann, and rating is still open. Her skills come out as:
-// - Listening: she gave 5, and four others average 13 / 4, so it's a blind spot.
-// - Planning: she gave 2, and three others average 11 / 3, so it's a hidden strength.
-// - Teaching: she gave 5, and the only two who rated it gave 1, so nothing is said.
-pub fn rate_ann(firm: Company) {
-  Company { admin, ann, bo, cy, di, .. } = firm
-  for reviewer in [bo, cy, di] { firm.assign(ann, reviewer) }
-  firm.assign(bo, ann)
-  advance(admin)
-  ann.rate(ann, [5, 2, 5])
-  ann.rate(bo, [1, 1, 1])
-  bo.rate(bo, [1, 5, 1])
-  bo.rate(ann, [1, 1, 1])
-  bo.rate(ann, [2, 4, 1])  // He changes his mind.
-  cy.rate(ann, [3, 4, 1])
-  di.rate(ann, [4, 3, 0])
-  firm.rate_ann_as_next_manager([4, 0, 0])
-}
-
-pub fn closed_company(year: Int = 2027) -> Company {
-  firm = Company(year: year)
-  rate_ann(firm)
-  advance(firm.admin)
-  firm
-}
-
-// Three colleagues rate Ann, with averages of 1.7, 4.3 and 3.3. Rating is still open.
-pub fn company_where_three_rated_ann() -> Company {
-  firm = Company()
-  advance(firm.admin)
-  for (reviewer, scores) in [(firm.cy, [3, 3, 3]), (firm.bo, [1, 5, 3]), (firm.di, [1, 5, 4])] {
-    firm.assign(firm.ann, reviewer)
-    reviewer.rate(firm.ann, scores)
-  }
-
-  firm
-}
 
 fn own_report(subject: Employee) -> Report {
   subject.client.send(Server.reports.one(2027, subject.id))
@@ -57,7 +19,8 @@ fn pooled(own: Int, raters: Int, tenths: Int, finding: Finding) -> Comparison {
 
 test "a report pools just its subject's colleagues, and leaves out what they skipped" {
   play(() => {
-    expect own_report(closed_company().ann).lines.map(line => line.comparison) == [
+    ann = Company().with_sample_forms().closed().ann
+    expect own_report(ann).lines.map(line => line.comparison) == [
       pooled(5, 4, 33, :blind_spot),
       pooled(2, 3, 37, :hidden_strength),
       Comparison { own: 5, others: none, finding: :too_few_raters },
@@ -69,18 +32,14 @@ test "a report goes by its own review's threshold" {
   play(() => {
     firm = Company()
     reviews.replan(firm.admin, plan.Plan { ..reviews.sample_plan(), threshold: :two })
-    rate_ann(firm)
-    advance(firm.admin)
-    report = own_report(firm.ann)
+    report = own_report(firm.with_sample_forms().closed().ann)
     expect report.threshold == :two and report.lines[0].comparison.finding == :in_line
   })
 }
 
 test "there's no report before the close, and then only its subject can read it" {
   play(() => {
-    firm = Company()
-    Company { admin, mia, ann, bo, .. } = firm
-    rate_ann(firm)
+    Company { admin, mia, ann, bo, .. } = Company().with_sample_forms()
     expect own_report(ann) fails e and e.message == "Reports are ready once the review has closed."
     expect ann.client.send(Server.reports.mine()).is_empty()
 
@@ -94,7 +53,7 @@ test "there's no report before the close, and then only its subject can read it"
 
 test "a report doesn't change when one of its reviewers leaves" {
   play(() => {
-    Company { admin, ann, bo, .. } = closed_company()
+    Company { admin, ann, bo, .. } = Company().with_sample_forms().closed()
     before = own_report(ann)
     admin.send(Server.people.set_disabled(bo.id, true))
     expect own_report(ann) == before
@@ -103,7 +62,7 @@ test "a report doesn't change when one of its reviewers leaves" {
 
 test "an earlier year is only listed for those who took part in it" {
   play(() => {
-    Company { admin, ann, .. } = closed_company(year: 2026)
+    Company { admin, ann, .. } = Company(year: 2026).with_sample_forms().closed()
     newcomer = company.hire("new")
     admin.send(Server.reviews.start(2027, reviews.sample_plan()))
     expect newcomer.client.send(Server.reports.mine()).is_empty()
@@ -115,7 +74,7 @@ test "an earlier year is only listed for those who took part in it" {
 
 test "the chart and the table show both views, and mark the blind spot" with test_tabs {
   play(() => {
-    tab = closed_company().ann.client.open_tab("/")
+    tab = Company().with_sample_forms().closed().ann.client.open_tab("/")
     tab.click("Read your report")
     expect tab.texts(css(".summary dd")) == ["1", "Listening", "1", "Planning", "0", ""]
     expect tab.texts(css(".chart .blind_spot .skill b")) == ["Listening"]
@@ -146,7 +105,7 @@ test "the chart and the table show both views, and mark the blind spot" with tes
 
 test "a second year starts afresh, recalls the first, and gives extremes as ranges" with test_tabs {
   play(() => {
-    firm = closed_company(year: 2026)
+    firm = Company(year: 2026).with_sample_forms().closed()
     Company { admin, ann, bo, cy, di, .. } = firm
     admin.send(Server.reviews.start(2027, reviews.sample_plan()))
     advance(admin)
@@ -171,7 +130,7 @@ test "a second year starts afresh, recalls the first, and gives extremes as rang
 
 test "someone with one reviewer is told why there's nothing to compare" with test_tabs {
   play(() => {
-    bo = closed_company().bo
+    bo = Company().with_sample_forms().closed().bo
     tab = bo.client.open_tab("/reports/2027/{bo.id}")
     expect tab.screen().contains("there's nothing to compare")
       and tab.count(css(".track .dot")) == 0
@@ -181,7 +140,7 @@ test "someone with one reviewer is told why there's nothing to compare" with tes
 test "someone who gave no self-rating isn't told that they have no blind spots" with test_tabs {
   skips_every_skill = each(false, true)
   play(() => {
-    Company { admin, mia, ann, .. } = company_where_three_rated_ann()
+    Company { admin, mia, ann, .. } = Company().with_ann_rated(low_high_middling)
     if skips_every_skill { ann.rate(ann, [0, 0, 0]) }
     advance(admin)
     ann.client.send(Server.sharing.start(2027, mia.id))
@@ -201,7 +160,7 @@ fn anns_row(ann: Employee) -> Text { css("a[href='/reports/2027/{ann.id}'] + sma
 
 test "one skipped self-rating doesn't stop the rest from being counted" with test_tabs {
   play(() => {
-    Company { admin, ann, .. } = company_where_three_rated_ann()
+    Company { admin, ann, .. } = Company().with_ann_rated(low_high_middling)
     ann.rate(ann, [4, 0, 3])
     advance(admin)
     tab = ann.client.open_tab("/reports/2027/{ann.id}")
@@ -228,7 +187,7 @@ test "someone with one reviewer isn't listed as having no blind spots" with test
 test "a report with several reasons for comparing nothing names the skills for each"
     with test_tabs {
   play(() => {
-    Company { admin, ann, bo, cy, .. } = company_where_three_rated_ann()
+    Company { admin, ann, bo, cy, .. } = Company().with_ann_rated(low_high_middling)
     ann.rate(ann, [4, 4, 0])
     bo.rate(ann, [1, 0, 3])
     profiles.set_manager(admin, ann.id, cy.id)
@@ -293,7 +252,7 @@ test "every screen has counts just when its reader can see a compared skill, and
   rest = Rated { own: each(0, 3), others: each(Others.all) }
   skills = [first, rest, rest]
   play(() => {
-    Company { admin, ann, bo, cy, di, .. } = company_where_three_rated_ann()
+    Company { admin, ann, bo, cy, di, .. } = Company().with_ann_rated(low_high_middling)
     for reviewer in [bo, di] { reviewer.rate(ann, skills.map(it => it.others.score)) }
     ann.rate(ann, skills.map(it => it.own))
     profiles.set_manager(admin, ann.id, cy.id)
@@ -308,8 +267,7 @@ fn company_with_a_described_skill() -> Company {
   var described = reviews.sample_plan()
   described.skills[0].description = "Hears people out."
   reviews.replan(firm.admin, described)
-  rate_ann(firm)
-  firm
+  firm.with_sample_forms()
 }
 
 test "a report says what each skill means, with no need for a mouse" with test_tabs {
@@ -345,27 +303,6 @@ test "on every screen, a keyboard can reach each tooltip" with test_tabs {
 
 // ## Mixed views
 
-// Ann gives herself `own`, and each of `colleagues` is one reviewer's form. The review then closes.
-pub fn review_ann(firm: Company, own: [Int], colleagues: [List<Int>]) {
-  Company { admin, ann, bo, cy, di, .. } = firm
-  advance(admin)
-  ann.rate(ann, own)
-  for i, scores in colleagues {
-    reviewer = if i < 3 { [bo, cy, di][i] } else { company.hire("reviewer{i}") }
-    firm.assign(ann, reviewer)
-    reviewer.rate(ann, scores)
-  }
-
-  advance(admin)
-}
-
-// Listening gets 1, 3 and 5, Planning gets 3, 3 and 3, and Teaching gets 2, 3 and 4.
-pub fn company_divided_on_listening(year: Int = 2027) -> Company {
-  firm = Company(year: year)
-  review_ann(firm, [3, 3, 3], [[1, 3, 2], [3, 3, 3], [5, 3, 4]])
-  firm
-}
-
 // Both the chart and the table have these averages and findings, and the note on just the `mixed`
 // skills. They explain it only if there are any.
 pub fn check_notes(tab: BrowserTab, averages: [Text], findings: [Text], mixed: [Text]) {
@@ -395,7 +332,7 @@ pub const three_in_line: List<Text> = ["In line", "In line", "In line"]
 
 test "of three skills with the same average, only the divided one has the note" with test_tabs {
   play(() => {
-    ann = company_divided_on_listening().ann
+    ann = Company().with_ann_rated(divided_on_listening, own: [3, 3, 3]).closed().ann
     tab = ann.client.open_tab("/reports")
     expect tab.texts(anns_row(ann)) == ["0 blind spots, 0 hidden strengths"]
     tab.click("Your 2027 report")
@@ -412,7 +349,7 @@ test "the note is in addition to a skill's mark, whatever the threshold" with te
   play(() => {
     firm = Company()
     reviews.replan(firm.admin, plan.Plan { ..reviews.sample_plan(), threshold })
-    review_ann(firm, [5, 1, 5], [[1, 2, 3], [4, 2, 3], [4, 5, 5]])
+    _ = firm.with_ann_rated([[1, 2, 3], [4, 2, 3], [4, 5, 5]], own: [5, 1, 5]).closed()
     tab = firm.ann.client.open_tab("/reports/2027/{firm.ann.id}")
     marked: List<Text> = ["Blind spot", "Hidden strength", "Blind spot"]
     findings = if threshold == :one { marked } else { three_in_line }
@@ -425,7 +362,8 @@ test "the note is in addition to a skill's mark, whatever the threshold" with te
 test "skips and the self-rating play no part in the note" with test_tabs {
   play(() => {
     firm = Company()
-    review_ann(firm, [1, 0, 3], [[4, 1, 3], [4, 2, 3], [5, 5, 3], [0, 0, 0]])
+      .with_ann_rated([[4, 1, 3], [4, 2, 3], [5, 5, 3], [0, 0, 0]], own: [1, 0, 3])
+      .closed()
     tab = firm.ann.client.open_tab("/reports/2027/{firm.ann.id}")
     findings: List<Text> = ["Hidden strength", "Not self-rated", "In line"]
     check_notes(tab, ["4.3", "2.7", "3.0"], findings, ["Planning"])
@@ -435,10 +373,9 @@ test "skips and the self-rating play no part in the note" with test_tabs {
 
 test "with ten reviewers, the note goes by the highest and the lowest alone" with test_tabs {
   play(() => {
-    firm = Company()
     var colleagues: List<List<Int>> = [[1, 2, 3], [4, 4, 3]]
     colleagues.grow_by(8, [3, 3, 3])
-    review_ann(firm, [3, 3, 3], colleagues)
+    firm = Company().with_ann_rated(colleagues, own: [3, 3, 3]).closed()
     tab = firm.ann.client.open_tab("/reports/2027/{firm.ann.id}")
     check_notes(tab, ["2.9", "3.0", "3.0"], three_in_line, ["Listening"])
   })
@@ -446,8 +383,7 @@ test "with ten reviewers, the note goes by the highest and the lowest alone" wit
 
 test "two colleagues who disagree get no note, since there's no average" with test_tabs {
   play(() => {
-    firm = Company()
-    review_ann(firm, [3, 3, 3], [[1, 3, 3], [5, 3, 3], [0, 3, 3]])
+    firm = Company().with_ann_rated([[1, 3, 3], [5, 3, 3], [0, 3, 3]], own: [3, 3, 3]).closed()
     tab = firm.ann.client.open_tab("/reports/2027/{firm.ann.id}")
     expect tab.texts(css(".verdict .badge")) == ["Too few ratings", "In line", "In line"]
     check_explanation(tab, is_there: false)
@@ -457,9 +393,9 @@ test "two colleagues who disagree get no note, since there's no average" with te
 test "last year's report has its note, but the average that's recalled from it doesn't"
     with test_tabs {
   play(() => {
-    firm = company_divided_on_listening(year: 2026)
+    firm = Company(year: 2026).with_ann_rated(divided_on_listening, own: [3, 3, 3]).closed()
     firm.admin.send(Server.reviews.start(2027, reviews.sample_plan()))
-    review_ann(firm, [3, 3, 3], [[3, 3, 3], [3, 3, 3], [3, 3, 3]])
+    _ = firm.with_ann_rated([[3, 3, 3], [3, 3, 3], [3, 3, 3]], own: [3, 3, 3]).closed()
     tab = firm.ann.client.open_tab("/reports/2026/{firm.ann.id}")
     check_notes(tab, three_middling, three_in_line, ["Listening"])
 
@@ -473,10 +409,9 @@ test "the note is printed, and on a phone it's clear of the rest, even at the en
     with test_tabs {
   test_tabs.browser_only()
   play(() => {
-    firm = Company()
     var colleagues: List<List<Int>> = [[1, 4, 2], [5, 1, 5]]
     colleagues.grow_by(5, [3, 1, 5])
-    review_ann(firm, [3, 1, 5], colleagues)
+    firm = Company().with_ann_rated(colleagues, own: [3, 1, 5]).closed()
     tab = firm.ann.client.open_tab("/reports/2027/{firm.ann.id}")
     for width in [320, 390, 1280] {
       tab.resize(width, 800)

@@ -3,11 +3,9 @@ import server/scenarios { becomes_true }
 import ../share/reviewers { Status }
 import ./account
 import ./approvals
-import ./company { Company }
+import ./company { Company, divided_on_listening, low_high_middling }
 import ./main { play }
-import ./reports {
-  check_notes, closed_company, company_where_three_rated_ann, three_in_line, three_middling,
-}
+import ./reports { check_notes, three_in_line, three_middling }
 import ./reviews
 import ./people
 
@@ -15,7 +13,7 @@ with scenarios
 
 test "a manager reads a report for just as long as its owner shares it" with test_tabs {
   play(() => {
-    firm = closed_company()
+    firm = Company().with_sample_forms().closed()
     own = firm.ann.client.open_tab("/reports/2027/{firm.ann.id}")
     own.click("Share with Mia")
     expect own.screen().contains("You and Mia can see this.")
@@ -33,7 +31,7 @@ test "a manager reads a report for just as long as its owner shares it" with tes
 
 test "sharing one year's report doesn't share another's" {
   play(() => {
-    firm = closed_company(year: 2026)
+    firm = Company(year: 2026).with_sample_forms().closed()
     firm.admin.send(Server.reviews.start(2027, reviews.sample_plan()))
     for _ in 0..2 { reviews.advance(firm.admin) }
     firm.ann.client.send(Server.sharing.start(2027, firm.mia.id))
@@ -45,7 +43,7 @@ test "sharing one year's report doesn't share another's" {
 
 test "after a change of manager, neither the old one nor the new can read a shared report" {
   play(() => {
-    firm = closed_company()
+    firm = Company().with_sample_forms().closed()
     (ann, mia, cy) = (firm.ann, firm.mia, firm.cy)
     ann.client.send(Server.sharing.start(2027, mia.id))
     profiles.set_manager(firm.admin, ann.id, cy.id)
@@ -60,7 +58,7 @@ test "after a change of manager, neither the old one nor the new can read a shar
 
 test "an organizer can't reopen a report by becoming its subject's manager again" with test_tabs {
   play(() => {
-    Company { admin, mia, ann, cy, .. } = closed_company()
+    Company { admin, mia, ann, cy, .. } = Company().with_sample_forms().closed()
     admin.send(Server.people.set_role(mia.id, :staff))
     ann.client.send(Server.sharing.start(2027, mia.id))
     profiles.set_manager(admin, ann.id, cy.id)
@@ -74,7 +72,7 @@ test "an organizer can't reopen a report by becoming its subject's manager again
 
 test "a manager who leaves and comes back needs a report to be shared again" {
   play(() => {
-    Company { admin, mia, ann, .. } = closed_company()
+    Company { admin, mia, ann, .. } = Company().with_sample_forms().closed()
     ann.client.send(Server.sharing.start(2027, mia.id))
     for is_disabled in [true, false] { admin.send(Server.people.set_disabled(mia.id, is_disabled)) }
     returned = account.signed_in("mia")
@@ -87,7 +85,7 @@ test "a manager who leaves and comes back needs a report to be shared again" {
 
 test "a share lasts through edits that leave its manager in place" {
   play(() => {
-    Company { admin, mia, ann, bo, cy, .. } = closed_company()
+    Company { admin, mia, ann, bo, cy, .. } = Company().with_sample_forms().closed()
     ann.client.send(Server.sharing.start(2027, mia.id))
     for (person, manager) in [(ann, mia), (bo, cy), (mia, cy)] {
       profiles.set_manager(admin, person.id, manager.id)
@@ -100,9 +98,8 @@ test "a share lasts through edits that leave its manager in place" {
 test "a shared report shows no figures from an earlier year, even the manager's own"
     with test_tabs {
   play(() => {
-    firm = Company(year: 2026)
+    firm = Company(year: 2026).with_sample_forms()
     Company { admin, mia, ann, bo, cy, di, .. } = firm
-    reports.rate_ann(firm)
     for reviewer in [bo, cy, di] {
       firm.assign(mia, reviewer)
       reviewer.rate(mia, [2, 2, 2])
@@ -171,7 +168,7 @@ fn check_anns_three_lines(tab: BrowserTab) {
 test "a manager who wasn't a reviewer reads it all, and its owner is told to keep it from reviewers"
     with test_tabs {
   play(() => {
-    Company { admin, mia, ann, .. } = company_where_three_rated_ann()
+    Company { admin, mia, ann, .. } = Company().with_ann_rated(low_high_middling)
     ann.rate(ann, [4, 4, 3])
     reviews.advance(admin)
     own = ann.client.open_tab("/reports/2027/{ann.id}")
@@ -191,7 +188,7 @@ test "a manager who wasn't a reviewer reads it all, and its owner is told to kee
 test "a printout has all the figures, and the warning" with test_tabs {
   test_tabs.browser_only()
   play(() => {
-    Company { admin, ann, .. } = company_where_three_rated_ann()
+    Company { admin, ann, .. } = Company().with_ann_rated(low_high_middling)
     ann.rate(ann, [4, 4, 3])
     reviews.advance(admin)
     own = ann.client.open_tab("/reports/2027/{ann.id}")
@@ -204,7 +201,7 @@ test "a printout has all the figures, and the warning" with test_tabs {
 test "a reviewer who rated and then became the manager still counts, and gets a reduced copy"
     with test_tabs {
   play(() => {
-    Company { admin, ann, cy, .. } = company_where_three_rated_ann()
+    Company { admin, ann, cy, .. } = Company().with_ann_rated(low_high_middling)
     ann.rate(ann, [4, 4, 3])
     profiles.set_manager(admin, ann.id, cy.id)
     reviews.advance(admin)
@@ -238,7 +235,8 @@ test "the note on a manager's copy goes by their approval, even if they never ra
 
 test "a manager sees the note on a report that's shared with them" with test_tabs {
   play(() => {
-    Company { mia, ann, .. } = reports.company_divided_on_listening()
+    Company { mia, ann, .. } =
+      Company().with_ann_rated(divided_on_listening, own: [3, 3, 3]).closed()
     ann.client.send(Server.sharing.start(2027, mia.id))
     tab = mia.client.open_tab("/reports/2027/{ann.id}")
     check_notes(tab, three_middling, three_in_line, ["Listening"])

@@ -6,7 +6,7 @@ import ./people
 import ./profiles { Details }
 import ./state { JobTitle, UserName }
 
-// The list in the ticket's first case.
+// Eve and Fay are new, Ann gets a job title and a new manager, and Bo is unchanged.
 pub const joiners = """
   Email,name,Office,Manager,Job title
   eve@example.com,"Ng, Eve",Leeds,fay@example.com,Analyst
