@@ -2,53 +2,16 @@
 // Looks at the built app in Chromium with forced colors, as in Windows' contrast themes. Those
 // drop every background that isn't a system color. It's skipped if there's no Chromium.
 import assert from "node:assert/strict"
-import { spawn } from "node:child_process"
-import { randomUUID } from "node:crypto"
 import { writeFileSync } from "node:fs"
-import { chromium, openTab, waitFor } from "./support/chromium.mjs"
+import { chromium, openTab } from "./support/chromium.mjs"
+import { call, hire, site, withServer } from "./support/server.mjs"
 
-const { PROGRAM, SKIP_FILE, URL: site } = process.env
 if (!chromium) {
-  writeFileSync(SKIP_FILE, "Chromium wasn't found")
+  writeFileSync(process.env.SKIP_FILE, "Chromium wasn't found")
   process.exit(0)
 }
 
 // ## The company
-
-const password = "a-long-password"
-const server = spawn(PROGRAM, {
-  env: { ...process.env, ADMIN_EMAIL: "admin@example.com", ADMIN_PASSWORD: password, SMTP: "log" },
-})
-let log = ""
-for (const stream of [server.stdout, server.stderr]) stream.on("data", chunk => (log += chunk))
-
-async function call(user, name, args = {}) {
-  const reply = await fetch(`${site}/_calls/${name}`, {
-    method: "POST",
-    headers: { "content-type": "application/json", "idempotency-key": randomUUID(), cookie: user.cookie ?? "" },
-    body: JSON.stringify(args),
-  })
-  const body = await reply.text()
-  assert.equal(reply.status, 200, `${name}: ${body}`)
-  user.cookie = reply.headers.get("set-cookie")?.split(";")[0] ?? user.cookie
-  return JSON.parse(body)
-}
-
-async function signIn(email) {
-  const user = {}
-  await call(user, "account/sign_in", { email, password })
-  return user
-}
-
-async function hire(admin, name) {
-  const [email, since] = [`${name}@example.com`, log.length]
-  const code = () => log.slice(since).match(/\/reset#([\w-]+)[^\w-]/)?.[1]
-  await call(admin, "people/invite", { name, email, role: "member" })
-  await waitFor("an invitation", code)
-  await call({}, "reset/set_password", { code: code(), password })
-  const { id } = (await call(admin, "people/list")).find(person => person.email === email)
-  return { id, ...(await signIn(email)) }
-}
 
 const year = new Date().getUTCFullYear()
 const advance = async (admin, step) => call(admin, step, { seen: await call(admin, "reviews/latest") })
@@ -163,11 +126,7 @@ async function checkChart(inks, expect) {
   expect((await count(".gap", 0.8, 1)) === 3, "a gap has no line")
 }
 
-let tab
-try {
-  tab = await openTab()
-  await waitFor("the server", () => fetch(`${site}/healthz`).then(it => it.ok, () => false))
-  const admin = await signIn("admin@example.com")
+async function lookAtEachScreen(tab, admin) {
   const { ann, bo } = await rateAnn(admin)
 
   for (const [path, user, selector] of [
@@ -191,7 +150,11 @@ try {
   await tab.visit(`${site}/reports/${year}/${ann.id}?display=figures`, ann.cookie, "td")
   await look(tab, "Ann's table")
   assert(faults.length === 0, faults.join("\n"))
+}
+
+const tab = await openTab()
+try {
+  await withServer(admin => lookAtEachScreen(tab, admin))
 } finally {
-  server.kill()
-  await tab?.close()
+  await tab.close()
 }

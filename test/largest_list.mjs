@@ -3,46 +3,15 @@
 // full, in a file of 10 MB. It then brings the download back, replaces the whole company, and
 // lists all the leavers again.
 import assert from "node:assert/strict"
-import { spawn } from "node:child_process"
-import { randomUUID } from "node:crypto"
-import { setTimeout as sleep } from "node:timers/promises"
+import { call, log, site, withServer } from "./support/server.mjs"
+import { waitFor } from "./support/wait.mjs"
 
-const { PROGRAM, URL: site } = process.env
-const admin = { email: "admin@example.com", password: "a-long-password" }
-const server = spawn(PROGRAM, {
-  env: { ...process.env, ADMIN_EMAIL: admin.email, ADMIN_PASSWORD: admin.password, SMTP: "log" },
-})
-let log = ""
-for (const stream of [server.stdout, server.stderr]) stream.on("data", chunk => (log += chunk))
-
-async function waitFor(what, isDone) {
-  for (let tries = 0; !(await isDone()); tries++) {
-    assert(tries < 600, `gave up waiting for ${what}:\n${log.slice(-2000)}`)
-    await sleep(100)
-  }
-}
-
-let cookie = ""
-async function call(name, args, status = 200) {
-  const started = performance.now()
-  const reply = await fetch(`${site}/_calls/${name}`, {
-    method: "POST",
-    headers: { "content-type": "application/json", "idempotency-key": randomUUID(), cookie },
-    body: JSON.stringify(args),
-  })
-  const body = await reply.text()
-  console.log(`${name}: ${Math.round(performance.now() - started)} ms`)
-  assert.equal(reply.status, status, body.slice(0, 500))
-  cookie = reply.headers.get("set-cookie")?.split(";")[0] ?? cookie
-  return JSON.parse(body)
-}
-
-async function importList(bytes, is_whole_company, expected) {
+async function importList(admin, bytes, is_whole_company, expected) {
   const list = { file: bytes.toString("base64"), is_whole_company }
-  const { counts, fingerprint } = (await call("imports/preview", list)).ready
+  const { counts, fingerprint } = (await call(admin, "imports/preview", list)).ready
   const nothing = { invited: 0, changed: 0, enabled: 0, disabled: 0, kept: 0, unchanged: 0 }
   assert.deepEqual(counts, { ...nothing, ...expected })
-  assert.deepEqual(await call("imports/apply", { ...list, fingerprint }), counts)
+  assert.deepEqual(await call(admin, "imports/apply", { ...list, fingerprint }), counts)
 }
 
 // Each person is managed by the next. An ignored column fills the file up to `size` bytes.
@@ -55,34 +24,29 @@ function largest(prefix, people, size) {
   return Buffer.concat([list, Buffer.alloc(size - list.length, "n")])
 }
 
-try {
-  await waitFor("the server", () => fetch(`${site}/healthz`).then(it => it.ok, () => false))
-  await call("account/sign_in", admin)
-
+await withServer(async admin => {
   // With the admin, that's 2,000 to download.
-  await importList(largest("a", 1999, 10_000_000), false, { invited: 1999 })
-  const download = await fetch(`${site}/people.csv`, { headers: { cookie } })
-  await importList(Buffer.from(await download.arrayBuffer()), true, { unchanged: 2000 })
+  await importList(admin, largest("a", 1999, 10_000_000), false, { invited: 1999 })
+  const download = await fetch(`${site}/people.csv`, { headers: { cookie: admin.cookie } })
+  await importList(admin, Buffer.from(await download.arrayBuffer()), true, { unchanged: 2000 })
   const invitations = () => log.split("/reset#").length - 1
   await waitFor("the first invitations", () => invitations() >= 1999)
 
-  await importList(largest("b", 2000, 10_000_000), true, { invited: 2000, disabled: 1999, kept: 1 })
+  await importList(admin, largest("b", 2000, 10_000_000), true, { invited: 2000, disabled: 1999, kept: 1 })
   await waitFor("the other invitations", () => invitations() >= 3999)
 
   const renamed = largest("a", 1999, 10_000_000).toString().replaceAll("𠮷,a", "𠀋,a")
   const list = { file: Buffer.from(renamed).toString("base64"), is_whole_company: false }
-  const { problems } = await call("imports/preview", list)
+  const { problems } = await call(admin, "imports/preview", list)
   assert.equal(problems.filter(it => it.message.includes("whose account is disabled")).length, 1999)
-  await importList(largest("a", 1999, 10_000_000), false, { enabled: 1999 })
+  await importList(admin, largest("a", 1999, 10_000_000), false, { enabled: 1999 })
 
-  const { id } = (await call("people/list", {})).find(person => person.email.startsWith("a0"))
-  await call("people/invite_again", { id })
+  const { id } = (await call(admin, "people/list", {})).find(person => person.email.startsWith("a0"))
+  await call(admin, "people/invite_again", { id })
   await waitFor("the new invitation", () => invitations() >= 4000)
 
   const file = largest("c", 2000, 10_000_001).toString("base64")
-  const refusal = await call("imports/preview", { file, is_whole_company: false }, 400)
+  const refusal = await call(admin, "imports/preview", { file, is_whole_company: false }, 400)
   assert.match(refusal.message, /over 10 MB/)
   assert.equal(invitations(), 4000)
-} finally {
-  server.kill()
-}
+})

@@ -5,18 +5,11 @@ import { once } from "node:events"
 import { mkdtempSync, rmSync } from "node:fs"
 import { tmpdir } from "node:os"
 import { join } from "node:path"
-import { setTimeout as sleep } from "node:timers/promises"
 import { inflateSync } from "node:zlib"
+import { waitFor } from "./wait.mjs"
 
 export const chromium = [process.env.CHROME_PATH, "chromium", "chromium-browser", "google-chrome"]
   .find(name => name && spawnSync(name, ["--version"]).status === 0)
-
-export async function waitFor(what, isDone) {
-  for (let tries = 0; !(await isDone()); tries++) {
-    assert(tries < 600, `gave up waiting for ${what}`)
-    await sleep(100)
-  }
-}
 
 export async function openTab() {
   const profile = mkdtempSync(join(tmpdir(), "chromium-"))
