@@ -292,6 +292,27 @@ test "the manager who loses a reviewer's last place is told why" with test_tabs 
   })
 }
 
+test "a declined name can't come back while there are ten others" with test_tabs {
+  play(() => {
+    Company { mia, bo, cy, .. } = Company()
+    bo.nominate(cy)
+    team = mia.client.open_tab("/team")
+    team.click("Decline Cy for Bo")
+    for number in 1..=10 { bo.nominate(hire("Extra{number}")) }
+    home = bo.client.open_tab("/")
+    expect home.is_visible("That's as many as you can have.")
+
+    team.click("Undo Cy for Bo")
+    expect team.screen()
+      .contains("They've since nominated 10 others, which is the most there can be.")
+    expect statuses(bo)[0] == :declined
+
+    home.click("Withdraw Extra1")
+    team.click("Undo Cy for Bo")
+    expect team.is_visible("Approve Cy for Bo") and statuses(bo) == List.filled(10, Status.pending)
+  })
+}
+
 test "a new manager is told why their own name is declined, and isn't offered an undo"
     with test_tabs {
   play(() => {

@@ -1,5 +1,6 @@
 import test_tabs { BrowserTab, css }
 import server/scenarios { kill, start, wait }
+import ./account
 import ./approvals { seen }
 import ./company { Company }
 import ./main { play }
@@ -180,6 +181,30 @@ test "every way out of a form asks first, just when it has ratings that can be s
 
     // A test's tab reloads whatever it's asked, and otherwise says no.
     if asks and way_out != :reload { expect tab.is_checked("Listening: Often") }
+  })
+}
+
+test "picks that weren't saved outlast a session that ends, and are hidden meanwhile"
+    with test_tabs {
+  play(() => {
+    Company { admin, ann, .. } = Company()
+    advance(admin)
+    tab = ann.client.open_tab("/forms/2027/{ann.id}")
+    for pick in ["Listening: Often", "Planning: Rarely", "Teaching: Rarely"] { tab.click(pick) }
+
+    phone = account.signed_in("ann")
+    phone.send(Server.account.change_password("a-password", "another-password"))
+    expect scenarios.becomes_true(1m, () => tab.is_visible("Your session has ended."))
+
+    // The simulated browser has no styles, which hide this class.
+    expect tab.count(css(".signed-out #ratings")) == 1
+    account.sign_in_by_form(tab, "ann", "another-password")
+    expect tab.count(css(".signed-out, .sign-in")) == 0 and marked(tab) == answers([3, 1, 1])
+
+    tab.click("Save ratings")
+    expect tab.is_visible("1 of 1 filled in")
+    tab.click("Change the form about Ann")
+    expect marked(tab) == answers([3, 1, 1])
   })
 }
 

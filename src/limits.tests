@@ -1,4 +1,5 @@
 import tasks
+import test_tabs { css }
 import server/scenarios
 import ./approvals { seen }
 import ./company { Company }
@@ -32,6 +33,22 @@ test "the usual limit can't drop below the forms of anyone who follows it" {
     expect replan(firm.admin, lower) fails e and e.message.contains("Cy already has 2 forms")
     _ = firm.admin.send(Server.limits.set(2027, firm.cy.id, Edit.of(2, 4)))
     replan(firm.admin, lower)
+  })
+}
+
+test "a limit that's saved unchanged goes on following the usual one" with test_tabs {
+  play(() => {
+    Company { olga, mia, .. } = Company(usual_limit: 5)
+    tab = mia.client.open_tab("/team?section=progress")
+    for (name, limit) in [("Ann", "5"), ("Bo", "4")] {
+      tab.click("Change {name}'s limit")
+      tab.type("Most forms in this review", limit)
+      tab.click("Save")
+    }
+
+    replan(olga.client, plan.Plan { ..sample_plan(), usual_limit: 9 })
+    tab.reload()
+    expect tab.texts(css("tbody .load small")) == ["0 of 9 forms", "0 of 4 forms"]
   })
 }
 

@@ -2,7 +2,7 @@ import tasks
 import test_tabs { BrowserTab, css, open_tab }
 import server/scenarios { TestClient, anonymous, checkpoint, wait }
 import ./account { accepts, mailed_code, mails_to, signed_in }
-import ./company { Company, hire }
+import ./company { Company, Employee, hire }
 import ./imports { imported }
 import ./main { play }
 import ./people
@@ -79,6 +79,40 @@ test "on People, a role stands clear of the label beside it" with scenarios, tes
       }
     }
   })
+}
+
+test "a withdrawn invitee is gone, and the next one at that address starts afresh"
+    with scenarios, test_tabs {
+  play(() => {
+    firm = Company()
+    Company { olga, ann, di, .. } = firm
+    (inviting, since) = (Server.people.invite("Wen", "wen@example.com", :member), checkpoint())
+    olga.client.send(inviting)
+    (link, id) = (mailed_code("wen", since), id_of(olga.client, "wen"))
+    profiles.set_manager(olga.client, di.id, id)
+    firm.assign(ann, Employee { name: "Wen", id, client: anonymous() })
+
+    (tab, home) = (olga.client.open_tab("/people"), ann.client.open_tab("/"))
+    expect manager_shown(tab, "Di") == "Wen"
+    tab.click("Change Wen")
+    tab.click("Withdraw invitation")
+    expect not tab.screen().contains("Wen") and manager_shown(tab, "Di") == "No manager"
+    expect not accepts(link)
+    wait(5s)
+    expect home.texts(css("#reviewers li :is(b, .badge)")) == ["Wen", "Declined"]
+
+    olga.client.send(inviting)
+    wait(5s)
+    expect tab.is_visible("wen@example.com") and manager_shown(tab, "Di") == "No manager"
+    home.type("Nominate a colleague", "Wen")
+    home.press("enter")
+    expect home.texts(css("#reviewers li :is(b, .badge)")) == ["Wen", "Declined", "Wen", "Waiting"]
+  })
+}
+
+fn manager_shown(tab: BrowserTab, name: Str) -> Text {
+  row = tab.texts(css("tbody b")).find(name) else panic("not listed")
+  copy tab.texts(css("tbody td:nth-child(3)"))[row]
 }
 
 // ## Inviting someone again

@@ -128,6 +128,19 @@ test "a second year starts afresh, recalls the first, and gives extremes as rang
   })
 }
 
+test "the table words a gap of none, and gaps at each end of the scale" with test_tabs {
+  play(() => {
+    ann = Company().with_ann_rated([[3, 5, 1], [3, 5, 1], [3, 5, 2]], own: [3, 1, 1]).closed().ann
+    tab = ann.client.open_tab("/reports/2027/{ann.id}")
+    tab.click("Table")
+    expect tab.texts(css("tbody td")).chunks(6).map(cells => cells.join("|")) == [
+      "Listening|3|3.0|3|No gap|In line",
+      "Planning|1|Above 4.5|3|Self-rated over 3.5 lower|Hidden strength",
+      "Teaching|1|Below 1.5|3|Under 0.5 apart|In line",
+    ]
+  })
+}
+
 test "someone with one reviewer is told why there's nothing to compare" with test_tabs {
   play(() => {
     bo = Company().with_sample_forms().closed().bo

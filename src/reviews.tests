@@ -2,8 +2,10 @@ import test_tabs { BrowserTab, css }
 import server/scenarios { TestClient, anonymous, wait }
 import ../share/plan { Skill }
 import ./account { signed_in }
-import ./company { hire }
+import ./company { Company, hire }
+import ./limits
 import ./main { play }
+import ./progress
 
 // A day in the month that every scene starts in.
 pub fn march(day: Int) -> time.Date { time.Date.of(2027, 3, day) else panic("no such day") }
@@ -148,6 +150,32 @@ test "an organizer plans a review, changes the plan, and takes it to its close"
     for button in ["Open rating", "Open it", "Close the review", "Close it"] { tab.click(button) }
     expect tab.texts(css(".stages [aria-current] b")) == ["Read reports"]
     expect not tab.is_visible("Start the review")
+  })
+}
+
+test "the next review begins as the last one, with fresh dates and nobody's own limit"
+    with scenarios, test_tabs {
+  play(() => {
+    Company { olga, bo, .. } = Company(year: 2026)
+    last = Plan { ..sample_plan(), threshold: :one_and_a_half, usual_limit: 9 }
+    replan(olga.client, last)
+    _ = olga.client.send(Server.limits.set(2026, bo.id, Edit.of(9, 4)))
+    for _ in 0..2 { advance(olga.client) }
+
+    tab = olga.client.open_tab("/manage")
+    expect tab.is_visible("Plan the next review") and tab.texts(css(".year option")) == ["2027"]
+    expect [1, 2, 3].map(i => tab.value("Skill {i}")) == ["Listening", "Planning", "Teaching"]
+    expect tab.value("Blind spot threshold") == "one_and_a_half"
+    expect tab.value("Usual limit on forms") == "9"
+    expect (tab.value("Nominations due"), tab.value("Forms due")) == ("2027-03-15", "2027-04-05")
+
+    tab.click("Start the review")
+    expect current(olga.client).plan.skills == last.skills
+    rows = olga.client.send(Server.progress.everyone())
+    expect rows.first_where(it => it.person.id == bo.id)?.load.limit == 9
+
+    for button in ["Open rating", "Open it", "Close the review", "Close it"] { tab.click(button) }
+    expect tab.screen().contains("You can start the next review in 2028.")
   })
 }
 
