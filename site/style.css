@@ -51,7 +51,6 @@ h2 { font-family: var(--font-heading); font-size: 1.4rem }
 .sign-in-again[open] { display: grid; gap: 1rem }
 .sign-in-again > .row { order: -1 }
 .sign-in-again::backdrop { background: var(--background) }
-fieldset[name=code] { display: contents }
 
 /* Importing the staff list. Only the middle scrolls, so the buttons stay in view. */
 .import { width: 60rem; max-width: calc(100% - 1.5rem); margin-top: 1.2rem }

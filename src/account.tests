@@ -1,19 +1,13 @@
 // Signing in, and reading the links that are mailed. `hire` in company.tests makes an account.
 import test_tabs { BrowserTab, open_tab }
 import server/scenarios {
-  Checkpoint, OutgoingCall, Reply, TestClient, anonymous, as_user, becomes_true, checkpoint,
-  last_as_reply,
+  Checkpoint, OutgoingCall, TestClient, anonymous, as_user, becomes_true, checkpoint, last_as_reply,
 }
 import ./company { hire }
 import ./main { play }
 import ./reset
 
-fn post_join(name: Str, code: Text?) -> Reply {
-  anonymous().post_call(Server.account.join(name, "{name}@example.com", "a-password", code))
-}
-
-// Returns the code in the newest mail to them, which starts with that or with a link that ends in
-// it.
+// The code at the end of the link in the newest mail to them.
 pub fn mailed_code(name: Str, since: Checkpoint) -> Text {
   code_mailed_to("{name.lower_ascii()}@example.com", since)
 }
@@ -21,7 +15,7 @@ pub fn mailed_code(name: Str, since: Checkpoint) -> Text {
 pub fn code_mailed_to(email: Str, since: Checkpoint) -> Text {
   expect becomes_true(20s, () => not mails_to(email, since).is_empty())
   line = copy last_as_reply(mails_to(email, since)).body.lines()[0]
-  Text(line.cut('#').1 else line)
+  Text(line.cut('#').1 else panic("that mail has no link"))
 }
 
 // An address such as a..b@example.com is sent with quotes round its first part.
@@ -60,13 +54,14 @@ test "signing in takes the right password, which its owner can change" with scen
   })
 }
 
-test "nobody joins without the code that was mailed to their address" with scenarios {
+test "nobody joins without an invitation" with scenarios {
   play(() => {
     since = checkpoint()
-    _ = post_join("ann", none)
-    code = if anyone_may_join { mailed_code("ann", since) } else { "" }
-    refusal = if anyone_may_join { "That code is wrong" } else { "You need an invitation" }
-    expect post_join("bo", code).contains(refusal)
+    joining = Server.account.join("Bo", "bo@example.com", "a-password", each(none, some(Text(""))))
+    expect anonymous().send(joining) fails e
+      and e.kind is :forbidden
+      and e.message == "You need an invitation to join."
     expect anonymous().send(Server.account.sign_in("bo@example.com", "a-password")) fails _
+    expect scenarios.consistently(20s, () => since.outgoing_calls("MAIL").is_empty())
   })
 }

@@ -49,7 +49,6 @@ pub fn add(edit router: backend.Router) {
   sharing.add_routes(edit router)
   router.read("GET /people.csv", staff_list.download)
   backend.add_sign_out(edit router, database)
-  router.background(() => account_mail.send_codes(database))
   router.background(() => account_mail.send_links(database))
   router.background(() => reminders.send_queued())
 }
