@@ -13,7 +13,7 @@ import ./reset_screens
 import ./sign_in { Welcome }
 import ./team_screen
 
-// The page's settings, which an ordinary app leaves as they are.
+// The page uses Stet's default settings.
 const config = site.Config {}
 
 // This takes a screen's place if there's no such address, or if a query that the screen awaits is
