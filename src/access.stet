@@ -1,7 +1,8 @@
 // Who may see and do what. Queries and mutations get their rows from these functions, and don't
 // test the user themselves.
 import calls
-import server/backend { User }
+import server/backend { Staff, User }
+import server/members
 import server/private_rows
 import ../share/plan { Skill }
 import ../share/reviewers { Status }
@@ -11,6 +12,24 @@ import ./facts
 import ./pooling { Comparison }
 import ./roles { Role }
 import ./state { Nomination, Pairing, Profile, Review, Sheet, State }
+
+// ## Roles
+// These take a rank, such as `user.role`.
+
+pub fn is_organizer(role: Int) -> Bool { role >= Role.staff.rank() }
+pub fn is_admin(role: Int) -> Bool { role >= Role.admin.rank() }
+
+pub fn check_may_give_roles(organizer: Staff) {
+  if not is_admin(organizer.role) { fail calls.forbidden("You aren't allowed to do that.") }
+}
+
+// Whether they may disable, enable or invite this account. That takes a higher rank, except that
+// admins can change each other. Nobody can change their own, so an admin is always left. Stet's
+// `members` applies the same rule to each change.
+pub fn may_change_account(organizer: Staff, member: members.Member) -> Bool {
+  member.role < organizer.role
+    or (member.role == organizer.role and is_admin(organizer.role) and member.id != organizer.id)
+}
 
 // ## People
 
@@ -107,8 +126,6 @@ pub fn check_may_review(db: State, subject_id: Str, reviewer_id: Str) {
 }
 
 // ## Managers
-
-fn is_organizer(role: Int) -> Bool { role >= Role.staff.rank() }
 
 // An organizer stands in for anyone else who has no manager.
 fn approves_for(db: State, user_id: Str, role: Int, subject_id: Str) -> Bool {

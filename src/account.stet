@@ -1,15 +1,15 @@
 // Signing in, and a user's own account.
 import calls
 import server/backend { Password, Session, User }
-import ./roles { Role }
+import ./access
 import ./state { database, State, UserName }
 
 pub fn name_of(db: State, user_id: Str) -> Text { db.names.get(user_id) else "" }
 
 export query my_name(user: User, db: State) -> Text { name_of(db, user.id) }
 
-export query is_staff(user: User) -> Bool { user.role >= Role.staff.rank() }
-export query is_admin(user: User) -> Bool { user.role >= Role.admin.rank() }
+export query is_staff(user: User) -> Bool { access.is_organizer(user.role) }
+export query is_admin(user: User) -> Bool { access.is_admin(user.role) }
 
 // People are only invited, since someone with two spare accounts could nominate them beside one
 // real colleague, and work that colleague's ratings out. The page never calls this.

@@ -1,6 +1,4 @@
-// What staff and admins do to other people's accounts. Each can change those of a lower rank, and
-// admins can also demote or disable each other. Nobody can change their own, so an admin is always
-// left.
+// What organizers and admins do to other people's accounts.
 //
 // Nothing here sets a password or an address, since whoever can do that can sign in as anyone, and
 // read what's private to them. People choose their own passwords, by a link that's mailed to them.
@@ -8,10 +6,10 @@ import calls
 import server/backend { After, Staff, Tx }
 import server/members
 import server/password_reset
+import ./access
 import ./account
 import ./account_mail
 import ./profiles { Details }
-import ./roles
 import ./roles { Role }
 import ./state { database, State, UserName }
 
@@ -57,8 +55,7 @@ pub fn everyone(staff: Staff, accounts: [members.Member], db: State) -> List<Per
     manager_name: db.manager_of(member.id).map(id => account.name_of(db, id)),
     is_invited: member.invited,
     is_disabled: member.disabled,
-    may_change: member.role < staff.role
-      or (member.role == staff.role and staff.role >= Role.admin.rank() and member.id != staff.id),
+    may_change: access.may_change_account(staff, member),
   })
 }
 
@@ -74,7 +71,7 @@ data Invitation { name: UserName, email: Text, role: Role }
 
 Invitation is backend.Change {
   fn save(self, staff: Staff, edit db: State, edit tx: Tx) {
-    if @role is not :member { roles.check_at_least(staff.role, :admin) }
+    if @role is not :member { access.check_may_give_roles(staff) }
     member = password_reset.invite(edit tx, @email, members.as_staff(staff), database)
     members.set_role(edit tx, member.id, @role.rank(), members.as_staff(staff), database)
     db.names.put(member.id, @name)
@@ -111,7 +108,7 @@ export mutation withdraw(staff: Staff, edit db: State, edit tx: Tx, id: Text) {
 }
 
 export mutation set_role(staff: Staff, edit _db: State, edit tx: Tx, id: Text, role: Role) {
-  roles.check_at_least(staff.role, :admin)
+  access.check_may_give_roles(staff)
   members.set_role(edit tx, id, role.rank(), members.as_staff(staff), database)
 }
 
