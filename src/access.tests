@@ -24,8 +24,8 @@ const meant_to_be_shared: List<access_test.Exception> = [
   :shared_input("/_calls/nominations/*", "reviewer_id"),
 ]
 
-// This fails if a user can see or change what's another's, or use what's only for staff. It finds
-// each export by itself.
+// This fails if a user can see or change what's another's, or use what's only for organizers. It
+// finds each export by itself.
 test "each route keeps users apart, from a review's start to its close" with scenarios {
   set_time_limit(5m)
 
@@ -47,7 +47,7 @@ test "each route keeps users apart, while one review is open for them all" with 
 
 // The tests above let a `:shared` route send anything. This one plays a scene twice, changing only
 // a secret, and fails if any route then sends an outsider something different.
-test "only staff can tell what a member's email address is" with scenarios {
+test "only organizers can tell what a member's email address is" with scenarios {
   set_time_limit(5m)
   two_worlds.run(play, worlds => {
     (admin, bo) = (signed_in("admin"), hire("bo").client)

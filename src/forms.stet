@@ -1,4 +1,12 @@
 // The forms on which people rate themselves and the colleagues that they were approved for.
+//
+// A form is one reviewer's, about one person, in one year. It has a type for each use:
+// - `Assignment` is its row in the reviewer's list: whom it's about, and whether it's filled in.
+// - `Answers` is what the page edits and sends back, which may have blanks.
+// - `Form` is all that its screen needs: the assignment, the answers and the review's questions.
+// - `Sheet`, in state.stet, is what's saved. It has no blanks, and is private to its reviewer.
+//
+// Until it's filled in, all that's saved of a form about a colleague is the approved `Nomination`.
 import calls { Edit }
 import server/backend { User }
 import server/private_rows { Private }

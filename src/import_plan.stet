@@ -4,7 +4,7 @@ import smtp
 import unicode
 import server/account { is_email }
 import ./people { Person }
-import ./staff_list { Row }
+import ./people_csv { Row }
 import ./state { JobTitle, UserName }
 
 // Two addresses are one account's if they have the same key. Accounts tell a long s and a Kelvin
@@ -46,7 +46,12 @@ pub fn Update.changes_details(self) -> Bool {
 }
 
 // `kept` has the ids of those whom the list would enable or disable, if this organizer could.
-pub data Plan { newcomers: List<Newcomer>, updates: List<Update>, kept: List<Text>, unchanged: Int }
+pub data ImportPlan {
+  newcomers: List<Newcomer>,
+  updates: List<Update>,
+  kept: List<Text>,
+  unchanged: Int,
+}
 
 pub data Problem { row: Int, message: Text }
 pub data Problems { all: List<Problem> }
@@ -74,7 +79,7 @@ spec fn spares_leaver(update: Update, person: Person) -> Bool {
 }
 
 // Fails with every problem, if the rows have any.
-pub fn plan(rows: [Row], is_whole_company: Bool, everyone: [Person]) -> Plan fails Problems {
+pub fn plan(rows: [Row], is_whole_company: Bool, everyone: [Person]) -> ImportPlan fails Problems {
   claim if succeeds {
     every update in result.updates {
       any person in everyone { is_fair(update, person, rows, is_whole_company) }
@@ -128,7 +133,7 @@ pub fn plan(rows: [Row], is_whole_company: Bool, everyone: [Person]) -> Plan fai
     }
   }
 
-  Plan { newcomers, updates, kept, unchanged }
+  ImportPlan { newcomers, updates, kept, unchanged }
 }
 
 // ## Accounts

@@ -1,5 +1,5 @@
 import ./profiles { Details }
-import ./staff_list { joiners }
+import ./people_csv { joiners }
 
 // Their id is their name.
 fn employee(name: UserName, manager_id: Text? = none) -> Person {
@@ -18,15 +18,15 @@ fn employee(name: UserName, manager_id: Text? = none) -> Person {
 
 // The people in company.tests, as Olga sees them.
 fn company(disabled: [Text] = []) -> List<Person> {
-  staff: List<UserName> = ["Admin", "Olga", "Omar"]
-  everyone = staff.map(name => Person { ..employee(name), may_change: false }) + [
+  organizers: List<UserName> = ["Admin", "Olga", "Omar"]
+  everyone = organizers.map(name => Person { ..employee(name), may_change: false }) + [
     employee("Mia"), employee("Ann", "Mia"), employee("Bo", "Mia"), employee("Cy"), employee("Di"),
   ]
   everyone.map(person => Person { ..person, is_disabled: disabled.has(person.id) })
 }
 
-fn planned(list: Str, is_ticked: Bool = false, disabled: [Text] = []) -> Plan {
-  plan(staff_list.read(list), is_ticked, company(disabled))
+fn planned(list: Str, is_ticked: Bool = false, disabled: [Text] = []) -> ImportPlan {
+  plan(people_csv.read(list), is_ticked, company(disabled))
 }
 
 fn problems(list: Str, is_ticked: Bool = false, disabled: [Text] = []) -> List<Text> {
@@ -42,7 +42,7 @@ const mia: Text = "mia@example.com"
 test "a list invites new addresses, and changes only what differs for those that are known" {
   eve = Entry { name: "Ng, Eve", job_title: "Analyst", manager: "fay@example.com" }
   fay = Entry { name: "Fay Müller", job_title: "Director", manager: none }
-  expect planned(joiners) == Plan {
+  expect planned(joiners) == ImportPlan {
     newcomers: [
       Newcomer { email: "eve@example.com", details: eve },
       Newcomer { email: "fay@example.com", details: fay },
@@ -129,8 +129,8 @@ pub const four_people =
   "Name,Email\nMia,mia@example.com\nAnn,ann@example.com\nBo,bo@example.com\nCy,cy@example.com"
 
 test "only a list of the whole company disables anyone, and it keeps those it may not" {
-  expect planned(four_people) == Plan { newcomers: [], updates: [], kept: [], unchanged: 4 }
-  expect planned(four_people, is_ticked: true) == Plan {
+  expect planned(four_people) == ImportPlan { newcomers: [], updates: [], kept: [], unchanged: 4 }
+  expect planned(four_people, is_ticked: true) == ImportPlan {
     newcomers: [],
     updates: [Update { id: "Di", is_disabled: true }],
     kept: ["Admin", "Olga", "Omar"],
@@ -143,7 +143,7 @@ test "only a list of the whole company disables anyone, and it keeps those it ma
 
 test "a listed account is enabled or kept disabled, and gets its row's details either way" {
   list = "Name,Email\nDi,di@example.com\nOMAR,omar@example.com\nAdmin,admin@example.com"
-  expect planned(list, disabled: ["Di", "Omar", "Admin"]) == Plan {
+  expect planned(list, disabled: ["Di", "Omar", "Admin"]) == ImportPlan {
     newcomers: [],
     updates: [
       Update { id: "Omar", name: Change { was: "Omar", now: "OMAR" } },
@@ -157,7 +157,7 @@ test "a listed account is enabled or kept disabled, and gets its row's details e
 fn leaver_may_be_listed_as(saved: UserName, listed: Str) -> Bool {
   details = Details { name: saved, job_title: "", manager_id: none }
   leaver = Person { ..employee("Bo"), name: saved, details, is_disabled: true }
-  _ = plan(staff_list.read("Name,Email\n{listed},BO@example.com"), false, [
+  _ = plan(people_csv.read("Name,Email\n{listed},BO@example.com"), false, [
     leaver,
   ]) catch Problems(_) {
     return false
@@ -210,10 +210,10 @@ test "an empty cell leaves a disabled manager in place, unless the list enables 
 }
 
 fn comes_back_unchanged(everyone: [Person]) {
-  var sheet = staff_list.write(everyone)
+  var sheet = people_csv.write(everyone)
   listed = everyone.count(person => not person.is_disabled)
-  expect plan(staff_list.read(sheet.take_text()), true, everyone)
-    == Plan { newcomers: [], updates: [], kept: [], unchanged: listed }
+  expect plan(people_csv.read(sheet.take_text()), true, everyone)
+    == ImportPlan { newcomers: [], updates: [], kept: [], unchanged: listed }
 }
 
 test "any company's download changes nothing when it's brought back" (

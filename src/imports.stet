@@ -8,10 +8,10 @@ import server/members
 import server/password_reset
 import ./access
 import ./account_mail
-import ./import_plan { Change, Entry, key_of, Plan, Problem, Problems, Update }
+import ./import_plan { Change, Entry, key_of, ImportPlan, Problem, Problems, Update }
 import ./people { Person }
 import ./profiles
-import ./staff_list { Row }
+import ./people_csv { Row }
 import ./state { database, Profile, State }
 
 // `declined` counts names, and is none unless a review is open. The rest count people.
@@ -25,7 +25,7 @@ pub data Counts {
   declined: Int? = none,
 }
 
-fn counts_of(plan: Plan, declined: Int?) -> Counts {
+fn counts_of(plan: ImportPlan, declined: Int?) -> Counts {
   Counts {
     invited: plan.newcomers.size,
     changed: plan.updates.count(update => update.changes_details()),
@@ -38,7 +38,7 @@ fn counts_of(plan: Plan, declined: Int?) -> Counts {
 }
 
 // Two plans have the same fingerprint if they do the same to everyone's account and details.
-fn fingerprint_of(plan: Plan) -> Text {
+fn fingerprint_of(plan: ImportPlan) -> Text {
   codec.hex(sha256.sha256(json.encode((plan.newcomers, plan.updates))))
 }
 
@@ -69,14 +69,14 @@ pub type Effect = disabled | invited | changed | enabled | kept
 pub data Difference { label: Text, was: Text, now: Text }
 
 // Someone whose details change has a second line if they're also enabled or kept.
-pub data Line { effect: Effect, name: Text, email: Text, differences: List<Difference> = [] }
+pub data PreviewLine { effect: Effect, name: Text, email: Text, differences: List<Difference> = [] }
 
-pub data Proposal { counts: Counts, lines: List<Line>, fingerprint: Text }
+pub data Proposal { counts: Counts, lines: List<PreviewLine>, fingerprint: Text }
 pub type Preview = problems(List<Problem>) | ready(Proposal)
 
-export query preview(staff: Staff, file: List<u8>, is_whole_company: Bool) -> Preview {
-  rows = staff_list.read(file)
-  everyone = people.current(staff)
+export query preview(organizer: Staff, file: List<u8>, is_whole_company: Bool) -> Preview {
+  rows = people_csv.read(file)
+  everyone = people.current(organizer)
   plan = import_plan.plan(rows, is_whole_company, everyone) catch Problems(found) {
     return :problems(found.all)
   }
@@ -91,14 +91,14 @@ export query preview(staff: Staff, file: List<u8>, is_whole_company: Bool) -> Pr
   })
 }
 
-fn lines_of(plan: Plan, everyone: [Person]) -> List<Line> {
+fn lines_of(plan: ImportPlan, everyone: [Person]) -> List<PreviewLine> {
   by_id = Map.of(everyone, person => (person.id, person))
 
   // Two managers may have the same name, so each is shown with their address.
   var labels = Map.of(everyone, it => (key_of(it.email), "{it.name} ({it.email})"))
   for it in plan.newcomers { labels[key_of(it.email)] = "{it.details.name} ({it.email})" }
 
-  var lines = plan.newcomers.map(it => Line {
+  var lines = plan.newcomers.map(it => PreviewLine {
     effect: :invited,
     name: it.details.name,
     email: it.email,
@@ -111,15 +111,28 @@ fn lines_of(plan: Plan, everyone: [Person]) -> List<Line> {
   for update in plan.updates {
     Person { name, email, .. } = by_id[update.id]
     if update.is_disabled is some(is_disabled) {
-      lines.push(Line { effect: if is_disabled { :disabled } else { :enabled }, name, email })
+      lines.push(PreviewLine {
+        effect: if is_disabled { :disabled } else { :enabled },
+        name,
+        email,
+      })
     }
 
     if update.changes_details() {
-      lines.push(Line { effect: :changed, name, email, differences: differences(update, labels) })
+      lines.push(PreviewLine {
+        effect: :changed,
+        name,
+        email,
+        differences: differences(update, labels),
+      })
     }
   }
 
-  lines + plan.kept.map(id => Line { effect: :kept, name: by_id[id].name, email: by_id[id].email })
+  lines + plan.kept.map(id => PreviewLine {
+    effect: :kept,
+    name: by_id[id].name,
+    email: by_id[id].email,
+  })
 }
 
 fn differences(update: Update, labels: Map<Text, Text>) -> List<Difference> {
@@ -153,18 +166,18 @@ export mutation apply(
   fingerprint: Text,
 ) -> After<Import, Counts> {
   can_mail = account_mail.can_send()
-  After(Import { rows: staff_list.read(file), is_whole_company, fingerprint, can_mail })
+  After(Import { rows: people_csv.read(file), is_whole_company, fingerprint, can_mail })
 }
 
 data Import { rows: List<Row>, is_whole_company: Bool, fingerprint: Text, can_mail: Bool }
 
 Import is backend.Change {
-  fn save(self, staff: Staff, edit db: State, edit tx: Tx) -> Counts {
+  fn save(self, organizer: Staff, edit db: State, edit tx: Tx) -> Counts {
     // No form is taken away, and nobody's own report changes.
     claim identical(db.sheets, (old db).sheets) and identical(db.reviews, (old db).reviews)
     claim never uses members.set_role
 
-    everyone = people.everyone(staff, tx.members.list().items, db)
+    everyone = people.everyone(organizer, tx.members.list().items, db)
     plan = import_plan.plan(@rows, @is_whole_company, everyone) catch _ {
       fail outdated("the list now has problems")
     }
@@ -174,7 +187,7 @@ Import is backend.Change {
     }
 
     if not @can_mail and not plan.newcomers.is_empty() { fail account_mail.cannot_send() }
-    declined = carry_out(plan, ids_of(everyone), staff, edit db, edit tx)
+    declined = carry_out(plan, ids_of(everyone), organizer, edit db, edit tx)
     counts_of(plan, access.open_year(db).map(_ => declined))
   }
 }
@@ -188,15 +201,15 @@ fn outdated(outcome: Str) -> calls.CallError {
 
 // Returns how many names were declined.
 fn carry_out(
-  plan: Plan,
+  plan: ImportPlan,
   take known: Map<Text, Text>,
-  staff: Staff,
+  organizer: Staff,
   edit db: State,
   edit tx: Tx,
 ) -> Int {
   var ids = known
   for newcomer in plan.newcomers {
-    member = password_reset.invite(edit tx, newcomer.email, members.as_staff(staff), database)
+    member = password_reset.invite(edit tx, newcomer.email, members.as_staff(organizer), database)
     ids[key_of(newcomer.email)] = member.id
     db.names.put(member.id, newcomer.details.name)
   }
@@ -204,8 +217,8 @@ fn carry_out(
   for update in plan.updates {
     if update.name is some(name) { db.names.put(update.id, name.now) }
     match update.is_disabled {
-      some(true) => members.disable(edit tx, update.id, members.as_staff(staff), database)
-      some(false) => members.enable(edit tx, update.id, members.as_staff(staff), database)
+      some(true) => members.disable(edit tx, update.id, members.as_staff(organizer), database)
+      some(false) => members.enable(edit tx, update.id, members.as_staff(organizer), database)
       none => {}
     }
   }

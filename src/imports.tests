@@ -13,7 +13,7 @@ import ./import_plan { five_problems, four_people }
 import ./main { play }
 import ./profiles { Details, edit_details, set_manager }
 import ./reviews { advance }
-import ./staff_list { joiners }
+import ./people_csv { joiners }
 import ./progress
 import ./limits
 
@@ -38,7 +38,7 @@ test "a preview shows the old and the new, and changes nothing" {
     shown = previewed(olga, joiners)
     expect shown.counts == Counts { invited: 2, changed: 1, unchanged: 1 }
     expect named(shown, :invited) == ["Ng, Eve", "Fay Müller"]
-    expect shown.lines[2] == Line {
+    expect shown.lines[2] == PreviewLine {
       effect: :changed,
       name: "Ann",
       email: "ann@example.com",
@@ -721,10 +721,10 @@ test "2,000 joiners are previewed a page at a time, and each gets one invitation
   set_time_limit(10m)
   play(() => {
     olga = Company.before_any_review().olga.client
-    (tab, since) = (open_import(olga, staff_list.chain(2001)), checkpoint())
+    (tab, since) = (open_import(olga, people_csv.chain(2001)), checkpoint())
     expect tab.screen().contains("That list has over 2,000 people.") and tab.is_disabled("Apply")
 
-    choose(tab, staff_list.chain(2000))
+    choose(tab, people_csv.chain(2000))
     expect figures(tab) == "2,000 0 0 0 0 0" and column(tab, "b").size == 25
     tab.type(css("dialog input[type=search]"), "p2000@")
     expect column(tab, "b") == ["Person 1999", "Person 2000"]

@@ -37,15 +37,15 @@ pub data Person {
   may_change: Bool,
 }
 
-export query list(staff: Staff) -> List<Person> { current(staff) }
+export query list(organizer: Staff) -> List<Person> { current(organizer) }
 
-pub fn current(staff: Staff) -> List<Person> {
+pub fn current(organizer: Staff) -> List<Person> {
   // The accounts are read first, so that one that has just been added already has its name.
   accounts = database.members().list().items
-  everyone(staff, accounts, database.state())
+  everyone(organizer, accounts, database.state())
 }
 
-pub fn everyone(staff: Staff, accounts: [members.Member], db: State) -> List<Person> {
+pub fn everyone(organizer: Staff, accounts: [members.Member], db: State) -> List<Person> {
   accounts.map(member => Person {
     id: member.id,
     name: account.name_of(db, member.id),
@@ -55,7 +55,7 @@ pub fn everyone(staff: Staff, accounts: [members.Member], db: State) -> List<Per
     manager_name: db.manager_of(member.id).map(id => account.name_of(db, id)),
     is_invited: member.invited,
     is_disabled: member.disabled,
-    may_change: access.may_change_account(staff, member),
+    may_change: access.may_change_account(organizer, member),
   })
 }
 
@@ -70,10 +70,10 @@ export mutation invite(_: Staff, name: UserName, email: Text, role: Role) -> Aft
 data Invitation { name: UserName, email: Text, role: Role }
 
 Invitation is backend.Change {
-  fn save(self, staff: Staff, edit db: State, edit tx: Tx) {
-    if @role is not :member { access.check_may_give_roles(staff) }
-    member = password_reset.invite(edit tx, @email, members.as_staff(staff), database)
-    members.set_role(edit tx, member.id, @role.rank(), members.as_staff(staff), database)
+  fn save(self, organizer: Staff, edit db: State, edit tx: Tx) {
+    if @role is not :member { access.check_may_give_roles(organizer) }
+    member = password_reset.invite(edit tx, @email, members.as_staff(organizer), database)
+    members.set_role(edit tx, member.id, @role.rank(), members.as_staff(organizer), database)
     db.names.put(member.id, @name)
   }
 }
@@ -88,7 +88,7 @@ export mutation invite_again(_: Staff, id: Text) -> After<Renewal, ()> {
 data Renewal { id: Text }
 
 Renewal is backend.Change {
-  fn save(self, staff: Staff, edit db: State, edit tx: Tx) {
+  fn save(self, organizer: Staff, edit db: State, edit tx: Tx) {
     claim identical(db, old db)
     claim never uses members.set_role
 
@@ -96,34 +96,34 @@ Renewal is backend.Change {
     name = account.name_of(db, @id)
     if not member.invited { fail calls.invalid("{name} has already accepted.") }
     if member.disabled { fail calls.invalid("{name}'s account is disabled.") }
-    _ = password_reset.invite(edit tx, member.name, members.as_staff(staff), database)
+    _ = password_reset.invite(edit tx, member.name, members.as_staff(organizer), database)
   }
 }
 
 // Removes someone who hasn't accepted, which ends their link and frees their address. Their name
 // stays, since they may have been nominated.
-export mutation withdraw(staff: Staff, edit db: State, edit tx: Tx, id: Text) {
-  members.withdraw_invitation(edit tx, id, members.as_staff(staff), database)
+export mutation withdraw(organizer: Staff, edit db: State, edit tx: Tx, id: Text) {
+  members.withdraw_invitation(edit tx, id, members.as_staff(organizer), database)
   profiles.set_has_left(edit db, id, true)
 }
 
-export mutation set_role(staff: Staff, edit _db: State, edit tx: Tx, id: Text, role: Role) {
-  access.check_may_give_roles(staff)
-  members.set_role(edit tx, id, role.rank(), members.as_staff(staff), database)
+export mutation set_role(organizer: Staff, edit _db: State, edit tx: Tx, id: Text, role: Role) {
+  access.check_may_give_roles(organizer)
+  members.set_role(edit tx, id, role.rank(), members.as_staff(organizer), database)
 }
 
 // For someone who has left. They're signed out and can't sign in, and their rows stay.
 export mutation set_disabled(
-  staff: Staff,
+  organizer: Staff,
   edit db: State,
   edit tx: Tx,
   id: Text,
   is_disabled: Bool,
 ) {
   if is_disabled {
-    members.disable(edit tx, id, members.as_staff(staff), database)
+    members.disable(edit tx, id, members.as_staff(organizer), database)
   } else {
-    members.enable(edit tx, id, members.as_staff(staff), database)
+    members.enable(edit tx, id, members.as_staff(organizer), database)
   }
 
   profiles.set_has_left(edit db, id, is_disabled)

@@ -10,13 +10,12 @@ import ./profiles
 import ./reset
 import ./roles { Role }
 
-pub fn id_of(staff: TestClient, name: Str) -> Text {
-  everyone = staff.send(Server.people.list())
+pub fn id_of(organizer: TestClient, name: Str) -> Text {
+  everyone = organizer.send(Server.people.list())
   copy (everyone.first_where(it => it.email == "{name}@example.com") else panic("not listed")).id
 }
 
-test "an admin invites someone as staff, demotes them, and disables them"
-    with scenarios, test_tabs {
+test "an admin invites an organizer, demotes them, and disables them" with scenarios, test_tabs {
   play(() => {
     (office, since) = (signed_in("admin").open_tab("/account"), checkpoint())
     office.click("People")
@@ -39,7 +38,7 @@ test "an admin invites someone as staff, demotes them, and disables them"
   })
 }
 
-test "staff can't give a role, or change their equals or an admin" with scenarios {
+test "an organizer can't give a role, or change their equals or an admin" with scenarios {
   play(() => {
     (ann, _) = (hire("ann", role: :staff).client, hire("bo", role: :staff))
     inviting = Server.people.invite("cy", "cy@example.com", :staff)

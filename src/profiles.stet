@@ -88,16 +88,17 @@ fn decline_if_unanswered(edit db: State, pairing: Pairing) {
 pub fn names_to_decline(db: State, edited: Map<Text, Profile>) -> List<Pairing> {
   claim result.all_distinct(pairing => pairing)
   claim every pairing: Pairing {
-    result.has(pairing) == (access.open_year(db) == pairing.0 and goes(db, edited, pairing))
+    result.has(pairing)
+      == (access.open_year(db) == pairing.0 and would_be_declined(db, edited, pairing))
   }
 
   year = access.open_year(db) else return []
   names = db.nominations.keys_in(:under(year))
   prove every pairing in names { pairing.0 == year }
-  names.filter(pairing => goes(db, edited, pairing))
+  names.filter(pairing => would_be_declined(db, edited, pairing))
 }
 
-fn goes(db: State, edited: Map<Text, Profile>, pairing: Pairing) -> Bool {
+fn would_be_declined(db: State, edited: Map<Text, Profile>, pairing: Pairing) -> Bool {
   (_, subject_id, reviewer_id) = pairing
   is_new_manager = edited.get(subject_id)?.manager_id == reviewer_id
     and db.profile(subject_id).manager_id != reviewer_id

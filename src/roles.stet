@@ -1,6 +1,7 @@
-// Each account has one role, which is saved as its rank (`user.role`). An export that takes `Staff`
-// in place of `User` refuses anyone whose rank is below the staff's.
+// Each account has one role, which is saved as its rank (`user.role`).
 
+// The screens call these Employee, Organizer and Admin. "Staff" is Stet's word, so in a name it
+// always means an organizer or an admin, and an export that takes `Staff` refuses anyone else.
 pub type Role = member | staff | admin
 
 // Ranks are saved, so these numbers can't change.

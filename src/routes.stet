@@ -18,7 +18,7 @@ import ./reports
 import ./reset
 import ./reviews
 import ./sharing
-import ./staff_list
+import ./people_csv
 import ./state { database }
 
 pub fn config() -> http.Config {
@@ -46,7 +46,7 @@ pub fn add(edit router: backend.Router) {
   reset.add_routes(edit router)
   reviews.add_routes(edit router)
   sharing.add_routes(edit router)
-  router.read("GET /people.csv", staff_list.download)
+  router.read("GET /people.csv", people_csv.download)
   backend.add_sign_out(edit router, database)
   router.background(() => account_mail.send_links(database))
   router.background(() => reminders.send_queued())

@@ -164,7 +164,7 @@ pub State is saved_state.Stored {
     is_organizer = tx.role >= Role.staff.rank()
 
     only_own_name = names.all_changes(before.names, (member_id, _, _) => member_id == tx.user_id)
-    tx.guard_rule("only staff can set someone else's name", only_own_name or is_organizer)
+    tx.guard_rule("only an organizer can set someone else's name", only_own_name or is_organizer)
 
     kept_profiles = tx.keeps_rule(
       "only an organizer says who reports to whom",

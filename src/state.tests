@@ -43,7 +43,7 @@ fn may_edit_review(user_id: Str, stage: Stage, make_edit: fn(edit Review)) -> Bo
   })
 }
 
-test "only staff can set someone else's name" {
+test "only an organizer can set someone else's name" {
   expect is_allowed("ann", :rating, db => db.names.put("ann", "Ann"))
   expect not is_allowed("bo", :rating, db => db.names.put("ann", "Ann"))
   expect is_allowed("hr", :rating, db => db.names.put("ann", "Ann"))

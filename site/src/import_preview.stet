@@ -2,7 +2,7 @@
 import fields
 import extra/data_table { DataTable }
 import ../../src/import_plan { Problem }
-import ../../src/imports { Difference, Effect, Line, Proposal }
+import ../../src/imports { Difference, Effect, PreviewLine, Proposal }
 import ./parts { Who }
 
 table label_of(effect: Effect) -> Str {
@@ -18,7 +18,7 @@ data Row { id: Text, name: Text, email: Text, effect: Effect, details: Text }
 
 Row is fields.Fields
 
-fn Row.new(line: Line) -> Row {
+fn Row.new(line: PreviewLine) -> Row {
   Row {
     id: "{line.effect.name} {line.email}",
     name: line.name,
@@ -85,7 +85,7 @@ view Count(label: Str, count: Int, ...dd) {
   <div><dt>{label}</dt><dd ...>{count.with_commas()}</dd></div>
 }
 
-view Details(line: Line) {
+view Details(line: PreviewLine) {
   match line.effect {
     :disabled => "Not on the list."
     :enabled => "Back on the list."

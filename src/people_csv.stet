@@ -21,8 +21,8 @@ table Column | heading: Str {
 
 // ## Writing
 
-pub fn download(staff: Staff) -> http.Response {
-  sheets.download("people.csv", write(people.current(staff)))
+pub fn download(organizer: Staff) -> http.Response {
+  sheets.download("people.csv", write(people.current(organizer)))
 }
 
 // Those who are disabled are left out, even as someone's manager.
