@@ -37,6 +37,8 @@ fn problems(list: Str, is_ticked: Bool = false, disabled: [Text] = []) -> List<T
   []
 }
 
+fn kept(id: Str) -> Update { Update { id, account: :kept } }
+
 const mia: Text = "mia@example.com"
 
 test "a list invites new addresses, and changes only what differs for those that are known" {
@@ -54,7 +56,6 @@ test "a list invites new addresses, and changes only what differs for those that
         manager: Change { was: mia, now: "cy@example.com" },
       },
     ],
-    kept: [],
     unchanged: 1,
   }
 }
@@ -129,16 +130,15 @@ pub const four_people =
   "Name,Email\nMia,mia@example.com\nAnn,ann@example.com\nBo,bo@example.com\nCy,cy@example.com"
 
 test "only a list of the whole company disables anyone, and it keeps those it may not" {
-  expect planned(four_people) == ImportPlan { newcomers: [], updates: [], kept: [], unchanged: 4 }
+  expect planned(four_people) == ImportPlan { newcomers: [], updates: [], unchanged: 4 }
   expect planned(four_people, is_ticked: true) == ImportPlan {
     newcomers: [],
-    updates: [Update { id: "Di", is_disabled: true }],
-    kept: ["Admin", "Olga", "Omar"],
+    updates: [kept("Admin"), kept("Olga"), kept("Omar"), Update { id: "Di", account: :disabled }],
     unchanged: 4,
   }
 
   again = planned(four_people, is_ticked: true, disabled: ["Di", "Omar"])
-  expect again.updates == [] and again.kept == ["Admin", "Olga"]
+  expect again.updates == [kept("Admin"), kept("Olga")] and again.edits() == []
 }
 
 test "a listed account is enabled or kept disabled, and gets its row's details either way" {
@@ -146,10 +146,10 @@ test "a listed account is enabled or kept disabled, and gets its row's details e
   expect planned(list, disabled: ["Di", "Omar", "Admin"]) == ImportPlan {
     newcomers: [],
     updates: [
-      Update { id: "Omar", name: Change { was: "Omar", now: "OMAR" } },
-      Update { id: "Di", is_disabled: false },
+      kept("Admin"),
+      Update { ..kept("Omar"), name: Change { was: "Omar", now: "OMAR" } },
+      Update { id: "Di", account: :enabled },
     ],
-    kept: ["Admin", "Omar"],
     unchanged: 0,
   }
 }
@@ -204,7 +204,7 @@ test "an empty cell leaves a disabled manager in place, unless the list enables 
   list = "Name,Email,Manager\nAnn,ann@example.com,"
   expect planned(list, disabled: ["Mia"]).updates == []
   expect planned("{list}\nMia,mia@example.com,", disabled: ["Mia"]).updates == [
-    Update { id: "Mia", is_disabled: false },
+    Update { id: "Mia", account: :enabled },
     Update { id: "Ann", manager: Change { was: mia, now: none } },
   ]
 }
@@ -213,7 +213,7 @@ fn comes_back_unchanged(everyone: [Person]) {
   var sheet = people_csv.write(everyone)
   listed = everyone.count(person => not person.is_disabled)
   expect plan(people_csv.read(sheet.take_text()), true, everyone)
-    == ImportPlan { newcomers: [], updates: [], kept: [], unchanged: listed }
+    == ImportPlan { newcomers: [], updates: [], unchanged: listed }
 }
 
 test "any company's download changes nothing when it's brought back" (

@@ -1,18 +1,21 @@
 // Importing the staff list. The page sends the file once for a preview, and again to apply it.
 import calls
 import codec
-import json
+import json { Json }
 import sha256
 import server/backend { After, Staff, Tx }
 import server/members
 import server/password_reset
 import ./access
 import ./account_mail
-import ./import_plan { Change, Entry, key_of, ImportPlan, Problem, Problems, Update }
+import ./import_plan { Change, ImportPlan, Update }
+import ./import_problems { Problem, Problems }
+import ./matching { key_of }
 import ./people { Person }
 import ./profiles
 import ./people_csv { Row }
-import ./state { database, Profile, State }
+import ./roster { Effect, Entry }
+import ./state { database, JobTitle, Profile, State, UserName }
 
 // `declined` counts names, and is none unless a review is open. The rest count people.
 pub data Counts {
@@ -29,9 +32,9 @@ fn counts_of(plan: ImportPlan, declined: Int?) -> Counts {
   Counts {
     invited: plan.newcomers.size,
     changed: plan.updates.count(update => update.changes_details()),
-    enabled: plan.updates.count(update => update.is_disabled == false),
-    disabled: plan.updates.count(update => update.is_disabled == true),
-    kept: plan.kept.size,
+    enabled: plan.updates.count(update => update.account == :enabled),
+    disabled: plan.updates.count(update => update.account == :disabled),
+    kept: plan.updates.count(update => update.account == :kept),
     unchanged: plan.unchanged,
     declined,
   }
@@ -39,8 +42,27 @@ fn counts_of(plan: ImportPlan, declined: Int?) -> Counts {
 
 // Two plans have the same fingerprint if they do the same to everyone's account and details.
 fn fingerprint_of(plan: ImportPlan) -> Text {
-  codec.hex(sha256.sha256(json.encode((plan.newcomers, plan.updates))))
+  edits = plan.edits().map(it => Printed {
+    id: it.id,
+    is_disabled: it.sets_disabled(),
+    name: it.name,
+    job_title: it.job_title,
+    manager: it.manager,
+  })
+
+  codec.hex(sha256.sha256(json.encode((copy plan.newcomers, edits))))
 }
+
+// What a fingerprint has of an update. It mustn't depend on whether an account is kept.
+data Printed {
+  id: Text,
+  is_disabled: Bool?,
+  name: Change<UserName>?,
+  job_title: Change<JobTitle>?,
+  manager: Change<Text?>?,
+}
+
+Printed is Json
 
 // Everyone's id, by the key of their address.
 fn ids_of(everyone: [Person]) -> Map<Text, Text> {
@@ -49,10 +71,10 @@ fn ids_of(everyone: [Person]) -> Map<Text, Text> {
 
 // In a preview, a manager who is yet to be invited has no id. Nobody can have nominated them, so
 // the same names are declined as if there were no manager.
-fn profiles_after(db: State, updates: [Update], ids: Map<Text, Text>) -> Map<Text, Profile> {
-  Map.of(updates, update => {
+fn profiles_after(db: State, plan: ImportPlan, ids: Map<Text, Text>) -> Map<Text, Profile> {
+  Map.of(plan.edits(), update => {
     var profile = db.profile(update.id)
-    if update.is_disabled is some(is_disabled) { profile.has_left = is_disabled }
+    if update.sets_disabled() is some(is_disabled) { profile.has_left = is_disabled }
     if update.job_title is some(title) { profile.job_title = title.now }
     if update.manager is some(manager) { profile.manager_id = id_at(ids, manager.now) }
     (update.id, profile)
@@ -62,8 +84,6 @@ fn profiles_after(db: State, updates: [Update], ids: Map<Text, Text>) -> Map<Tex
 fn id_at(ids: Map<Text, Text>, key: Text?) -> Text? { ids.get(try key) }
 
 // ## The preview
-
-pub type Effect = disabled | invited | changed | enabled | kept
 
 // A job title or a manager is "" if there's none.
 pub data Difference { label: Text, was: Text, now: Text }
@@ -82,7 +102,7 @@ export query preview(organizer: Staff, file: List<u8>, is_whole_company: Bool) -
   }
 
   db = database.state()
-  edited = profiles_after(db, plan.updates, ids_of(everyone))
+  edited = profiles_after(db, plan, ids_of(everyone))
   declined = access.open_year(db).map(_ => profiles.names_to_decline(db, edited).size)
   :ready(Proposal {
     counts: counts_of(plan, declined),
@@ -110,14 +130,7 @@ fn lines_of(plan: ImportPlan, everyone: [Person]) -> List<PreviewLine> {
 
   for update in plan.updates {
     Person { name, email, .. } = by_id[update.id]
-    if update.is_disabled is some(is_disabled) {
-      lines.push(PreviewLine {
-        effect: if is_disabled { :disabled } else { :enabled },
-        name,
-        email,
-      })
-    }
-
+    if update.account is some(effect) { lines.push(PreviewLine { effect, name, email }) }
     if update.changes_details() {
       lines.push(PreviewLine {
         effect: :changed,
@@ -128,11 +141,8 @@ fn lines_of(plan: ImportPlan, everyone: [Person]) -> List<PreviewLine> {
     }
   }
 
-  lines + plan.kept.map(id => PreviewLine {
-    effect: :kept,
-    name: by_id[id].name,
-    email: by_id[id].email,
-  })
+  lines.sort_by(line => line.effect == :kept)  // Those come last, and the rest keep their order.
+  lines
 }
 
 fn differences(update: Update, labels: Map<Text, Text>) -> List<Difference> {
@@ -216,14 +226,14 @@ fn carry_out(
 
   for update in plan.updates {
     if update.name is some(name) { db.names.put(update.id, name.now) }
-    match update.is_disabled {
-      some(true) => members.disable(edit tx, update.id, members.as_staff(organizer), database)
-      some(false) => members.enable(edit tx, update.id, members.as_staff(organizer), database)
-      none => {}
+    match update.account {
+      some(:disabled) => members.disable(edit tx, update.id, members.as_staff(organizer), database)
+      some(:enabled) => members.enable(edit tx, update.id, members.as_staff(organizer), database)
+      else => {}
     }
   }
 
-  var edited = profiles_after(db, plan.updates, ids)
+  var edited = profiles_after(db, plan, ids)
   for newcomer in plan.newcomers {
     Entry { job_title, manager, .. } = newcomer.details
     edited[ids[key_of(newcomer.email)]] = Profile { job_title, manager_id: id_at(ids, manager) }

@@ -1,8 +1,9 @@
 // What a staff list would do, or what's wrong with it.
 import fields
 import extra/data_table { DataTable }
-import ../../src/import_plan { Problem }
-import ../../src/imports { Difference, Effect, PreviewLine, Proposal }
+import ../../src/import_problems { Problem }
+import ../../src/imports { Difference, PreviewLine, Proposal }
+import ../../src/roster { Effect }
 import ./parts { Who }
 
 table label_of(effect: Effect) -> Str {

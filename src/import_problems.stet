@@ -1,0 +1,114 @@
+// What's wrong with a staff list's rows, in words for the organizer.
+import smtp
+import unicode
+import server/account { is_email }
+import ./matching { is_same_name, key_of }
+import ./people_csv { Row }
+import ./roster { Roster }
+
+pub data Problem { row: Int, message: Text }
+pub data Problems { all: List<Problem> }
+
+pub spec fn allows_name(roster: Roster, key: Text, name: Text) -> Bool {
+  if roster.by_key.get(key) is some(known) and known.is_disabled {
+    is_same_name(name, known.details.name)
+  }
+}
+
+spec fn has_allowed_name(roster: Roster, row: Row) -> Bool {
+  if roster.name_in(row) is some(name) { allows_name(roster, key_of(row.email), name) }
+}
+
+// Fails with every problem, if the rows have any.
+pub fn check(roster: Roster, rows: [Row]) fails Problems {
+  claim if succeeds {
+    every row in rows { has_allowed_name(roster, row) }
+  }
+
+  all = rows.flat_map(row => problems_of(roster, row)
+    .map(message => Problem { row: row.number, message }))
+  if not all.is_empty() { fail Problems { all } }
+}
+
+fn problems_of(roster: Roster, row: Row) -> List<Text> {
+  claim if result.is_empty() { has_allowed_name(roster, row) }
+
+  var found = List<Text>()
+  if roster.name_in(row) is none {
+    found.push(
+      if row.name.is_blank() { "The name is missing." } else { "The name is over 100 characters." }
+    )
+  }
+
+  if address_problem(roster, row) is some(message) { found.push(message) }
+  if leaver_problem(roster, row) is some(message) { found.push(message) }
+  if roster.job_title_in(row) is none { found.push("The job title is over 60 characters.") }
+  if manager_problem(roster, row) is some(message) { found.push(message) }
+  found
+}
+
+fn address_problem(roster: Roster, row: Row) -> Text? {
+  if row.email.is_empty() { return "The email address is missing." }
+  if not is_email(row.email) { return "“{row.email}” isn't an email address." }
+  key = key_of(row.email)
+  if not roster.by_key.has(key) and new_address_problem(row.email) is some(message) {
+    return message
+  }
+
+  first = roster.first_rows[key]
+  if first == row.number { none } else { "{row.email} is already on row {first}." }
+}
+
+// A newcomer has to get their link, and then get their address through a browser's email field.
+// `is_email` allows more than either does, and `Address.parse` refuses just the difference.
+fn new_address_problem(email: Str) -> Text? {
+  if smtp.Address.parse(email) is not none { return none }
+  for (at, c) in unicode.char_indices(email) {
+    if c <= '\u{7f}' { continue }
+    advice = if email[..at].has('@') {
+      " Write the domain in its xn-- form."
+    } else if c is '‘' | '’' {
+      " That's a curly apostrophe, so type a straight one."
+    } else {
+      ""
+    }
+
+    return "Sign in won't take “{email}”, since it has “{c}”, which is outside ASCII.{advice}"
+  }
+
+  if email.cut('@').1 is some(domain) and smtp.Address.parse("a@{domain}") is none {
+    "Sign in won't take “{email}”, since a part of its domain begins or ends with a hyphen, or is over 63 characters."
+  } else {
+    "No invitation can be mailed to “{email}”, since it has a %, a !, =? or a misplaced dot before the @."
+  }
+}
+
+// A list can't tell who is who, so another name is taken for another person.
+fn leaver_problem(roster: Roster, row: Row) -> Text? {
+  known = try roster.by_key.get(key_of(row.email))
+  if not known.is_disabled or is_same_name(row.name, known.details.name) { return none }
+  "{row.email} belongs to {known.name}, whose account is disabled. A newcomer needs another address. Someone who has come back can be enabled by hand first."
+}
+
+fn manager_problem(roster: Roster, row: Row) -> Text? {
+  email = try row.manager
+  if email.is_empty() { return none }
+  if not is_email(email) {
+    return "The manager has to be an email address, and “{email}” isn't one."
+  }
+
+  key = key_of(email)
+  if key == key_of(row.email) { return "Nobody can be their own manager." }
+  manager = roster.by_key.get(key) else {
+    if roster.first_rows.has(key) { return none }
+    return "The manager, {email}, isn't on the list and has no account."
+  }
+
+  match (roster.effect_on_account(manager), manager.is_disabled) {
+    (some(:disabled), _) => "The manager, {email}, isn't on the list, so would be disabled."
+    (none, true) => "The manager, {email}, is disabled, and isn't on the list."
+    (some(:kept), true) =>
+      "The manager, {email}, is disabled, and you may not enable their account."
+    else => none
+  }
+}
