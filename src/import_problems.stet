@@ -59,28 +59,35 @@ fn address_problem(roster: Roster, row: Row) -> Text? {
   if first == row.number { none } else { "{row.email} is already on row {first}." }
 }
 
-// A newcomer has to get their link, and then get their address through a browser's email field.
-// `is_email` allows more than either does, and `Address.parse` refuses just the difference.
+// A newcomer has to get their address through Sign in, and their link through the mail. `is_email`
+// allows more than either does.
 fn new_address_problem(email: Str) -> Text? {
+  if character_problem(email) is some(message) { return message }
+  if not (email.cut('@').1 else "").split('.').list().all(is_valid_label) {
+    return "Sign in won't take “{email}”, since a part of its domain begins or ends with a hyphen, or is over 63 characters."
+  }
+
   if smtp.Address.parse(email) is not none { return none }
-  for (at, c) in unicode.char_indices(email) {
-    if c <= '\u{7f}' { continue }
-    advice = if email[..at].has('@') {
-      " Write the domain in its xn-- form."
-    } else if c is '‘' | '’' {
-      " That's a curly apostrophe, so type a straight one."
-    } else {
-      ""
-    }
+  "No invitation can be mailed to “{email}”, since it has a %, a !, =? or a misplaced dot before the @."
+}
 
-    return "Sign in won't take “{email}”, since it has “{c}”, which is outside ASCII.{advice}"
-  }
-
-  if email.cut('@').1 is some(domain) and smtp.Address.parse("a@{domain}") is none {
-    "Sign in won't take “{email}”, since a part of its domain begins or ends with a hyphen, or is over 63 characters."
+// A browser's email field takes only ASCII.
+fn character_problem(email: Str) -> Text? {
+  (at, c) = try unicode.char_indices(email).first_where(((_, it)) => it > '\u{7f}')
+  advice = if email[..at].has('@') {
+    " Write the domain in its xn-- form."
+  } else if c is '‘' | '’' {
+    " That's a curly apostrophe, so type a straight one."
   } else {
-    "No invitation can be mailed to “{email}”, since it has a %, a !, =? or a misplaced dot before the @."
+    ""
   }
+
+  "Sign in won't take “{email}”, since it has “{c}”, which is outside ASCII.{advice}"
+}
+
+// What a browser's email field asks of each part of a domain, beyond what `is_email` does.
+fn is_valid_label(label: Str) -> Bool {
+  label.size <= 63 and not label.starts_with("-") and not label.ends_with("-")
 }
 
 // A list can't tell who is who, so another name is taken for another person.
