@@ -15,6 +15,7 @@ import server/saved_state
 import ./access
 import ./forms
 import ./people
+import ./pooling_proofs  // so that its claims are proved
 import ./routes
 import ./state { database }
 

@@ -1,3 +1,4 @@
+import ../share/reviewers { max_reviewers }
 import ../share/scale { Rating }
 
 test "a blind spot takes three raters, however wide the gap" {
