@@ -4,12 +4,15 @@ import calls { CallError }
 import site
 import ./layout { Layout }
 import ./account_screen
+import ./choose_password_screen
+import ./forgot_password_screen
 import ./form_screen
 import ./home_screen
 import ./manage_screen
 import ./people_screen
-import ./report_screens
-import ./reset_screens
+import ./plan_screen
+import ./report_list_screen
+import ./report_screen
 import ./sign_in { Welcome }
 import ./team_screen
 

@@ -7,7 +7,7 @@ import ../../src/reviews
 import ./forms_panel { FormsPanel }
 import ./layout { Shell }
 import ./parts { Stages }
-import ./report_screens { Summary }
+import ./report_summary { Summary }
 import ./reviewers_panel { ReviewersPanel }
 
 view HomeScreen() at "/" in Shell {

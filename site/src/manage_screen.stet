@@ -2,14 +2,15 @@
 import calls
 import widgets/dialog
 import widgets/toasts
-import ../../share/reviewers { lacks_forms, min_raters }
+import ../../share/reviewers { min_raters }
 import ../../src/progress { Progress }
 import ../../src/reminders
 import ../../src/reviews { Review }
+import ./closing_words { closing_warning }
 import ./layout { Shell }
 import ./parts { Stages }
-import ./plan_forms { StartForm }
 import ./progress_table { ProgressTable }
+import ./start_form { StartForm }
 
 view ManageScreen() at "/manage" in Shell {
   live years = await Server.reviews.years_to_start()
@@ -70,36 +71,6 @@ view Totals(people: [Progress]) {
       <dd>"People rated by {min_raters} or more"</dd>
     </div>
   </dl>
-}
-
-// What's in a form is private, so this can't count those who are only left out by skipped skills.
-fn closing_warning(people: [Progress]) -> Text {
-  unfilled = people.sum(it => it.due - it.done).with_noun("form hasn't", "forms haven't")
-  left_out = people.count(it => lacks_forms(it.has_own_form, it.answered))
-  outlook: Text = if left_out == 0 {
-    "{unfilled} been filled in. Skipped skills can still leave someone without a comparison."
-  } else {
-    "{unfilled} been filled in, and at least {left_out.with_noun("person", "people")} would get no comparison: {why_left_out(people)}. Skipped skills can leave others without a comparison."
-  }
-
-  "{outlook} Closing gives out the reports, and can't be undone."
-}
-
-// Someone may have both reasons.
-fn why_left_out(people: [Progress]) -> Text {
-  too_few = people.count(it => it.answered < min_raters)
-  without_own = people.count(it => not it.has_own_form)
-
-  var reasons = List<Text>()
-  if too_few > 0 {
-    reasons.push("{too_few.with_noun("has", "have")} too few colleagues' forms")
-  }
-
-  if without_own > 0 {
-    reasons.push("{without_own.with_noun("hasn't", "haven't")} filled in their own form")
-  }
-
-  reasons.join(", and ")
 }
 
 view StageButtons(review: Review, people: [Progress]) {

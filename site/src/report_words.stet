@@ -4,6 +4,14 @@ import ../../share/reviewers { min_raters }
 import ../../src/pooling { Average, Comparison, Finding, Views }
 import ../../src/reports { Report }
 
+pub fn title_of(report: Report) -> Text {
+  if report.is_own {
+    "Your {report.year} report"
+  } else {
+    "{report.subject.name}'s {report.year} report"
+  }
+}
+
 pub table finding_label(finding: Finding) -> Str {
   :blind_spot      => "Blind spot"
   :hidden_strength => "Hidden strength"

@@ -1,4 +1,4 @@
-// The list of reports, and one report.
+// One report.
 import icons { Icon }
 import locale
 import widgets/tabs
@@ -7,62 +7,9 @@ import ../../src/reports { Report }
 import ../../src/sharing { Sharing }
 import ./chart { Chart }
 import ./layout { Shell }
+import ./report_summary { Summary }
 import ./report_table { ReportTable }
-import ./report_words {
-  has_compared_skill, mixed_label, skills_with, skills_with_views, why_nothing_to_compare,
-}
-import ../../src/pooling { Finding }
-
-fn title_of(report: Report) -> Text {
-  if report.is_own {
-    "Your {report.year} report"
-  } else {
-    "{report.subject.name}'s {report.year} report"
-  }
-}
-
-view ReportsScreen() at "/reports" in Shell {
-  live own = await Server.reports.mine()
-  live shared = await Server.reports.shared_with_me()
-
-  <title>"Reports"</title>
-  <h1>"Your reports"</h1>
-  if @own.is_empty() {
-    <p class="empty">"Your first report will be here once a review has closed."</p>
-  }
-  <ul class="list">
-    for report in @own key report.year {
-      <ReportRow report={report}/>
-    }
-  </ul>
-  if not @shared.is_empty() {
-    <h2>"Shared with you"</h2>
-    <ul class="list">
-      for report in @shared key (report.year, report.subject.id) { <ReportRow report={report}/> }
-    </ul>
-  }
-}
-
-view ReportRow(report: Report) {
-  live blind_spots = skills_with(report, :blind_spot).size
-  live strengths = skills_with(report, :hidden_strength).size
-  live withheld = skills_with(report, :withheld).size
-
-  <li>
-    <div>
-      <a href="/reports/{report.year}/{report.subject.id}">{title_of(report)}</a>
-      <small>
-        if has_compared_skill(report) {
-          "{@blind_spots.with_noun("blind spot", "blind spots")}, "
-          "{@strengths.with_noun("hidden strength", "hidden strengths")}"
-        } else {
-          "Nothing to compare"
-        }
-        if @withheld > 0 { ", {@withheld.with_noun("skill", "skills")} withheld" }
-      </small>
-    </div>
-  </li>
-}
+import ./report_words { mixed_label, skills_with_views, title_of }
 
 table Display | label: Str {
   chart       | "Chart"
@@ -168,34 +115,5 @@ view HowToRead(threshold: Str) {
       <b>"No reviewer's ratings are shown. "</b>
       "It takes {min_raters} colleagues to make an average, and one at either end of the scale is given as a range."
     </p>
-  </div>
-}
-
-pub view Summary(report: Report) {
-  live withheld = skills_with(report, :withheld)
-
-  if not @withheld.is_empty() {
-    <p class="alert warning">
-      "Your copy leaves out {locale.list(@withheld)}. You know your own rating, so an average that high or low could show you what the others gave."
-    </p>
-  }
-  if has_compared_skill(report) {
-    <dl class="stats summary">
-      <Tally label="Blind spots" finding={:blind_spot} report={report}/>
-      <Tally label="Hidden strengths" finding={:hidden_strength} report={report}/>
-      <Tally label="In line" finding={:in_line} report={report}/>
-    </dl>
-  } else {
-    <p class="alert warning">{why_nothing_to_compare(report)}</p>
-  }
-}
-
-view Tally(label: Str, finding: Finding, report: Report) {
-  live skills = skills_with(report, finding)
-
-  <div class={finding.name}>
-    <dt>{label}</dt>
-    <dd>"{@skills.size}"</dd>
-    <dd>{locale.list(@skills)}</dd>
   </div>
 }
