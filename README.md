@@ -1,25 +1,34 @@
 # All Around
 
-A yearly review that pools colleagues' private ratings, and shows each person where their view of their own skills differs from everyone else's.
+All Around is a web app for a company's yearly review. It pools colleagues' private ratings, and shows each person where their view of their own skills differs from everyone else's. A skill that you rate well above your colleagues' average is a *blind spot*, and one that you rate well below it is a *hidden strength*.
 
-1. An organizer plans the review: its skills, its due dates, a limit on forms, and the threshold for a blind spot.
-2. Employees nominate reviewers, other than their own manager. Their managers approve the names, with each reviewer's load in view.
-3. Everyone rates themselves and their assigned colleagues, and skips what they haven't observed.
-4. The organizer closes the review. Each person gets a chart of the two views, with blind spots and hidden strengths marked, which they can print or share with their manager. A skill's average says "Mixed views" if the colleagues' highest and lowest ratings are 3 or more points apart.
+A review has four steps.
 
-Before a close, the organizer is warned of how many people would get no comparison, for lack of their own form or of three colleagues' forms. The real number may be higher. What's in a form is private, so the warning only goes by which forms are filled in, and skipped skills can leave others without a comparison.
+1. An organizer plans it: its skills, its due dates, a limit on each reviewer's forms, and the threshold for a blind spot.
+2. Employees nominate reviewers, other than their own manager. Their managers approve the names, and can see how many forms each reviewer already has.
+3. Everyone rates themselves and their assigned colleagues from 1 to 5, and skips what they haven't observed.
+4. The organizer closes the review. Each person gets a chart of the two views, which they can print or share with their manager. A skill only has an average if at least three colleagues rated it, and it says "Mixed views" if their highest and lowest ratings are 3 or more points apart.
 
-NOTES.md has the rules.
+NOTES.md has the exact rules.
 
-## Starting it
+## Trying it
 
-    ADMIN_EMAIL=you@example.com ADMIN_PASSWORD=choose-a-password stet run --watch
+This example goes from an empty server to a report with a blind spot. You play four people in one browser. Run these commands in the project's folder:
 
-Sign in at http://127.0.0.1:8081. Under People, import your staff list, or invite your colleagues one at a time and give them managers. Then start a review under Manage. Until mail is set up, each invitation's link is printed in the terminal. An invitation lasts a week, or until its account is disabled. If it ends unused, "Forgot your password?" sends nothing, so choose "Invite again" on People. The server also starts with no settings, but nobody can sign in until there's an admin. Admins can demote or disable each other.
+    printf 'Name,Email\nAnn,ann@example.com\nBo,bo@example.com\nCy,cy@example.com\n' > /tmp/people.csv
+    ADMIN_EMAIL=you@example.com ADMIN_PASSWORD=choose-a-password stet run
 
-Organizers and admins are trusted with invitations and managers, so choose them with care. Nobody confirms what they do, and one who invited made-up colleagues could work out a real reviewer's ratings.
+1. **Invite three people.** Open http://127.0.0.1:8080, and sign in with that address and password. Under People, choose "Import a list", pick /tmp/people.csv, and choose "Apply". Mail isn't set up, so the terminal prints each person's invitation, with a link that has `/reset#` in it.
+2. **Start a review.** Under Manage, remove every skill but Communication, and choose "Start the review". Then choose "Open rating" and "Open it".
+3. **Be Ann.** Open her link, set a password, and sign in with it as ann@example.com. Nominate Admin, Bo and Cy. Fill in her own form with 5, "Always", and save it.
+4. **Approve her reviewers.** Sign out, and sign in as yourself. Ann has no manager, so you decide for her: under Team, choose "Approve 3 with room". Under My review, fill in the form about Ann with 2, "Sometimes".
+5. **Be Bo, and then Cy.** Use each one's link to set a password and sign in, and fill in the form about Ann with 3, "Often".
+6. **Close the review.** Sign in as yourself. Under Manage, choose "Close the review". It warns that at least three people would get no comparison, since only Ann was rated. Choose "Close it".
+7. **Read the report.** Sign in as Ann, and choose "Read your report". Communication has her 5, her colleagues' 2.7, and the words "Blind spot" and "Self-rated 2.3 higher".
 
-`stet test` runs the tests, which need Node 22.15 or later, and `stet prove` checks the proofs. The tests of printouts and of layout only run with `stet test --browser`.
+The server saves in data/, so stop it and delete that folder to start again.
+
+In a real company, give people managers, by a list or by "Edit details" on People. Choose organizers and admins with care, since nobody confirms their invitations or their changes of manager, and admins can demote or disable each other. If an invitation ends before it's used, choose "Invite again" on People.
 
 ## The staff list
 
@@ -42,97 +51,57 @@ Organizers and admins can import a list on People at any time. They see a previe
 
 ## What's proved, and what's only tested
 
-The proofs are about what the server saves and sends. What the page then shows is only tested. Below, a reviewer's *name* means a nomination of them, and a *leaver* is someone whom the app has marked as having left. That disabling an account marks them so is only tested.
+`stet prove` checks the proofs, and `stet test --scripts` runs the tests, which need Node 22.15 or later. The tests of printouts and of layout need `stet test --browser`.
 
-Proved of every change to the data, and checked again at each save (src/state.stet and src/rules.stet):
-- No approval, and no change of a limit, leaves a reviewer with more forms than their limit.
-- Only you nominate your reviewers, and you get no more than ten. Only your manager approves them, or an organizer if you have none, and never you.
-- While someone is your manager, their name is never added, approved or put back to waiting for you.
-- Only you fill in your forms, about yourself or someone you were approved for, and only while rating is open. A form that's filled in isn't taken away.
-- Only an organizer runs a review. Its skills and threshold are fixed once rating opens, and its plan, nominations and ratings once it closes.
-- Only an organizer says who reports to whom. Only they or your manager set your limit.
-- Only you can share your report, only with your manager, and only once its review has closed.
+These things are proved of what the server saves and sends.
+- **Limits.** Nobody has more forms than their limit, or more than ten reviewers, and at most one review is open.
+- **Reviewers.** Only you nominate yours. Only your manager approves them, or an organizer if you have none. Your manager's name is never added or approved for you. A new nomination that follows the rules is accepted, and so is its approval if the reviewer has room.
+- **Forms.** Only you fill in yours, and only while rating is open. A form is saved as you sent it, is never taken away, and opens with nobody's ratings but yours.
+- **Reviews.** Only an organizer runs one. Its skills and threshold are fixed once rating opens, and its plan, nominations and ratings once it closes.
+- **Readers.** You can read a report exactly when its review has closed, and it's yours, or its owner shared it with you and you're still their manager. Nobody else can share it for them.
+- **Figures.** Each average pools just your colleagues' scores for that year and skill. A skill is a blind spot exactly when it has three scores or more, and your own is above their average by more than the threshold. Hidden strengths and "Mixed views" follow their rules too.
+- **Privacy.** From a skill's line on a report, nobody can be certain what a particular reviewer gave. Nor can a manager who rated it, from their own score and their copy, which may leave things out. "What a report can't hide" gives the limits of this.
+- **The warning before a close.** Its rule picks exactly those who lack their own form or three colleagues' forms, and it never looks inside a form.
+- **Imports.** An import changes no form, review or role. It only plans to disable people who are missing from a list of the whole company, and never plans a new name for a disabled account, capitals aside. Matching addresses and names is only tested.
 
-Proved of every change, with no check at the save:
-- Nothing that anyone else does, such as changing your manager back, shares your report with someone.
-- During an open review, nothing leaves your manager waiting to be approved for you, or with a blank form about you. That includes a change of manager. The exception is a name that an earlier release saved that way.
+These things are only tested.
+- Everything that the page shows is only tested, including the chart, printouts, locked forms and the warning's numbers. High contrast is tested in Chromium's emulation, and hasn't been tried on Windows.
+- So are accounts, mail, due dates, and what each answer and threshold is worth.
+- So is most of an import: reading the file, its problems, which accounts an organizer may change, and that what's saved is what was previewed.
+- Tests also check that employees can't use the organizers' queries or see another team's, that a complete form is accepted, and that lists leave nothing out. Others have calls race, crash the server and lose replies.
 
-Proved of all the saved data, since it's true of a new server and every change keeps it true (src/state.stet):
-- Everyone is within their limit, nobody has over ten reviewers, and at most one review is open.
-- Every saved form has one rating for each skill, belongs to its reviewer, and is about themselves or someone they're approved for.
+The proofs trust Stet's store, and that sign-in found the right user. They say nothing of a call that panics or is slow. Data that another build saved is only checked for the limit on forms. Nor do they stop a programmer from adding code that copies your ratings during a call of yours, so three tests change a reviewer's ratings and compare what others are sent.
 
-Proved of what's accepted (src/nominations.stet, src/approvals.stet, src/profiles.stet, src/sharing.stet, src/people.stet and src/forms.stet):
-- A share that follows the rules goes through. So does a nomination, unless you've already nominated that person in this review, even if they were declined.
-- While the review is open, a manager can approve any of their team's waiting names except their own, if the reviewer has room and neither person has left.
-- A change of manager leaves every saved form and every review as it was, so it changes no figure on your own report. The only name that it can change is the new manager's, among your reviewers.
-- "Invite again" changes nothing in the app's tables, so no name, job title or manager, and the compiler checks that it never calls `set_role`. Who may use it, and what it mails, are only tested.
-- A form that's saved holds just the ratings that were sent, and nothing else in the app's tables changes. That a complete form is accepted is only tested.
+## What a report can't hide
 
-Proved of an import (src/import_plan.stet, src/imports.stet and src/profiles.stet), besides all that's proved of every change:
-- It leaves every saved form and every review as it was. The compiler checks that it never calls `set_role`.
-- It only plans to disable someone if "This is the whole company" is ticked and they aren't listed, and to enable someone if they are listed. It plans neither for an account that this organizer may not change.
-- It never plans a new name for a disabled account, capitals aside, even one that it enables. This takes it that no two accounts share an address. Telling whether two names differ only in capitals is only tested.
-- Given its leavers and new managers, it declines a name in the open review exactly when the name is by or about a leaver, or is that of the person's new manager. A name whose form is filled in stays, and no other name changes.
-- A share lasts through it just if its manager does, and none comes back.
-
-The rest of an import is only tested. That includes matching a row's address to an account, and so who counts as listed. It also includes which accounts this organizer may change, who is invited, what details people get, and that what's saved is what was planned and previewed.
-
-Proved of the forms and reports that people are sent (src/access.stet, src/forms.stet, src/reports.stet and src/sharing.stet). The compiler checks that only `own_sheet` and `comparisons` can open a saved form, and that only `forms.save` can make one.
-- The form that you open is about the person you asked for, and has its review's skills in order. It comes with the ratings that you saved on it, and nobody else's.
-- You can read a report exactly when its review has closed, and it's yours, or its owner shared it with you and you're still their manager.
-- The server tells you that your report is shared exactly when it is, and with whom. It says that your manager was a reviewer exactly when they were approved for you that year.
-- Each line of your report pools your colleagues' scores for that year and skill, each once, with no skips and no self-rating. It's set against your own score, by the threshold that the report states.
-- A manager who rated a skill gets a *rater's copy* of that line. It may withhold the average and the mark, or just whether views were mixed.
-- No form is opened for a report that's refused, so a refusal can't give a rating away.
-
-Proved of the figures behind the progress tables and the warning before a close (src/progress.stet). The compiler checks that neither of their queries can open a saved form.
-- While a review is open, the organizer gets one row for each person who isn't a leaver, and no others.
-- Each row is right about whether its person has filled in their own form for the open review, and how many colleagues have filled in one about them.
-- The warning's rule picks someone exactly when they lack their own form or three colleagues' forms. If the review closes with the same forms, their own report has no compared skill. The page's counting by that rule is only tested.
-
-Proved for any scores that a skill may get (src/pooling.stet):
-- It's a blind spot exactly when there are three scores or more, and your own is above their average by more than the threshold. A hidden strength is the same the other way round. With fewer scores, there's no average.
-- The number of raters is right. So is the average, which is given to the nearest tenth, or as "Below 1.5" or "Above 4.5". With up to ten scores, rounding never makes a figure disagree with its mark.
-- A skill that you didn't rate yourself on is never called in line.
-- On your own copy, a skill with an average has "Mixed views" exactly when two of its scores are 3 or more points apart. No copy has it when all the scores are within 2 points.
-- A rater's copy is the same as yours, except at two kinds of total. It withholds the skill if the total could be one score with the rest all 1s, or all 5s. Otherwise, it doesn't say whether views were mixed if the total could be one score with the rest all the same, 2 points from it.
-- From a skill's line alone, nobody can be certain what a particular reviewer gave. Nor can a rater, from their copy and their own score. But it may leave just two possibilities for each reviewer, and show which scores were given. See "What a report can't hide".
-- With up to ten scores, a rater's copy says no more about them than yours does.
-
-Where the proofs stop:
-- They trust Stet's store, and that sign-in found the right user. They say nothing of a call that panics, or of how long one takes.
-- They're about this build's changes. Data from another build or an `upgrade` is only checked for the limit on forms, as the server starts.
-- They don't stop a programmer from adding code that copies your ratings elsewhere during a call of yours, or that tests with `==` whether two of one reviewer's forms are the same. Three tests change a reviewer's ratings, and compare what the routes then send to others.
-
-Only checked at each save: that nobody but you or an organizer sets your name.
-
-Only tested:
-- What each answer scores, and that each threshold is what its label says.
-- That the lists of reports, forms and team members leave nothing out.
-- That employees are refused the organizers' queries, and can't see another team's nominations or progress. The access test runs twice: through a whole review, and with one left open. Only the first reaches the routes that open rating and close it.
-- That a screen only counts blind spots when its reader can see a skill that was compared, and otherwise says so.
-- That the chart, the table and a printout show "Mixed views" where the server found it, and explain it only then.
-- That a rater is kept from knowing whether views were mixed at no more totals than they need be. The test tries every choice of three to ten scores.
-- The warning's words and numbers, and whom a progress table marks or narrows to. One test draws companies, and sets the warning against everyone's report after the close. Another changes a form to all "Not observed", and finds the same warning and tables.
-- Reading a staff list, its problems, its preview and the download. One test draws companies and lists, and sets each import against the same changes made by hand. Another draws odd addresses, and has everyone who is invited sign in through the page. Others have an import race another change, crash, or find its preview out of date. test/largest_list.mjs sends the largest file to the built server.
-- That a locked form or plan shows what's saved. The tests draw what was typed, what was saved elsewhere, and whether the page was online.
-- High contrast. test/high_contrast.mjs reads the pixels of the main screens in Chromium's emulation of forced colors, light and dark, and is skipped without Chromium. It hasn't been tried on Windows.
-- Approvals that race, crashes, lost replies and screens that are out of date.
-- Accounts, mail, due dates, which year a review may be for, freeing a leaver's places, the other progress figures, and all of the page.
-
-What a report can't hide:
 - An average narrows the ratings down, even though it never settles one. "Below 1.5" from three raters means that each gave 1 or 2.
 - "Mixed views" narrows them further, and can settle which ratings were given, though never by whom. With 2.0 from three raters, they were 1, 1 and 4.
 - Your own copy is only safe from a reader who knows none of the scores. One score can be enough: with three raters, a 3 and an average of 1.7 leave two 1s, and a 4 and 2.7 with no "Mixed views" leave two 2s. That applies to an employee who is told a rating, and to a reviewer who is shown the employee's screen or printout, which the report warns against. A manager can still be that reviewer, if they rated before they became the manager, or an earlier release approved them.
-- A rater's copy is only safe from a reader who knows no score but their own. An employee who sees a skill withheld on it, or reads that it doesn't say whether colleagues were divided on one, learns that their manager rated that skill.
+- The copy for a manager who rated is only safe from a reader who knows no score but their own. An employee who sees a skill withheld on it, or reads that it doesn't say whether colleagues were divided on one, learns that their manager rated that skill.
 - Someone who knows all the other scores can work out the last. That includes an organizer who invites made-up colleagues to review them.
 - Whoever can read the server's data folder can read every rating.
+
+## Known limits
+
+- **A changed address can count as a second rater.** It makes a new account, so a colleague who rated you under the old one can be approved again, and three raters may be two people.
+- **A review for the wrong year can't be undone.** In January the form starts on the new year. Once that review has started, there can't be another for that year or the one before.
+- **A leaver's shared report stays open to their manager,** and they can no longer sign in to stop sharing it.
+- **A manager's copy has no warning against showing it to reviewers,** though they could work out each other's ratings from it too.
+- **Team is slow when one organizer approves for everyone,** as after a list with no Manager column. With 2,000 people, it took 18 seconds to open and 5 for each approval of five names.
+- **A manager who never accepts their invitation holds up their team,** since an organizer can't approve in their place. Give the team another manager, or withdraw the invitation.
+- **A leaver's filled-in forms can stop the usual limit from being lowered.**
+- **"Invite someone" resets the role of a person who is already invited.** "Invite again" doesn't.
+- **Namesakes with the same job title look alike** when you nominate, and your own printout doesn't have your name on it.
+- **The page has two small faults.** A very long word in a skill can run over a form's answers. After a manager's invitation is withdrawn, "Reports to" shows an id in place of "No manager".
 
 ## The code
 
 src/ is the server, site/ is the page, and share/ has the types that both use. Start at src/state.stet, which has the data, and src/access.stet, which says who may see and do what.
 
-Claims about saved data are written in the terms of src/facts.stet, which reads the rows without the server's indexes or helpers. The functions that count someone's forms and reviewers, list whom their forms are about, and look up their load, their limit and their manager, are proved to agree with it.
+- **Reports** are made in src/pooling.stet, and src/pooling_proofs.stet shows that they give no score away.
+- **A form** has four types, which the top of src/forms.stet sets side by side.
+- **An import** is read by src/people_csv.stet, set beside the accounts by src/roster.stet, checked by src/import_problems.stet, planned by src/import_plan.stet, and previewed and saved by src/imports.stet.
+- **Claims** are written in the terms of src/facts.stet and src/score_facts.stet, which use none of the server's indexes or helpers.
 
 The page uses Stet's look, data table, combobox, dialogs, menus, tabs, toasts, tooltips, file button, avatars and icons. The chart is drawn by hand, since Stet has no part for one. Reviewers are picked with a plain combobox and not a MultiSelect, since each name is saved at once and has a status of its own. The few skills stay in the order they were entered, so extra/sortable isn't used. A staff list is one file that's previewed and never stored, so it doesn't use the upload queue.
 
@@ -143,5 +112,5 @@ For a hosting service, run `stet release --verify --target x86_64-linux-gnu` and
 - HOST=0.0.0.0 serves other machines, and PORT is 8080 by default. HOSTS lists the names that people call it by, separated by commas, such as notes.example.com or a router's nas.lan or nas.fritz.box. The server refuses any other, apart from an address or a local name such as localhost.
 - STET_BEHIND_PROXY=https says that a proxy in front of it handles TLS. It has to let through a request of 14 MB for the largest staff list. With no proxy, as on a local network, set it to `none`. Passwords and cookies then travel unencrypted.
 - DATA is the folder that it saves in, which has to be on a disk that lasts. After the first start, set DATA_THERE=1, so that it won't start empty if that disk is missing. Back it up with `out/backup --from FOLDER --to NEW_FOLDER`, and never with cp.
-- ADMIN_EMAIL and ADMIN_PASSWORD add an admin. Use an address that's yours, since its mail can reset the password. If no admin can sign in, a new address adds another.
+- ADMIN_EMAIL and ADMIN_PASSWORD add an admin, and nobody can sign in until there is one. Use an address that's yours, since its mail can reset the password. If no admin can sign in, a new address adds another.
 - SMTP is the mail relay's HOST:PORT, and SMTP_LOGIN is user:password@HOST if it needs a login. MAIL_FROM is the sender's address, and SITE_URL is where a mail's links lead.
