@@ -36,7 +36,8 @@ view PlanScreen(year: Int) at "/manage/{year}/plan" in Shell {
 // Typing that's left in a locked field would look saved, and keep the rest from being saved. So at
 // the lock, this puts the saved skills and threshold back, and says so if they were being edited.
 view QuestionLock(edit draft: Draft<Plan>, saved: Plan, is_locked: Bool) {
-  live differs = @draft.skills.value() != saved.skills or @draft.threshold.value() != saved.threshold
+  live differs =
+    @draft.skills.value() != saved.skills or @draft.threshold.value() != saved.threshold
 
   // `differs` can't tell this after the lock, which may arrive with someone else's changes.
   var was_edited = false
