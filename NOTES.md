@@ -50,7 +50,7 @@ Planning and closing:
 - A due date can't be set to a day that has ended in every time zone. A review doesn't close by itself on its due date, and late forms count until an organizer closes it.
 - A plan that's being edited as rating opens gets its saved skills and threshold back, and says so if they had been changed. What was typed for its dates and limit stays, and can be saved.
 - While rating is open, the progress tables on Manage and Team mark, in words, each person who hasn't filled in their own form, and can be narrowed to just them.
-- The warning before a close gives the number of unfilled forms, "at least" how many people would get no comparison, and how many each reason applies to. Someone with both is one person, and a number of people is left out if it's none. It always says that skipped skills can leave people without a comparison. Its figures are those of the moment that it opened.
+- The warning before a close gives the number of unfilled forms, "at least" how many people would get no comparison, and how many each reason applies to. Someone with both is one person, and a number of people is left out if it's none. It always says that skipped skills can leave people without a comparison, and never stops the close. Its figures are those of the moment that it opened.
 - Everyone who has something waiting is mailed when a review starts, when rating opens, when it closes, and when an organizer sends reminders. If mail is held up, they get one for each review, with its latest news.
 
 Reviewers:

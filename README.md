@@ -59,10 +59,10 @@ These things are proved of what the server saves and sends.
 - **Forms.** Only you fill in yours, and only while rating is open. A form is saved as you sent it, is never taken away, and opens with nobody's ratings but yours.
 - **Reviews.** Only an organizer runs one. Its skills and threshold are fixed once rating opens, and its plan, nominations and ratings once it closes.
 - **Readers.** You can read a report exactly when its review has closed, and it's yours, or its owner shared it with you and you're still their manager. Nobody else can share it for them.
-- **Figures.** Each average pools just your colleagues' scores for that year and skill. A skill is a blind spot exactly when it has three scores or more, and your own is above their average by more than the threshold. Hidden strengths and "Mixed views" follow their rules too.
+- **Figures.** Each average pools just your colleagues' scores for that year and skill. On your own copy, a skill is a blind spot exactly when it has three scores or more, and your own is above their average by more than the threshold. Hidden strengths and "Mixed views" follow their rules too.
 - **Privacy.** From a skill's line on a report, nobody can be certain what a particular reviewer gave. Nor can a manager who rated it, from their own score and their copy, which may leave things out. "What a report can't hide" gives the limits of this.
 - **The warning before a close.** Its rule picks exactly those who lack their own form or three colleagues' forms, and it never looks inside a form.
-- **Imports.** An import changes no form, review or role. It only plans to disable people who are missing from a list of the whole company, and never plans a new name for a disabled account, capitals aside. Matching addresses and names is only tested.
+- **Imports.** An import changes no form, review or role. It only plans to disable people who are missing from a list of the whole company, and never plans a new name for a disabled account, capitals aside. That takes it that no two accounts share an address, and matching addresses and names is only tested.
 
 These things are only tested.
 - Everything that the page shows is only tested, including the chart, printouts, locked forms and the warning's numbers. High contrast is tested in Chromium's emulation, and hasn't been tried on Windows.

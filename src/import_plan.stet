@@ -40,7 +40,7 @@ pub fn Update.changes_details(self) -> Bool {
 // `unchanged` counts the listed people who have an account and no update.
 pub data ImportPlan { newcomers: List<Newcomer>, updates: List<Update>, unchanged: Int }
 
-// The updates that save something, which one that only keeps an account doesn't.
+// The updates that save something. Keeping an account saves nothing.
 pub fn ImportPlan.edits(self) -> List<Update> {
   @updates.filter(update => update.changes_details() or update.sets_disabled() is not none)
 }

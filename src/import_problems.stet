@@ -9,29 +9,26 @@ import ./roster { Roster }
 pub data Problem { row: Int, message: Text }
 pub data Problems { all: List<Problem> }
 
-pub spec fn allows_name(roster: Roster, key: Text, name: Text) -> Bool {
-  if roster.by_key.get(key) is some(known) and known.is_disabled {
-    is_same_name(name, known.details.name)
-  }
-}
-
-spec fn has_allowed_name(roster: Roster, row: Row) -> Bool {
-  if roster.name_in(row) is some(name) { allows_name(roster, key_of(row.email), name) }
+spec fn keeps_leavers_name(roster: Roster, row: Row) -> Bool {
+  known = roster.by_key.get(key_of(row.email)) else return true
+  if known.is_disabled and roster.name_in(row) is some(name) { is_same_name(name, known.details.name) }
 }
 
 // Fails with every problem, if the rows have any.
 pub fn check(roster: Roster, rows: [Row]) fails Problems {
   claim if succeeds {
-    every row in rows { has_allowed_name(roster, row) }
+    every row in rows { keeps_leavers_name(roster, row) }
   }
 
-  all = rows.flat_map(row => problems_of(roster, row)
-    .map(message => Problem { row: row.number, message }))
+  all = rows.flat_map(row => {
+    problems_of(roster, row).map(message => Problem { row: row.number, message })
+  })
+
   if not all.is_empty() { fail Problems { all } }
 }
 
 fn problems_of(roster: Roster, row: Row) -> List<Text> {
-  claim if result.is_empty() { has_allowed_name(roster, row) }
+  claim if result.is_empty() { keeps_leavers_name(roster, row) }
 
   var found = List<Text>()
   if roster.name_in(row) is none {
