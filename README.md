@@ -15,10 +15,10 @@ NOTES.md has the exact rules.
 
 This example goes from an empty server to a report with a blind spot. You play four people in one browser. Run these commands in the project's folder:
 
-    printf 'Name,Email\nAnn,ann@example.com\nBo,bo@example.com\nCy,cy@example.com\n' > /tmp/people.csv
+    printf 'Name,Email\nAnn,ann@example.com\nBo,bo@example.com\nCy,cy@example.com\n' > ~/people.csv
     ADMIN_EMAIL=you@example.com ADMIN_PASSWORD=choose-a-password stet run
 
-1. **Invite three people.** Open http://127.0.0.1:8080, and sign in with that address and password. Under People, choose "Import a list", pick /tmp/people.csv, and choose "Apply". Mail isn't set up, so the terminal prints each person's invitation, with a link that has `/reset#` in it.
+1. **Invite three people.** Open http://127.0.0.1:8080, and sign in with that address and password. Under People, choose "Import a list", pick people.csv from your home folder, and choose "Apply". Mail isn't set up, so the terminal prints each person's invitation, with a link that has `/reset#` in it.
 2. **Start a review.** Under Manage, remove every skill but Communication, and choose "Start the review". Then choose "Open rating" and "Open it".
 3. **Be Ann.** Open her link, set a password, and sign in with it as ann@example.com. Nominate Admin, Bo and Cy. Fill in her own form with 5, "Always", and save it.
 4. **Approve her reviewers.** Sign out, and sign in as yourself. Ann has no manager, so you decide for her: under Team, choose "Approve 3 with room". Under My review, fill in the form about Ann with 2, "Sometimes".
@@ -51,7 +51,7 @@ Organizers and admins can import a list on People at any time. They see a previe
 
 ## What's proved, and what's only tested
 
-`stet prove` checks the proofs, and `stet test --scripts` runs the tests, which need Node 22.15 or later. The tests of printouts and of layout need `stet test --browser`.
+`stet prove` checks the proofs, and `stet test --scripts` runs the tests, which need Node 22.15 or later. The tests of printouts and of layout only run in Chromium, as with `stet test src/reports.tests --browser`.
 
 These things are proved of what the server saves and sends.
 - **Limits.** Nobody has more forms than their limit, or more than ten reviewers, and at most one review is open.

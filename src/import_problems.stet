@@ -11,7 +11,9 @@ pub data Problems { all: List<Problem> }
 
 spec fn keeps_leavers_name(roster: Roster, row: Row) -> Bool {
   known = roster.by_key.get(key_of(row.email)) else return true
-  if known.is_disabled and roster.name_in(row) is some(name) { is_same_name(name, known.details.name) }
+  if known.is_disabled and roster.name_in(row) is some(name) {
+    is_same_name(name, known.details.name)
+  }
 }
 
 // Fails with every problem, if the rows have any.
